@@ -1,0 +1,16 @@
+# Notes
+
+## Open questions
+- **How long is an identifier, and what does a chunk map to?** SPEC.md doesn't say. An identifier is 32 bytes, as from SHA-256 or BLAKE3, and it maps to a container, an offset and a length.
+- **Does "simulated" mean that nothing is saved?** It's taken that way. The logs are in memory and count their reads. They never fail, and no index is reopened from them.
+- **What is "a failed insertion"?** It's taken as a table finding no slot for an entry. The caller never sees one, since the table is sealed and the record goes in the next.
+- **When is a table sparse, and who merges it?** It's sparse when the records that are still needed would fill at most half a table. Merging happens only when the caller asks.
+
+## Rules that must always hold
+1. I never get another chunk's location: a matching tag isn't trusted until the full identifier has been checked.
+2. The newest record for a chunk wins, including a deletion.
+3. Displacing entries never reads the log.
+4. An insertion loses no earlier entry, and one that fails changes nothing.
+5. A merge changes no answer: no chunk is lost, and no deleted chunk comes back.
+6. A record in a log is never changed. A log only grows, until a merge drops all of it.
+7. The index takes a few bytes for each chunk, and holds no identifier.
