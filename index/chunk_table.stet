@@ -14,6 +14,14 @@ pub fn Table.new(capacity: Capacity) -> Table {
   Table { capacity, entries: Cuckoo.new(capacity), log: ChunkLog.new(capacity) }
 }
 
+pub fn Table.starting_with(capacity: Capacity, record: Record, hash: u64) -> Table {
+  claim result.log.contents() == [record]
+
+  var table = Table.new(capacity)
+  if not table.append(record, hash, none) { panic("an empty table has room for a record") }
+  table
+}
+
 pub inline fn Table.find(self, id: ChunkId, hash: u64, edit meter: ReadMeter) -> Hit? {
   // A matching tag is never trusted: a hit is a record with the full identifier.
   claim if result is some(hit) { @holds(hit.position, id, hit.location) }
