@@ -27,6 +27,14 @@ pub type Locator {
   meter: ReadMeter,
 } where tables.size > 0
 
+pub data Stats {
+  chunks: Int,       // How many chunks `get` would find.
+  tables: Int,       // This includes the open one.
+  index_bytes: Int,  // The tables' memory. The logs stand for a disk, and aren't counted.
+  log_records: Int,  // This includes deletions, and records that newer ones have replaced.
+  log_reads: Int,    // How many records have been read so far, for any reason.
+}
+
 // A chunk's newest record, and the table that has it.
 data Newest { table_index: Int, hit: Hit }
 
@@ -71,15 +79,25 @@ pub fn Locator.remove(edit self, id: ChunkId) -> ignorable Location? {
   location
 }
 
+pub fn Locator.stats(self) -> Stats {
+  Stats {
+    chunks: @tables.sum(table => table.chunk_count),
+    tables: @tables.size,
+    index_bytes: @tables.sum(table => table.byte_count()),
+    log_records: @tables.sum(table => table.log.size()),
+    log_reads: @meter.count,
+  }
+}
+
 // Appends a record to the open table. If that's full, it's sealed and a new one takes the record.
 fn Locator.write(edit self, record: Record, hash: u64, previous: Newest?) {
   claim ChunkLog.read never called
 
   open = @tables.size - 1
-  slot: Slot? = if previous is some(newest) and newest.table_index == open {
-    newest.hit.slot
-  } else {
-    none
+  var slot: Slot? = none
+  if previous is some(Newest { table_index, hit }) {
+    @tables[table_index].retire(hit.position, hit.location is none)
+    if table_index == open { slot = hit.slot }
   }
 
   if @tables[open].append(record, hash, slot) { return }

@@ -46,6 +46,23 @@ test "a failed insertion seals the table early, and loses nothing" {
   expect index.get(twin(9)) is none
 }
 
+test "a stored chunk costs one read, and a new one almost none, however many entries move" {
+  var index = Locator.new(20_000, seed)
+  for n in 0..20_000 { index.put(id(n), place(n)) }
+
+  // Each put compares its tag with at most 8 others, so about 1 in 16,000 matches by chance.
+  filled = index.stats()
+  expect filled.tables == 1 and filled.log_reads < 10
+
+  for n in 0..20_000 { expect index.get(id(n)) == place(n) }
+  expect 20_000 <= index.stats().log_reads - filled.log_reads < 20_010
+}
+
+test "a full table takes under 6.5 bytes for each chunk" {
+  capacity = each(10_000, 33_000, 1 << 20)
+  expect 6 * capacity < Locator.new(capacity, seed).stats().index_bytes < capacity * 13 / 2
+}
+
 // There are few chunks, so that steps often meet, and half of them share a tag and both buckets.
 type Chunk = Int where 0 <= it < 24
 type Step = put(Chunk) | remove(Chunk)
@@ -67,7 +84,34 @@ fn expect_same_as_map(capacity: TableCapacity, steps: [Step]) {
     }
 
     for chunk in 0..24 { expect index.get(id_of(chunk)) == model.get(chunk) }
+    expect index.stats().chunks == model.size
+    expect_logs_agree(index, model)
   }
+}
+
+// The plain version: replaying the logs from the oldest record on gives the same chunks. Each
+// location that survives that is in a needed record, and no other location is.
+fn expect_logs_agree(index: Locator, model: Map<Int, Location>) {
+  var replayed = Map<ChunkId, Location>(), needed = List<Record>(), meter = ReadMeter.new()
+  for table in index.tables {
+    needed_before = needed.size
+    for position in 0..table.log.size() {
+      record = table.log.read(position, edit meter)
+      if record.location is some(location) {
+        replayed[record.id] = location
+      } else {
+        _ = replayed.swap_remove(record.id)
+      }
+
+      if table.needs(position) { needed.push(record) }
+    }
+
+    expect table.needed_count() == needed.size - needed_before
+  }
+
+  expect replayed == Map.of_pairs(model.map((chunk, location) => (id_of(chunk), location)))
+  expect needed.count(record => record.location is not none) == replayed.size
+  expect needed.all(record => replayed.get(record.id) == record.location)
 }
 
 test "it behaves like a Map" (capacity: SmallCapacity, steps: List<Step>) {

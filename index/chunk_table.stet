@@ -1,11 +1,23 @@
 // One table of the index: a log, and a cuckoo table that says where each chunk's last record in
 // that log is.
 
+import bitset { BitSet }
 import ./chunk_log { ChunkId, ChunkLog, Location, ReadMeter, Record }
 import ./cuckoo { Capacity, Cuckoo, Slot }
 
-// The capacity counts records, so a chunk that's written twice uses two. That bounds the log.
-pub type Table { pub readonly capacity: Capacity, entries: Cuckoo, pub readonly log: ChunkLog }
+pub type Table {
+  // This counts records, so a chunk that's written twice uses two. That bounds the log.
+  pub readonly capacity: Capacity,
+  entries: Cuckoo,
+  pub readonly log: ChunkLog,
+
+  // The positions of the records that are no longer needed, which a merge leaves behind.
+  retired: BitSet = BitSet.new(),
+
+  // How many of the other records have a location, and how many are deletions.
+  pub readonly chunk_count: Int = 0,
+  pub readonly deletion_count: Int = 0,
+}
 
 // A chunk's last record in a table. It has no location if it's a deletion.
 pub data Hit { slot: Slot, position: u32, location: Location? }
@@ -57,8 +69,25 @@ pub fn Table.append(edit self, record: Record, hash: u64, slot: Slot?) -> Bool {
   }
 
   @log.append(record)
+  if record.location is none { @deletion_count += 1 } else { @chunk_count += 1 }
   true
 }
+
+// Notes that a record is no longer needed, if that wasn't known. Its entry and its log stay as they
+// are.
+pub fn Table.retire(edit self, position: u32, is_deletion: Bool) {
+  claim identical(@log, (old self).log)
+
+  if not @retired.add(position) { return }
+  if is_deletion { @deletion_count -= 1 } else { @chunk_count -= 1 }
+}
+
+pub fn Table.needs(self, position: Int) -> Bool { not @retired.has(position) }
+
+pub fn Table.needed_count(self) -> Int { @chunk_count + @deletion_count }
+
+// The memory that it takes apart from its log, with room for every record to be retired.
+pub fn Table.byte_count(self) -> Int { @entries.byte_count() + @capacity.ceil_div(8) }
 
 pub spec fn Table.holds(self, position: Int, id: ChunkId, location: Location?) -> Bool {
   0 <= position < @log.size() and @log.contents()[position] == Record { id, location }
