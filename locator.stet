@@ -9,6 +9,7 @@ import ./index/chunk_log { ChunkLog, ReadMeter, Record }
 import ./index/chunk_table { Hit, Table }
 import ./index/cuckoo { Slot }
 import ./index/id_hash { IdHasher }
+import ./index/merge { merge_sparse }
 
 // A chunk's 32-byte identifier, such as its SHA-256 or BLAKE3 digest.
 pub type ChunkId = chunk_log.ChunkId
@@ -77,6 +78,14 @@ pub fn Locator.remove(edit self, id: ChunkId) -> ignorable Location? {
   location = try previous.hit.location
   @write(Record { id, location: none }, hash, previous)
   location
+}
+
+// Merges the sealed tables that need at most half of a table's capacity, and frees their memory and
+// their logs. It changes no answer of `get`.
+pub fn Locator.merge_sparse_tables(edit self) {
+  open = @tables.remove(@tables.size - 1)
+  @tables = merge_sparse(replace(edit @tables, []), @table_capacity, @hasher, edit @meter)
+  @tables.push(open)
 }
 
 pub fn Locator.stats(self) -> Stats {

@@ -1,3 +1,4 @@
+import random
 import ./index/samples { id, place, seed, twin }
 
 test "a chunk is found until it's removed" {
@@ -65,7 +66,7 @@ test "a full table takes under 6.5 bytes for each chunk" {
 
 // There are few chunks, so that steps often meet, and half of them share a tag and both buckets.
 type Chunk = Int where 0 <= it < 24
-type Step = put(Chunk) | remove(Chunk)
+type Step = put(Chunk) | remove(Chunk) | merge
 type SmallCapacity = Int where 1 <= it <= 30
 
 fn id_of(chunk: Int) -> ChunkId {
@@ -81,6 +82,7 @@ fn expect_same_as_map(capacity: TableCapacity, steps: [Step]) {
         model[chunk] = place(time)
       }
       :remove(chunk) => expect index.remove(id_of(chunk)) == model.swap_remove(chunk)
+      :merge => index.merge_sparse_tables()
     }
 
     for chunk in 0..24 { expect index.get(id_of(chunk)) == model.get(chunk) }
@@ -116,4 +118,18 @@ fn expect_logs_agree(index: Locator, model: Map<Int, Location>) {
 
 test "it behaves like a Map" (capacity: SmallCapacity, steps: List<Step>) {
   expect_same_as_map(capacity, steps)
+}
+
+// Generated lists are short, and seldom leave a dense table behind several merges.
+test "it behaves like a Map over a long run" (capacity: SmallCapacity, run: u64) {
+  var rng = random.new(run)
+  expect_same_as_map(capacity, List.filled_by(300, _ => {
+    // Low numbers come up more, so some chunks stay untouched in old tables.
+    chunk = min(rng.below(24), rng.below(24))
+    match rng.below(10) {
+      0 => Step.merge
+      1..=4 => Step.remove(chunk)
+      else => Step.put(chunk)
+    }
+  }))
 }
