@@ -120,6 +120,7 @@ fn find_newest(tables: [Table], id: ChunkId, hash: u64, edit meter: ReadMeter) -
       and tables[newest.table_index].holds(newest.hit.position, id, newest.hit.location)
   }
 
+  for table in reverse tables { table.prefetch(hash) }
   for table_index, table in reverse tables {
     if table.find(id, hash, edit meter) is some(hit) { return Newest { table_index, hit } }
   }

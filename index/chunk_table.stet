@@ -34,6 +34,8 @@ pub fn Table.starting_with(capacity: Capacity, record: Record, hash: u64) -> Tab
   table
 }
 
+pub inline fn Table.prefetch(self, hash: u64) { @entries.prefetch(hash) }
+
 pub inline fn Table.find(self, id: ChunkId, hash: u64, edit meter: ReadMeter) -> Hit? {
   // A matching tag is never trusted: a hit is a record with the full identifier.
   claim if result is some(hit) { @holds(hit.position, id, hit.location) }

@@ -32,6 +32,13 @@ pub fn Cuckoo.new(capacity: Capacity) -> Cuckoo {
 
 pub fn Cuckoo.byte_count(self) -> Int { @buckets.size * lane_count * (2 + 4) }
 
+// Starts loading the two buckets that `find` will search.
+pub inline fn Cuckoo.prefetch(self, hash: u64) {
+  home = home_bucket(hash, @buckets.size)
+  @buckets.prefetch(home)
+  @buckets.prefetch(alternate_bucket(home, tag_of(hash), @buckets.size))
+}
+
 // Offers `confirm` the position of each entry whose tag matches, and returns the first slot that it
 // accepts. Entries for other keys can match too.
 pub inline fn Cuckoo.find(self, hash: u64, confirm: fn(u32) -> Bool) -> Slot? {
