@@ -63,6 +63,13 @@ pub fn Locator.get(edit self, id: ChunkId) -> Location? {
   newest.hit.location
 }
 
+// Starts loading the tags that a call about this chunk will compare. When you go through a list,
+// call it about eight chunks ahead. It's only a hint, and doesn't read the log.
+pub fn Locator.prefetch(self, id: ChunkId) {
+  hash = @hasher.hash(id)
+  for table in @tables { table.prefetch(hash) }
+}
+
 // Records where a chunk is, and returns where it was before.
 pub fn Locator.put(edit self, id: ChunkId, location: Location) -> ignorable Location? {
   hash = @hasher.hash(id)

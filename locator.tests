@@ -59,6 +59,14 @@ test "a stored chunk costs one read, and a new one almost none, however many ent
   expect 20_000 <= index.stats().log_reads - filled.log_reads < 20_010
 }
 
+test "a prefetch reads no log" {
+  var index = Locator.new(10, seed)
+  for n in 0..25 { index.put(id(n), place(n)) }
+  before = index.stats()
+  for n in 0..50 { index.prefetch(id(n)) }
+  expect index.stats() == before
+}
+
 test "a full table takes under 6.5 bytes for each chunk" {
   capacity = each(10_000, 33_000, 1 << 20)
   expect 6 * capacity < Locator.new(capacity, seed).stats().index_bytes < capacity * 13 / 2

@@ -61,6 +61,13 @@ pub fn run(count: Int, capacity: TableCapacity) {
     for n in count..2 * count { check(it.get(id(n)) is none, n) }
   })
 
+  measure("  with prefetch", count, edit index, (edit it) => {
+    for n in 2 * count..3 * count {
+      it.prefetch(id(n + 8))
+      check(it.get(id(n)) is none, n)
+    }
+  })
+
   measure("remove 3 in 4", (count * 3).ceil_div(4), edit index, (edit it) => {
     for step in 0..count {
       n = scattered(step, count)
