@@ -1,4 +1,4 @@
-// Locates backup chunks by their 32-byte identifiers, and keeps under 7 bytes in memory for each.
+// Locates backup chunks by their 32-byte identifiers, with about 6.4 bytes of memory to a record.
 //
 // The identifiers are in append-only logs, which simulate a disk. Each log has a cuckoo table of
 // short tags and log positions, and a lookup reads the log only where a tag matches.
@@ -109,6 +109,19 @@ pub fn Locator.stats(self) -> Stats {
 fn Locator.write(edit self, record: Record, hash: u64, previous: Newest?) {
   claim ChunkLog.read never called
 
+  // The record becomes the newest of all, and every earlier one stays where it was.
+  claim if @tables.size == (old @tables).size {
+    @open_log() == (old self).open_log() + [record]
+  } else {
+    @tables.size == (old @tables).size + 1
+      and @open_log() == [record]
+      and @tables[@tables.size - 2].log.contents() == (old self).open_log()
+  }
+
+  claim every i in 0..(old @tables).size - 1 {
+    @tables[i].log.contents() == (old @tables)[i].log.contents()
+  }
+
   open = @tables.size - 1
   var slot: Slot? = none
   if previous is some(Newest { table_index, hit }) {
@@ -134,3 +147,5 @@ fn find_newest(tables: [Table], id: ChunkId, hash: u64, edit meter: ReadMeter) -
 
   none
 }
+
+spec fn Locator.open_log(self) -> [Record] { @tables[@tables.size - 1].log.contents() }
