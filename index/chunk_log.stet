@@ -20,11 +20,7 @@ pub type ChunkLog { records: List<Record> }
     @records.size >= (old @records).size and @records[..(old @records).size] == old @records
   }
 
-pub fn ChunkLog.new(expected_size: Size) -> ChunkLog {
-  var records = List<Record>()
-  records.reserve(expected_size)
-  ChunkLog { records }
-}
+pub fn ChunkLog.new() -> ChunkLog { ChunkLog { records: [] } }
 
 pub fn ChunkLog.size(self) -> Size { @records.size }
 

@@ -1,5 +1,5 @@
 test "records read back at their positions, and each read is counted" (records: List<Record>) {
-  var log = ChunkLog.new(2), meter = ReadMeter.new()
+  var log = ChunkLog.new(), meter = ReadMeter.new()
   for record in records { log.append(record) }
   expect log.size() == records.size and meter.count == 0
 

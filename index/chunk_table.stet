@@ -23,7 +23,7 @@ pub type Table {
 pub data Hit { slot: Slot, position: u32, location: Location? }
 
 pub fn Table.new(capacity: Capacity) -> Table {
-  Table { capacity, entries: Cuckoo.new(capacity), log: ChunkLog.new(capacity) }
+  Table { capacity, entries: Cuckoo.new(capacity), log: ChunkLog.new() }
 }
 
 pub fn Table.starting_with(capacity: Capacity, record: Record, hash: u64) -> Table {
