@@ -14,3 +14,11 @@
 5. A merge changes no answer: no chunk is lost, and no deleted chunk comes back.
 6. A record in a log is never changed. A log only grows, until a merge drops all of it.
 7. The index takes a few bytes for each chunk, and holds no identifier.
+
+## Other rules
+- A table's capacity counts records, so each overwrite and each deletion uses one. It's from 1 to 2^32, since a position has 32 bits.
+- A table is sealed by the first record that it can't take, and so a full one stays open until the next write.
+- Removing a chunk that isn't there writes nothing. Putting a chunk where it already is writes a record.
+- A merge never touches the open table. The sparse tables needn't be neighbors, and a lone one is shrunk to fit.
+- A merge keeps a deletion for as long as an older table that stays has a record of that chunk.
+- `index_bytes` counts each table's slots, used or not, and a bit for each record that it can take.
