@@ -1,0 +1,142 @@
+// Times a backup service's month, and checks every answer.
+//
+//     month [CHUNKS [TABLE_CAPACITY [prefetch]]]
+//
+// A first backup looks up and then puts CHUNKS chunks. Each of 30 nights then looks up a fifth as
+// many in no order, nine in ten of them stored, and puts those that are absent. It moves 1 stored
+// chunk in 200, removes 1 in 50, and merges the sparse tables.
+
+import io
+import locator { ChunkId, Location, Locator, TableCapacity }
+import random
+import splitmix
+
+const nights = 30
+
+// How many lookups ahead a caller that prefetches does so.
+const lookahead = 8
+
+// The chunks are numbered as they're first seen. A stored one has the number of times that it has
+// moved in its low bits, so that the service knows where it should be.
+const move_bits = 5
+const move_mask: u32 = (1 << move_bits) - 1
+
+type Service {
+  index: Locator,
+  stored: List<u32> = [],
+  seen_count: Int = 0,
+  rng: random.Rng = random.new(1),
+}
+
+inline fn id(chunk: u32) -> ChunkId {
+  var bytes = [u8(0); 32], state = u64(chunk >> move_bits) * 4 *% splitmix.increment
+  for at in 0..32 by 8 { bytes.store_le64(at, splitmix.next(edit state)) }
+  bytes
+}
+
+// A container holds 1,024 chunks of up to 64 KB.
+inline fn place(chunk: u32) -> Location {
+  n = u64(chunk)
+  Location { container: n >> 15, offset: (n & 0x7fff) * 2048, length: 4096 + ((n >> 5) & 0x7fff) }
+}
+
+inline fn check(is_right: Bool, chunk: u32) {
+  if not is_right { panic("wrong answer for chunk {chunk >> move_bits}") }
+}
+
+inline fn Service.new_chunk(edit self) -> u32 {
+  @seen_count += 1
+  u32((@seen_count - 1) << move_bits)
+}
+
+// Looks up each chunk, and stores those that are absent. Those from `first_new` on are new.
+fn Service.back_up(edit self, chunks: [u32], first_new: Int, prefetches: Bool) {
+  for at, chunk in chunks {
+    if prefetches and chunks.get(at + lookahead) is some(later) { @index.prefetch(id(later)) }
+    chunk_id = id(chunk)
+    if @index.get(chunk_id) is some(location) {
+      check(location == place(chunk) and (chunk >> move_bits) < first_new, chunk)
+    } else {
+      check(@index.put(chunk_id, place(chunk)) is none and (chunk >> move_bits) >= first_new, chunk)
+      @stored.push(chunk)
+    }
+  }
+}
+
+fn Service.move_chunks(edit self, count: Int) {
+  for _ in 0..count {
+    edit chunk = @stored[@rng.below(@stored.size)]
+    moved = (chunk & ~move_mask) | ((chunk + 1) & move_mask)
+    check(@index.put(id(chunk), place(moved)) == place(chunk), chunk)
+    chunk = moved
+  }
+}
+
+fn Service.remove_chunks(edit self, count: Int) {
+  for _ in 0..count {
+    chunk = @stored.swap_remove(@rng.below(@stored.size))
+    check(@index.remove(id(chunk)) == place(chunk), chunk)
+  }
+}
+
+fn timed(edit total: Duration, work: fn()) {
+  start = Clock.monotonic()
+  work()
+  total += Clock.monotonic() - start
+}
+
+// Times go to standard error, so that two builds' outputs can be compared.
+fn report(name: Str, time: Duration) {
+  io.print_error("{name.pad_end(16)}{time.float_seconds().to_fixed(2).pad_start(7)} s")
+}
+
+pub fn run(count: Int, capacity: TableCapacity, prefetches: Bool) {
+  var service = Service { index: Locator.new(capacity, seed: 1) }
+  var first = 0s, lookups = 0s, moves = 0s, removals = 0s, merges = 0s
+  timed(edit first, () => {
+    service.back_up(List.filled_by(count, _ => service.new_chunk()), 0, prefetches)
+  })
+
+  for _ in 0..nights {
+    first_new = service.seen_count
+    chunks = List.filled_by(count / 5, _ => {
+      is_new = service.rng.below(10) == 0
+      if is_new {
+        service.new_chunk()
+      } else {
+        service.stored[service.rng.below(service.stored.size)]
+      }
+    })
+
+    timed(edit lookups, () => service.back_up(chunks, first_new, prefetches))
+    timed(edit moves, () => service.move_chunks(count / 200))
+    timed(edit removals, () => service.remove_chunks(count / 50))
+    timed(edit merges, () => service.index.merge_sparse_tables())
+
+    stats = service.index.stats()
+    if stats.chunks != service.stored.size { panic("the chunks are miscounted") }
+    Console.print("{stats.chunks} chunks, {stats.tables} tables, {stats.log_records} records")
+  }
+
+  report("first backup", first)
+  report("nightly backups", lookups)
+  report("moves", moves)
+  report("removals", removals)
+  report("merges", merges)
+  report("month", first + lookups + moves + removals + merges)
+  stats = service.index.stats()
+  Log.line("{stats.index_bytes} bytes of index, {stats.log_reads} log reads")
+}
+
+fn main() -> u8 {
+  args = Env.args()
+  count = if args.get(0) is some(arg) { arg.to_int() else 0 } else { 20_000_000 }
+  size = if args.get(1) is some(arg) { arg.to_int() else 0 } else { count.ceil_div(4) }
+  if 1 <= count <= 50_000_000 and TableCapacity.of(size) is some(capacity) {
+    run(count, capacity, prefetches: args.size > 2)
+    return 0
+  }
+
+  Log.line("usage: month [CHUNKS [TABLE_CAPACITY [prefetch]]], with up to 50 million chunks")
+  2
+}
