@@ -84,14 +84,23 @@ pub fn Locator.remove(edit self, id: ChunkId) -> ignorable Location? {
   previous = try find_newest(@tables, id, hash, edit @meter)
   location = try previous.hit.location
   @write(Record { id, location: none }, hash, previous)
+
+  // A deletion is only needed to hide a record in an older table. That's cheap to look for now,
+  // while the buckets are in the cache, and saves a merge from checking.
+  open = @tables.size - 1
+  if previous.table_index == open and find_newest(@tables[..open], id, hash, edit @meter) is none {
+    @tables[open].retire(u32(@tables[open].log.size() - 1), is_deletion: true)
+  }
+
   location
 }
 
 // Merges the sealed tables that need at most half of a table's capacity, and frees their memory and
 // their logs. It changes no answer of `get`.
 pub fn Locator.merge_sparse_tables(edit self) {
-  open = @tables.remove(@tables.size - 1)
-  @tables = merge_sparse(replace(edit @tables, []), @table_capacity, @hasher, edit @meter)
+  var open = @tables.remove(@tables.size - 1)
+  @tables =
+    merge_sparse(replace(edit @tables, []), edit open, @table_capacity, @hasher, edit @meter)
   @tables.push(open)
 }
 

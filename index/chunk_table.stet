@@ -17,6 +17,10 @@ pub type Table {
   // How many of the other records have a location, and how many are deletions.
   pub readonly chunk_count: Int = 0,
   pub readonly deletion_count: Int = 0,
+
+  // Whether a merge has dropped an older record since the deletions were last checked. Until then,
+  // each one that isn't retired still hides a record.
+  pub may_have_needless_deletions: Bool = false,
 }
 
 // A chunk's last record in a table. It has no location if it's a deletion.

@@ -10,24 +10,33 @@ import ./cuckoo { Capacity }
 import ./id_hash { IdHasher }
 
 // Takes every sealed table, oldest first. Returns the dense ones, and then those that replace the
-// sparse ones.
+// sparse ones. It only notes in the open table that older records have gone.
 pub fn merge_sparse(
   take sealed: List<Table>,
+  edit open: Table,
   capacity: Capacity,
   hasher: IdHasher,
   edit meter: ReadMeter,
 ) -> List<Table> {
-  var dense = List<Table>(), sparse = List<Table>()
+  var dense = List<Table>(), sparse = List<Table>(), drops_records = false
   for each in take sealed {
     var table = take each
+    if drops_records { table.may_have_needless_deletions = true }
 
     // Its deletions are only worth a read if dropping them all would make it sparse.
-    if table.deletion_count > 0 and is_sparse(table.chunk_count, capacity) {
+    if table.may_have_needless_deletions and is_sparse(table.chunk_count, capacity) {
       retire_needless_deletions(edit table, dense, hasher, edit meter)
     }
 
-    if is_sparse(table.needed_count(), capacity) { sparse.push(table) } else { dense.push(table) }
+    if is_sparse(table.needed_count(), capacity) {
+      if table.needed_count() < table.log.size() { drops_records = true }
+      sparse.push(table)
+    } else {
+      dense.push(table)
+    }
   }
+
+  if drops_records { open.may_have_needless_deletions = true }
 
   // A lone table that needs all of its room would only be copied.
   is_compact = sparse is [only] and only.needed_count() == only.capacity
@@ -45,6 +54,8 @@ fn retire_needless_deletions(
   hasher: IdHasher,
   edit meter: ReadMeter,
 ) {
+  table.may_have_needless_deletions = false
+  if table.deletion_count == 0 { return }
   for position in 0..table.log.size() {
     if not table.needs(position) { continue }
     record = table.log.read(position, edit meter)

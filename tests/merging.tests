@@ -92,6 +92,15 @@ test "a second merge reads nothing and changes nothing" {
   expect index.stats() == before
 }
 
+test "deletions that keep a table dense aren't read while the records that they hide stay" {
+  var index = index_of(30)
+  for n in [0, 1, 2, 10, 11, 12, 20, 21] { index.remove(id(n)) }
+  move_on(edit index, 200)
+  before = index.stats()
+  index.merge_sparse_tables()
+  expect index.stats() == before
+}
+
 test "a merge loses nothing when its own insertions fail" {
   var index = Locator.new(1000, seed)
   for n in 0..100 { index.put(twin(n), place(n)) }
