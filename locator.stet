@@ -18,7 +18,7 @@ pub type ChunkId = chunk_log.ChunkId
 pub type Location = chunk_log.Location
 
 // How many records a table takes before it's sealed, from 1 to 2^32.
-pub type TableCapacity = cuckoo.Capacity
+pub type TableCapacity = chunk_log.Capacity
 
 // The tables go from oldest to newest. The last is open, and the rest are sealed.
 pub type Locator {
@@ -54,7 +54,7 @@ pub fn Locator.new(table_capacity: TableCapacity, seed: u64) -> Locator {
 // count of log reads.
 pub fn Locator.get(edit self, id: ChunkId) -> Location? {
   claim if result is not none {
-    any table in @tables { table.log.contents().has(Record { id, location: result }) }
+    any table in @tables { table.log.has(Record { id, location: result }) }
   }
 
   claim identical(@tables, old @tables)
@@ -89,7 +89,7 @@ pub fn Locator.remove(edit self, id: ChunkId) -> ignorable Location? {
   // while the buckets are in the cache, and saves a merge from checking.
   open = @tables.size - 1
   if previous.table_index == open and find_newest(@tables[..open], id, hash, edit @meter) is none {
-    @tables[open].retire(u32(@tables[open].log.size() - 1), is_deletion: true)
+    @tables[open].retire(@tables[open].log.last_deletion(), is_deletion: true)
   }
 
   location
@@ -118,18 +118,9 @@ pub fn Locator.stats(self) -> Stats {
 fn Locator.write(edit self, record: Record, hash: u64, previous: Newest?) {
   claim ChunkLog.read never called
 
-  // The record becomes the newest of all, and every earlier one stays where it was.
-  claim if @tables.size == (old @tables).size {
-    @open_log() == (old self).open_log() + [record]
-  } else {
-    @tables.size == (old @tables).size + 1
-      and @open_log() == [record]
-      and @tables[@tables.size - 2].log.contents() == (old self).open_log()
-  }
-
-  claim every i in 0..(old @tables).size - 1 {
-    @tables[i].log.contents() == (old @tables)[i].log.contents()
-  }
+  // The record goes in the newest log, and every earlier one stays where it was.
+  tested claim @tables[@tables.size - 1].log.has(record)
+  tested claim every i, table in old @tables { @tables[i].log.keeps_all_of(table.log) }
 
   open = @tables.size - 1
   var slot: Slot? = none
@@ -156,5 +147,3 @@ fn find_newest(tables: [Table], id: ChunkId, hash: u64, edit meter: ReadMeter) -
 
   none
 }
-
-spec fn Locator.open_log(self) -> [Record] { @tables[@tables.size - 1].log.contents() }

@@ -105,7 +105,7 @@ fn expect_logs_agree(index: Locator, model: Map<Int, Location>) {
   var replayed = Map<ChunkId, Location>(), needed = List<Record>(), meter = ReadMeter.new()
   for table in index.tables {
     needed_before = needed.size
-    for position in 0..table.log.size() {
+    table.log.each_position(position => {
       record = table.log.read(position, edit meter)
       if record.location is some(location) {
         replayed[record.id] = location
@@ -114,7 +114,7 @@ fn expect_logs_agree(index: Locator, model: Map<Int, Location>) {
       }
 
       if table.needs(position) { needed.push(record) }
-    }
+    })
 
     expect table.needed_count() == needed.size - needed_before
   }

@@ -1,10 +1,16 @@
 // The simulated disk: an append-only log, which is the only place where identifiers are kept.
+//
+// A deletion is just an identifier, so deletions are kept apart from the longer records. Those take
+// the positions from 0 up, and deletions take them from the last one down.
 
-// A chunk's full identifier, such as its SHA-256 or BLAKE3 digest.
-pub type ChunkId = [u8; 32]
+import bitset { BitSet }
+import ./packed_records { PackedRecords }
 
-// Where the backup service keeps a chunk's bytes. The index only stores it and hands it back.
-pub data Location { container: u64, offset: u64, length: u64 }
+pub type ChunkId = packed_records.ChunkId
+pub type Location = packed_records.Location
+
+// A position has 32 bits, which limits how many records one log can take.
+pub type Capacity = Int where 1 <= it <= 1 << 32
 
 // A record with no location is a deletion.
 pub data Record { id: ChunkId, location: Location? }
@@ -14,28 +20,90 @@ pub type ReadMeter { pub readonly count: Int }
 
 pub fn ReadMeter.new() -> ReadMeter { ReadMeter { count: 0 } }
 
-pub type ChunkLog { records: List<Record> }
-  // Records are only ever added at the end.
-  claim every method {
-    @records.size >= (old @records).size and @records[..(old @records).size] == old @records
-  }
+pub type ChunkLog {
+  // This counts records, so a chunk that's written twice uses two.
+  pub readonly capacity: Capacity,
+  chunks: PackedRecords = PackedRecords.new(),
+  deletions: List<ChunkId> = [],
 
-pub fn ChunkLog.new() -> ChunkLog { ChunkLog { records: [] } }
-
-pub fn ChunkLog.size(self) -> Size { @records.size }
-
-pub fn ChunkLog.append(edit self, record: Record) {
-  claim @records == old @records + [record]
-
-  @records.push(record)
+  // It has n if the record that came after n others is a deletion.
+  deletion_turns: BitSet = BitSet.new(),
 }
 
-pub fn ChunkLog.read(self, position: Int, edit meter: ReadMeter) -> Record {
-  require 0 <= position < @size()
+pub fn ChunkLog.new(capacity: Capacity) -> ChunkLog { ChunkLog { capacity } }
+
+pub inline fn ChunkLog.size(self) -> Int { @chunks.size + @deletions.size }
+
+pub inline fn ChunkLog.is_full(self) -> Bool { @size() >= @capacity }
+
+// Where `append` would put this record.
+pub inline fn ChunkLog.position_for(self, record: Record) -> u32 {
+  require not @is_full()
+
+  u32(if record.location is none { @capacity - 1 - @deletions.size } else { @chunks.size })
+}
+
+pub inline fn ChunkLog.append(edit self, record: Record) {
+  require not @is_full()
+
+  // The record goes where there was none, and every earlier one stays where it was.
+  tested claim (old self).record_at((old self).position_for(record)) is none
+  tested claim @record_at((old self).position_for(record)) == record
+  tested claim @keeps_all_of(old self) and @size() == (old self).size() + 1
+
+  if record.location is some(location) {
+    @chunks.push(record.id, location)
+  } else {
+    @deletion_turns.add(@size())
+    @deletions.push(record.id)
+  }
+}
+
+pub inline fn ChunkLog.read(self, position: u32, edit meter: ReadMeter) -> Record {
+  claim @record_at(position) == result
 
   meter.count += 1
-  @records[position]
+  if position >= @chunks.size {
+    return Record { id: @deletions[@capacity - 1 - position], location: none }
+  }
+
+  (id, location) = @chunks.item(position)
+  Record { id, location }
+}
+
+// Visits the records' positions, from the oldest to the newest.
+pub inline fn ChunkLog.each_position(self, visit: fn(u32)) {
+  var deletion_count = 0
+  for turn in 0..@size() {
+    is_deletion = @deletion_turns.has(turn)
+    visit(u32(if is_deletion { @capacity - 1 - deletion_count } else { turn - deletion_count }))
+    deletion_count += Int(is_deletion)
+  }
+}
+
+pub fn ChunkLog.last_deletion(self) -> u32 { u32(@capacity - @deletions.size) }
+
+pub fn ChunkLog.each_deletion(self, visit: fn(u32)) {
+  for position in @capacity - @deletions.size..@capacity { visit(u32(position)) }
 }
 
 // What the log holds, for claims, which aren't charged for reading it.
-pub spec fn ChunkLog.contents(self) -> [Record] { @records }
+pub spec fn ChunkLog.record_at(self, position: u32) -> Record? {
+  if position < @chunks.size {
+    (id, location) = @chunks.item(position)
+    return Record { id, location }
+  }
+
+  Record { id: try @deletions.get(@capacity - 1 - position), location: none }
+}
+
+pub spec fn ChunkLog.has(self, record: Record) -> Bool {
+  any position in 0..@capacity { @record_at(u32(position)) == record }
+}
+
+pub spec fn ChunkLog.keeps_all_of(self, earlier: ChunkLog) -> Bool {
+  every position in 0..earlier.capacity {
+    earlier.record_at(u32(position)) is none
+      or @record_at(u32(position)) == earlier.record_at(u32(position))
+  }
+}

@@ -1,8 +1,19 @@
-test "records read back at their positions, and each read is counted" (records: List<Record>) {
-  var log = ChunkLog.new(), meter = ReadMeter.new()
-  for record in records { log.append(record) }
-  expect log.size() == records.size and meter.count == 0
+test "records read back in order, and each read is counted" (records: List<Record>, spare: u8) {
+  var log = ChunkLog.new(max(records.size + spare, 1)), positions = List<u32>()
+  for record in records {
+    positions.push(log.position_for(record))
+    log.append(record)
+  }
 
-  for position, record in records { expect log.read(position, edit meter) == record }
+  var meter = ReadMeter.new(), visited = List<u32>(), deletions = List<u32>()
+  log.each_position(position => visited.push(position))
+  log.each_deletion(position => deletions.push(position))
+  expect log.size() == records.size and visited == positions
+
+  for turn, record in records {
+    expect log.read(positions[turn], edit meter) == record
+    expect deletions.has(positions[turn]) == (record.location is none)
+  }
+
   expect meter.count == records.size
 }

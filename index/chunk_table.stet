@@ -2,12 +2,10 @@
 // that log is.
 
 import bitset { BitSet }
-import ./chunk_log { ChunkId, ChunkLog, Location, ReadMeter, Record }
-import ./cuckoo { Capacity, Cuckoo, Slot }
+import ./chunk_log { Capacity, ChunkId, ChunkLog, Location, ReadMeter, Record }
+import ./cuckoo { Cuckoo, Slot }
 
 pub type Table {
-  // This counts records, so a chunk that's written twice uses two. That bounds the log.
-  pub readonly capacity: Capacity,
   entries: Cuckoo,
   pub readonly log: ChunkLog,
 
@@ -27,11 +25,11 @@ pub type Table {
 pub data Hit { slot: Slot, position: u32, location: Location? }
 
 pub fn Table.new(capacity: Capacity) -> Table {
-  Table { capacity, entries: Cuckoo.new(capacity), log: ChunkLog.new() }
+  Table { entries: Cuckoo.new(capacity), log: ChunkLog.new(capacity) }
 }
 
 pub fn Table.starting_with(capacity: Capacity, record: Record, hash: u64) -> Table {
-  claim result.log.contents() == [record]
+  tested claim result.log.size() == 1 and result.log.has(record)
 
   var table = Table.new(capacity)
   if not table.append(record, hash, none) { panic("an empty table has room for a record") }
@@ -60,14 +58,11 @@ pub fn Table.append(edit self, record: Record, hash: u64, slot: Slot?) -> Bool {
   // However many entries it displaces, it doesn't read the log.
   claim ChunkLog.read never called
 
-  claim if result {
-    @log.contents() == (old self).log.contents() + [record]
-  } else {
-    identical(self, old self)
-  }
+  claim if not result { identical(self, old self) }
+  tested claim if result { @log.has(record) and @log.keeps_all_of((old self).log) }
 
-  if @log.size() >= @capacity { return false }
-  position = u32(@log.size())
+  if @log.is_full() { return false }
+  position = @log.position_for(record)
   if slot is some(existing) {
     @entries.set_position(existing, position)
   } else if not @entries.insert(hash, position) {
@@ -93,8 +88,8 @@ pub fn Table.needs(self, position: Int) -> Bool { not @retired.has(position) }
 pub fn Table.needed_count(self) -> Int { @chunk_count + @deletion_count }
 
 // The memory that it takes apart from its log, with room for every record to be retired.
-pub fn Table.byte_count(self) -> Int { @entries.byte_count() + @capacity.ceil_div(8) }
+pub fn Table.byte_count(self) -> Int { @entries.byte_count() + @log.capacity.ceil_div(8) }
 
-pub spec fn Table.holds(self, position: Int, id: ChunkId, location: Location?) -> Bool {
-  0 <= position < @log.size() and @log.contents()[position] == Record { id, location }
+pub spec fn Table.holds(self, position: u32, id: ChunkId, location: Location?) -> Bool {
+  @log.record_at(position) == Record { id, location }
 }

@@ -3,9 +3,7 @@
 // without its key. This module knows nothing of keys or logs.
 
 import ./bucket { Bucket, Lane, Tag, lane_count }
-
-// A position has 32 bits, which limits how many records one table can index.
-pub type Capacity = Int where 1 <= it <= 1 << 32
+import ./chunk_log { Capacity }
 
 // Insertions into four-lane buckets start to fail at a load of about 97%.
 const load_percent = 95

@@ -4,9 +4,8 @@
 // Only a chunk's newest record is ever needed. So a needed record can move to a newer table without
 // hiding anything, and the tables that are merged don't have to be neighbors.
 
-import ./chunk_log { ReadMeter }
+import ./chunk_log { Capacity, ReadMeter }
 import ./chunk_table { Table }
-import ./cuckoo { Capacity }
 import ./id_hash { IdHasher }
 
 // Takes every sealed table, oldest first. Returns the dense ones, and then those that replace the
@@ -39,7 +38,7 @@ pub fn merge_sparse(
   if drops_records { open.may_have_needless_deletions = true }
 
   // A lone table that needs all of its room would only be copied.
-  is_compact = sparse is [only] and only.needed_count() == only.capacity
+  is_compact = sparse is [only] and only.needed_count() == only.log.capacity
   dense.append(if is_compact { sparse } else { rebuild(sparse, capacity, hasher, edit meter) })
   dense
 }
@@ -55,16 +54,15 @@ fn retire_needless_deletions(
   edit meter: ReadMeter,
 ) {
   table.may_have_needless_deletions = false
-  if table.deletion_count == 0 { return }
-  for position in 0..table.log.size() {
-    if not table.needs(position) { continue }
-    record = table.log.read(position, edit meter)
-    if record.location is not none { continue }
-    hash = hasher.hash(record.id)
-    if older.all(other => other.find(record.id, hash, edit meter) is none) {
-      table.retire(u32(position), is_deletion: true)
-    }
-  }
+  var needless = List<u32>()
+  table.log.each_deletion(position => {
+    if not table.needs(position) { return }
+    id = table.log.read(position, edit meter).id
+    hash = hasher.hash(id)
+    if older.all(other => other.find(id, hash, edit meter) is none) { needless.push(position) }
+  })
+
+  for position in needless { table.retire(position, is_deletion: true) }
 }
 
 // Copies the needed records to new tables. The last is only as large as it has to be, and each old
@@ -77,8 +75,8 @@ fn rebuild(
 ) -> List<Table> {
   var merged = List<Table>(), remaining = sparse.sum(table => table.needed_count())
   for table in take sparse {
-    for position in 0..table.log.size() {
-      if not table.needs(position) { continue }
+    table.log.each_position(position => {
+      if not table.needs(position) { return }
       record = table.log.read(position, edit meter)
       hash = hasher.hash(record.id)
       if merged.is_empty() or not merged[merged.size - 1].append(record, hash, none) {
@@ -86,7 +84,7 @@ fn rebuild(
       }
 
       remaining -= 1
-    }
+    })
   }
 
   merged

@@ -1,0 +1,111 @@
+// A list of identifiers with their locations. A location's three numbers take only as many bytes as
+// the largest in the list needs, and every item has the same size, so that one is found by a
+// multiplication.
+
+// A chunk's full identifier, such as its SHA-256 or BLAKE3 digest.
+pub type ChunkId = [u8; 32]
+
+// Where the backup service keeps a chunk's bytes. The index only stores it and hands it back.
+pub data Location { container: u64, offset: u64, length: u64 }
+
+// Room is made for this many items at a time.
+const items_per_block = 64
+
+// An item is its container, offset, length and identifier, in that order. Each number is loaded
+// as 8 bytes and masked, which stays inside the item since the identifier comes last.
+type Layout {
+  container_mask: u64 = 0,
+  offset_mask: u64 = 0,
+  length_mask: u64 = 0,
+  offset_at: Int where 0 <= it <= 8 = 0,
+  length_at: Int where 0 <= it <= 16 = 0,
+  id_at: Int where 0 <= it <= 24 = 0,
+} where offset_at <= length_at <= id_at
+
+pub type PackedRecords {
+  pub readonly size: Size = 0,
+  layout: Layout = Layout {},
+  bytes: List<u8> = [],
+}
+
+pub fn PackedRecords.new() -> PackedRecords { PackedRecords {} }
+
+pub inline fn PackedRecords.item(self, index: u32) -> (ChunkId, Location) {
+  require index < @size
+
+  @layout.load(@bytes, index)
+}
+
+pub inline fn PackedRecords.push(edit self, id: ChunkId, location: Location) {
+  if not @layout.fits(location) { @widen(location) }
+  if (@size + 1) * @layout.item_size() > @bytes.size { @make_room() }
+  @layout.store(edit @bytes, u32(@size), id, location)
+  @size += 1
+}
+
+// A short list only doubles, so that a tiny table's log stays tiny.
+fn PackedRecords.make_room(edit self) {
+  @bytes.grow_by(min(@size + 1, items_per_block) * @layout.item_size(), 0)
+}
+
+// Spreads the items out so that `location` fits too. A list does that 24 times at most, and mostly
+// while it's short.
+fn PackedRecords.widen(edit self, location: Location) {
+  narrow = @layout
+  @layout = narrow.widened_for(location)
+  @bytes.grow_to(@size * @layout.item_size(), 0)
+  for index in reverse 0..@size {
+    (id, moved) = narrow.load(@bytes, u32(index))
+    @layout.store(edit @bytes, u32(index), id, moved)
+  }
+}
+
+inline fn Layout.item_size(self) -> Int { @id_at + 32 }
+
+inline fn Layout.fits(self, location: Location) -> Bool {
+  (location.container <= @container_mask)
+    & (location.offset <= @offset_mask)
+    & (location.length <= @length_mask)
+}
+
+fn Layout.widened_for(self, location: Location) -> Layout {
+  container_bytes = bytes_for(max(location.container, @container_mask))
+  offset_bytes = bytes_for(max(location.offset, @offset_mask))
+  length_bytes = bytes_for(max(location.length, @length_mask))
+  Layout {
+    container_mask: mask_of(container_bytes),
+    offset_mask: mask_of(offset_bytes),
+    length_mask: mask_of(length_bytes),
+    offset_at: container_bytes,
+    length_at: container_bytes + offset_bytes,
+    id_at: container_bytes + offset_bytes + length_bytes,
+  }
+}
+
+fn bytes_for(number: u64) -> Int { number.bit_width().ceil_div(8) }
+
+fn mask_of(byte_count: Int) -> u64 {
+  if byte_count == 0 { 0 } else { u64.max_value() >> (64 - 8 * byte_count) }
+}
+
+inline fn Layout.load(self, bytes: [u8], index: u32) -> (ChunkId, Location) {
+  item = bytes.chunk(index, @item_size())
+  var id = [u8(0); 32]
+  for at in 0..32 by 8 { id.store_le64(at, item.load_le64(@id_at + at)) }
+  location = Location {
+    container: item.load_le64(0) & @container_mask,
+    offset: item.load_le64(@offset_at) & @offset_mask,
+    length: item.load_le64(@length_at) & @length_mask,
+  }
+
+  (id, location)
+}
+
+// Each store overwrites the zeros that the one before spilled.
+inline fn Layout.store(self, edit bytes: [u8], index: u32, id: ChunkId, location: Location) {
+  edit item = bytes.chunk(index, @item_size())
+  item.store_le64(0, location.container)
+  item.store_le64(@offset_at, location.offset)
+  item.store_le64(@length_at, location.length)
+  for at in 0..32 by 8 { item.store_le64(@id_at + at, id.load_le64(at)) }
+}
