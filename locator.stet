@@ -7,9 +7,9 @@ pub module
 
 import ./index/chunk_log { ChunkLog, ReadMeter, Record }
 import ./index/chunk_table { Hit, Table }
-import ./index/cuckoo { Slot }
 import ./index/id_hash { IdHasher }
 import ./index/merge { merge_sparse }
+import ./index/rows { Slot }
 
 // A chunk's 32-byte identifier, such as its SHA-256 or BLAKE3 digest.
 pub type ChunkId = chunk_log.ChunkId
@@ -89,7 +89,7 @@ pub fn Locator.remove(edit self, id: ChunkId) -> ignorable Location? {
   // while the buckets are in the cache, and saves a merge from checking.
   open = @tables.size - 1
   if previous.table_index == open and find_newest(@tables[..open], id, hash, edit @meter) is none {
-    @tables[open].retire(@tables[open].log.last_deletion(), is_deletion: true)
+    @tables[open].retire(previous.hit.slot, is_deletion: true)
   }
 
   location
@@ -125,7 +125,7 @@ fn Locator.write(edit self, record: Record, hash: u64, previous: Newest?) {
   open = @tables.size - 1
   var slot: Slot? = none
   if previous is some(Newest { table_index, hit }) {
-    @tables[table_index].retire(hit.position, hit.location is none)
+    @tables[table_index].retire(hit.slot, hit.location is none)
     if table_index == open { slot = hit.slot }
   }
 

@@ -67,9 +67,10 @@ test "a prefetch reads no log" {
   expect index.stats() == before
 }
 
-test "a full table takes under 6.5 bytes for each chunk" {
-  capacity = each(10_000, 33_000, 1 << 20)
-  expect 6 * capacity < Locator.new(capacity, seed).stats().index_bytes < capacity * 13 / 2
+test "a full table takes little more than a tag and a position for each chunk" {
+  (capacity, slot_bytes) = each((10_000, 4), (33_000, 5), (1 << 20, 5))
+  least = capacity * slot_bytes
+  expect least < Locator.new(capacity, seed).stats().index_bytes < least * 106 / 100
 }
 
 // There are few chunks, so that steps often meet, and half of them share a tag and both buckets.
@@ -105,6 +106,7 @@ fn expect_logs_agree(index: Locator, model: Map<Int, Location>) {
   var replayed = Map<ChunkId, Location>(), needed = List<Record>(), meter = ReadMeter.new()
   for table in index.tables {
     needed_before = needed.size
+    positions = table.needed_positions()
     table.log.each_position(position => {
       record = table.log.read(position, edit meter)
       if record.location is some(location) {
@@ -113,7 +115,7 @@ fn expect_logs_agree(index: Locator, model: Map<Int, Location>) {
         _ = replayed.swap_remove(record.id)
       }
 
-      if table.needs(position) { needed.push(record) }
+      if positions.has(position) { needed.push(record) }
     })
 
     expect table.needed_count() == needed.size - needed_before

@@ -81,8 +81,6 @@ pub inline fn ChunkLog.each_position(self, visit: fn(u32)) {
   }
 }
 
-pub fn ChunkLog.last_deletion(self) -> u32 { u32(@capacity - @deletions.size) }
-
 pub fn ChunkLog.each_deletion(self, visit: fn(u32)) {
   for position in @capacity - @deletions.size..@capacity { visit(u32(position)) }
 }

@@ -3,16 +3,14 @@
 
 import bitset { BitSet }
 import ./chunk_log { Capacity, ChunkId, ChunkLog, Location, ReadMeter, Record }
-import ./cuckoo { Cuckoo, Slot }
+import ./cuckoo { Probe }
+import ./rows { Entry, Rows, Slot }
 
 pub type Table {
-  entries: Cuckoo,
+  entries: Rows,
   pub readonly log: ChunkLog,
 
-  // The positions of the records that are no longer needed, which a merge leaves behind.
-  retired: BitSet = BitSet.new(),
-
-  // How many of the other records have a location, and how many are deletions.
+  // How many of the records that are still needed have a location, and how many are deletions.
   pub readonly chunk_count: Int = 0,
   pub readonly deletion_count: Int = 0,
 
@@ -25,7 +23,7 @@ pub type Table {
 pub data Hit { slot: Slot, position: u32, location: Location? }
 
 pub fn Table.new(capacity: Capacity) -> Table {
-  Table { entries: Cuckoo.new(capacity), log: ChunkLog.new(capacity) }
+  Table { entries: Rows.new(capacity), log: ChunkLog.new(capacity) }
 }
 
 pub fn Table.starting_with(capacity: Capacity, record: Record, hash: u64) -> Table {
@@ -36,14 +34,17 @@ pub fn Table.starting_with(capacity: Capacity, record: Record, hash: u64) -> Tab
   table
 }
 
-pub inline fn Table.prefetch(self, hash: u64) { @entries.prefetch(hash) }
+pub inline fn Table.prefetch(self, hash: u64) {
+  cuckoo.prefetch(@entries, Probe.new(hash, @entries))
+}
 
 pub inline fn Table.find(self, id: ChunkId, hash: u64, edit meter: ReadMeter) -> Hit? {
   // A matching tag is never trusted: a hit is a record with the full identifier.
   claim if result is some(hit) { @holds(hit.position, id, hit.location) }
 
   var found: u32 = 0, location: Location? = none
-  slot = try @entries.find(hash, position => {
+  slot = try cuckoo.find(@entries, Probe.new(hash, @entries), candidate => {
+    position = @entries.entry(candidate).position
     record = @log.read(position, edit meter)
     (found, location) = (position, record.location)
     record.id == id
@@ -62,10 +63,10 @@ pub fn Table.append(edit self, record: Record, hash: u64, slot: Slot?) -> Bool {
   tested claim if result { @log.has(record) and @log.keeps_all_of((old self).log) }
 
   if @log.is_full() { return false }
-  position = @log.position_for(record)
+  entry = Entry { position: @log.position_for(record), is_retired: false }
   if slot is some(existing) {
-    @entries.set_position(existing, position)
-  } else if not @entries.insert(hash, position) {
+    @entries.set_entry(existing, entry)
+  } else if not cuckoo.insert(edit @entries, 0, Probe.new(hash, @entries), entry) {
     return false
   }
 
@@ -74,21 +75,28 @@ pub fn Table.append(edit self, record: Record, hash: u64, slot: Slot?) -> Bool {
   true
 }
 
-// Notes that a record is no longer needed, if that wasn't known. Its entry and its log stay as they
-// are.
-pub fn Table.retire(edit self, position: u32, is_deletion: Bool) {
+// Notes that a record is no longer needed, if that wasn't known. Its log stays as it is.
+pub fn Table.retire(edit self, slot: Slot, is_deletion: Bool) {
   claim identical(@log, (old self).log)
 
-  if not @retired.add(position) { return }
+  entry = @entries.entry(slot)
+  if entry.is_retired { return }
+  @entries.set_entry(slot, Entry { ..entry, is_retired: true })
   if is_deletion { @deletion_count -= 1 } else { @chunk_count -= 1 }
 }
 
-pub fn Table.needs(self, position: Int) -> Bool { not @retired.has(position) }
+pub fn Table.needed_positions(self) -> BitSet { @entries.needed_positions(0, @log.capacity) }
+
+// `needed` has all of the needed positions but those of some deletions, which are retired.
+pub fn Table.retire_deletions(edit self, needed: BitSet) {
+  @entries.retire_all_but(0, needed)
+  @deletion_count = needed.count() - @chunk_count
+}
 
 pub fn Table.needed_count(self) -> Int { @chunk_count + @deletion_count }
 
-// The memory that it takes apart from its log, with room for every record to be retired.
-pub fn Table.byte_count(self) -> Int { @entries.byte_count() + @log.capacity.ceil_div(8) }
+// The memory that it takes apart from its log.
+pub fn Table.byte_count(self) -> Int { @entries.byte_count() }
 
 pub spec fn Table.holds(self, position: u32, id: ChunkId, location: Location?) -> Bool {
   @log.record_at(position) == Record { id, location }

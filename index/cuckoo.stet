@@ -1,91 +1,73 @@
-// A partial-key cuckoo table. An entry is a 16-bit tag and a 32-bit log position, and lives in one
-// of two buckets. Either bucket can be worked out from the other and the tag, so an entry can move
-// without its key. This module knows nothing of keys or logs.
+// Partial-key cuckoo tables. A chunk has a 16-bit tag and a log position in one of two buckets.
+// Either bucket can be worked out from the other and the tag, so an entry can move without its key.
+// This module knows nothing of keys or logs.
 
-import ./bucket { Bucket, Lane, Tag, lane_count }
-import ./chunk_log { Capacity }
-
-// Insertions into four-lane buckets start to fail at a load of about 97%.
-const load_percent = 95
-
-// A small table varies more, and would often fail below that load without these.
-const spare_buckets = 4
+import ./bucket { Tag, lane_count }
+import ./rows { Entry, Rows, Slot, window }
 
 // How many full buckets an insertion searches from before it gives up.
 const search_limit = 512
 
-// Positions are kept apart from tags, so that a lookup that matches no tag doesn't load them.
-pub type Cuckoo { buckets: List<Bucket>, positions: List<[u32; lane_count]> }
+// The tag that a hash is stored under, and the rows of its two buckets in any table.
+pub type Probe { tag: Tag, home: Int, other: Int }
 
-// Where an entry is. It's good until the next insertion.
-pub type Slot { bucket: Int, lane: Lane }
-
-pub fn Cuckoo.new(capacity: Capacity) -> Cuckoo {
-  count = (capacity * 100).ceil_div(load_percent * lane_count) + spare_buckets
-  Cuckoo {
-    buckets: List.filled(count, Bucket.empty()),
-    positions: List.filled(count, [u32(0); lane_count]),
-  }
+// The tag comes from the hash's low bits, and the home bucket from its high ones.
+pub inline fn Probe.new(hash: u64, rows: Rows) -> Probe {
+  tag = max(u16.wrap(hash), 1)
+  home = home_bucket(hash, rows.count)
+  Probe { tag, home, other: alternate_bucket(home, tag, rows.count) }
 }
 
-pub fn Cuckoo.byte_count(self) -> Int { @buckets.size * lane_count * (2 + 4) }
+// Starts loading the two rows that `find` and `insert` will search.
+pub inline fn prefetch(rows: Rows, probe: Probe) { rows.prefetch(probe.home, probe.other) }
 
-// Starts loading the two buckets that `find` will search.
-pub inline fn Cuckoo.prefetch(self, hash: u64) {
-  home = home_bucket(hash, @buckets.size)
-  @buckets.prefetch(home)
-  @buckets.prefetch(alternate_bucket(home, tag_of(hash), @buckets.size))
-}
+// Offers `confirm` each slot whose tag matches, from the last table to the first, and returns the
+// first slot that it accepts. Entries for other keys can match too.
+pub inline fn find(rows: Rows, probe: Probe, confirm: fn(Slot) -> Bool) -> Slot? {
+  var first = (lane_count * rows.table_count - 1) / window * window
+  while first >= 0 {
+    var home_lanes = rows.lanes_with(probe.tag, probe.home, first)
+    var other_lanes = rows.lanes_with(probe.tag, probe.other, first)
+    while (home_lanes | other_lanes) != 0 {
+      // A branch on which bucket has the entry would go wrong half of the time.
+      is_home = home_lanes >= other_lanes
+      lane = (home_lanes | other_lanes).bit_width() - 1
+      slot = Slot { row: if is_home { probe.home } else { probe.other }, lane: first + lane }
+      if confirm(slot) { return slot }
+      if slot.row == probe.home { home_lanes ^= u64(1) << lane }
+      if slot.row == probe.other { other_lanes ^= u64(1) << lane }
+    }
 
-// Offers `confirm` the position of each entry whose tag matches, and returns the first slot that it
-// accepts. Entries for other keys can match too.
-pub inline fn Cuckoo.find(self, hash: u64, confirm: fn(u32) -> Bool) -> Slot? {
-  tag = tag_of(hash)
-  home = home_bucket(hash, @buckets.size)
-  other = alternate_bucket(home, tag, @buckets.size)
-  var home_lanes = @buckets[home].lanes_with(tag)
-  var other_lanes = @buckets[other].lanes_with(tag)
-  if home_lanes.is_empty() & other_lanes.is_empty() { return none }
-
-  while home_lanes.pop() is some(lane) {
-    if confirm(@positions[home][lane]) { return Slot { bucket: home, lane } }
-  }
-
-  if other == home { return none }
-  while other_lanes.pop() is some(lane) {
-    if confirm(@positions[other][lane]) { return Slot { bucket: other, lane } }
+    first -= window
   }
 
   none
 }
 
-pub fn Cuckoo.set_position(edit self, slot: Slot, position: u32) {
-  @positions[slot.bucket][slot.lane] = position
-}
+// Adds an entry to a table, and displaces others if both of its buckets are full. Returns false if
+// it finds no room.
+pub inline fn insert(edit rows: Rows, table: Int, probe: Probe, entry: Entry) -> Bool {
+  claim if not result { identical(rows, old rows) }
 
-// Adds an entry, and displaces others if both of its buckets are full. Returns false if it finds no
-// room.
-pub fn Cuckoo.insert(edit self, hash: u64, position: u32) -> Bool {
-  claim if not result { identical(self, old self) }
-
-  tag = tag_of(hash)
-  home = home_bucket(hash, @buckets.size)
-  other = alternate_bucket(home, tag, @buckets.size)
-  emptier = if @buckets[other].is_emptier_than(@buckets[home]) { other } else { home }
-  slot = if @buckets[emptier].is_full() {
-    @make_room(home, other) else return false
+  home = rows.bucket(probe.home, table)
+  other = rows.bucket(probe.other, table)
+  row = if other.is_emptier_than(home) { probe.other } else { probe.home }
+  emptier = if other.is_emptier_than(home) { other } else { home }
+  slot = if emptier.is_full() {
+    make_room(edit rows, table, probe.home, probe.other) else return false
   } else {
-    Slot { bucket: emptier, lane: @buckets[emptier].free_lane() }
+    Slot { row, lane: lane_count * table + emptier.free_lane() }
   }
 
-  @store(slot, tag, position)
+  rows.set_tag(slot, probe.tag)
+  rows.set_entry(slot, entry)
   true
 }
 
 // Frees a slot in one of two full buckets. It searches breadth first for a chain of moves that ends
 // at a free lane, and moves nothing until it has one, so there's never an entry without a place.
-fn Cuckoo.make_room(edit self, home: Int, other: Int) -> Slot? {
-  claim if result is none { identical(self, old self) }
+fn make_room(edit rows: Rows, table: Int, home: Int, other: Int) -> Slot? {
+  claim if result is none { identical(rows, old rows) }
 
   // The search's tree. Nodes 0 and 1 are its roots, and the entry in lane l of node n would move to
   // node 2 + 4n + l.
@@ -94,11 +76,14 @@ fn Cuckoo.make_room(edit self, home: Int, other: Int) -> Slot? {
   tree[1] = u32(other)
   for node in 0..search_limit {
     from = Int(tree[node])
+    tags = rows.bucket(from, table)
     for lane in 0..lane_count {
-      to = alternate_bucket(from, @buckets[from].tag(lane), @buckets.size)
+      to = alternate_bucket(from, tags.tag(lane), rows.count)
       child = 2 + lane_count * node + lane
-      if not @buckets[to].is_full() {
-        return @move_chain(tree, child, Slot { bucket: to, lane: @buckets[to].free_lane() })
+      bucket = rows.bucket(to, table)
+      if not bucket.is_full() {
+        free = Slot { row: to, lane: lane_count * table + bucket.free_lane() }
+        return move_chain(edit rows, table, tree, child, free)
       }
 
       if child < search_limit { tree[child] = u32(to) }
@@ -110,25 +95,18 @@ fn Cuckoo.make_room(edit self, home: Int, other: Int) -> Slot? {
 
 // Makes the moves that lead from a root to `leaf`, last first, and returns the root's vacated slot.
 // The chain is a shortest one, so it passes through no bucket twice.
-fn Cuckoo.move_chain(edit self, tree: [u32], leaf: Int, free: Slot) -> Slot {
+fn move_chain(edit rows: Rows, table: Int, tree: [u32], leaf: Int, free: Slot) -> Slot {
   var node = leaf, to = free
   while node >= 2 {
     parent = (node - 2) / lane_count
-    from = Slot { bucket: Int(tree[parent]), lane: (node - 2) % lane_count }
-    @store(to, @buckets[from.bucket].tag(from.lane), @positions[from.bucket][from.lane])
+    from = Slot { row: Int(tree[parent]), lane: lane_count * table + (node - 2) % lane_count }
+    rows.set_tag(to, rows.tag(from))
+    rows.set_entry(to, rows.entry(from))
     (node, to) = (parent, from)
   }
 
   to
 }
-
-inline fn Cuckoo.store(edit self, slot: Slot, tag: u16, position: u32) {
-  @buckets[slot.bucket].set_tag(slot.lane, tag)
-  @set_position(slot, position)
-}
-
-// The tag comes from the hash's low bits, and the home bucket from its high ones.
-inline fn tag_of(hash: u64) -> Tag { max(u16.wrap(hash), 1) }
 
 inline fn home_bucket(hash: u64, bucket_count: Int) -> Int { Int(hash.mul_high(u64(bucket_count))) }
 

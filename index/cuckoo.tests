@@ -1,26 +1,46 @@
 import random
+import ./chunk_log { Capacity }
 
-fn Cuckoo.has(self, hash: u64, position: Int) -> Bool {
-  @find(hash, candidate => candidate == position) is not none
+fn add(edit rows: Rows, table: Int, hash: u64, position: Int) -> Bool {
+  insert(edit rows, table, Probe.new(hash, rows), Entry {
+    position: u32(position),
+    is_retired: position % 3 == 0,
+  })
 }
 
-fn Cuckoo.entry_count(self) -> Int {
-  @buckets.sum(bucket => [0, 1, 2, 3].count(lane => bucket.tag(lane) != 0))
+fn offered(rows: Rows, hash: u64) -> List<Slot> {
+  var slots = List<Slot>()
+  expect find(rows, Probe.new(hash, rows), slot => {
+    slots.push(slot)
+    false
+  }) is none
+
+  slots
+}
+
+fn has(rows: Rows, hash: u64, position: Int) -> Bool {
+  entry = Entry { position: u32(position), is_retired: position % 3 == 0 }
+  find(rows, Probe.new(hash, rows), slot => rows.entry(slot) == entry) is not none
+}
+
+fn entry_count(rows: Rows) -> Int {
+  var count = 0
+  for row in 0..rows.count {
+    for lane in 0..lane_count { count += Int(rows.bucket(row, 0).tag(lane) != 0) }
+  }
+
+  count
 }
 
 // Inserts the hashes, each at its own position, and checks the whole table after every one.
 fn expect_nothing_lost(capacity: Capacity, hashes: [u64]) {
-  var cuckoo = Cuckoo.new(capacity), accepted = List<Int>()
+  var rows = Rows.new(capacity), accepted = List<Int>()
   for position, hash in hashes {
-    before = cuckoo
-    if cuckoo.insert(hash, u32(position)) {
-      accepted.push(position)
-    } else {
-      expect cuckoo == before
-    }
+    before = rows
+    if add(edit rows, 0, hash, position) { accepted.push(position) } else { expect rows == before }
 
-    expect cuckoo.entry_count() == accepted.size
-    expect accepted.all(each => cuckoo.has(hashes[each], each))
+    expect entry_count(rows) == accepted.size
+    expect accepted.all(each => has(rows, hashes[each], each))
   }
 }
 
@@ -39,49 +59,33 @@ test "nor does one whose entries share a few tags" (capacity: SmallCapacity, see
 
 test "the ninth entry with one hash is refused, and the eight are each offered once" {
   hash: u64 = 0x1234_5678_9abc_def0
-  var cuckoo = Cuckoo.new(1000), offered = List<u32>()
-  for position in 0..8 { expect cuckoo.insert(hash, u32(position)) }
-  expect not cuckoo.insert(hash, 8)
-
-  expect cuckoo.find(hash, position => {
-    offered.push(position)
-    false
-  }) is none
-
-  expect offered.sorted() == [0, 1, 2, 3, 4, 5, 6, 7]
+  var rows = Rows.new(1000)
+  for position in 0..8 { expect add(edit rows, 0, hash, position) }
+  expect not add(edit rows, 0, hash, 8)
+  expect offered(rows, hash).map(slot => rows.entry(slot).position).sorted()
+    == [0, 1, 2, 3, 4, 5, 6, 7]
 }
 
 test "an entry whose two buckets are the same is offered once" {
-  var cuckoo = Cuckoo.new(1), offers = 0
-  count = cuckoo.buckets.size
+  var rows = Rows.new(1)
   hash = u64(
-    List.filled_by(99, n => u16(n + 1)).first_where(tag => alternate_bucket(0, tag, count) == 0)
+    List
+        .filled_by(99, n => u16(n + 1))
+        .first_where(tag => alternate_bucket(0, tag, rows.count) == 0)
       else panic("some tag stays put")
   )
-  expect cuckoo.insert(hash, 7)
-  expect cuckoo.find(hash, _ => {
-    offers += 1
-    false
-  }) is none
-
-  expect offers == 1
+  expect add(edit rows, 0, hash, 7)
+  expect offered(rows, hash).size == 1
 }
 
 test "an empty table matches nothing, even a hash whose tag bits are 0" {
-  expect Cuckoo.new(10).find(each(u64(0), u64.max_value()), _ => true) is none
-}
-
-test "a slot can be pointed at any position" {
-  var cuckoo = Cuckoo.new(10)
-  expect cuckoo.insert(42, 0)
-  cuckoo.set_position(cuckoo.find(42, _ => true) else panic("it was inserted"), u32.max_value())
-  expect cuckoo.has(42, u32.max_value()) and not cuckoo.has(42, 0)
+  expect offered(Rows.new(10), each(u64(0), u64.max_value())).is_empty()
 }
 
 test "a table takes as many random entries as it was made for" {
   capacity = each(1, 10, 100, 1000, 50_000)
-  var rng = random.new(capacity), cuckoo = Cuckoo.new(capacity)
+  var rng = random.new(capacity), rows = Rows.new(capacity)
   hashes = List.filled_by(capacity, _ => rng.next())
-  for position, hash in hashes { expect cuckoo.insert(hash, u32(position)) }
-  for position, hash in hashes { expect cuckoo.has(hash, position) }
+  for position, hash in hashes { expect add(edit rows, 0, hash, position) }
+  for position, hash in hashes { expect has(rows, hash, position) }
 }

@@ -54,15 +54,15 @@ fn retire_needless_deletions(
   edit meter: ReadMeter,
 ) {
   table.may_have_needless_deletions = false
-  var needless = List<u32>()
+  var needed = table.needed_positions()
   table.log.each_deletion(position => {
-    if not table.needs(position) { return }
+    if not needed.has(position) { return }
     id = table.log.read(position, edit meter).id
     hash = hasher.hash(id)
-    if older.all(other => other.find(id, hash, edit meter) is none) { needless.push(position) }
+    if older.all(other => other.find(id, hash, edit meter) is none) { needed.remove(position) }
   })
 
-  for position in needless { table.retire(position, is_deletion: true) }
+  table.retire_deletions(needed)
 }
 
 // Copies the needed records to new tables. The last is only as large as it has to be, and each old
@@ -75,8 +75,9 @@ fn rebuild(
 ) -> List<Table> {
   var merged = List<Table>(), remaining = sparse.sum(table => table.needed_count())
   for table in take sparse {
+    needed = table.needed_positions()
     table.log.each_position(position => {
-      if not table.needs(position) { return }
+      if not needed.has(position) { return }
       record = table.log.read(position, edit meter)
       hash = hasher.hash(record.id)
       if merged.is_empty() or not merged[merged.size - 1].append(record, hash, none) {
