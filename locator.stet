@@ -5,10 +5,12 @@
 
 pub module
 
+import cpu/simd512
+import ./index/bank { Bank, Hit }
 import ./index/chunk_log { ChunkLog, ReadMeter, Record }
-import ./index/chunk_table { Hit, Table }
+import ./index/cuckoo { Probe }
 import ./index/id_hash { IdHasher }
-import ./index/merge { merge_sparse }
+import ./index/merge { Shrunk, merge_sparse }
 import ./index/rows { Slot }
 
 // A chunk's 32-byte identifier, such as its SHA-256 or BLAKE3 digest.
@@ -20,13 +22,8 @@ pub type Location = chunk_log.Location
 // How many records a table takes before it's sealed, from 1 to 2^32.
 pub type TableCapacity = chunk_log.Capacity
 
-// The tables go from oldest to newest. The last is open, and the rest are sealed.
-pub type Locator {
-  hasher: IdHasher,
-  table_capacity: TableCapacity,
-  tables: List<Table>,
-  meter: ReadMeter,
-} where tables.size > 0
+// The full-sized tables are in `main`. The last of them is open, and every other table is sealed.
+pub type Locator { hasher: IdHasher, main: Bank, shrunk: Shrunk, meter: ReadMeter }
 
 pub data Stats {
   chunks: Int,       // How many chunks `get` would find.
@@ -36,30 +33,33 @@ pub data Stats {
   log_reads: Int,    // How many records have been read so far, for any reason.
 }
 
-// A chunk's newest record, and the table that has it.
-data Newest { table_index: Int, hit: Hit }
+// A chunk's newest record, and which of the shrunk tables has it, if one does.
+data Newest { hit: Hit, shrunk_index: Int? }
 
 // A lookup may search every table, so choose a capacity that gives you tens of them at most. Each
 // takes its memory when it's opened. Use a random seed if other people supply the chunks.
 pub fn Locator.new(table_capacity: TableCapacity, seed: u64) -> Locator {
   Locator {
     hasher: IdHasher.new(seed),
-    table_capacity,
-    tables: [Table.new(table_capacity)],
+    main: Bank.new(table_capacity),
+    shrunk: Shrunk {},
     meter: ReadMeter.new(),
   }
 }
 
 // Returns where a chunk is, or none if it was never stored or has been removed. It edits only the
 // count of log reads.
-pub fn Locator.get(edit self, id: ChunkId) -> Location? {
+pub simd fn Locator.get(edit self, id: ChunkId) -> Location? {
   claim if result is not none {
-    any table in @tables { table.log.has(Record { id, location: result }) }
+    @main.has(Record { id, location: result })
+      or any bank in @shrunk.banks { bank.has(Record { id, location: result }) }
   }
 
-  claim identical(@tables, old @tables)
+  claim identical(@main, old @main) and identical(@shrunk, old @shrunk)
 
-  newest = try find_newest(@tables, id, @hasher.hash(id), edit @meter)
+  simd512.enable()
+  hash = @hasher.hash(id)
+  newest = try @find_newest(id, hash, @main.probe(hash))
   newest.hit.location
 }
 
@@ -67,29 +67,33 @@ pub fn Locator.get(edit self, id: ChunkId) -> Location? {
 // call it about eight chunks ahead. It's only a hint, and doesn't read the log.
 pub fn Locator.prefetch(self, id: ChunkId) {
   hash = @hasher.hash(id)
-  for table in @tables { table.prefetch(hash) }
+  @main.probe(hash)
+  for bank in @shrunk.banks { bank.probe(hash) }
 }
 
 // Records where a chunk is, and returns where it was before.
-pub fn Locator.put(edit self, id: ChunkId, location: Location) -> ignorable Location? {
+pub simd fn Locator.put(edit self, id: ChunkId, location: Location) -> ignorable Location? {
+  simd512.enable()
   hash = @hasher.hash(id)
-  previous = find_newest(@tables, id, hash, edit @meter)
-  @write(Record { id, location }, hash, previous)
+  probe = @main.probe(hash)
+  previous = @find_newest(id, hash, probe)
+  @write(Record { id, location }, probe, previous)
   previous?.hit.location
 }
 
 // Records that a chunk is gone, and returns where it was. If it isn't there, nothing is written.
-pub fn Locator.remove(edit self, id: ChunkId) -> ignorable Location? {
+pub simd fn Locator.remove(edit self, id: ChunkId) -> ignorable Location? {
+  simd512.enable()
   hash = @hasher.hash(id)
-  previous = try find_newest(@tables, id, hash, edit @meter)
+  probe = @main.probe(hash)
+  previous = try @find_newest(id, hash, probe)
   location = try previous.hit.location
-  @write(Record { id, location: none }, hash, previous)
+  @write(Record { id, location: none }, probe, previous)
 
   // A deletion is only needed to hide a record in an older table. That's cheap to look for now,
-  // while the buckets are in the cache, and saves a merge from checking.
-  open = @tables.size - 1
-  if previous.table_index == open and find_newest(@tables[..open], id, hash, edit @meter) is none {
-    @tables[open].retire(previous.hit.slot, is_deletion: true)
+  // while the rows are in the cache, and saves a merge from checking.
+  if @is_in_open_table(previous) and not @is_in_sealed_table(id, hash) {
+    @main.retire(previous.hit.slot, is_deletion: true)
   }
 
   location
@@ -98,52 +102,68 @@ pub fn Locator.remove(edit self, id: ChunkId) -> ignorable Location? {
 // Merges the sealed tables that need at most half of a table's capacity, and frees their memory and
 // their logs. It changes no answer of `get`.
 pub fn Locator.merge_sparse_tables(edit self) {
-  var open = @tables.remove(@tables.size - 1)
-  @tables =
-    merge_sparse(replace(edit @tables, []), edit open, @table_capacity, @hasher, edit @meter)
-  @tables.push(open)
+  merge_sparse(edit @main, edit @shrunk, @hasher, edit @meter)
 }
 
 pub fn Locator.stats(self) -> Stats {
   Stats {
-    chunks: @tables.sum(table => table.chunk_count),
-    tables: @tables.size,
-    index_bytes: @tables.sum(table => table.byte_count()),
-    log_records: @tables.sum(table => table.log.size()),
+    chunks: @total(bank => bank.tables.sum(table => table.chunk_count)),
+    tables: @total(bank => bank.tables.size),
+    index_bytes: @total(bank => bank.byte_count()),
+    log_records: @total(bank => bank.tables.sum(table => table.log.size())),
     log_reads: @meter.count,
   }
 }
 
+fn Locator.total(self, amount: fn(Bank) -> Int) -> Int { amount(@main) + @shrunk.banks.sum(amount) }
+
 // Appends a record to the open table. If that's full, it's sealed and a new one takes the record.
-fn Locator.write(edit self, record: Record, hash: u64, previous: Newest?) {
+inline fn Locator.write(edit self, record: Record, probe: Probe, previous: Newest?) {
   claim ChunkLog.read never called
 
   // The record goes in the newest log, and every earlier one stays where it was.
-  tested claim @tables[@tables.size - 1].log.has(record)
-  tested claim every i, table in old @tables { @tables[i].log.keeps_all_of(table.log) }
+  tested claim @main.tables[@main.last_table()].log.has(record)
+  tested claim every i, table in old @main.tables { @main.tables[i].log.keeps_all_of(table.log) }
 
-  open = @tables.size - 1
-  var slot: Slot? = none
-  if previous is some(Newest { table_index, hit }) {
-    @tables[table_index].retire(hit.slot, hit.location is none)
-    if table_index == open { slot = hit.slot }
+  var existing: Slot? = none
+  if previous is some(newest) {
+    if newest.shrunk_index is some(index) {
+      @shrunk.banks[index].retire(newest.hit.slot, newest.hit.location is none)
+    } else {
+      @main.retire(newest.hit.slot, newest.hit.location is none)
+    }
+
+    if @is_in_open_table(newest) { existing = newest.hit.slot }
   }
 
-  if @tables[open].append(record, hash, slot) { return }
-  @tables.push(Table.starting_with(@table_capacity, record, hash))
+  if not @main.append(record, probe, existing) { @main.start_table(record, probe) }
 }
 
-// Searches from the newest table back, and stops at the first record, even if it's a deletion.
-fn find_newest(tables: [Table], id: ChunkId, hash: u64, edit meter: ReadMeter) -> Newest? {
-  claim if result is some(newest) {
-    0 <= newest.table_index < tables.size
-      and tables[newest.table_index].holds(newest.hit.position, id, newest.hit.location)
-  }
-
-  for table in reverse tables { table.prefetch(hash) }
-  for table_index, table in reverse tables {
-    if table.find(id, hash, edit meter) is some(hit) { return Newest { table_index, hit } }
+// Every record but a chunk's newest is retired, so the banks can be searched in any order. A
+// retired deletion in the open table is found too, so that the chunk's next record reuses its slot.
+inline fn Locator.find_newest(edit self, id: ChunkId, hash: u64, probe: Probe) -> Newest? {
+  open = @main.last_table()
+  found = @main.find(id, probe, edit @meter, (table, is_retired) => not is_retired or table == open)
+  if found is some(hit) { return Newest { hit, shrunk_index: none } }
+  for index, bank in @shrunk.banks {
+    if bank.find(id, bank.probe(hash), edit @meter, (_, is_retired) => not is_retired)
+        is some(hit) {
+      return Newest { hit, shrunk_index: index }
+    }
   }
 
   none
+}
+
+inline fn Locator.is_in_open_table(self, newest: Newest) -> Bool {
+  newest.shrunk_index is none and newest.hit.table() == @main.last_table()
+}
+
+// Whether a sealed table has any record of a chunk, even one that's retired.
+fn Locator.is_in_sealed_table(edit self, id: ChunkId, hash: u64) -> Bool {
+  open = @main.last_table()
+  @main.find(id, @main.probe(hash), edit @meter, (table, _) => table < open) is not none
+    or @shrunk.banks.any(
+      bank => bank.find(id, bank.probe(hash), edit @meter, (_, _) => true) is not none
+    )
 }

@@ -24,15 +24,15 @@ test "removing a chunk that isn't there writes nothing" {
   var index = Locator.new(100, seed)
   index.put(id(1), place(1))
   index.remove(id(1))
-  before = index.tables
+  before = index.main
   expect index.remove(id(1)) is none and index.remove(id(2)) is none
-  expect index.tables == before
+  expect index.main == before
 }
 
 test "a full table is sealed, and a new one begins" {
   var index = Locator.new(100, seed)
   for n in 0..250 { index.put(id(n), place(n)) }
-  expect index.tables.map(table => table.log.size()) == [100, 100, 50]
+  expect index.main.tables.map(table => table.log.size()) == [100, 100, 50]
   for n in 0..250 { expect index.get(id(n)) == place(n) }
 }
 
@@ -41,7 +41,7 @@ test "a failed insertion seals the table early, and loses nothing" {
   for n in 0..500 { index.put(id(n), place(n)) }
   for n in 0..9 { index.put(twin(n), place(1000 + n)) }
 
-  expect index.tables.map(table => table.log.size()) == [508, 1]
+  expect index.main.tables.map(table => table.log.size()) == [508, 1]
   for n in 0..500 { expect index.get(id(n)) == place(n) }
   for n in 0..9 { expect index.get(twin(n)) == place(1000 + n) }
   expect index.get(twin(9)) is none
@@ -100,13 +100,21 @@ fn expect_same_as_map(capacity: TableCapacity, steps: [Step]) {
   }
 }
 
+// Each table's bank, and its place in that.
+fn tables_by_age(index: Locator) -> List<(Bank, Int)> {
+  var tables = List.filled_by(index.main.tables.size, at => (index.main, at))
+  for bank in reverse index.shrunk.banks { tables.insert(index.shrunk.older_count, (bank, 0)) }
+  tables
+}
+
 // The plain version: replaying the logs from the oldest record on gives the same chunks. Each
 // location that survives that is in a needed record, and no other location is.
 fn expect_logs_agree(index: Locator, model: Map<Int, Location>) {
   var replayed = Map<ChunkId, Location>(), needed = List<Record>(), meter = ReadMeter.new()
-  for table in index.tables {
+  for (bank, at) in tables_by_age(index) {
+    table = bank.tables[at]
     needed_before = needed.size
-    positions = table.needed_positions()
+    positions = bank.needed_positions(at)
     table.log.each_position(position => {
       record = table.log.read(position, edit meter)
       if record.location is some(location) {

@@ -22,8 +22,8 @@ pub inline fn Probe.new(hash: u64, rows: Rows) -> Probe {
 pub inline fn prefetch(rows: Rows, probe: Probe) { rows.prefetch(probe.home, probe.other) }
 
 // Offers `confirm` each slot whose tag matches, from the last table to the first, and returns the
-// first slot that it accepts. Entries for other keys can match too.
-pub inline fn find(rows: Rows, probe: Probe, confirm: fn(Slot) -> Bool) -> Slot? {
+// first answer that it gives. Entries for other keys can match too.
+pub inline fn find<T: Plain>(rows: Rows, probe: Probe, confirm: fn(Slot) -> T?) -> T? {
   var first = (lane_count * rows.table_count - 1) / window * window
   while first >= 0 {
     var home_lanes = rows.lanes_with(probe.tag, probe.home, first)
@@ -33,7 +33,7 @@ pub inline fn find(rows: Rows, probe: Probe, confirm: fn(Slot) -> Bool) -> Slot?
       is_home = home_lanes >= other_lanes
       lane = (home_lanes | other_lanes).bit_width() - 1
       slot = Slot { row: if is_home { probe.home } else { probe.other }, lane: first + lane }
-      if confirm(slot) { return slot }
+      if confirm(slot) is some(found) { return found }
       if slot.row == probe.home { home_lanes ^= u64(1) << lane }
       if slot.row == probe.other { other_lanes ^= u64(1) << lane }
     }

@@ -10,9 +10,10 @@ fn add(edit rows: Rows, table: Int, hash: u64, position: Int) -> Bool {
 
 fn offered(rows: Rows, hash: u64) -> List<Slot> {
   var slots = List<Slot>()
+  refused: Slot? = none
   expect find(rows, Probe.new(hash, rows), slot => {
     slots.push(slot)
-    false
+    refused
   }) is none
 
   slots
@@ -20,7 +21,11 @@ fn offered(rows: Rows, hash: u64) -> List<Slot> {
 
 fn has(rows: Rows, hash: u64, position: Int) -> Bool {
   entry = Entry { position: u32(position), is_retired: position % 3 == 0 }
-  find(rows, Probe.new(hash, rows), slot => rows.entry(slot) == entry) is not none
+  find(rows, Probe.new(hash, rows), slot => if rows.entry(slot) == entry {
+    some(slot)
+  } else {
+    none
+  }) is not none
 }
 
 fn entry_count(rows: Rows) -> Int {

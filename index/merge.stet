@@ -4,84 +4,142 @@
 // Only a chunk's newest record is ever needed. So a needed record can move to a newer table without
 // hiding anything, and the tables that are merged don't have to be neighbors.
 
-import ./chunk_log { Capacity, ReadMeter }
-import ./chunk_table { Table }
+import bitset { BitSet }
+import ./bank { Bank }
+import ./chunk_log { Capacity, ChunkLog, ReadMeter }
 import ./id_hash { IdHasher }
 
-// Takes every sealed table, oldest first. Returns the dense ones, and then those that replace the
-// sparse ones. It only notes in the open table that older records have gone.
-pub fn merge_sparse(
-  take sealed: List<Table>,
-  edit open: Table,
-  capacity: Capacity,
-  hasher: IdHasher,
-  edit meter: ReadMeter,
-) -> List<Table> {
-  var dense = List<Table>(), sparse = List<Table>(), drops_records = false
-  for each in take sealed {
-    var table = take each
-    if drops_records { table.may_have_needless_deletions = true }
+// The tables that the last merge made smaller than the rest, and which so can't share their rows.
+// They're all sparse. There's at most one, unless an insertion failed.
+pub data Shrunk {
+  banks: List<Bank> = [],
 
-    // Its deletions are only worth a read if dropping them all would make it sparse.
-    if table.may_have_needless_deletions and is_sparse(table.chunk_count, capacity) {
-      retire_needless_deletions(edit table, dense, hasher, edit meter)
+  // How many of the full-sized tables are older than these.
+  older_count: Int = 0,
+}
+
+// A log that's being merged, and the positions of its records that are still needed.
+type Source { log: ChunkLog, needed: BitSet }
+
+// The new tables come after the dense ones, and before the open one, which is the last in `main`.
+pub fn merge_sparse(edit main: Bank, edit shrunk: Shrunk, hasher: IdHasher, edit meter: ReadMeter) {
+  var stays = List<Bool>(), needed = List<BitSet>(), drops_records = false
+  for table in 0..=main.last_table() {
+    if table == shrunk.older_count
+        and shrunk.banks.any(bank => bank.tables[0].has_needless_records()) {
+      drops_records = true
     }
 
-    if is_sparse(table.needed_count(), capacity) {
-      if table.needed_count() < table.log.size() { drops_records = true }
-      sparse.push(table)
+    if drops_records { main.doubt_deletions(table) }
+    if table < main.last_table()
+        and needed_if_sparse(edit main, stays, hasher, edit meter) is some(positions) {
+      if positions.count() < main.tables[table].log.size() { drops_records = true }
+      needed.push(positions)
+      stays.push(false)
     } else {
-      dense.push(table)
+      stays.push(true)
     }
   }
 
-  if drops_records { open.may_have_needless_deletions = true }
-
   // A lone table that needs all of its room would only be copied.
-  is_compact = sparse is [only] and only.needed_count() == only.log.capacity
-  dense.append(if is_compact { sparse } else { rebuild(sparse, capacity, hasher, edit meter) })
-  dense
+  is_compact = shrunk.banks is [only] and only.tables[0].needed_count() == only.capacity
+  if not needed.is_empty() or not (shrunk.banks.is_empty() or is_compact) {
+    var sources = List<Source>()
+    for at, log in take main.remove_tables(stays) {
+      sources.push(Source { log, needed: needed[at] })
+    }
+
+    var at = stays[..shrunk.older_count].count(each => not each)
+    for each in take shrunk.banks.take() {
+      var bank = take each, positions = bank.needed_positions(0)
+      if drops_records {
+        dense = List.filled(main.last_table(), true)
+        drop_needless_deletions(edit positions, bank.tables[0].log, main, dense, hasher, edit meter)
+      }
+
+      sources.insert(at, Source { log: bank.remove_tables([false]).remove(0), needed: positions })
+      at += 1
+    }
+
+    var merged = rebuild(sources, main.capacity, hasher, edit meter)
+    shrunk.banks = merged.split_off(merged.partition_point(bank => bank.capacity == main.capacity))
+    main.adopt(merged)
+  }
+
+  shrunk.older_count = main.last_table()
 }
 
 fn is_sparse(record_count: Int, capacity: Capacity) -> Bool { record_count <= capacity / 2 }
 
+// Judges the table that comes after those in `stays`, and returns its needed positions if it's
+// sparse.
+fn needed_if_sparse(
+  edit main: Bank,
+  stays: [Bool],
+  hasher: IdHasher,
+  edit meter: ReadMeter,
+) -> BitSet? {
+  at = stays.size
+  table = main.tables[at]
+
+  // Its deletions are only worth a read if dropping enough of them would make it sparse.
+  is_in_doubt = table.may_have_needless_deletions
+  if not is_sparse(
+    if is_in_doubt { table.chunk_count } else { table.needed_count() },
+    main.capacity,
+  ) {
+    return none
+  }
+
+  var needed = main.needed_positions(at)
+  if is_in_doubt {
+    drop_needless_deletions(edit needed, table.log, main, stays, hasher, edit meter)
+  }
+
+  if is_sparse(needed.count(), main.capacity) { return needed }
+  main.settle_deletions(at, needed)
+  none
+}
+
 // A deletion is needed while an older table that stays has any record of its chunk. Without it, a
-// lookup would reach that record, and the chunk could come back.
-fn retire_needless_deletions(
-  edit table: Table,
-  older: [Table],
+// lookup would reach that record, and the chunk could come back. `stays` covers the older tables.
+fn drop_needless_deletions(
+  edit needed: BitSet,
+  log: ChunkLog,
+  main: Bank,
+  stays: [Bool],
   hasher: IdHasher,
   edit meter: ReadMeter,
 ) {
-  table.may_have_needless_deletions = false
-  var needed = table.needed_positions()
-  table.log.each_deletion(position => {
-    if not needed.has(position) { return }
-    id = table.log.read(position, edit meter).id
-    hash = hasher.hash(id)
-    if older.all(other => other.find(id, hash, edit meter) is none) { needed.remove(position) }
-  })
+  has_older = stays.has(true)
+  log.each_deletion(position => {
+    if has_older and needed.has(position) {
+      id = log.read(position, edit meter).id
+      probe = main.probe(hasher.hash(id))
+      hidden = main.find(id, probe, edit meter, (table, _) => stays.get(table) == true)
+      if hidden is not none { return }
+    }
 
-  table.retire_deletions(needed)
+    needed.remove(position)
+  })
 }
 
-// Copies the needed records to new tables. The last is only as large as it has to be, and each old
-// table is freed as soon as it has been read.
+// Copies the needed records to new tables, each in a bank of its own. One that will be sparse is
+// only as large as it has to be, and each old log is freed as soon as it has been read.
 fn rebuild(
-  take sparse: List<Table>,
+  take sources: List<Source>,
   capacity: Capacity,
   hasher: IdHasher,
   edit meter: ReadMeter,
-) -> List<Table> {
-  var merged = List<Table>(), remaining = sparse.sum(table => table.needed_count())
-  for table in take sparse {
-    needed = table.needed_positions()
-    table.log.each_position(position => {
-      if not needed.has(position) { return }
-      record = table.log.read(position, edit meter)
+) -> List<Bank> {
+  var merged = List<Bank>(), remaining = sources.sum(source => source.needed.count())
+  for source in take sources {
+    source.log.each_position(position => {
+      if not source.needed.has(position) { return }
+      record = source.log.read(position, edit meter)
       hash = hasher.hash(record.id)
-      if merged.is_empty() or not merged[merged.size - 1].append(record, hash, none) {
-        merged.push(Table.starting_with(min(remaining, capacity), record, hash))
+      while not (edit merged.last() is some(bank) and bank.append(record, bank.probe(hash), none)) {
+        merged.push(Bank.new(if is_sparse(remaining, capacity) { remaining } else { capacity }))
       }
 
       remaining -= 1

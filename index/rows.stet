@@ -21,6 +21,7 @@ pub const window = 64
 // A window's tags, or an entry's 8 bytes, can be loaded from anywhere in the last row.
 const padding = 2 * window
 
+const tag_bytes = 2 * lane_count
 const cache_line = 64
 
 pub type Rows {
@@ -134,8 +135,79 @@ pub fn Rows.retire_all_but(edit self, table: Int, needed: BitSet) {
   }
 }
 
+// Makes room for `added` empty tables, the first of which becomes table `at`.
+pub fn Rows.insert_tables(edit self, at: Int, added: Size) {
+  if added == 0 { return }
+  (tags, entries) = (tag_bytes, lane_count * @entry_size)
+  (old_count, old_size) = (@table_count, @row_size)
+  @set_table_count(old_count + added)
+  @bytes.reserve_exact(@count * (@row_size - old_size))
+  @bytes.grow_to(@count * @row_size + padding, 0)
+
+  // A row is cut where the new tags go and where the new entries go. Everything moves up, so the
+  // last part goes first.
+  first_cut = tags * at
+  second_cut = tags * old_count + entries * at
+  for row in reverse 0..@count {
+    (from, to) = (row * old_size, row * @row_size)
+    middle = to + first_cut + tags * added
+    last = to + second_cut + (tags + entries) * added
+    @bytes.copy_items(from + second_cut, last, old_size - second_cut)
+    @bytes.copy_items(from + first_cut, middle, second_cut - first_cut)
+    @bytes.copy_items(from, to, first_cut)
+    @bytes[to + first_cut..middle].fill(0)
+    @bytes[last - entries * added..last].fill(0)
+  }
+}
+
+// Drops each table that doesn't stay.
+pub fn Rows.retain_tables(edit self, stays: [Bool]) {
+  require stays.size == @table_count
+
+  // The parts of a row that stay, as their starts and sizes.
+  var parts = List<(Int, Int)>(), start = 0
+  for size in [tag_bytes, lane_count * @entry_size] {
+    for run in stays.chunks_by(each => each) {
+      if run[0] { parts.push((start, run.size * size)) }
+      start += run.size * size
+    }
+  }
+
+  old_size = @row_size
+  @set_table_count(stays.count(each => each))
+  if @row_size == old_size { return }
+  var to = 0
+  for row in 0..@count {
+    for (from, size) in parts {
+      @bytes.copy_items(row * old_size + from, to, size)
+      to += size
+    }
+  }
+
+  @bytes.truncate(to + padding)
+}
+
+// Copies the only table of `other` to table `at`.
+pub fn Rows.copy_table(edit self, other: Rows, at: Int) {
+  require other.table_count == 1, other.count == @count, other.entry_size == @entry_size
+
+  size = lane_count * @entry_size
+  for row in 0..@count {
+    (from, to) = (Slot { row, lane: 0 }, Slot { row, lane: lane_count * at })
+    @bytes.store_le64(@tag_at(to), other.bytes.load_le64(other.tag_at(from)))
+    @bytes[@entry_at(to)..][..size].copy_from(other.bytes[other.entry_at(from)..][..size])
+  }
+}
+
+pub fn Rows.free_spare_memory(edit self) { @bytes.shrink_to_fit() }
+
+fn Rows.set_table_count(edit self, table_count: Size) {
+  @table_count = table_count
+  @row_size = table_count * (tag_bytes + lane_count * @entry_size)
+}
+
 inline fn Rows.tag_at(self, slot: Slot) -> Int { slot.row * @row_size + 2 * slot.lane }
 
 inline fn Rows.entry_at(self, slot: Slot) -> Int {
-  slot.row * @row_size + 2 * lane_count * @table_count + @entry_size * slot.lane
+  slot.row * @row_size + tag_bytes * @table_count + @entry_size * slot.lane
 }

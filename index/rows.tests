@@ -36,3 +36,47 @@ test "a slot can be pointed at any position, and its neighbors stay as they were
     expect rows.tag(slot) == 0xffff and rows.entry(slot) == if n == 3 { entry } else { other }
   }
 }
+
+// Fills a table with tags and entries that tell it from any other. A mark of 0 leaves it empty.
+fn Rows.mark(edit self, table: Int, mark: u8) {
+  if mark == 0 { return }
+  for n in 0..lane_count * @count {
+    slot = Slot { row: n / lane_count, lane: lane_count * table + n % lane_count }
+    @set_tag(slot, u16(256 * n + mark))
+    @set_entry(slot, Entry { position: u32((n + mark) % 100), is_retired: mark > 127 })
+  }
+}
+
+fn expect_marks(rows: Rows, marks: [u8]) {
+  var expected = Rows { ..rows, bytes: List.filled(rows.byte_count() + padding, 0) }
+  for table, mark in marks { expected.mark(table, mark) }
+  expect rows.table_count == marks.size and rows.bytes.size == expected.bytes.size
+  expect rows.bytes[..rows.byte_count()] == expected.bytes[..rows.byte_count()]
+}
+
+type EntrySize = Int where 1 <= it <= 5
+
+test "tables keep their slots as others come and go" (
+  entry_size: EntrySize,
+  changes: List<(u8, u8, u64)>,
+) {
+  capacity = min(1 << (8 * entry_size - 1), 1 << 32)
+  var rows = Rows.with_count(3, capacity), marks: List<u8> = [0]
+  for (place, mark, kept) in changes {
+    at = place % (marks.size + 1)
+    rows.insert_tables(at, 2)
+    var added = Rows.with_count(3, capacity)
+    added.mark(0, mark)
+    rows.copy_table(added, at + 1)
+    marks = marks[..at] + [0, mark] + marks[at..]
+    expect_marks(rows, marks)
+
+    stays = List.filled_by(marks.size, n => (kept >> (3 * (n % 21))) % 8 != 7)
+    rows.retain_tables(stays)
+    for n in reverse 0..stays.size {
+      if not stays[n] { marks.remove(n) }
+    }
+
+    expect_marks(rows, marks)
+  }
+}

@@ -1,0 +1,171 @@
+// Tables of one capacity, which share their rows. A table is a log, and a cuckoo table that says
+// where each chunk's last record in that log is. Only the last table takes new records.
+
+import bitset { BitSet }
+import ./bucket { lane_count }
+import ./chunk_log { Capacity, ChunkId, ChunkLog, Location, ReadMeter, Record }
+import ./cuckoo { Probe }
+import ./rows { Entry, Rows, Slot }
+
+pub type Table {
+  pub readonly log: ChunkLog,
+
+  // How many of the records that are still needed have a location, and how many are deletions.
+  pub readonly chunk_count: Int = 0,
+  pub readonly deletion_count: Int = 0,
+
+  // Whether a merge has dropped an older record since the deletions were last checked. Until then,
+  // each one that isn't retired still hides a record.
+  pub readonly may_have_needless_deletions: Bool = false,
+}
+
+pub fn Table.needed_count(self) -> Int { @chunk_count + @deletion_count }
+
+pub fn Table.has_needless_records(self) -> Bool { @needed_count() < @log.size() }
+
+// The tables go from oldest to newest.
+pub type Bank { pub readonly capacity: Capacity, rows: Rows, pub readonly tables: List<Table> }
+
+// A chunk's last record in a table. It has no location if it's a deletion.
+pub data Hit { slot: Slot, position: u32, location: Location? }
+
+pub inline fn Hit.table(self) -> Int { table_of(@slot) }
+
+inline fn table_of(slot: Slot) -> Int { slot.lane / lane_count }
+
+// Returns a bank of one empty table.
+pub fn Bank.new(capacity: Capacity) -> Bank {
+  Bank { capacity, rows: Rows.new(capacity), tables: [Table { log: ChunkLog.new(capacity) }] }
+}
+
+pub inline fn Bank.last_table(self) -> Int { @tables.size - 1 }
+
+// Works out where a hash belongs, and starts loading those rows.
+pub inline fn Bank.probe(self, hash: u64) -> ignorable Probe {
+  probe = Probe.new(hash, @rows)
+  cuckoo.prefetch(@rows, probe)
+  probe
+}
+
+// Returns a chunk's newest record among the entries that `is_wanted`, which gets each one's table
+// and whether it's retired.
+pub inline fn Bank.find(
+  self,
+  id: ChunkId,
+  probe: Probe,
+  edit meter: ReadMeter,
+  is_wanted: fn(Int, Bool) -> Bool,
+) -> Hit? {
+  // A matching tag is never trusted: a hit is a record with the full identifier.
+  claim if result is some(hit) { @holds(hit, id) }
+
+  cuckoo.find(@rows, probe, slot => {
+    entry = @rows.entry(slot)
+    if not is_wanted(table_of(slot), entry.is_retired) { return none }
+    record = @tables[table_of(slot)].log.read(entry.position, edit meter)
+    if not is_same(record.id, id) { return none }
+    Hit { slot, position: entry.position, location: record.location }
+  })
+}
+
+// A caller has often just written the identifier a word at a time, and a vector load of it would
+// wait for every earlier instruction to finish.
+inline fn is_same(a: ChunkId, b: ChunkId) -> Bool {
+  claim result == (a == b)
+
+  a.load_le64(0) == b.load_le64(0)
+    and a.load_le64(8) == b.load_le64(8)
+    and a.load_le64(16) == b.load_le64(16)
+    and a.load_le64(24) == b.load_le64(24)
+}
+
+// Appends a record to the last table, and returns false if that table is full. If it
+// has the chunk already, `existing` is its slot, which is reused.
+pub inline fn Bank.append(edit self, record: Record, probe: Probe, existing: Slot?) -> Bool {
+  // However many entries it displaces, it doesn't read the log.
+  claim ChunkLog.read never called
+  claim if not result { identical(self, old self) }
+
+  last = @last_table()
+  edit table = @tables[last]
+  if table.log.is_full() { return false }
+  entry = Entry { position: table.log.position_for(record), is_retired: false }
+  if existing is some(slot) {
+    @rows.set_entry(slot, entry)
+  } else if not cuckoo.insert(edit @rows, last, probe, entry) {
+    return false
+  }
+
+  table.log.append(record)
+  if record.location is none { table.deletion_count += 1 } else { table.chunk_count += 1 }
+  true
+}
+
+// Seals the last table, and begins a new one with this record.
+pub fn Bank.start_table(edit self, record: Record, probe: Probe) {
+  @rows.insert_tables(@tables.size, 1)
+  @tables.push(Table { log: ChunkLog.new(@capacity) })
+  if not @append(record, probe, none) { panic("an empty table has room for a record") }
+}
+
+// Notes that a record is no longer needed, if that wasn't known. Its log stays as it is.
+pub inline fn Bank.retire(edit self, slot: Slot, is_deletion: Bool) {
+  entry = @rows.entry(slot)
+  if entry.is_retired { return }
+  @rows.set_entry(slot, Entry { ..entry, is_retired: true })
+  edit table = @tables[table_of(slot)]
+  if is_deletion { table.deletion_count -= 1 } else { table.chunk_count -= 1 }
+}
+
+pub fn Bank.needed_positions(self, table: Int) -> BitSet {
+  @rows.needed_positions(table, @capacity)
+}
+
+pub fn Bank.doubt_deletions(edit self, table: Int) {
+  @tables[table].may_have_needless_deletions = true
+}
+
+// `needed` has all of a table's needed positions but those of some deletions, which are retired.
+pub fn Bank.settle_deletions(edit self, table: Int, needed: BitSet) {
+  edit settled = @tables[table]
+  settled.may_have_needless_deletions = false
+  if needed.count() == settled.needed_count() { return }
+  settled.deletion_count = needed.count() - settled.chunk_count
+  @rows.retire_all_but(table, needed)
+}
+
+// Removes each table that doesn't stay, and returns their logs.
+pub fn Bank.remove_tables(edit self, stays: [Bool]) -> List<ChunkLog> {
+  @rows.retain_tables(stays)
+  var logs = List<ChunkLog>()
+  for at, table in take @tables.take() {
+    if stays[at] { @tables.push(table) } else { logs.push(table.log) }
+  }
+
+  logs
+}
+
+// Moves the tables of `others`, which have one each, to just before the last table.
+pub fn Bank.adopt(edit self, take others: List<Bank>) {
+  @rows.insert_tables(@last_table(), others.size)
+  for other in take others {
+    @rows.copy_table(other.rows, @last_table())
+    last = @tables.remove(@last_table())
+    @tables.append(other.tables)
+    @tables.push(last)
+  }
+
+  @rows.free_spare_memory()
+}
+
+// The memory that it takes apart from its logs.
+pub fn Bank.byte_count(self) -> Int { @rows.byte_count() }
+
+pub spec fn Bank.holds(self, hit: Hit, id: ChunkId) -> Bool {
+  0 <= hit.table() < @tables.size
+    and @tables[hit.table()].log.record_at(hit.position) == Record { id, location: hit.location }
+}
+
+pub spec fn Bank.has(self, record: Record) -> Bool {
+  any table in @tables { table.log.has(record) }
+}
