@@ -5,6 +5,7 @@
 
 pub module
 
+import hint
 import cpu/simd512
 import ./index/bank { Bank, Hit }
 import ./index/chunk_log { ChunkLog, ReadMeter, Record }
@@ -58,9 +59,12 @@ pub simd fn Locator.get(edit self, id: ChunkId) -> Location? {
   claim identical(@main, old @main) and identical(@shrunk, old @shrunk)
 
   simd512.enable()
-  hash = @hasher.hash(id)
-  newest = try @find_newest(id, hash, @main.probe(hash))
-  newest.hit.location
+  match @main.glance(id, @main.probe(@hasher.hash(id)), edit @meter) {
+    :found(_, _, location) => location
+    :absent if @shrunk.banks.is_empty() => none
+    :absent => @search(id, skips_first: false)?.hit.location
+    :unsure(has_read) => @search(id, skips_first: has_read)?.hit.location
+  }
 }
 
 // Starts loading the tags that a call about this chunk will compare. When you go through a list,
@@ -74,9 +78,8 @@ pub fn Locator.prefetch(self, id: ChunkId) {
 // Records where a chunk is, and returns where it was before.
 pub simd fn Locator.put(edit self, id: ChunkId, location: Location) -> ignorable Location? {
   simd512.enable()
-  hash = @hasher.hash(id)
-  probe = @main.probe(hash)
-  previous = @find_newest(id, hash, probe)
+  probe = @main.probe(@hasher.hash(id))
+  previous = @find_newest(id, probe)
   @write(Record { id, location }, probe, previous)
   previous?.hit.location
 }
@@ -84,15 +87,14 @@ pub simd fn Locator.put(edit self, id: ChunkId, location: Location) -> ignorable
 // Records that a chunk is gone, and returns where it was. If it isn't there, nothing is written.
 pub simd fn Locator.remove(edit self, id: ChunkId) -> ignorable Location? {
   simd512.enable()
-  hash = @hasher.hash(id)
-  probe = @main.probe(hash)
-  previous = try @find_newest(id, hash, probe)
+  probe = @main.probe(@hasher.hash(id))
+  previous = try @find_newest(id, probe)
   location = try previous.hit.location
   @write(Record { id, location: none }, probe, previous)
 
   // A deletion is only needed to hide a record in an older table. That's cheap to look for now,
   // while the rows are in the cache, and saves a merge from checking.
-  if @is_in_open_table(previous) and not @is_in_sealed_table(id, hash) {
+  if @is_in_open_table(previous) and not @is_in_sealed_table(id) {
     @main.retire(previous.hit.slot, is_deletion: true)
   }
 
@@ -119,7 +121,7 @@ fn Locator.total(self, amount: fn(Bank) -> Int) -> Int { amount(@main) + @shrunk
 
 // Appends a record to the open table. If that's full, it's sealed and a new one takes the record.
 inline fn Locator.write(edit self, record: Record, probe: Probe, previous: Newest?) {
-  claim ChunkLog.read never called
+  claim ChunkLog.read never called and ChunkLog.read_if never called
 
   // The record goes in the newest log, and every earlier one stays where it was.
   tested claim @main.tables[@main.last_table()].log.has(record)
@@ -139,11 +141,30 @@ inline fn Locator.write(edit self, record: Record, probe: Probe, previous: Newes
   if not @main.append(record, probe, existing) { @main.start_table(record, probe) }
 }
 
+inline fn Locator.find_newest(edit self, id: ChunkId, probe: Probe) -> Newest? {
+  match @main.glance(id, probe, edit @meter) {
+    :found(slot, position, location) => Newest {
+      hit: Hit { slot, position, location },
+      shrunk_index: none,
+    }
+    :absent if @shrunk.banks.is_empty() => none
+    :absent => @search(id, skips_first: false)
+    :unsure(has_read) => @search(id, skips_first: has_read)
+  }
+}
+
 // Every record but a chunk's newest is retired, so the banks can be searched in any order. A
 // retired deletion in the open table is found too, so that the chunk's next record reuses its slot.
-inline fn Locator.find_newest(edit self, id: ChunkId, hash: u64, probe: Probe) -> Newest? {
+simd fn Locator.search(edit self, id: ChunkId, skips_first: Bool) -> Newest? {
+  simd512.enable()
+  hint.no_inline()
+  hash = @hasher.hash(id)
   open = @main.last_table()
-  found = @main.find(id, probe, edit @meter, (table, is_retired) => not is_retired or table == open)
+  var skips = skips_first
+  found = @main.find(id, @main.probe(hash), edit @meter, (table, is_retired) => {
+    not replace(edit skips, false) and (not is_retired or table == open)
+  })
+
   if found is some(hit) { return Newest { hit, shrunk_index: none } }
   for index, bank in @shrunk.banks {
     if bank.find(id, bank.probe(hash), edit @meter, (_, is_retired) => not is_retired)
@@ -156,11 +177,12 @@ inline fn Locator.find_newest(edit self, id: ChunkId, hash: u64, probe: Probe) -
 }
 
 inline fn Locator.is_in_open_table(self, newest: Newest) -> Bool {
-  newest.shrunk_index is none and newest.hit.table() == @main.last_table()
+  newest.shrunk_index is none and newest.hit.slot.table() == @main.last_table()
 }
 
 // Whether a sealed table has any record of a chunk, even one that's retired.
-fn Locator.is_in_sealed_table(edit self, id: ChunkId, hash: u64) -> Bool {
+fn Locator.is_in_sealed_table(edit self, id: ChunkId) -> Bool {
+  hash = @hasher.hash(id)
   open = @main.last_table()
   @main.find(id, @main.probe(hash), edit @meter, (table, _) => table < open) is not none
     or @shrunk.banks.any(

@@ -2,7 +2,6 @@
 // where each chunk's last record in that log is. Only the last table takes new records.
 
 import bitset { BitSet }
-import ./bucket { lane_count }
 import ./chunk_log { Capacity, ChunkId, ChunkLog, Location, ReadMeter, Record }
 import ./cuckoo { Probe }
 import ./rows { Entry, Rows, Slot }
@@ -29,9 +28,8 @@ pub type Bank { pub readonly capacity: Capacity, rows: Rows, pub readonly tables
 // A chunk's last record in a table. It has no location if it's a deletion.
 pub data Hit { slot: Slot, position: u32, location: Location? }
 
-pub inline fn Hit.table(self) -> Int { table_of(@slot) }
-
-inline fn table_of(slot: Slot) -> Int { slot.lane / lane_count }
+// `unsure` says whether the first entry's record was read, and so is known to be another chunk's.
+pub type Glance = found(Slot, u32, Location) | absent | unsure(Bool)
 
 // Returns a bank of one empty table.
 pub fn Bank.new(capacity: Capacity) -> Bank {
@@ -61,29 +59,34 @@ pub inline fn Bank.find(
 
   cuckoo.find(@rows, probe, slot => {
     entry = @rows.entry(slot)
-    if not is_wanted(table_of(slot), entry.is_retired) { return none }
-    record = @tables[table_of(slot)].log.read(entry.position, edit meter)
-    if not is_same(record.id, id) { return none }
+    if not is_wanted(slot.table(), entry.is_retired) { return none }
+    record = @tables[slot.table()].log.read(entry.position, edit meter)
+    if record.id != id { return none }
     Hit { slot, position: entry.position, location: record.location }
   })
 }
 
-// A caller has often just written the identifier a word at a time, and a vector load of it would
-// wait for every earlier instruction to finish.
-inline fn is_same(a: ChunkId, b: ChunkId) -> Bool {
-  claim result == (a == b)
+// Tries just the first entry that `find` would. That settles nearly every lookup in few enough
+// instructions that the processor can wait for several lookups' memory at once.
+pub inline fn Bank.glance(self, id: ChunkId, probe: Probe, edit meter: ReadMeter) -> Glance {
+  claim if result is :found(slot, position, location) {
+    @holds(Hit { slot, position, location }, id)
+  }
 
-  a.load_le64(0) == b.load_le64(0)
-    and a.load_le64(8) == b.load_le64(8)
-    and a.load_le64(16) == b.load_le64(16)
-    and a.load_le64(24) == b.load_le64(24)
+  if not @rows.fits_one_window() { return :unsure(false) }
+  slot = cuckoo.first_candidate(@rows, probe) else return :absent
+  log = @tables[slot.table()].log
+  position = @rows.needed_position(slot)
+  if not log.has_chunk_at(position) { return :unsure(false) }
+  location = log.read_if(u32(position), id, edit meter) else return :unsure(true)
+  :found(slot, u32(position), location)
 }
 
 // Appends a record to the last table, and returns false if that table is full. If it
 // has the chunk already, `existing` is its slot, which is reused.
 pub inline fn Bank.append(edit self, record: Record, probe: Probe, existing: Slot?) -> Bool {
   // However many entries it displaces, it doesn't read the log.
-  claim ChunkLog.read never called
+  claim ChunkLog.read never called and ChunkLog.read_if never called
   claim if not result { identical(self, old self) }
 
   last = @last_table()
@@ -113,7 +116,7 @@ pub inline fn Bank.retire(edit self, slot: Slot, is_deletion: Bool) {
   entry = @rows.entry(slot)
   if entry.is_retired { return }
   @rows.set_entry(slot, Entry { ..entry, is_retired: true })
-  edit table = @tables[table_of(slot)]
+  edit table = @tables[slot.table()]
   if is_deletion { table.deletion_count -= 1 } else { table.chunk_count -= 1 }
 }
 
@@ -162,8 +165,9 @@ pub fn Bank.adopt(edit self, take others: List<Bank>) {
 pub fn Bank.byte_count(self) -> Int { @rows.byte_count() }
 
 pub spec fn Bank.holds(self, hit: Hit, id: ChunkId) -> Bool {
-  0 <= hit.table() < @tables.size
-    and @tables[hit.table()].log.record_at(hit.position) == Record { id, location: hit.location }
+  0 <= hit.slot.table() < @tables.size
+    and @tables[hit.slot.table()].log.record_at(hit.position)
+      == Record { id, location: hit.location }
 }
 
 pub spec fn Bank.has(self, record: Record) -> Bool {

@@ -52,7 +52,7 @@ test "the newest table with a chunk is found, among more tables than one compari
     expect bank.add(Record { id: id(0), location: place(n) }, none)
     expect bank.look_up(id(0), edit meter)?.location == place(n)
     for earlier in 1..=n {
-      expect bank.look_up(id(earlier), edit meter)?.table() == earlier
+      expect bank.look_up(id(earlier), edit meter)?.slot.table() == earlier
     }
   }
 }

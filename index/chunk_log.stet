@@ -71,6 +71,23 @@ pub inline fn ChunkLog.read(self, position: u32, edit meter: ReadMeter) -> Recor
   Record { id, location }
 }
 
+// Whether there's a record at this position, and it isn't a deletion.
+pub inline fn ChunkLog.has_chunk_at(self, position: u64) -> Bool { position < u64(@chunks.size) }
+
+// Reads a record that isn't a deletion, and returns its location if it has this identifier.
+pub inline fn ChunkLog.read_if(
+  self,
+  position: u32,
+  id: ChunkId,
+  edit meter: ReadMeter,
+) -> Location? {
+  require @has_chunk_at(position)
+  claim if result is not none { @record_at(position) == Record { id, location: result } }
+
+  meter.count += 1
+  @chunks.location_if(position, id)
+}
+
 // Visits the records' positions, from the oldest to the newest.
 pub inline fn ChunkLog.each_position(self, visit: fn(u32)) {
   var deletion_count = 0

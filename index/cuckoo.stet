@@ -3,13 +3,13 @@
 // This module knows nothing of keys or logs.
 
 import ./bucket { Tag, lane_count }
-import ./rows { Entry, Rows, Slot, window }
+import ./rows { Entry, Row, RowCount, Rows, Slot, window }
 
 // How many full buckets an insertion searches from before it gives up.
 const search_limit = 512
 
 // The tag that a hash is stored under, and the rows of its two buckets in any table.
-pub type Probe { tag: Tag, home: Int, other: Int }
+pub type Probe { tag: Tag, home: Row, other: Row }
 
 // The tag comes from the hash's low bits, and the home bucket from its high ones.
 pub inline fn Probe.new(hash: u64, rows: Rows) -> Probe {
@@ -19,7 +19,17 @@ pub inline fn Probe.new(hash: u64, rows: Rows) -> Probe {
 }
 
 // Starts loading the two rows that `find` and `insert` will search.
-pub inline fn prefetch(rows: Rows, probe: Probe) { rows.prefetch(probe.home, probe.other) }
+pub inline fn prefetch(rows: Rows, probe: Probe) {
+  rows.prefetch(probe.home)
+  rows.prefetch(probe.other)
+}
+
+// Returns the first slot that `find` would offer, more quickly.
+pub inline fn first_candidate(rows: Rows, probe: Probe) -> Slot? {
+  require rows.fits_one_window()
+
+  rows.last_slot_with(probe.tag, probe.home, probe.other)
+}
 
 // Offers `confirm` each slot whose tag matches, from the last table to the first, and returns the
 // first answer that it gives. Entries for other keys can match too.
@@ -29,13 +39,11 @@ pub inline fn find<T: Plain>(rows: Rows, probe: Probe, confirm: fn(Slot) -> T?) 
     var home_lanes = rows.lanes_with(probe.tag, probe.home, first)
     var other_lanes = rows.lanes_with(probe.tag, probe.other, first)
     while (home_lanes | other_lanes) != 0 {
-      // A branch on which bucket has the entry would go wrong half of the time.
-      is_home = home_lanes >= other_lanes
+      row = if home_lanes >= other_lanes { probe.home } else { probe.other }
       lane = (home_lanes | other_lanes).bit_width() - 1
-      slot = Slot { row: if is_home { probe.home } else { probe.other }, lane: first + lane }
-      if confirm(slot) is some(found) { return found }
-      if slot.row == probe.home { home_lanes ^= u64(1) << lane }
-      if slot.row == probe.other { other_lanes ^= u64(1) << lane }
+      if confirm(rows.slot(row, first + lane)) is some(found) { return found }
+      if row == probe.home { home_lanes ^= u64(1) << lane }
+      if row == probe.other { other_lanes ^= u64(1) << lane }
     }
 
     first -= window
@@ -46,7 +54,7 @@ pub inline fn find<T: Plain>(rows: Rows, probe: Probe, confirm: fn(Slot) -> T?) 
 
 // Adds an entry to a table, and displaces others if both of its buckets are full. Returns false if
 // it finds no room.
-pub inline fn insert(edit rows: Rows, table: Int, probe: Probe, entry: Entry) -> Bool {
+pub inline fn insert(edit rows: Rows, table: Size, probe: Probe, entry: Entry) -> Bool {
   claim if not result { identical(rows, old rows) }
 
   home = rows.bucket(probe.home, table)
@@ -56,7 +64,7 @@ pub inline fn insert(edit rows: Rows, table: Int, probe: Probe, entry: Entry) ->
   slot = if emptier.is_full() {
     make_room(edit rows, table, probe.home, probe.other) else return false
   } else {
-    Slot { row, lane: lane_count * table + emptier.free_lane() }
+    rows.slot(row, lane_count * table + emptier.free_lane())
   }
 
   rows.set_tag(slot, probe.tag)
@@ -66,7 +74,7 @@ pub inline fn insert(edit rows: Rows, table: Int, probe: Probe, entry: Entry) ->
 
 // Frees a slot in one of two full buckets. It searches breadth first for a chain of moves that ends
 // at a free lane, and moves nothing until it has one, so there's never an entry without a place.
-fn make_room(edit rows: Rows, table: Int, home: Int, other: Int) -> Slot? {
+fn make_room(edit rows: Rows, table: Size, home: Int, other: Int) -> Slot? {
   claim if result is none { identical(rows, old rows) }
 
   // The search's tree. Nodes 0 and 1 are its roots, and the entry in lane l of node n would move to
@@ -82,7 +90,7 @@ fn make_room(edit rows: Rows, table: Int, home: Int, other: Int) -> Slot? {
       child = 2 + lane_count * node + lane
       bucket = rows.bucket(to, table)
       if not bucket.is_full() {
-        free = Slot { row: to, lane: lane_count * table + bucket.free_lane() }
+        free = rows.slot(to, lane_count * table + bucket.free_lane())
         return move_chain(edit rows, table, tree, child, free)
       }
 
@@ -95,11 +103,11 @@ fn make_room(edit rows: Rows, table: Int, home: Int, other: Int) -> Slot? {
 
 // Makes the moves that lead from a root to `leaf`, last first, and returns the root's vacated slot.
 // The chain is a shortest one, so it passes through no bucket twice.
-fn move_chain(edit rows: Rows, table: Int, tree: [u32], leaf: Int, free: Slot) -> Slot {
+fn move_chain(edit rows: Rows, table: Size, tree: [u32], leaf: Int, free: Slot) -> Slot {
   var node = leaf, to = free
   while node >= 2 {
     parent = (node - 2) / lane_count
-    from = Slot { row: Int(tree[parent]), lane: lane_count * table + (node - 2) % lane_count }
+    from = rows.slot(tree[parent], lane_count * table + (node - 2) % lane_count)
     rows.set_tag(to, rows.tag(from))
     rows.set_entry(to, rows.entry(from))
     (node, to) = (parent, from)
@@ -108,18 +116,20 @@ fn move_chain(edit rows: Rows, table: Int, tree: [u32], leaf: Int, free: Slot) -
   to
 }
 
-inline fn home_bucket(hash: u64, bucket_count: Int) -> Int { Int(hash.mul_high(u64(bucket_count))) }
+inline fn home_bucket(hash: u64, bucket_count: RowCount) -> Row {
+  Int(hash.mul_high(u64(bucket_count)))
+}
 
 // An entry's two buckets add up to a number that its tag picks, modulo the count. Unlike the usual
 // exclusive or, that works for any count, so a table needn't be rounded up to a power of two.
-inline fn alternate_bucket(bucket: Int, tag: u16, bucket_count: Int) -> Int {
+inline fn alternate_bucket(bucket: Row, tag: u16, bucket_count: RowCount) -> Row {
   sum = home_bucket(u64(tag) *% 0x9e37_79b9_7f4a_7c15, bucket_count)
   sum - bucket + if sum < bucket { bucket_count } else { 0 }
 }
 
 // However often an entry is displaced, it's in one of the two buckets that a lookup searches.
-pub proof fn two_moves_lead_back(bucket: Int, tag: u16, bucket_count: Size) {
-  require 0 <= bucket < bucket_count
+pub proof fn two_moves_lead_back(bucket: Row, tag: u16, bucket_count: RowCount) {
+  require bucket < bucket_count
 
   spec other = alternate_bucket(bucket, tag, bucket_count)
 

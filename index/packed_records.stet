@@ -36,6 +36,26 @@ pub inline fn PackedRecords.item(self, index: u32) -> (ChunkId, Location) {
   @layout.load(@bytes, index)
 }
 
+// Returns an item's location if it has this identifier.
+pub inline fn PackedRecords.location_if(self, index: u32, id: ChunkId) -> Location? {
+  require index < @size
+
+  item = @bytes.chunk(index, @layout.item_size())
+  if not is_same(item[@layout.id_at..], id) { return none }
+  @layout.location_in(item)
+}
+
+// A caller has often just written the identifier a word at a time, and a vector load of it would
+// wait for every earlier instruction to finish.
+inline fn is_same(stored: [u8], id: ChunkId) -> Bool {
+  require stored.size == 32
+
+  stored.load_le64(0) == id.load_le64(0)
+    and stored.load_le64(8) == id.load_le64(8)
+    and stored.load_le64(16) == id.load_le64(16)
+    and stored.load_le64(24) == id.load_le64(24)
+}
+
 pub inline fn PackedRecords.push(edit self, id: ChunkId, location: Location) {
   if not @layout.fits(location) { @widen(location) }
   if (@size + 1) * @layout.item_size() > @bytes.size { @make_room() }
@@ -91,14 +111,16 @@ fn mask_of(byte_count: Int) -> u64 {
 inline fn Layout.load(self, bytes: [u8], index: u32) -> (ChunkId, Location) {
   item = bytes.chunk(index, @item_size())
   var id = [u8(0); 32]
-  for at in 0..32 by 8 { id.store_le64(at, item.load_le64(@id_at + at)) }
-  location = Location {
+  id.copy_from(item[@id_at..])
+  (id, @location_in(item))
+}
+
+inline fn Layout.location_in(self, item: [u8]) -> Location {
+  Location {
     container: item.load_le64(0) & @container_mask,
     offset: item.load_le64(@offset_at) & @offset_mask,
     length: item.load_le64(@length_at) & @length_mask,
   }
-
-  (id, location)
 }
 
 // Each store overwrites the zeros that the one before spilled.

@@ -24,19 +24,28 @@ const padding = 2 * window
 const tag_bytes = 2 * lane_count
 const cache_line = 64
 
+pub type RowCount = Int where 1 <= it < 1 << 31
+pub type Row = Int where 0 <= it < 1 << 31
+
 pub type Rows {
-  pub readonly count: Int where 1 <= it < 1 << 31,
+  pub readonly count: RowCount,
   pub readonly table_count: Size = 0,
 
   // An entry takes the fewest bytes that hold a position and, in their top bit, `is_retired`.
   entry_size: Int where 1 <= it <= 5,
   entry_mask: u64,
+
+  // These follow from the number of tables. `used_lanes` has a bit for each of the first window's.
   row_size: Size = 0,
-  bytes: List<u8>,
+  entries_at: Size = 0,
+  used_lanes: u64 = 0,
+  bytes: List<u8> = [],
 }
 
-// Where an entry is. It's good until the next insertion.
-pub data Slot { row: Int, lane: Int }
+// Where an entry is: the first byte of its row, and its lane. It's good until the next insertion.
+pub type Slot { row_at: Size, lane: Size }
+
+pub inline fn Slot.table(self) -> Size { @lane / lane_count }
 
 // An entry is retired when its record is no longer needed.
 pub data Entry { position: u32, is_retired: Bool }
@@ -46,23 +55,22 @@ pub fn Rows.new(capacity: Capacity) -> Rows {
   Rows.with_count((capacity * 100).ceil_div(load_percent * lane_count) + spare_buckets, capacity)
 }
 
-fn Rows.with_count(count: Int, capacity: Capacity) -> Rows {
+fn Rows.with_count(count: RowCount, capacity: Capacity) -> Rows {
   entry_size = ((capacity - 1).bit_width() + 1).ceil_div(8)
-  row_size = lane_count * (2 + entry_size)
-  Rows {
-    count,
-    table_count: 1,
-    entry_size,
-    entry_mask: (u64(1) << (8 * entry_size)) - 1,
-    row_size,
-    bytes: List.filled(count * row_size + padding, 0),
-  }
+  var rows = Rows { count, entry_size, entry_mask: (u64(1) << (8 * entry_size)) - 1 }
+  rows.set_table_count(1)
+  rows.bytes = List.filled(rows.byte_count() + padding, 0)
+  rows
 }
 
 pub fn Rows.byte_count(self) -> Int { @count * @row_size }
 
-pub inline fn Rows.bucket(self, row: Int, table: Int) -> Bucket {
-  Bucket { word: @bytes.load_le64(@tag_at(Slot { row, lane: lane_count * table })) }
+pub inline fn Rows.slot(self, row: Row, lane: Size) -> Slot {
+  Slot { row_at: row * @row_size, lane }
+}
+
+pub inline fn Rows.bucket(self, row: Row, table: Size) -> Bucket {
+  Bucket { word: @bytes.load_le64(row * @row_size + tag_bytes * table) }
 }
 
 // Returns 0 if the slot is free.
@@ -85,29 +93,62 @@ pub inline fn Rows.set_entry(edit self, slot: Slot, entry: Entry) {
   @bytes.store_le64(at, (@bytes.load_le64(at) & ~@entry_mask) | bits)
 }
 
-// Returns a bit for each lane of the window from `first` on, which is set if the lane has this tag.
-pub inline fn Rows.lanes_with(self, tag: u16, row: Int, first: Int) -> u64 {
-  at = @tag_at(Slot { row, lane: first })
-  tags = @bytes[at..at + 2 * window]
-  width = lane_count * @table_count - first
-  var lanes = u64(masks.bitmask_x32(lane => tags.load_le16(2 * lane) == tag))
-  if width > 32 {
-    lanes |= u64(masks.bitmask_x32(lane => tags.load_le16(64 + 2 * lane) == tag)) << 32
-  }
-
-  lanes & (u64.max_value() >> (window - min(width, window)))
+// Returns an entry's position if it isn't retired, and otherwise a number that's above any
+// position.
+pub inline fn Rows.needed_position(self, slot: Slot) -> u64 {
+  @bytes.load_le64(@entry_at(slot)) & @entry_mask
 }
 
-// Starts loading two rows. The entries are loaded along with the tags, since waiting to see which
-// one is needed takes longer.
-pub inline fn Rows.prefetch(self, first: Int, second: Int) {
-  for at in 0..min(@row_size, 4 * cache_line) by cache_line {
-    @bytes.prefetch(first * @row_size + at)
-    @bytes.prefetch(second * @row_size + at)
+// Returns a bit for each lane of the window from `first` on, which is set if the lane has this tag.
+pub inline fn Rows.lanes_with(self, tag: u16, row: Row, first: Size) -> u64 {
+  at = @tag_at(@slot(row, first))
+  width = lane_count * @table_count - first
+  var lanes = @half_window_with(tag, at)
+  if width > 32 { lanes |= @half_window_with(tag, at + window) << 32 }
+  lanes & low_bits(width)
+}
+
+pub inline fn Rows.fits_one_window(self) -> Bool { @table_count <= window / lane_count }
+
+// Returns the slot in the highest lane of two rows that has this tag. On a tie, it's the one that
+// `cuckoo.find` offers first.
+pub inline fn Rows.last_slot_with(self, tag: u16, home: Row, other: Row) -> Slot? {
+  require @fits_one_window()
+
+  (home_at, other_at) = (@slot(home, 0).row_at, @slot(other, 0).row_at)
+  var home_lanes = @half_window_with(tag, home_at), other_lanes = @half_window_with(tag, other_at)
+  if @table_count > 32 / lane_count {
+    home_lanes |= @half_window_with(tag, home_at + window) << 32
+    other_lanes |= @half_window_with(tag, other_at + window) << 32
   }
 
-  @bytes.prefetch((first + 1) * @row_size - 1)
-  @bytes.prefetch((second + 1) * @row_size - 1)
+  home_lanes &= @used_lanes
+  other_lanes &= @used_lanes
+  lanes = home_lanes | other_lanes
+  if lanes == 0 { return none }
+
+  // A branch on which row has the entry would go wrong half of the time.
+  Slot {
+    row_at: if home_lanes >= other_lanes { home_at } else { other_at },
+    lane: lanes.bit_width() - 1,
+  }
+}
+
+inline fn Rows.half_window_with(self, tag: u16, at: Size) -> u64 {
+  tags = @bytes[at..at + window]
+  u64(masks.bitmask_x32(lane => tags.load_le16(2 * lane) == tag))
+}
+
+// Starts loading a row, or its ends if it's long. Its entries are loaded along with its tags, since
+// waiting to see which one is needed takes longer.
+pub inline fn Rows.prefetch(self, row: Row) {
+  at = @slot(row, 0).row_at
+  last = at + @row_size - 1
+  @bytes.prefetch(at)
+  @bytes.prefetch(last)
+  if @row_size > cache_line { @bytes.prefetch(at + cache_line) }
+  if @row_size > 2 * cache_line { @bytes.prefetch(at + 2 * cache_line) }
+  if @row_size > 3 * cache_line { @bytes.prefetch(last - cache_line) }
 }
 
 // The positions of a table's entries that aren't retired.
@@ -115,8 +156,8 @@ pub fn Rows.needed_positions(self, table: Int, capacity: Capacity) -> BitSet {
   var words = List.filled(capacity.ceil_div(64), u64(0))
   for row in 0..@count {
     for lane in lane_count * table..lane_count * (table + 1) {
-      entry = @entry(Slot { row, lane })
-      is_needed = (@tag(Slot { row, lane }) != 0) & (not entry.is_retired)
+      entry = @entry(@slot(row, lane))
+      is_needed = (@tag(@slot(row, lane)) != 0) & (not entry.is_retired)
       words[entry.position / 64] |= u64(is_needed) << (entry.position % 64)
     }
   }
@@ -128,9 +169,9 @@ pub fn Rows.needed_positions(self, table: Int, capacity: Capacity) -> BitSet {
 pub fn Rows.retire_all_but(edit self, table: Int, needed: BitSet) {
   for row in 0..@count {
     for lane in lane_count * table..lane_count * (table + 1) {
-      position = @entry(Slot { row, lane }).position
-      if @tag(Slot { row, lane }) == 0 { continue }
-      @set_entry(Slot { row, lane }, Entry { position, is_retired: not needed.has(position) })
+      position = @entry(@slot(row, lane)).position
+      if @tag(@slot(row, lane)) == 0 { continue }
+      @set_entry(@slot(row, lane), Entry { position, is_retired: not needed.has(position) })
     }
   }
 }
@@ -193,7 +234,7 @@ pub fn Rows.copy_table(edit self, other: Rows, at: Int) {
 
   size = lane_count * @entry_size
   for row in 0..@count {
-    (from, to) = (Slot { row, lane: 0 }, Slot { row, lane: lane_count * at })
+    (from, to) = (other.slot(row, 0), @slot(row, lane_count * at))
     @bytes.store_le64(@tag_at(to), other.bytes.load_le64(other.tag_at(from)))
     @bytes[@entry_at(to)..][..size].copy_from(other.bytes[other.entry_at(from)..][..size])
   }
@@ -204,10 +245,16 @@ pub fn Rows.free_spare_memory(edit self) { @bytes.shrink_to_fit() }
 fn Rows.set_table_count(edit self, table_count: Size) {
   @table_count = table_count
   @row_size = table_count * (tag_bytes + lane_count * @entry_size)
+  @entries_at = table_count * tag_bytes
+  @used_lanes = low_bits(table_count * lane_count)
 }
 
-inline fn Rows.tag_at(self, slot: Slot) -> Int { slot.row * @row_size + 2 * slot.lane }
+inline fn Rows.tag_at(self, slot: Slot) -> Int { slot.row_at + 2 * slot.lane }
 
 inline fn Rows.entry_at(self, slot: Slot) -> Int {
-  slot.row * @row_size + tag_bytes * @table_count + @entry_size * slot.lane
+  slot.row_at + @entries_at + @entry_size * slot.lane
+}
+
+inline fn low_bits(count: Int) -> u64 {
+  if count >= 64 { u64.max_value() } else { (u64(1) << count) - 1 }
 }

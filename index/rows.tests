@@ -7,9 +7,9 @@ test "a search finds just the lanes that hold the tag, whatever the entries besi
       tags = [a, b, b, a]
       var rows = Rows.new(1000)
       for lane, tag in tags {
-        rows.set_tag(Slot { row: 1, lane }, tag)
-        rows.set_tag(Slot { row: 2, lane }, tag)
-        rows.set_entry(Slot { row: 1, lane }, Entry { position: 1, is_retired: lane % 2 == 0 })
+        rows.set_tag(rows.slot(1, lane), tag)
+        rows.set_tag(rows.slot(2, lane), tag)
+        rows.set_entry(rows.slot(1, lane), Entry { position: 1, is_retired: lane % 2 == 0 })
       }
 
       for wanted in awkward_tags {
@@ -25,7 +25,7 @@ test "a slot can be pointed at any position, and its neighbors stay as they were
   var rows = Rows.with_count(2, capacity)
   entry = Entry { position: u32(each(0, capacity - 1)), is_retired: each(false, true) }
   other = Entry { position: u32(capacity - 1) - entry.position, is_retired: not entry.is_retired }
-  slots = List.filled_by(8, n => Slot { row: n / 4, lane: n % 4 })
+  slots = List.filled_by(8, n => rows.slot(n / 4, n % 4))
   for slot in slots {
     rows.set_tag(slot, 0xffff)
     rows.set_entry(slot, other)
@@ -41,7 +41,7 @@ test "a slot can be pointed at any position, and its neighbors stay as they were
 fn Rows.mark(edit self, table: Int, mark: u8) {
   if mark == 0 { return }
   for n in 0..lane_count * @count {
-    slot = Slot { row: n / lane_count, lane: lane_count * table + n % lane_count }
+    slot = @slot(n / lane_count, lane_count * table + n % lane_count)
     @set_tag(slot, u16(256 * n + mark))
     @set_entry(slot, Entry { position: u32((n + mark) % 100), is_retired: mark > 127 })
   }
