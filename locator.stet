@@ -71,8 +71,8 @@ pub simd fn Locator.get(edit self, id: ChunkId) -> Location? {
 // call it about eight chunks ahead. It's only a hint, and doesn't read the log.
 pub fn Locator.prefetch(self, id: ChunkId) {
   hash = @hasher.hash(id)
-  @main.probe(hash)
-  for bank in @shrunk.banks { bank.probe(hash) }
+  @main.prefetch(hash)
+  for bank in @shrunk.banks { bank.prefetch(hash) }
 }
 
 // Records where a chunk is, and returns where it was before.

@@ -38,12 +38,14 @@ pub fn Bank.new(capacity: Capacity) -> Bank {
 
 pub inline fn Bank.last_table(self) -> Int { @tables.size - 1 }
 
-// Works out where a hash belongs, and starts loading those rows.
-pub inline fn Bank.probe(self, hash: u64) -> ignorable Probe {
+// Works out where a hash belongs, and starts loading the entries there.
+pub inline fn Bank.probe(self, hash: u64) -> Probe {
   probe = Probe.new(hash, @rows)
-  cuckoo.prefetch(@rows, probe)
+  cuckoo.prefetch_entries(@rows, probe)
   probe
 }
+
+pub inline fn Bank.prefetch(self, hash: u64) { cuckoo.prefetch_tags(@rows, @probe(hash)) }
 
 // Returns a chunk's newest record among the entries that `is_wanted`, which gets each one's table
 // and whether it's retired.

@@ -18,10 +18,15 @@ pub inline fn Probe.new(hash: u64, rows: Rows) -> Probe {
   Probe { tag, home, other: alternate_bucket(home, tag, rows.count) }
 }
 
-// Starts loading the two rows that `find` and `insert` will search.
-pub inline fn prefetch(rows: Rows, probe: Probe) {
-  rows.prefetch(probe.home)
-  rows.prefetch(probe.other)
+// Starts loading the tags that `find` and `insert` will search.
+pub inline fn prefetch_tags(rows: Rows, probe: Probe) {
+  rows.prefetch_tags(probe.home)
+  rows.prefetch_tags(probe.other)
+}
+
+pub inline fn prefetch_entries(rows: Rows, probe: Probe) {
+  rows.prefetch_entries(probe.home)
+  rows.prefetch_entries(probe.other)
 }
 
 // Returns the first slot that `find` would offer, more quickly.

@@ -18,7 +18,7 @@ pub fn IdHasher.new(seed: u64) -> IdHasher {
 pub inline fn IdHasher.hash(self, id: ChunkId) -> u64 {
   front = fold(id.load_le64(0) ^ @keys[0], id.load_le64(8) ^ @keys[1])
   back = fold(id.load_le64(16) ^ @keys[2], id.load_le64(24) ^ @keys[3])
-  splitmix.mix(front ^ back)
+  fold(front ^ back, splitmix.increment)
 }
 
 inline fn fold(a: u64, b: u64) -> u64 { (a *% b) ^ a.mul_high(b) }

@@ -23,10 +23,10 @@ type Layout {
 } where offset_at <= length_at <= id_at
 
 pub type PackedRecords {
-  pub readonly size: Size = 0,
+  pub readonly size: Int where 0 <= it <= 1 << 32 = 0,
   layout: Layout = Layout {},
   bytes: List<u8> = [],
-}
+} where size * (layout.id_at + 32) <= bytes.size
 
 pub fn PackedRecords.new() -> PackedRecords { PackedRecords {} }
 
@@ -40,7 +40,8 @@ pub inline fn PackedRecords.item(self, index: u32) -> (ChunkId, Location) {
 pub inline fn PackedRecords.location_if(self, index: u32, id: ChunkId) -> Location? {
   require index < @size
 
-  item = @bytes.chunk(index, @layout.item_size())
+  at = index * @layout.item_size()
+  item = @bytes[at..at + @layout.item_size()]
   if not is_same(item[@layout.id_at..], id) { return none }
   @layout.location_in(item)
 }

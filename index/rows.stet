@@ -18,8 +18,8 @@ const spare_buckets = 4
 // How many lanes are compared at once.
 pub const window = 64
 
-// A window's tags, or an entry's 8 bytes, can be loaded from anywhere in the last row.
-const padding = 2 * window
+// A whole window's tags and entries can be loaded from anywhere in the last row.
+const padding = 6 * window
 
 const tag_bytes = 2 * lane_count
 const cache_line = 64
@@ -38,9 +38,10 @@ pub type Rows {
   // These follow from the number of tables. `used_lanes` has a bit for each of the first window's.
   row_size: Size = 0,
   entries_at: Size = 0,
+  last_line_at: Size = 0,
   used_lanes: u64 = 0,
-  bytes: List<u8> = [],
-}
+  bytes: List<u8> = List.filled(padding, 0),
+} where count * row_size + padding <= bytes.size and entries_at <= row_size
 
 // Where an entry is: the first byte of its row, and its lane. It's good until the next insertion.
 pub type Slot { row_at: Size, lane: Size }
@@ -58,14 +59,16 @@ pub fn Rows.new(capacity: Capacity) -> Rows {
 fn Rows.with_count(count: RowCount, capacity: Capacity) -> Rows {
   entry_size = ((capacity - 1).bit_width() + 1).ceil_div(8)
   var rows = Rows { count, entry_size, entry_mask: (u64(1) << (8 * entry_size)) - 1 }
+  rows.bytes = List.filled(count * rows.size_for(1) + padding, 0)
   rows.set_table_count(1)
-  rows.bytes = List.filled(rows.byte_count() + padding, 0)
   rows
 }
 
 pub fn Rows.byte_count(self) -> Int { @count * @row_size }
 
 pub inline fn Rows.slot(self, row: Row, lane: Size) -> Slot {
+  require row < @count
+
   Slot { row_at: row * @row_size, lane }
 }
 
@@ -139,16 +142,19 @@ inline fn Rows.half_window_with(self, tag: u16, at: Size) -> u64 {
   u64(masks.bitmask_x32(lane => tags.load_le16(2 * lane) == tag))
 }
 
-// Starts loading a row, or its ends if it's long. Its entries are loaded along with its tags, since
-// waiting to see which one is needed takes longer.
-pub inline fn Rows.prefetch(self, row: Row) {
+// Starts loading the end of a row, where its entries are. Waiting for the tags to say which entry
+// is needed takes longer than loading them all.
+pub inline fn Rows.prefetch_entries(self, row: Row) {
   at = @slot(row, 0).row_at
-  last = at + @row_size - 1
+  @bytes.prefetch(at + @row_size - 1)
+  @bytes.prefetch(at + @last_line_at)
+}
+
+pub inline fn Rows.prefetch_tags(self, row: Row) {
+  at = @slot(row, 0).row_at
   @bytes.prefetch(at)
-  @bytes.prefetch(last)
-  if @row_size > cache_line { @bytes.prefetch(at + cache_line) }
-  if @row_size > 2 * cache_line { @bytes.prefetch(at + 2 * cache_line) }
-  if @row_size > 3 * cache_line { @bytes.prefetch(last - cache_line) }
+  @bytes.prefetch(at + cache_line - 1)
+  if @entries_at > cache_line { @bytes.prefetch(at + 2 * cache_line - 1) }
 }
 
 // The positions of a table's entries that aren't retired.
@@ -181,9 +187,9 @@ pub fn Rows.insert_tables(edit self, at: Int, added: Size) {
   if added == 0 { return }
   (tags, entries) = (tag_bytes, lane_count * @entry_size)
   (old_count, old_size) = (@table_count, @row_size)
+  @bytes.reserve_exact(@count * @size_for(added))
+  @bytes.grow_by(@count * @size_for(added), 0)
   @set_table_count(old_count + added)
-  @bytes.reserve_exact(@count * (@row_size - old_size))
-  @bytes.grow_to(@count * @row_size + padding, 0)
 
   // A row is cut where the new tags go and where the new entries go. Everything moves up, so the
   // last part goes first.
@@ -242,10 +248,15 @@ pub fn Rows.copy_table(edit self, other: Rows, at: Int) {
 
 pub fn Rows.free_spare_memory(edit self) { @bytes.shrink_to_fit() }
 
+inline fn Rows.size_for(self, table_count: Size) -> Int {
+  table_count * (tag_bytes + lane_count * @entry_size)
+}
+
 fn Rows.set_table_count(edit self, table_count: Size) {
   @table_count = table_count
-  @row_size = table_count * (tag_bytes + lane_count * @entry_size)
+  @row_size = @size_for(table_count)
   @entries_at = table_count * tag_bytes
+  @last_line_at = max(@row_size - cache_line - 1, 0)
   @used_lanes = low_bits(table_count * lane_count)
 }
 
