@@ -4,7 +4,7 @@
 //
 // A first backup looks up and then puts CHUNKS chunks. Each of 30 nights then looks up a fifth as
 // many in no order, nine in ten of them stored, and puts those that are absent. It moves 1 stored
-// chunk in 200, removes 1 in 50, and merges the sparse tables.
+// chunk in 200, removes 1 in 50, and merges the sparse tables. Picking the chunks isn't timed.
 
 import io
 import locator { ChunkId, Location, Locator, TableCapacity }
@@ -63,20 +63,28 @@ fn Service.back_up(edit self, chunks: [u32], first_new: Int, prefetches: Bool) {
   }
 }
 
-fn Service.move_chunks(edit self, count: Int) {
-  for _ in 0..count {
+fn moved(chunk: u32) -> u32 { (chunk & ~move_mask) | ((chunk + 1) & move_mask) }
+
+// Picks stored chunks, and returns them as they were before they moved.
+fn Service.pick_to_move(edit self, count: Int) -> List<u32> {
+  List.filled_by(count, _ => {
     edit chunk = @stored[@rng.below(@stored.size)]
-    moved = (chunk & ~move_mask) | ((chunk + 1) & move_mask)
-    check(@index.put(id(chunk), place(moved)) == place(chunk), chunk)
-    chunk = moved
+    replace(edit chunk, moved(chunk))
+  })
+}
+
+fn Service.move_chunks(edit self, chunks: [u32]) {
+  for chunk in chunks {
+    check(@index.put(id(chunk), place(moved(chunk))) == place(chunk), chunk)
   }
 }
 
-fn Service.remove_chunks(edit self, count: Int) {
-  for _ in 0..count {
-    chunk = @stored.swap_remove(@rng.below(@stored.size))
-    check(@index.remove(id(chunk)) == place(chunk), chunk)
-  }
+fn Service.pick_to_remove(edit self, count: Int) -> List<u32> {
+  List.filled_by(count, _ => @stored.swap_remove(@rng.below(@stored.size)))
+}
+
+fn Service.remove_chunks(edit self, chunks: [u32]) {
+  for chunk in chunks { check(@index.remove(id(chunk)) == place(chunk), chunk) }
 }
 
 fn timed(edit total: Duration, work: fn()) {
@@ -109,8 +117,10 @@ pub fn run(count: Int, capacity: TableCapacity, prefetches: Bool) {
     })
 
     timed(edit lookups, () => service.back_up(chunks, first_new, prefetches))
-    timed(edit moves, () => service.move_chunks(count / 200))
-    timed(edit removals, () => service.remove_chunks(count / 50))
+    to_move = service.pick_to_move(count / 200)
+    timed(edit moves, () => service.move_chunks(to_move))
+    to_remove = service.pick_to_remove(count / 50)
+    timed(edit removals, () => service.remove_chunks(to_remove))
     timed(edit merges, () => service.index.merge_sparse_tables())
 
     stats = service.index.stats()
