@@ -42,19 +42,10 @@ pub inline fn PackedRecords.location_if(self, index: u32, id: ChunkId) -> Locati
 
   at = index * @layout.item_size()
   item = @bytes[at..at + @layout.item_size()]
-  if not is_same(item[@layout.id_at..], id) { return none }
+  var stored = [u8(0); 32]
+  stored.copy_from(item[@layout.id_at..])
+  if stored != id { return none }
   @layout.location_in(item)
-}
-
-// A caller has often just written the identifier a word at a time, and a vector load of it would
-// wait for every earlier instruction to finish.
-inline fn is_same(stored: [u8], id: ChunkId) -> Bool {
-  require stored.size == 32
-
-  stored.load_le64(0) == id.load_le64(0)
-    and stored.load_le64(8) == id.load_le64(8)
-    and stored.load_le64(16) == id.load_le64(16)
-    and stored.load_le64(24) == id.load_le64(24)
 }
 
 pub inline fn PackedRecords.push(edit self, id: ChunkId, location: Location) {
