@@ -38,8 +38,9 @@ pub fn Bank.new(capacity: Capacity) -> Bank {
 
 pub inline fn Bank.last_table(self) -> Int { @tables.size - 1 }
 
-// Works out where a hash belongs, and starts loading the entries there.
-pub inline fn Bank.probe(self, hash: u64) -> Probe {
+// Works out where a hash belongs, and starts loading the entries there. In a bank of one table,
+// that's the whole of both rows.
+pub inline fn Bank.probe(self, hash: u64) -> ignorable Probe {
   probe = Probe.new(hash, @rows)
   cuckoo.prefetch_entries(@rows, probe)
   probe

@@ -6,8 +6,11 @@
 
 import bitset { BitSet }
 import ./bank { Bank }
-import ./chunk_log { Capacity, ChunkLog, ReadMeter }
+import ./chunk_log { Capacity, ChunkLog, ReadMeter, Record }
 import ./id_hash { IdHasher }
+
+// How many records are copied at a time.
+const batch_size = 64
 
 // The tables that the last merge made smaller than the rest, and which so can't share their rows.
 // They're all sparse. There's at most one, unless an insertion failed.
@@ -132,19 +135,53 @@ fn rebuild(
   hasher: IdHasher,
   edit meter: ReadMeter,
 ) -> List<Bank> {
-  var merged = List<Bank>(), remaining = sources.sum(source => source.needed.count())
+  var builder = Builder { capacity, remaining: sources.sum(source => source.needed.count()) }
   for source in take sources {
+    var batch = [u32(0); batch_size], count = 0
     source.log.each_position(position => {
-      if not source.needed.has(position) { return }
-      record = source.log.read(position, edit meter)
-      hash = hasher.hash(record.id)
-      while not (edit merged.last() is some(bank) and bank.append(record, bank.probe(hash), none)) {
-        merged.push(Bank.new(if is_sparse(remaining, capacity) { remaining } else { capacity }))
-      }
-
-      remaining -= 1
+      // About half are needed, so a branch on that would often go wrong.
+      batch[count] = position
+      count += Int(source.needed.has(position))
+      if count < batch_size { return }
+      builder.copy_records(source.log, batch, hasher, edit meter)
+      count = 0
     })
+
+    builder.copy_records(source.log, batch[..count], hasher, edit meter)
   }
 
-  merged
+  builder.banks
+}
+
+// `remaining` is how many records are still to be copied.
+type Builder {
+  capacity: Capacity,
+  remaining: Int,
+  banks: List<Bank> = [],
+  batch: List<(Record, u64)> = [],
+}
+
+// Starts loading every record's rows before it inserts any, so that their cache misses overlap.
+fn Builder.copy_records(
+  edit self,
+  log: ChunkLog,
+  positions: [u32],
+  hasher: IdHasher,
+  edit meter: ReadMeter,
+) {
+  @batch.clear()
+  for position in positions {
+    record = log.read(position, edit meter)
+    hash = hasher.hash(record.id)
+    if @banks.last() is some(bank) { bank.probe(hash) }
+    @batch.push((record, hash))
+  }
+
+  for (record, hash) in @batch {
+    while not (edit @banks.last() is some(bank) and bank.append(record, bank.probe(hash), none)) {
+      @banks.push(Bank.new(if is_sparse(@remaining, @capacity) { @remaining } else { @capacity }))
+    }
+
+    @remaining -= 1
+  }
 }
