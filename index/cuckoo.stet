@@ -2,7 +2,8 @@
 // Either bucket can be worked out from the other and the tag, so an entry can move without its key.
 // This module knows nothing of keys or logs.
 
-import ./bucket { Tag, lane_count }
+import hint
+import ./bucket { Bucket, Lane, Tag, lane_count }
 import ./rows { Entry, Row, RowCount, Rows, Slot, window }
 
 // How many full buckets an insertion searches from before it gives up.
@@ -82,6 +83,18 @@ pub inline fn insert(edit rows: Rows, table: Size, probe: Probe, entry: Entry) -
 fn make_room(edit rows: Rows, table: Size, home: Int, other: Int) -> Slot? {
   claim if result is none { identical(rows, old rows) }
 
+  hint.no_inline()
+
+  // One move is nearly always enough, and that needs no tree.
+  for from in [home, other] {
+    move = best_move(rows, table, from)
+    if not move.bucket.is_full() {
+      vacated = rows.slot(from, lane_count * table + move.lane)
+      move_entry(edit rows, vacated, move.free_slot(rows, table))
+      return vacated
+    }
+  }
+
   // The search's tree. Nodes 0 and 1 are its roots, and the entry in lane l of node n would move to
   // node 2 + 4n + l.
   var tree = [u32(0); search_limit]
@@ -89,21 +102,54 @@ fn make_room(edit rows: Rows, table: Size, home: Int, other: Int) -> Slot? {
   tree[1] = u32(other)
   for node in 0..search_limit {
     from = Int(tree[node])
-    tags = rows.bucket(from, table)
-    for lane in 0..lane_count {
-      to = alternate_bucket(from, tags.tag(lane), rows.count)
-      child = 2 + lane_count * node + lane
-      bucket = rows.bucket(to, table)
-      if not bucket.is_full() {
-        free = rows.slot(to, lane_count * table + bucket.free_lane())
-        return move_chain(edit rows, table, tree, child, free)
-      }
+    move = best_move(rows, table, from)
+    first_child = 2 + lane_count * node
+    if not move.bucket.is_full() {
+      return move_chain(
+        edit rows,
+        table,
+        tree,
+        first_child + move.lane,
+        move.free_slot(rows, table),
+      )
+    }
 
-      if child < search_limit { tree[child] = u32(to) }
+    for lane in 0..min(lane_count, search_limit - first_child) {
+      tree[first_child + lane] =
+        u32(alternate_bucket(from, rows.bucket(from, table).tag(lane), rows.count))
     }
   }
 
   none
+}
+
+// The entry in `lane` could go to `bucket`, which is in row `to`.
+data Move { lane: Lane, to: Row, bucket: Bucket }
+
+// Finds the entry of a full bucket whose other bucket is emptiest. It doesn't branch on any, so all
+// four are loaded at once.
+inline fn best_move(rows: Rows, table: Size, from: Row) -> Move {
+  tags = rows.bucket(from, table)
+
+  // The lane is kept in the two bits of a bucket that matter least to how full it is.
+  var best: u64 = u64.max_value()
+  for lane in 0..lane_count {
+    bucket = rows.bucket(alternate_bucket(from, tags.tag(lane), rows.count), table)
+    best = min(best, (bucket.word & ~u64(3)) | u64(lane))
+  }
+
+  lane = Int(best & 3)
+  to = alternate_bucket(from, tags.tag(lane), rows.count)
+  Move { lane, to, bucket: rows.bucket(to, table) }
+}
+
+inline fn Move.free_slot(self, rows: Rows, table: Size) -> Slot {
+  rows.slot(@to, lane_count * table + @bucket.free_lane())
+}
+
+inline fn move_entry(edit rows: Rows, from: Slot, to: Slot) {
+  rows.set_tag(to, rows.tag(from))
+  rows.set_entry(to, rows.entry(from))
 }
 
 // Makes the moves that lead from a root to `leaf`, last first, and returns the root's vacated slot.
@@ -113,8 +159,7 @@ fn move_chain(edit rows: Rows, table: Size, tree: [u32], leaf: Int, free: Slot) 
   while node >= 2 {
     parent = (node - 2) / lane_count
     from = rows.slot(tree[parent], lane_count * table + (node - 2) % lane_count)
-    rows.set_tag(to, rows.tag(from))
-    rows.set_entry(to, rows.entry(from))
+    move_entry(edit rows, from, to)
     (node, to) = (parent, from)
   }
 

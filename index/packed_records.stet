@@ -2,6 +2,8 @@
 // the largest in the list needs, and every item has the same size, so that one is found by a
 // multiplication.
 
+import hint
+
 // A chunk's full identifier, such as its SHA-256 or BLAKE3 digest.
 pub type ChunkId = [u8; 32]
 
@@ -63,6 +65,7 @@ fn PackedRecords.make_room(edit self) {
 // Spreads the items out so that `location` fits too. A list does that 24 times at most, and mostly
 // while it's short.
 fn PackedRecords.widen(edit self, location: Location) {
+  hint.no_inline()
   narrow = @layout
   @layout = narrow.widened_for(location)
   @bytes.grow_to(@size * @layout.item_size(), 0)

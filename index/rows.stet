@@ -31,8 +31,9 @@ pub type Rows {
   pub readonly count: RowCount,
   pub readonly table_count: Size = 0,
 
-  // An entry takes the fewest bytes that hold a position and, in their top bit, `is_retired`.
-  entry_size: Int where 1 <= it <= 5,
+  // An entry takes the fewest bytes, from 2 up, that hold a position and, in their top bit,
+  // `is_retired`.
+  entry_size: Int where 2 <= it <= 5,
   entry_mask: u64,
 
   // These follow from the number of tables. `used_lanes` has a bit for each of the first window's.
@@ -57,7 +58,7 @@ pub fn Rows.new(capacity: Capacity) -> Rows {
 }
 
 fn Rows.with_count(count: RowCount, capacity: Capacity) -> Rows {
-  entry_size = ((capacity - 1).bit_width() + 1).ceil_div(8)
+  entry_size = max(((capacity - 1).bit_width() + 1).ceil_div(8), 2)
   var rows = Rows { count, entry_size, entry_mask: (u64(1) << (8 * entry_size)) - 1 }
   rows.bytes = List.filled(count * rows.size_for(1) + padding, 0)
   rows.set_table_count(1)
@@ -93,7 +94,12 @@ pub inline fn Rows.set_entry(edit self, slot: Slot, entry: Entry) {
 
   bits = u64(entry.position) | if entry.is_retired { (@entry_mask >> 1) + 1 } else { 0 }
   at = @entry_at(slot)
-  @bytes.store_le64(at, (@bytes.load_le64(at) & ~@entry_mask) | bits)
+
+  // These may overlap. Loading a word to change part of it would wait for a cache miss.
+  edit bytes = @bytes[at..at + @entry_size]
+  bytes.store_le16(0, u16.wrap(bits))
+  bytes.store_le16(bytes.size - 2, u16.wrap(bits >> (8 * (bytes.size - 2))))
+  if bytes.size == 5 { bytes[2] = u8.wrap(bits >> 16) }
 }
 
 // Returns an entry's position if it isn't retired, and otherwise a number that's above any

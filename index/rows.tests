@@ -54,7 +54,7 @@ fn expect_marks(rows: Rows, marks: [u8]) {
   expect rows.bytes[..rows.byte_count()] == expected.bytes[..rows.byte_count()]
 }
 
-type EntrySize = Int where 1 <= it <= 5
+type EntrySize = Int where 2 <= it <= 5
 
 test "tables keep their slots as others come and go" (
   entry_size: EntrySize,
