@@ -3,6 +3,7 @@
 // multiplication.
 
 import hint
+import ./huge_pages { huge_page, reserve_aligned }
 
 // A chunk's full identifier, such as its SHA-256 or BLAKE3 digest.
 pub type ChunkId = [u8; 32]
@@ -12,6 +13,10 @@ pub data Location { container: u64, offset: u64, length: u64 }
 
 // Room is made for this many items at a time.
 const items_per_block = 64
+
+// A list that outgrows a huge page reserves this much, which is enough for the allocator to map it
+// by itself. What isn't written takes no memory.
+const large_list_bytes = 32 << 20
 
 // An item is its container, offset, length and identifier, in that order. Each number is loaded
 // as 8 bytes and masked, which stays inside the item since the identifier comes last.
@@ -59,7 +64,13 @@ pub inline fn PackedRecords.push(edit self, id: ChunkId, location: Location) {
 
 // A short list only doubles, so that a tiny table's log stays tiny.
 fn PackedRecords.make_room(edit self) {
-  @bytes.grow_by(min(@size + 1, items_per_block) * @layout.item_size(), 0)
+  hint.no_inline()
+  added = min(@size + 1, items_per_block) * @layout.item_size()
+  if @bytes.size <= huge_page < @bytes.size + added {
+    reserve_aligned(edit @bytes, large_list_bytes)
+  }
+
+  @bytes.grow_by(added, 0)
 }
 
 // Spreads the items out so that `location` fits too. A list does that 24 times at most, and mostly

@@ -8,6 +8,7 @@ import bitset { BitSet }
 import masks
 import ./bucket { Bucket, lane_count }
 import ./chunk_log { Capacity }
+import ./huge_pages { huge_page, reserve_aligned }
 
 // Insertions into four-lane buckets start to fail at a load of about 97%.
 const load_percent = 95
@@ -61,6 +62,7 @@ fn Rows.with_count(count: RowCount, capacity: Capacity) -> Rows {
   entry_size = max(((capacity - 1).bit_width() + 1).ceil_div(8), 2)
   var rows = Rows { count, entry_size, entry_mask: (u64(1) << (8 * entry_size)) - 1 }
   rows.bytes = List.filled(count * rows.size_for(1) + padding, 0)
+  if rows.bytes.size > huge_page { reserve_aligned(edit rows.bytes, 0) }
   rows.set_table_count(1)
   rows
 }
