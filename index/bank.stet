@@ -116,9 +116,7 @@ pub fn Bank.start_table(edit self, record: Record, probe: Probe) {
 
 // Notes that a record is no longer needed, if that wasn't known. Its log stays as it is.
 pub inline fn Bank.retire(edit self, slot: Slot, is_deletion: Bool) {
-  entry = @rows.entry(slot)
-  if entry.is_retired { return }
-  @rows.set_entry(slot, Entry { ..entry, is_retired: true })
+  if not @rows.retire(slot) { return }
   edit table = @tables[slot.table()]
   if is_deletion { table.deletion_count -= 1 } else { table.chunk_count -= 1 }
 }

@@ -104,6 +104,12 @@ pub inline fn Rows.set_entry(edit self, slot: Slot, entry: Entry) {
   if bytes.size == 5 { bytes[2] = u8.wrap(bits >> 16) }
 }
 
+// Returns false if the entry was retired already.
+pub inline fn Rows.retire(edit self, slot: Slot) -> Bool {
+  edit top = @bytes[@entry_at(slot) + @entry_size - 1]
+  replace(edit top, top | 0x80) < 0x80
+}
+
 // Returns an entry's position if it isn't retired, and otherwise a number that's above any
 // position.
 pub inline fn Rows.needed_position(self, slot: Slot) -> u64 {
@@ -162,7 +168,9 @@ pub inline fn Rows.prefetch_tags(self, row: Row) {
   at = @slot(row, 0).row_at
   @bytes.prefetch(at)
   @bytes.prefetch(at + cache_line - 1)
-  if @entries_at > cache_line { @bytes.prefetch(at + 2 * cache_line - 1) }
+  for line in 1..@entries_at.ceil_div(cache_line) {
+    @bytes.prefetch(at + (line + 1) * cache_line - 1)
+  }
 }
 
 // The positions of a table's entries that aren't retired.

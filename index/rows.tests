@@ -35,6 +35,9 @@ test "a slot can be pointed at any position, and its neighbors stay as they were
   for n, slot in slots {
     expect rows.tag(slot) == 0xffff and rows.entry(slot) == if n == 3 { entry } else { other }
   }
+
+  expect rows.retire(slots[3]) == (not entry.is_retired)
+  expect rows.entry(slots[3]) == Entry { ..entry, is_retired: true }
 }
 
 // Fills a table with tags and entries that tell it from any other. A mark of 0 leaves it empty.
