@@ -24,6 +24,7 @@ const padding = 6 * window
 
 const tag_bytes = 2 * lane_count
 const cache_line = 64
+const rows_ahead = 24
 
 pub type RowCount = Int where 1 <= it < 1 << 31
 pub type Row = Int where 0 <= it < 1 << 31
@@ -173,10 +174,19 @@ pub inline fn Rows.prefetch_tags(self, row: Row) {
   }
 }
 
+// A pass over one table takes strides that the processor doesn't follow.
+inline fn Rows.prefetch_ahead(self, row: Row, table: Size) {
+  if row + rows_ahead >= @count { return }
+  slot = @slot(row + rows_ahead, lane_count * table)
+  @bytes.prefetch(@tag_at(slot))
+  @bytes.prefetch(@entry_at(slot) + lane_count * @entry_size - 1)
+}
+
 // The positions of a table's entries that aren't retired.
 pub fn Rows.needed_positions(self, table: Int, capacity: Capacity) -> BitSet {
   var words = List.filled(capacity.ceil_div(64), u64(0))
   for row in 0..@count {
+    @prefetch_ahead(row, table)
     for lane in lane_count * table..lane_count * (table + 1) {
       entry = @entry(@slot(row, lane))
       is_needed = (@tag(@slot(row, lane)) != 0) & (not entry.is_retired)
@@ -190,6 +200,7 @@ pub fn Rows.needed_positions(self, table: Int, capacity: Capacity) -> BitSet {
 // Retires each of a table's entries whose position isn't one of these.
 pub fn Rows.retire_all_but(edit self, table: Int, needed: BitSet) {
   for row in 0..@count {
+    @prefetch_ahead(row, table)
     for lane in lane_count * table..lane_count * (table + 1) {
       position = @entry(@slot(row, lane)).position
       if @tag(@slot(row, lane)) == 0 { continue }
@@ -256,6 +267,7 @@ pub fn Rows.copy_table(edit self, other: Rows, at: Int) {
 
   size = lane_count * @entry_size
   for row in 0..@count {
+    @prefetch_ahead(row, at)
     (from, to) = (other.slot(row, 0), @slot(row, lane_count * at))
     @bytes.store_le64(@tag_at(to), other.bytes.load_le64(other.tag_at(from)))
     @bytes[@entry_at(to)..][..size].copy_from(other.bytes[other.entry_at(from)..][..size])
