@@ -62,8 +62,8 @@ pub simd fn Locator.get(edit self, id: ChunkId) -> Location? {
   match @main.glance(id, @main.probe(@hasher.hash(id)), edit @meter) {
     :found(_, _, location) => location
     :absent if @shrunk.banks.is_empty() => none
-    :absent => @search(id, skips_first: false)?.hit.location
-    :unsure(has_read) => @search(id, skips_first: has_read)?.hit.location
+    :absent => @get_from_shrunk(id)
+    :unsure(has_read) => @get_slowly(id, has_read)
   }
 }
 
@@ -148,9 +148,20 @@ inline fn Locator.find_newest(edit self, id: ChunkId, probe: Probe) -> Newest? {
       shrunk_index: none,
     }
     :absent if @shrunk.banks.is_empty() => none
-    :absent => @search(id, skips_first: false)
+    :absent => @search_shrunk(id)
     :unsure(has_read) => @search(id, skips_first: has_read)
   }
+}
+
+// These two keep a search's large result out of the frame of `get`.
+fn Locator.get_slowly(edit self, id: ChunkId, skips_first: Bool) -> Location? {
+  hint.no_inline()
+  @search(id, skips_first)?.hit.location
+}
+
+fn Locator.get_from_shrunk(edit self, id: ChunkId) -> Location? {
+  hint.no_inline()
+  @search_shrunk(id)?.hit.location
 }
 
 // Every record but a chunk's newest is retired, so the banks can be searched in any order. A
@@ -158,14 +169,20 @@ inline fn Locator.find_newest(edit self, id: ChunkId, probe: Probe) -> Newest? {
 simd fn Locator.search(edit self, id: ChunkId, skips_first: Bool) -> Newest? {
   simd512.enable()
   hint.no_inline()
-  hash = @hasher.hash(id)
   open = @main.last_table()
   var skips = skips_first
-  found = @main.find(id, @main.probe(hash), edit @meter, (table, is_retired) => {
+  found = @main.find(id, @main.probe(@hasher.hash(id)), edit @meter, (table, is_retired) => {
     not replace(edit skips, false) and (not is_retired or table == open)
   })
 
   if found is some(hit) { return Newest { hit, shrunk_index: none } }
+  @search_shrunk(id)
+}
+
+simd fn Locator.search_shrunk(edit self, id: ChunkId) -> Newest? {
+  simd512.enable()
+  hint.no_inline()
+  hash = @hasher.hash(id)
   for index, bank in @shrunk.banks {
     if bank.find(id, bank.probe(hash), edit @meter, (_, is_retired) => not is_retired)
         is some(hit) {

@@ -3,6 +3,7 @@
 // multiplication.
 
 import hint
+import masks
 import ./huge_pages { huge_page, reserve_aligned }
 
 // A chunk's full identifier, such as its SHA-256 or BLAKE3 digest.
@@ -49,9 +50,8 @@ pub inline fn PackedRecords.location_if(self, index: u32, id: ChunkId) -> Locati
 
   at = index * @layout.item_size()
   item = @bytes[at..at + @layout.item_size()]
-  var stored = [u8(0); 32]
-  stored.copy_from(item[@layout.id_at..])
-  if stored != id { return none }
+  stored = item[@layout.id_at..]
+  if masks.bitmask_x32(byte => stored[byte] == id[byte]) != u32.max_value() { return none }
   @layout.location_in(item)
 }
 
