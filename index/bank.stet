@@ -158,9 +158,10 @@ pub fn Bank.adopt(edit self, take others: List<Bank>) {
     @tables.append(other.tables)
     @tables.push(last)
   }
-
-  @rows.free_spare_memory()
 }
+
+// Frees the rows' room for the tables that were removed.
+pub fn Bank.free_spare_memory(edit self) { @rows.free_spare_memory() }
 
 // The memory that it takes apart from its logs.
 pub fn Bank.byte_count(self) -> Int { @rows.byte_count() }

@@ -67,6 +67,7 @@ pub fn merge_sparse(edit main: Bank, edit shrunk: Shrunk, hasher: IdHasher, edit
     var merged = rebuild(sources, main.capacity, hasher, edit meter)
     shrunk.banks = merged.split_off(merged.partition_point(bank => bank.capacity == main.capacity))
     main.adopt(merged)
+    if main.tables.size < stays.size { main.free_spare_memory() }
   }
 
   shrunk.older_count = main.last_table()

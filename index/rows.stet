@@ -274,7 +274,12 @@ pub fn Rows.copy_table(edit self, other: Rows, at: Int) {
   }
 }
 
-pub fn Rows.free_spare_memory(edit self) { @bytes.shrink_to_fit() }
+pub fn Rows.free_spare_memory(edit self) {
+  var smaller = List<u8>()
+  if @bytes.size > huge_page { reserve_aligned(edit smaller, @bytes.size) }
+  smaller.extend(@bytes)
+  @bytes = smaller
+}
 
 inline fn Rows.size_for(self, table_count: Size) -> Int {
   table_count * (tag_bytes + lane_count * @entry_size)
