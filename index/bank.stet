@@ -149,6 +149,11 @@ pub fn Bank.remove_tables(edit self, stays: [Bool]) -> List<ChunkLog> {
   logs
 }
 
+pub fn Bank.into_only_log(take self) -> ChunkLog {
+  var tables = take @tables
+  tables.remove(0).log
+}
+
 // Moves the tables of `others`, which have one each, to just before the last table.
 pub fn Bank.adopt(edit self, take others: List<Bank>) {
   @rows.insert_tables(@last_table(), others.size)

@@ -24,53 +24,82 @@ pub data Shrunk {
 // A log that's being merged, and the positions of its records that are still needed.
 type Source { log: ChunkLog, needed: BitSet }
 
+// Which of the full-sized tables stay, and the needed positions of each that doesn't.
+type Survey { stays: List<Bool> = [], needed: List<BitSet> = [], drops_records: Bool = false }
+
 // The new tables come after the dense ones, and before the open one, which is the last in `main`.
 pub fn merge_sparse(edit main: Bank, edit shrunk: Shrunk, hasher: IdHasher, edit meter: ReadMeter) {
-  var stays = List<Bool>(), needed = List<BitSet>(), drops_records = false
-  for table in 0..=main.last_table() {
-    if table == shrunk.older_count
-        and shrunk.banks.any(bank => bank.tables[0].has_needless_records()) {
-      drops_records = true
-    }
-
-    if drops_records { main.doubt_deletions(table) }
-    if table < main.last_table()
-        and needed_if_sparse(edit main, stays, hasher, edit meter) is some(positions) {
-      if positions.count() < main.tables[table].log.size() { drops_records = true }
-      needed.push(positions)
-      stays.push(false)
-    } else {
-      stays.push(true)
-    }
-  }
+  survey = survey_tables(edit main, shrunk, hasher, edit meter)
 
   // A lone table that needs all of its room would only be copied.
   is_compact = shrunk.banks is [only] and only.tables[0].needed_count() == only.capacity
-  if not needed.is_empty() or not (shrunk.banks.is_empty() or is_compact) {
-    var sources = List<Source>()
-    for at, log in take main.remove_tables(stays) {
-      sources.push(Source { log, needed: needed[at] })
-    }
-
-    var at = stays[..shrunk.older_count].count(each => not each)
-    for each in take shrunk.banks.take() {
-      var bank = take each, positions = bank.needed_positions(0)
-      if drops_records {
-        dense = List.filled(main.last_table(), true)
-        drop_needless_deletions(edit positions, bank.tables[0].log, main, dense, hasher, edit meter)
-      }
-
-      sources.insert(at, Source { log: bank.remove_tables([false]).remove(0), needed: positions })
-      at += 1
-    }
-
+  if survey.stays.has(false) or not (shrunk.banks.is_empty() or is_compact) {
+    sources = take_sparse_logs(edit main, edit shrunk, survey, hasher, edit meter)
     var merged = rebuild(sources, main.capacity, hasher, edit meter)
     shrunk.banks = merged.split_off(merged.partition_point(bank => bank.capacity == main.capacity))
     main.adopt(merged)
-    if main.tables.size < stays.size { main.free_spare_memory() }
+    if main.tables.size < survey.stays.size { main.free_spare_memory() }
   }
 
   shrunk.older_count = main.last_table()
+}
+
+// Goes from the oldest table on, since dropping one's records can free a newer one's deletions.
+fn survey_tables(
+  edit main: Bank,
+  shrunk: Shrunk,
+  hasher: IdHasher,
+  edit meter: ReadMeter,
+) -> Survey {
+  var survey = Survey {}
+  for table in 0..=main.last_table() {
+    if table == shrunk.older_count
+        and shrunk.banks.any(bank => bank.tables[0].has_needless_records()) {
+      survey.drops_records = true
+    }
+
+    if survey.drops_records { main.doubt_deletions(table) }
+    if table < main.last_table()
+        and needed_if_sparse(edit main, survey.stays, hasher, edit meter) is some(needed) {
+      if needed.count() < main.tables[table].log.size() { survey.drops_records = true }
+      survey.needed.push(needed)
+      survey.stays.push(false)
+    } else {
+      survey.stays.push(true)
+    }
+  }
+
+  survey
+}
+
+// Removes the sparse tables, shrunk or not, and returns their logs from oldest to newest.
+fn take_sparse_logs(
+  edit main: Bank,
+  edit shrunk: Shrunk,
+  survey: Survey,
+  hasher: IdHasher,
+  edit meter: ReadMeter,
+) -> List<Source> {
+  var sources = List<Source>()
+  for at, log in take main.remove_tables(survey.stays) {
+    sources.push(Source { log, needed: survey.needed[at] })
+  }
+
+  // No table that's newer than a needed deletion has its chunk, so all may count as older.
+  sealed = List.filled(main.last_table(), true)
+  var at = survey.stays[..shrunk.older_count].count(stays => not stays)
+  for bank in take shrunk.banks.take() {
+    var needed = bank.needed_positions(0)
+    log = bank.into_only_log()
+    if survey.drops_records {
+      drop_needless_deletions(edit needed, log, main, sealed, hasher, edit meter)
+    }
+
+    sources.insert(at, Source { log, needed })
+    at += 1
+  }
+
+  sources
 }
 
 fn is_sparse(record_count: Int, capacity: Capacity) -> Bool { record_count <= capacity / 2 }
