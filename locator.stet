@@ -51,11 +51,7 @@ pub fn Locator.new(table_capacity: TableCapacity, seed: u64) -> Locator {
 // Returns where a chunk is, or none if it was never stored or has been removed. It edits only the
 // count of log reads.
 pub simd fn Locator.get(edit self, id: ChunkId) -> Location? {
-  claim if result is not none {
-    @main.has(Record { id, location: result })
-      or any bank in @shrunk.banks { bank.has(Record { id, location: result }) }
-  }
-
+  claim if result is not none { @has(Record { id, location: result }) }
   claim identical(@main, old @main) and identical(@shrunk, old @shrunk)
 
   simd512.enable()
@@ -155,11 +151,17 @@ inline fn Locator.find_newest(edit self, id: ChunkId, probe: Probe) -> Newest? {
 
 // These two keep a search's large result out of the frame of `get`.
 fn Locator.get_slowly(edit self, id: ChunkId, skips_first: Bool) -> Location? {
+  claim if result is not none { @has(Record { id, location: result }) }
+  claim identical(@main, old @main) and identical(@shrunk, old @shrunk)
+
   hint.no_inline()
   @search(id, skips_first)?.hit.location
 }
 
 fn Locator.get_from_shrunk(edit self, id: ChunkId) -> Location? {
+  claim if result is not none { @has(Record { id, location: result }) }
+  claim identical(@main, old @main) and identical(@shrunk, old @shrunk)
+
   hint.no_inline()
   @search_shrunk(id)?.hit.location
 }
@@ -167,6 +169,9 @@ fn Locator.get_from_shrunk(edit self, id: ChunkId) -> Location? {
 // Every record but a chunk's newest is retired, so the banks can be searched in any order. A
 // retired deletion in the open table is found too, so that the chunk's next record reuses its slot.
 simd fn Locator.search(edit self, id: ChunkId, skips_first: Bool) -> Newest? {
+  claim if result is some(newest) { @has(Record { id, location: newest.hit.location }) }
+  claim identical(@main, old @main) and identical(@shrunk, old @shrunk)
+
   simd512.enable()
   hint.no_inline()
   open = @main.last_table()
@@ -180,6 +185,9 @@ simd fn Locator.search(edit self, id: ChunkId, skips_first: Bool) -> Newest? {
 }
 
 simd fn Locator.search_shrunk(edit self, id: ChunkId) -> Newest? {
+  claim if result is some(newest) { @has(Record { id, location: newest.hit.location }) }
+  claim identical(@main, old @main) and identical(@shrunk, old @shrunk)
+
   simd512.enable()
   hint.no_inline()
   hash = @hasher.hash(id)
@@ -205,4 +213,9 @@ fn Locator.is_in_sealed_table(edit self, id: ChunkId) -> Bool {
     or @shrunk.banks.any(
       bank => bank.find(id, bank.probe(hash), edit @meter, (_, _) => true) is not none
     )
+}
+
+// Whether one of the logs has this record.
+spec fn Locator.has(self, record: Record) -> Bool {
+  @main.has(record) or any bank in @shrunk.banks { bank.has(record) }
 }

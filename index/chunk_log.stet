@@ -28,7 +28,7 @@ pub type ChunkLog {
 
   // It has n if the record that came after n others is a deletion.
   deletion_turns: BitSet = BitSet.new(),
-}
+} where chunks.size + deletions.size <= capacity
 
 pub fn ChunkLog.new(capacity: Capacity) -> ChunkLog { ChunkLog { capacity } }
 
