@@ -119,9 +119,16 @@ fn Locator.total(self, amount: fn(Bank) -> Int) -> Int { amount(@main) + @shrunk
 inline fn Locator.write(edit self, record: Record, probe: Probe, previous: Newest?) {
   claim ChunkLog.read never called and ChunkLog.read_if never called
 
-  // The record goes in the newest log, and every earlier one stays where it was.
-  tested claim @main.tables[@main.last_table()].log.has(record)
-  tested claim every i, table in old @main.tables { @main.tables[i].log.keeps_all_of(table.log) }
+  // The record is added to the open log or begins a new one, and every earlier record stays.
+  claim @main.last_log().has(record)
+  claim if @main.tables.size == (old @main.tables).size {
+    @main.last_log().size() == (old @main).last_log().size() + 1
+  } else {
+    @main.tables.size == (old @main.tables).size + 1 and @main.last_log().size() == 1
+  }
+
+  claim @main.keeps_all_of(old @main)
+  claim every index, bank in old @shrunk.banks { @shrunk.banks[index].keeps_all_of(bank) }
 
   var existing: Slot? = none
   if previous is some(newest) {

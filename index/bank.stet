@@ -180,3 +180,10 @@ pub spec fn Bank.holds(self, hit: Hit, id: ChunkId) -> Bool {
 pub spec fn Bank.has(self, record: Record) -> Bool {
   any table in @tables { table.log.has(record) }
 }
+
+pub spec fn Bank.last_log(self) -> ChunkLog { @tables[@last_table()].log }
+
+pub spec fn Bank.keeps_all_of(self, earlier: Bank) -> Bool {
+  @tables.size >= earlier.tables.size
+    and every at, table in earlier.tables { @tables[at].log.keeps_all_of(table.log) }
+}

@@ -29,6 +29,8 @@ pub type ChunkLog {
   // It has n if the record that came after n others is a deletion.
   deletion_turns: BitSet = BitSet.new(),
 } where chunks.size + deletions.size <= capacity
+  // Records are only ever added.
+  claim every method { @keeps_all_of(old self) }
 
 pub fn ChunkLog.new(capacity: Capacity) -> ChunkLog { ChunkLog { capacity } }
 
@@ -39,6 +41,7 @@ pub inline fn ChunkLog.is_full(self) -> Bool { @size() >= @capacity }
 // Where `append` would put this record.
 pub inline fn ChunkLog.position_for(self, record: Record) -> u32 {
   require not @is_full()
+  claim @record_at(result) is none
 
   u32(if record.location is none { @capacity - 1 - @deletions.size } else { @chunks.size })
 }
@@ -46,10 +49,9 @@ pub inline fn ChunkLog.position_for(self, record: Record) -> u32 {
 pub inline fn ChunkLog.append(edit self, record: Record) {
   require not @is_full()
 
-  // The record goes where there was none, and every earlier one stays where it was.
-  tested claim (old self).record_at((old self).position_for(record)) is none
-  tested claim @record_at((old self).position_for(record)) == record
-  tested claim @keeps_all_of(old self) and @size() == (old self).size() + 1
+  // The record reads back, and every earlier one stays where it was.
+  claim @record_at((old self).position_for(record)) == record
+  claim @keeps_all_of(old self) and @size() == (old self).size() + 1
 
   if record.location is some(location) {
     @chunks.push(record.id, location)

@@ -29,6 +29,10 @@ type Layout {
   length_at: Int where 0 <= it <= 16 = 0,
   id_at: Int where 0 <= it <= 24 = 0,
 } where offset_at <= length_at <= id_at
+  claim @length_at - @offset_at <= 8 and @id_at - @length_at <= 8
+  claim @container_mask == mask_of(@offset_at)
+  claim @offset_mask == mask_of(@length_at - @offset_at)
+  claim @length_mask == mask_of(@id_at - @length_at)
 
 pub type PackedRecords {
   pub readonly size: Int where 0 <= it <= 1 << 32 = 0,
@@ -56,6 +60,9 @@ pub inline fn PackedRecords.location_if(self, index: u32, id: ChunkId) -> Locati
 }
 
 pub inline fn PackedRecords.push(edit self, id: ChunkId, location: Location) {
+  claim @size == old @size + 1 and @item(u32(old @size)) == (id, location)
+  claim every index in 0..old @size { @item(u32(index)) == (old self).item(u32(index)) }
+
   if not @layout.fits(location) { @widen(location) }
   if (@size + 1) * @layout.item_size() > @bytes.size { @make_room() }
   @layout.store(edit @bytes, u32(@size), id, location)
@@ -64,6 +71,8 @@ pub inline fn PackedRecords.push(edit self, id: ChunkId, location: Location) {
 
 // A short list only doubles, so that a tiny table's log stays tiny.
 fn PackedRecords.make_room(edit self) {
+  claim every index in 0..@size { @item(u32(index)) == (old self).item(u32(index)) }
+
   hint.no_inline()
   added = min(@size + 1, items_per_block) * @layout.item_size()
   if @bytes.size <= huge_page < @bytes.size + added {
@@ -76,11 +85,20 @@ fn PackedRecords.make_room(edit self) {
 // Spreads the items out so that `location` fits too. A list does that 24 times at most, and mostly
 // while it's short.
 fn PackedRecords.widen(edit self, location: Location) {
+  claim @layout.fits(location)
+  claim every index in 0..@size { @item(u32(index)) == (old self).item(u32(index)) }
+
   hint.no_inline()
   narrow = @layout
   @layout = narrow.widened_for(location)
   @bytes.grow_to(@size * @layout.item_size(), 0)
   for index in reverse 0..@size {
+    invariant @bytes.size >= @size * @layout.item_size()
+    invariant @bytes[..index * narrow.item_size()] == (old @bytes)[..index * narrow.item_size()]
+    invariant every done in index..@size {
+      @layout.load(@bytes, u32(done)) == (old self).item(u32(done))
+    }
+
     (id, moved) = narrow.load(@bytes, u32(index))
     @layout.store(edit @bytes, u32(index), id, moved)
   }
@@ -95,6 +113,11 @@ inline fn Layout.fits(self, location: Location) -> Bool {
 }
 
 fn Layout.widened_for(self, location: Location) -> Layout {
+  claim result.fits(location) and result.id_at >= @id_at
+  claim result.container_mask >= @container_mask
+    and result.offset_mask >= @offset_mask
+    and result.length_mask >= @length_mask
+
   container_bytes = bytes_for(max(location.container, @container_mask))
   offset_bytes = bytes_for(max(location.offset, @offset_mask))
   length_bytes = bytes_for(max(location.length, @length_mask))
@@ -115,7 +138,10 @@ fn mask_of(byte_count: Int) -> u64 {
 }
 
 inline fn Layout.load(self, bytes: [u8], index: u32) -> (ChunkId, Location) {
-  item = bytes.chunk(index, @item_size())
+  @decode(bytes.chunk(index, @item_size()))
+}
+
+inline fn Layout.decode(self, item: [u8]) -> (ChunkId, Location) {
   var id = [u8(0); 32]
   id.copy_from(item[@id_at..])
   (id, @location_in(item))
@@ -129,11 +155,50 @@ inline fn Layout.location_in(self, item: [u8]) -> Location {
   }
 }
 
-// Each store overwrites the zeros that the one before spilled.
 inline fn Layout.store(self, edit bytes: [u8], index: u32, id: ChunkId, location: Location) {
-  edit item = bytes.chunk(index, @item_size())
+  proved require @fits(location)
+
+  spec start = index * @item_size()
+
+  claim @load(bytes, index) == (id, location)
+  claim bytes[..start] == (old bytes)[..start]
+  claim every other in 0..1 << 32 {
+    if other != index and (other + 1) * @item_size() <= bytes.size {
+      @load(bytes, u32(other)) == @load(old bytes, u32(other))
+    }
+  }
+
+  @encode(edit bytes.chunk(index, @item_size()), id, location)
+}
+
+// Each store overwrites the zeros that the one before spilled.
+inline fn Layout.encode(self, edit item: [u8], id: ChunkId, location: Location) {
+  proved require @fits(location) and item.size == @item_size()
+  claim @decode(item) == (id, location)
+
   item.store_le64(0, location.container)
+  proof loaded_word_has_bytes(item, 0)
   item.store_le64(@offset_at, location.offset)
+  proof loaded_word_has_bytes(item, @offset_at)
   item.store_le64(@length_at, location.length)
-  for at in 0..32 by 8 { item.store_le64(@id_at + at, id.load_le64(at)) }
+  proof loaded_word_has_bytes(item, @length_at)
+  item[@id_at..].copy_from(id)
+  proof number_reads_back(item, 0, @offset_at, location.container)
+  proof number_reads_back(item, @offset_at, @length_at - @offset_at, location.offset)
+  proof number_reads_back(item, @length_at, @id_at - @length_at, location.length)
+}
+
+proof fn number_reads_back(item: [u8], at: Size, width: Size, number: u64) {
+  require at + 8 <= item.size, width <= 8, number <= mask_of(width)
+  require every k in 0..width { item[at + k] == byte_of(number, k) }
+  claim (item.load_le64(at) & mask_of(width)) == number
+
+  loaded_word_has_bytes(item, at)
+  low_bytes_decide(item.load_le64(at), width, number)
+}
+
+proof fn low_bytes_decide(word: u64, width: Size, number: u64) {
+  require width <= 8, number <= mask_of(width)
+  require every k in 0..8 { k >= width or byte_of(word, k) == byte_of(number, k) }
+  claim (word & mask_of(width)) == number by { cases width }
 }

@@ -153,6 +153,12 @@ pub inline fn Rows.last_slot_with(self, tag: u16, home: Row, other: Row) -> Slot
 }
 
 inline fn Rows.half_window_with(self, tag: u16, at: Size) -> u64 {
+  claim every lane in 0..32 {
+    (((result >> lane) & 1) == 1) == (@bytes.load_le16(at + 2 * lane) == tag)
+  }
+
+  claim result < 1 << 32
+
   tags = @bytes[at..at + window]
   u64(masks.bitmask_x32(lane => tags.load_le16(2 * lane) == tag))
 }
