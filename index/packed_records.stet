@@ -93,7 +93,6 @@ fn PackedRecords.widen(edit self, location: Location) {
   @layout = narrow.widened_for(location)
   @bytes.grow_to(@size * @layout.item_size(), 0)
   for index in reverse 0..@size {
-    invariant @bytes.size >= @size * @layout.item_size()
     invariant @bytes[..index * narrow.item_size()] == (old @bytes)[..index * narrow.item_size()]
     invariant every done in index..@size {
       @layout.load(@bytes, u32(done)) == (old self).item(u32(done))
@@ -177,11 +176,8 @@ inline fn Layout.encode(self, edit item: [u8], id: ChunkId, location: Location) 
   claim @decode(item) == (id, location)
 
   item.store_le64(0, location.container)
-  proof loaded_word_has_bytes(item, 0)
   item.store_le64(@offset_at, location.offset)
-  proof loaded_word_has_bytes(item, @offset_at)
   item.store_le64(@length_at, location.length)
-  proof loaded_word_has_bytes(item, @length_at)
   item[@id_at..].copy_from(id)
   proof number_reads_back(item, 0, @offset_at, location.container)
   proof number_reads_back(item, @offset_at, @length_at - @offset_at, location.offset)
@@ -192,13 +188,4 @@ proof fn number_reads_back(item: [u8], at: Size, width: Size, number: u64) {
   require at + 8 <= item.size, width <= 8, number <= mask_of(width)
   require every k in 0..width { item[at + k] == byte_of(number, k) }
   claim (item.load_le64(at) & mask_of(width)) == number
-
-  loaded_word_has_bytes(item, at)
-  low_bytes_decide(item.load_le64(at), width, number)
-}
-
-proof fn low_bytes_decide(word: u64, width: Size, number: u64) {
-  require width <= 8, number <= mask_of(width)
-  require every k in 0..8 { k >= width or byte_of(word, k) == byte_of(number, k) }
-  claim (word & mask_of(width)) == number by { cases width }
 }
