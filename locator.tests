@@ -59,6 +59,22 @@ test "a stored chunk costs one read, and a new one almost none, however many ent
   expect 20_000 <= index.stats().log_reads - filled.log_reads < 20_010
 }
 
+test "each record whose tag matches is read once" {
+  var index = Locator.new(1000, seed)
+  for n in 0..5 { index.put(twin(n), place(n)) }
+  before = index.stats().log_reads
+  expect index.get(twin(5)) is none and index.stats().log_reads == before + 5
+}
+
+test "a chunk that comes and goes keeps one slot, and doesn't seal its table" {
+  var index = Locator.new(1000, seed)
+  for n in 0..100 {
+    expect index.put(id(1), place(n)) is none and index.remove(id(1)) == place(n)
+  }
+
+  expect index.stats().tables == 1 and index.stats().chunks == 0
+}
+
 test "a prefetch reads no log" {
   var index = Locator.new(10, seed)
   for n in 0..25 { index.put(id(n), place(n)) }

@@ -94,3 +94,18 @@ test "a table takes as many random entries as it was made for" {
   for position, hash in hashes { expect add(edit rows, 0, hash, position) }
   for position, hash in hashes { expect has(rows, hash, position) }
 }
+
+type WindowTables = Int where 1 <= it <= 16
+
+// A search that follows a glance skips its first slot, and would lose a chunk if the two differed.
+test "the first candidate is the first slot that's offered" (tables: WindowTables, seed: u64) {
+  var rng = random.new(seed), rows = Rows.new(4)
+  rows.insert_tables(0, tables - 1)
+  hashes = List.filled_by(30, _ => (rng.next() <<% 16) | u64(rng.below(4)))
+  for position, hash in hashes {
+    _ = add(edit rows, rng.below(tables), hash, position)
+    for each in hashes {
+      expect first_candidate(rows, Probe.new(each, rows)) == offered(rows, each).first()
+    }
+  }
+}
