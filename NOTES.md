@@ -2,7 +2,7 @@
 
 ## Open questions
 - **How long is an identifier, and what does a chunk map to?** SPEC.md doesn't say. An identifier is 32 bytes, as from SHA-256 or BLAKE3, and it maps to a container, an offset and a length.
-- **Does "simulated" mean that nothing is saved?** It's taken that way. The logs are in memory and count their reads. They never fail, and no index is reopened from them.
+- **Does "simulated" mean that nothing is saved?** It's taken that way. The logs are in memory and count their reads. They never fail, and no index is reopened from them. A log's bytes may be repacked in memory as it grows, which changes no record and isn't counted as reading.
 - **What is "a failed insertion"?** It's taken as a table finding no slot for an entry. The caller never sees one, since the table is sealed and the record goes in the next.
 - **When is a table sparse, and who merges it?** It's sparse when the records that are still needed would fill at most half a table. Merging happens only when the caller asks.
 
@@ -16,9 +16,10 @@
 7. The index takes a few bytes for each chunk, and holds no identifier.
 
 ## Other rules
-- A table's capacity counts records, so each overwrite and each deletion uses one. It's from 1 to 2^32, since a position has 32 bits.
+- A table's capacity counts records, so each overwrite and each deletion uses one. It's from 1 to 2^32, since a position has at most 32 bits.
 - A table is sealed by the first record that it can't take, and so a full one stays open until the next write.
 - Removing a chunk that isn't there writes nothing. Putting a chunk where it already is writes a record.
 - A merge never touches the open table. The sparse tables needn't be neighbors, and a lone one is shrunk to fit.
 - A merge keeps a deletion for as long as an older table that stays has a record of that chunk.
-- `index_bytes` counts each table's slots, used or not, and a bit for each record that it can take.
+- A table that a merge makes is shrunk only if it's sparse. Any other has a full table's slots.
+- `index_bytes` counts each table's slots, used or not. A slot is a 2-byte tag and an entry of 2 to 5 bytes, which is the fewest that hold a position and one more bit.

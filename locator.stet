@@ -1,4 +1,4 @@
-// Locates backup chunks by their 32-byte identifiers, with about 6.4 bytes of memory to a record.
+// Locates backup chunks by their 32-byte identifiers, with 5 or 6 bytes of memory to a record.
 //
 // The identifiers are in append-only logs, which simulate a disk. Each log has a cuckoo table of
 // short tags and log positions, and a lookup reads the log only where a tag matches.
@@ -63,7 +63,7 @@ pub simd fn Locator.get(edit self, id: ChunkId) -> Location? {
   }
 }
 
-// Starts loading the tags that a call about this chunk will compare. When you go through a list,
+// Starts loading the rows that a call about this chunk will search. When you go through a list,
 // call it about eight chunks ahead. It's only a hint, and doesn't read the log.
 pub fn Locator.prefetch(self, id: ChunkId) {
   hash = @hasher.hash(id)

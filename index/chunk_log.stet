@@ -9,7 +9,7 @@ import ./packed_records { PackedRecords }
 pub type ChunkId = packed_records.ChunkId
 pub type Location = packed_records.Location
 
-// A position has 32 bits, which limits how many records one log can take.
+// A position has at most 32 bits, which limits how many records one log can take.
 pub type Capacity = Int where 1 <= it <= 1 << 32
 
 // A record with no location is a deletion.
