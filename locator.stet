@@ -5,7 +5,6 @@
 
 pub module
 
-import hint
 import cpu/simd512
 import ./index/bank { Bank, Hit }
 import ./index/chunk_log { ChunkLog, ReadMeter, Record }
@@ -161,7 +160,6 @@ fn Locator.get_slowly(edit self, id: ChunkId, skips_first: Bool) -> Location? {
   claim if result is not none { @has(Record { id, location: result }) }
   claim identical(@main, old @main) and identical(@shrunk, old @shrunk)
 
-  hint.no_inline()
   @search(id, skips_first)?.hit.location
 }
 
@@ -169,7 +167,6 @@ fn Locator.get_from_shrunk(edit self, id: ChunkId) -> Location? {
   claim if result is not none { @has(Record { id, location: result }) }
   claim identical(@main, old @main) and identical(@shrunk, old @shrunk)
 
-  hint.no_inline()
   @search_shrunk(id)?.hit.location
 }
 
@@ -180,7 +177,6 @@ simd fn Locator.search(edit self, id: ChunkId, skips_first: Bool) -> Newest? {
   claim identical(@main, old @main) and identical(@shrunk, old @shrunk)
 
   simd512.enable()
-  hint.no_inline()
   open = @main.last_table()
   var skips = skips_first
   found = @main.find(id, @main.probe(@hasher.hash(id)), edit @meter, (table, is_retired) => {
@@ -196,7 +192,6 @@ simd fn Locator.search_shrunk(edit self, id: ChunkId) -> Newest? {
   claim identical(@main, old @main) and identical(@shrunk, old @shrunk)
 
   simd512.enable()
-  hint.no_inline()
   hash = @hasher.hash(id)
   for index, bank in @shrunk.banks {
     if bank.find(id, bank.probe(hash), edit @meter, (_, is_retired) => not is_retired)

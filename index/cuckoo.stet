@@ -2,7 +2,6 @@
 // Either bucket can be worked out from the other and the tag, so an entry can move without its key.
 // This module knows nothing of keys or logs.
 
-import hint
 import ./bucket { Bucket, Lane, Tag, lane_count }
 import ./rows { Entry, Row, RowCount, Rows, Slot, window }
 
@@ -82,8 +81,6 @@ pub inline fn insert(edit rows: Rows, table: Size, probe: Probe, entry: Entry) -
 // at a free lane, and moves nothing until it has one, so there's never an entry without a place.
 fn make_room(edit rows: Rows, table: Size, home: Int, other: Int) -> Slot? {
   claim if result is none { identical(rows, old rows) }
-
-  hint.no_inline()
 
   // One move is nearly always enough, and that needs no tree.
   for from in [home, other] {

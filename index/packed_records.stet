@@ -2,7 +2,6 @@
 // the largest in the list needs, and every item has the same size, so that one is found by a
 // multiplication.
 
-import hint
 import masks
 import ./huge_pages { huge_page, reserve_aligned }
 
@@ -73,7 +72,6 @@ pub inline fn PackedRecords.push(edit self, id: ChunkId, location: Location) {
 fn PackedRecords.make_room(edit self) {
   claim every index in 0..@size { @item(u32(index)) == (old self).item(u32(index)) }
 
-  hint.no_inline()
   added = min(@size + 1, items_per_block) * @layout.item_size()
   if @bytes.size <= huge_page < @bytes.size + added {
     reserve_aligned(edit @bytes, large_list_bytes)
@@ -88,7 +86,6 @@ fn PackedRecords.widen(edit self, location: Location) {
   claim @layout.fits(location)
   claim every index in 0..@size { @item(u32(index)) == (old self).item(u32(index)) }
 
-  hint.no_inline()
   narrow = @layout
   @layout = narrow.widened_for(location)
   @bytes.grow_to(@size * @layout.item_size(), 0)

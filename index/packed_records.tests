@@ -1,4 +1,3 @@
-import arrays
 import random
 import ./samples { id }
 
@@ -22,7 +21,7 @@ test "they do while the numbers grow a byte at a time, in any order" (seed: u64)
     width = min(width + rng.below(2), 8)
 
     // These are the largest number of that width, and the smallest that's wider.
-    numbers = arrays.map(widths, each => mask_of(each) +% u64(rng.below(8) / 7))
+    numbers = widths.map(each => mask_of(each) +% u64(rng.below(8) / 7))
     location = Location { container: numbers[0], offset: numbers[1], length: numbers[2] }
     (id(rng.below(1 << 62)), location)
   }))
