@@ -57,8 +57,8 @@ pub simd fn Locator.get(edit self, id: ChunkId) -> Location? {
   match @main.glance(id, @main.probe(@hasher.hash(id)), edit @meter) {
     :found(_, _, location) => location
     :absent if @shrunk.banks.is_empty() => none
-    :absent => @get_from_shrunk(id)
-    :unsure(has_read) => @get_slowly(id, has_read)
+    :absent => @search_shrunk(id)?.hit.location
+    :unsure(has_read) => @search(id, skips_first: has_read)?.hit.location
   }
 }
 
@@ -153,21 +153,6 @@ inline fn Locator.find_newest(edit self, id: ChunkId, probe: Probe) -> Newest? {
     :absent => @search_shrunk(id)
     :unsure(has_read) => @search(id, skips_first: has_read)
   }
-}
-
-// These two keep a search's large result out of the frame of `get`.
-fn Locator.get_slowly(edit self, id: ChunkId, skips_first: Bool) -> Location? {
-  claim if result is not none { @has(Record { id, location: result }) }
-  claim identical(@main, old @main) and identical(@shrunk, old @shrunk)
-
-  @search(id, skips_first)?.hit.location
-}
-
-fn Locator.get_from_shrunk(edit self, id: ChunkId) -> Location? {
-  claim if result is not none { @has(Record { id, location: result }) }
-  claim identical(@main, old @main) and identical(@shrunk, old @shrunk)
-
-  @search_shrunk(id)?.hit.location
 }
 
 // Every record but a chunk's newest is retired, so the banks can be searched in any order. A
