@@ -98,21 +98,40 @@ fn id_of(chunk: Int) -> ChunkId {
   if chunk % 2 == 0 { id(chunk) } else { twin(chunk) }
 }
 
+// An index, and the Map that it should behave like.
+type Modeled { index: Locator, model: Map<Int, Location> = Map(), time: Int = 0 }
+
+fn Modeled.new(capacity: TableCapacity) -> Modeled {
+  Modeled { index: Locator.new(capacity, seed) }
+}
+
+fn Modeled.put(edit self, chunk: Int) {
+  expect @index.put(id_of(chunk), place(@time)) == @model.put(chunk, place(@time))
+  @time += 1
+}
+
+fn Modeled.remove(edit self, chunk: Int) {
+  expect @index.remove(id_of(chunk)) == @model.swap_remove(chunk)
+}
+
+fn Modeled.merge(edit self) { @index.merge_sparse_tables() }
+
+fn Modeled.expect_same(edit self, chunk_count: Int) {
+  for chunk in 0..chunk_count { expect @index.get(id_of(chunk)) == @model.get(chunk) }
+  expect @index.stats().chunks == @model.size
+  expect_logs_agree(@index, @model)
+}
+
 fn expect_same_as_map(capacity: TableCapacity, steps: [Step]) {
-  var index = Locator.new(capacity, seed), model = Map<Int, Location>()
-  for time, step in steps {
+  var both = Modeled.new(capacity)
+  for step in steps {
     match step {
-      :put(chunk) => {
-        expect index.put(id_of(chunk), place(time)) == model.get(chunk)
-        model[chunk] = place(time)
-      }
-      :remove(chunk) => expect index.remove(id_of(chunk)) == model.swap_remove(chunk)
-      :merge => index.merge_sparse_tables()
+      :put(chunk) => both.put(chunk)
+      :remove(chunk) => both.remove(chunk)
+      :merge => both.merge()
     }
 
-    for chunk in 0..24 { expect index.get(id_of(chunk)) == model.get(chunk) }
-    expect index.stats().chunks == model.size
-    expect_logs_agree(index, model)
+    both.expect_same(24)
   }
 }
 
@@ -166,4 +185,38 @@ test "it behaves like a Map over a long run" (capacity: SmallCapacity, run: u64)
       else => Step.put(chunk)
     }
   }))
+}
+
+// A table takes only eight of the 40 chunks that collide, so a merge leaves several shrunk tables.
+fn with_many_shrunk_tables() -> Modeled {
+  var both = Modeled.new(200)
+  for chunk in 0..80 { both.put(chunk) }
+  both.merge()
+  expect both.index.shrunk.banks.size >= 4
+  both
+}
+
+test "a chunk in any of several shrunk tables can be moved and removed" {
+  var both = with_many_shrunk_tables()
+  removes = each(false, true)
+  for chunk in reverse 0..80 {
+    if removes { both.remove(chunk) } else { both.put(chunk) }
+    both.expect_same(80)
+  }
+
+  both.merge()
+  both.expect_same(80)
+}
+
+test "it behaves like a Map when insertions keep failing, in merges too" (run: u64) {
+  var both = with_many_shrunk_tables(), rng = random.new(run)
+  for _ in 0..100 {
+    match rng.below(20) {
+      0 => both.merge()
+      1..=6 => both.remove(rng.below(80))
+      else => both.put(rng.below(80))
+    }
+
+    both.expect_same(80)
+  }
 }
