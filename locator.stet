@@ -192,14 +192,11 @@ inline fn Locator.is_in_open_table(self, newest: Newest) -> Bool {
   newest.shrunk_index is none and newest.hit.slot.table() == @main.last_table()
 }
 
-// Whether a sealed table has any record of a chunk, even one that's retired.
+// Whether a sealed table that a merge may keep has any record of a chunk, even one that's retired.
+// The shrunk tables don't count, since every merge drops their retired records.
 fn Locator.is_in_sealed_table(edit self, id: ChunkId) -> Bool {
-  hash = @hasher.hash(id)
   open = @main.last_table()
-  @main.find(id, @main.probe(hash), edit @meter, (table, _) => table < open) is not none
-    or @shrunk.banks.any(
-      bank => bank.find(id, bank.probe(hash), edit @meter, (_, _) => true) is not none
-    )
+  @main.find(id, @main.probe(@hasher.hash(id)), edit @meter, (table, _) => table < open) is not none
 }
 
 // Whether one of the logs has this record.

@@ -114,7 +114,12 @@ fn Modeled.remove(edit self, chunk: Int) {
   expect @index.remove(id_of(chunk)) == @model.swap_remove(chunk)
 }
 
-fn Modeled.merge(edit self) { @index.merge_sparse_tables() }
+fn Modeled.merge(edit self) {
+  @index.merge_sparse_tables()
+
+  // `remove` counts on this, and keeps no deletion to hide a shrunk table's retired record.
+  expect not @index.shrunk.banks.any(bank => bank.tables[0].has_needless_records())
+}
 
 fn Modeled.expect_same(edit self, chunk_count: Int) {
   for chunk in 0..chunk_count { expect @index.get(id_of(chunk)) == @model.get(chunk) }
@@ -219,4 +224,25 @@ test "it behaves like a Map when insertions keep failing, in merges too" (run: u
 
     both.expect_same(80)
   }
+}
+
+test "a merge drops a shrunk table's old record along with the deletion that hid it" {
+  // The even chunks don't collide, so no table is sealed early.
+  var both = Modeled.new(10)
+  for chunk in 0..20 by 2 { both.put(chunk) }
+  for chunk in 2..20 by 2 { both.remove(chunk) }
+  both.put(20)
+  both.put(22)
+  both.merge()
+  expect both.index.shrunk.banks is [only] and only.tables[0].chunk_count == 2
+
+  // The open table retires the deletion at once, and is sealed with nothing else that's needed.
+  both.put(0)
+  both.remove(0)
+  expect both.index.main.tables.map(table => table.deletion_count) == [0]
+  while both.index.main.tables.size == 1 { both.put(22) }
+
+  both.merge()
+  both.expect_same(24)
+  expect both.index.stats().log_records == 2  // Chunks 20 and 22.
 }
