@@ -51,7 +51,7 @@ pub fn Locator.new(table_capacity: TableCapacity, seed: u64) -> Locator {
 // count of log reads.
 pub simd fn Locator.get(edit self, id: ChunkId) -> Location? {
   claim if result is not none { @has(Record { id, location: result }) }
-  claim identical(@main, old @main) and identical(@shrunk, old @shrunk)
+  claim @is_same_index(old self)
 
   simd512.enable()
   match @main.glance(id, @main.probe(@hasher.hash(id)), edit @meter) {
@@ -72,6 +72,9 @@ pub fn Locator.prefetch(self, id: ChunkId) {
 
 // Records where a chunk is, and returns where it was before.
 pub simd fn Locator.put(edit self, id: ChunkId, location: Location) -> ignorable Location? {
+  claim @adds_only(Record { id, location }, old self)
+  claim if result is not none { (old self).has(Record { id, location: result }) }
+
   simd512.enable()
   probe = @main.probe(@hasher.hash(id))
   previous = @find_newest(id, probe)
@@ -81,6 +84,13 @@ pub simd fn Locator.put(edit self, id: ChunkId, location: Location) -> ignorable
 
 // Records that a chunk is gone, and returns where it was. If it isn't there, nothing is written.
 pub simd fn Locator.remove(edit self, id: ChunkId) -> ignorable Location? {
+  claim if result is none {
+    @is_same_index(old self)
+  } else {
+    @adds_only(Record { id, location: none }, old self)
+      and (old self).has(Record { id, location: result })
+  }
+
   simd512.enable()
   probe = @main.probe(@hasher.hash(id))
   previous = try @find_newest(id, probe)
@@ -118,16 +128,7 @@ fn Locator.total(self, amount: fn(Bank) -> Int) -> Int { amount(@main) + @shrunk
 inline fn Locator.write(edit self, record: Record, probe: Probe, previous: Newest?) {
   claim ChunkLog.read never called and ChunkLog.read_if never called
 
-  // The record is added to the open log or begins a new one, and every earlier record stays.
-  claim @main.last_log().has(record)
-  claim if @main.tables.size == (old @main.tables).size {
-    @main.last_log().size() == (old @main).last_log().size() + 1
-  } else {
-    @main.tables.size == (old @main.tables).size + 1 and @main.last_log().size() == 1
-  }
-
-  claim @main.keeps_all_of(old @main)
-  claim every index, bank in old @shrunk.banks { @shrunk.banks[index].keeps_all_of(bank) }
+  claim @adds_only(record, old self)
 
   var existing: Slot? = none
   if previous is some(newest) {
@@ -144,6 +145,9 @@ inline fn Locator.write(edit self, record: Record, probe: Probe, previous: Newes
 }
 
 inline fn Locator.find_newest(edit self, id: ChunkId, probe: Probe) -> Newest? {
+  claim if result is some(newest) { @has(Record { id, location: newest.hit.location }) }
+  claim @is_same_index(old self)
+
   match @main.glance(id, probe, edit @meter) {
     :found(slot, position, location) => Newest {
       hit: Hit { slot, position, location },
@@ -159,7 +163,7 @@ inline fn Locator.find_newest(edit self, id: ChunkId, probe: Probe) -> Newest? {
 // retired deletion in the open table is found too, so that the chunk's next record reuses its slot.
 simd fn Locator.search(edit self, id: ChunkId, skips_first: Bool) -> Newest? {
   claim if result is some(newest) { @has(Record { id, location: newest.hit.location }) }
-  claim identical(@main, old @main) and identical(@shrunk, old @shrunk)
+  claim @is_same_index(old self)
 
   simd512.enable()
   open = @main.last_table()
@@ -174,7 +178,7 @@ simd fn Locator.search(edit self, id: ChunkId, skips_first: Bool) -> Newest? {
 
 simd fn Locator.search_shrunk(edit self, id: ChunkId) -> Newest? {
   claim if result is some(newest) { @has(Record { id, location: newest.hit.location }) }
-  claim identical(@main, old @main) and identical(@shrunk, old @shrunk)
+  claim @is_same_index(old self)
 
   simd512.enable()
   hash = @hasher.hash(id)
@@ -195,6 +199,8 @@ inline fn Locator.is_in_open_table(self, newest: Newest) -> Bool {
 // Whether a sealed table that a merge may keep has any record of a chunk, even one that's retired.
 // The shrunk tables don't count, since every merge drops their retired records.
 fn Locator.is_in_sealed_table(edit self, id: ChunkId) -> Bool {
+  claim @is_same_index(old self)
+
   open = @main.last_table()
   @main.find(id, @main.probe(@hasher.hash(id)), edit @meter, (table, _) => table < open) is not none
 }
@@ -202,4 +208,16 @@ fn Locator.is_in_sealed_table(edit self, id: ChunkId) -> Bool {
 // Whether one of the logs has this record.
 spec fn Locator.has(self, record: Record) -> Bool {
   @main.has(record) or any bank in @shrunk.banks { bank.has(record) }
+}
+
+// Nothing has changed but the count of reads.
+spec fn Locator.is_same_index(self, earlier: Locator) -> Bool {
+  identical(self, Locator { ..earlier, meter: @meter })
+}
+
+// The logs are as they were, but for one record, which is the newest of all.
+spec fn Locator.adds_only(self, record: Record, earlier: Locator) -> Bool {
+  @main.adds_only(record, earlier.main)
+    and @shrunk.banks.size == earlier.shrunk.banks.size
+    and every index, bank in earlier.shrunk.banks { @shrunk.banks[index].has_same_logs(bank) }
 }

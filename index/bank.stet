@@ -91,6 +91,9 @@ pub inline fn Bank.append(edit self, record: Record, probe: Probe, existing: Slo
   // However many entries it displaces, it doesn't read the log.
   claim ChunkLog.read never called and ChunkLog.read_if never called
   claim if not result { identical(self, old self) }
+  claim if result {
+    @adds_only(record, old self) and @tables.size == (old @tables).size
+  }
 
   last = @last_table()
   edit table = @tables[last]
@@ -109,6 +112,8 @@ pub inline fn Bank.append(edit self, record: Record, probe: Probe, existing: Slo
 
 // Seals the last table, and begins a new one with this record.
 pub fn Bank.start_table(edit self, record: Record, probe: Probe) {
+  claim @adds_only(record, old self) and @tables.size == (old @tables).size + 1
+
   @rows.insert_tables(@tables.size, 1)
   @tables.push(Table { log: ChunkLog.new(@capacity) })
   if not @append(record, probe, none) { panic("an empty table has room for a record") }
@@ -116,6 +121,8 @@ pub fn Bank.start_table(edit self, record: Record, probe: Probe) {
 
 // Notes that a record is no longer needed, if that wasn't known. Its log stays as it is.
 pub inline fn Bank.retire(edit self, slot: Slot, is_deletion: Bool) {
+  claim @has_same_logs(old self)
+
   if not @rows.retire(slot) { return }
   edit table = @tables[slot.table()]
   if is_deletion { table.deletion_count -= 1 } else { table.chunk_count -= 1 }
@@ -181,9 +188,18 @@ pub spec fn Bank.has(self, record: Record) -> Bool {
   any table in @tables { table.log.has(record) }
 }
 
-pub spec fn Bank.last_log(self) -> ChunkLog { @tables[@last_table()].log }
+pub spec fn Bank.has_same_logs(self, earlier: Bank) -> Bool {
+  @tables.size == earlier.tables.size
+    and every at, table in earlier.tables { identical(@tables[at].log, table.log) }
+}
 
-pub spec fn Bank.keeps_all_of(self, earlier: Bank) -> Bool {
-  @tables.size >= earlier.tables.size
-    and every at, table in earlier.tables { @tables[at].log.keeps_all_of(table.log) }
+// The record comes after the last log's earlier ones, or alone in a new log. Every other log is
+// exactly as it was.
+pub spec fn Bank.adds_only(self, record: Record, earlier: Bank) -> Bool {
+  last = @tables.size - 1
+  if last < 0 or not (last <= earlier.tables.size <= last + 1) { return false }
+  before = if last < earlier.tables.size { earlier.tables[last].log.contents() } else { [] }
+  @tables[last].log.contents() == before + [record]
+    and (last == earlier.tables.size or @tables[last].log.keeps_all_of(earlier.tables[last].log))
+    and every at in 0..last { identical(@tables[at].log, earlier.tables[at].log) }
 }

@@ -29,10 +29,21 @@ pub type ChunkLog {
   // It has n if the record that came after n others is a deletion.
   deletion_turns: BitSet = BitSet.new(),
 } where chunks.size + deletions.size <= capacity
-  // Records are only ever added.
-  claim every method { @keeps_all_of(old self) }
+  claim deletions_before(@deletion_turns, @chunks.size + @deletions.size) == @deletions.size
+  claim every turn: Size {
+    turn < @chunks.size + @deletions.size or not @deletion_turns.has(turn)
+  }
 
-pub fn ChunkLog.new(capacity: Capacity) -> ChunkLog { ChunkLog { capacity } }
+  // Records are only ever added, and at the end.
+  claim every method {
+    @keeps_all_of(old self) and (old self).contents().is_prefix_of(@contents())
+  }
+
+pub fn ChunkLog.new(capacity: Capacity) -> ChunkLog {
+  claim result.contents() == []
+
+  ChunkLog { capacity }
+}
 
 pub inline fn ChunkLog.size(self) -> Int { @chunks.size + @deletions.size }
 
@@ -52,6 +63,8 @@ pub inline fn ChunkLog.append(edit self, record: Record) {
   // The record reads back, and every earlier one stays where it was.
   claim @record_at((old self).position_for(record)) == record
   claim @keeps_all_of(old self) and @size() == (old self).size() + 1
+  claim @positions() == (old self).positions() + [Int((old self).position_for(record))]
+  claim @contents() == (old self).contents() + [record]
 
   if record.location is some(location) {
     @chunks.push(record.id, location)
@@ -59,6 +72,8 @@ pub inline fn ChunkLog.append(edit self, record: Record) {
     @deletion_turns.add(@size())
     @deletions.push(record.id)
   }
+
+  proof earlier_turns_stay(old @deletion_turns, @deletion_turns, (old self).size(), @capacity)
 }
 
 pub inline fn ChunkLog.read(self, position: u32, edit meter: ReadMeter) -> Record {
@@ -92,13 +107,23 @@ pub inline fn ChunkLog.read_if(
 
 // Visits the records' positions, from the oldest to the newest.
 pub inline fn ChunkLog.each_position(self, visit: fn(u32)) {
+  claim before visit_position(at, _) { @positions().get(visit_position.calls.size) == Int(at) }
+  claim visit_position.calls.size == @size()
+
   var deletion_count = 0
   for turn in 0..@size() {
+    invariant deletion_count == deletions_before(@deletion_turns, turn)
+    invariant visit_position.calls.size == turn
+
     is_deletion = @deletion_turns.has(turn)
-    visit(u32(if is_deletion { @capacity - 1 - deletion_count } else { turn - deletion_count }))
+    position = if is_deletion { @capacity - 1 - deletion_count } else { turn - deletion_count }
+    visit_position(u32(position), visit)
     deletion_count += Int(is_deletion)
   }
 }
+
+// A claim can name this function's calls, and can't name a closure's.
+inline fn visit_position(position: u32, visit: fn(u32)) { visit(position) }
 
 pub fn ChunkLog.each_deletion(self, visit: fn(u32)) {
   for position in @capacity - @deletions.size..@capacity { visit(u32(position)) }
@@ -112,6 +137,57 @@ pub spec fn ChunkLog.record_at(self, position: u32) -> Record? {
   }
 
   Record { id: try @deletions.get(@capacity - 1 - position), location: none }
+}
+
+// The records' positions, from the oldest to the newest.
+pub spec fn ChunkLog.positions(self) -> [Int] {
+  opaque
+
+  claim result.size == @size()
+  claim every position in result {
+    0 <= position < @capacity and @record_at(u32(position)) is not none
+  }
+
+  proof deletions_add_up(@deletion_turns, @size())
+
+  range_list(0, @size()).map(turn => position_of_turn(@deletion_turns, turn, @capacity))
+}
+
+// The records, from the oldest to the newest.
+pub spec fn ChunkLog.contents(self) -> [Record] {
+  opaque
+
+  claim result.size == @size()
+
+  @positions().map(position => @record_at(u32(position)) else never)
+}
+
+spec fn position_of_turn(deletion_turns: BitSet, turn: Int, capacity: Int) -> Int {
+  earlier = deletions_before(deletion_turns, turn)
+  if deletion_turns.has(turn) { capacity - 1 - earlier } else { turn - earlier }
+}
+
+spec fn deletions_before(deletion_turns: BitSet, turn: Int) -> Int {
+  claim 0 <= result <= max(turn, 0)
+
+  if turn <= 0 { return 0 }
+  deletions_before(deletion_turns, turn - 1) + Int(deletion_turns.has(turn - 1))
+}
+
+// Neither kind of record is ever fewer than it was.
+proof fn deletions_add_up(deletion_turns: BitSet, end: Size) {
+  claim every turn in 0..end {
+    0
+      <= deletions_before(deletion_turns, end) - deletions_before(deletion_turns, turn + 1)
+      <= end - turn - 1
+  }
+}
+
+proof fn earlier_turns_stay(before: BitSet, after: BitSet, end: Size, capacity: Int) {
+  require every turn in 0..end { before.has(turn) == after.has(turn) }
+  claim every turn in 0..=end {
+    deletions_before(before, turn) == deletions_before(after, turn)
+  }
 }
 
 pub spec fn ChunkLog.has(self, record: Record) -> Bool {
