@@ -4,6 +4,8 @@
 // A row has all of its 16-bit tags first, so that vectors can compare them, and then an entry for
 // each. Table t has the lanes from 4t to 4t + 3.
 
+part proofs/rows
+
 import bitset { BitSet }
 import masks
 import ./bucket { Bucket, lane_count }
@@ -45,14 +47,21 @@ pub type Rows {
   used_lanes: u64 = 0,
   bytes: List<u8> = List.filled(padding, 0),
 } where count * row_size + padding <= bytes.size and entries_at <= row_size
+  claim @entry_mask == (1 << (8 * @entry_size)) - 1
+  claim @entries_at == tag_bytes * @table_count
+  claim @row_size == @entries_at + @entry_size * (lane_count * @table_count)
+  claim @used_lanes == low_bits(lane_count * @table_count)
 
 // Where an entry is: the first byte of its row, and its lane. It's good until the next insertion.
-pub type Slot { row_at: Size, lane: Size }
+pub type Slot { row_at: Size, pub readonly lane: Size }
 
 pub inline fn Slot.table(self) -> Size { @lane / lane_count }
 
 // An entry is retired when its record is no longer needed.
 pub data Entry { position: u32, is_retired: Bool }
+
+// What a slot holds. It's free if the tag is 0.
+pub data Cell { tag: u16, entry: Entry }
 
 // Returns the rows of one empty table.
 pub fn Rows.new(capacity: Capacity) -> Rows {
@@ -72,28 +81,54 @@ pub fn Rows.byte_count(self) -> Int { @count * @row_size }
 
 pub inline fn Rows.slot(self, row: Row, lane: Size) -> Slot {
   require row < @count
+  claim result.lane == lane
+  claim if lane < lane_count * @table_count { @owns(result) and @row_of(result) == row }
 
+  proof row_start_divides(row, @row_size)
   Slot { row_at: row * @row_size, lane }
 }
 
 pub inline fn Rows.bucket(self, row: Row, table: Size) -> Bucket {
+  claim if row < @count and table < @table_count {
+    every lane in 0..lane_count {
+      result.tag(lane) == @cells(table)[lane_count * row + lane].tag
+    }
+  }
+
+  proof if row < @count and table < @table_count { bucket_has_tags(self, row, table) }
   Bucket { word: @bytes.load_le64(row * @row_size + tag_bytes * table) }
 }
 
 // Returns 0 if the slot is free.
-pub inline fn Rows.tag(self, slot: Slot) -> u16 { @bytes.load_le16(@tag_at(slot)) }
+pub inline fn Rows.tag(self, slot: Slot) -> u16 {
+  claim if @owns(slot) { result == @cell_in(slot).tag }
+
+  proof if @owns(slot) { slot_has_cell(self, slot) }
+  @bytes.load_le16(@tag_at(slot))
+}
 
 pub inline fn Rows.set_tag(edit self, slot: Slot, tag: u16) {
+  claim if (old self).owns(slot) {
+    @changes_only(slot, Cell { ..(old self).cell_in(slot), tag }, old self)
+  }
+
   @bytes.store_le16(@tag_at(slot), tag)
+  proof if @owns(slot) { tag_is_stored(old self, self, slot) }
 }
 
 pub inline fn Rows.entry(self, slot: Slot) -> Entry {
+  claim if @owns(slot) { result == @cell_in(slot).entry }
+
+  proof if @owns(slot) { slot_has_cell(self, slot) }
   bits = @bytes.load_le64(@entry_at(slot)) & @entry_mask
   Entry { position: u32.wrap(bits & (@entry_mask >> 1)), is_retired: bits > (@entry_mask >> 1) }
 }
 
 pub inline fn Rows.set_entry(edit self, slot: Slot, entry: Entry) {
   require entry.position <= (@entry_mask >> 1)
+  claim if (old self).owns(slot) {
+    @changes_only(slot, Cell { ..(old self).cell_in(slot), entry }, old self)
+  }
 
   bits = u64(entry.position) | if entry.is_retired { (@entry_mask >> 1) + 1 } else { 0 }
   at = @entry_at(slot)
@@ -103,17 +138,40 @@ pub inline fn Rows.set_entry(edit self, slot: Slot, entry: Entry) {
   bytes.store_le16(0, u16.wrap(bits))
   bytes.store_le16(bytes.size - 2, u16.wrap(bits >> (8 * (bytes.size - 2))))
   if bytes.size == 5 { bytes[2] = u8.wrap(bits >> 16) }
+  prove entry_in(@bytes, at, @entry_size) == entry by { cases @entry_size }
+  proof if @owns(slot) { entry_is_stored(old self, self, slot) }
 }
 
 // Returns false if the entry was retired already.
 pub inline fn Rows.retire(edit self, slot: Slot) -> Bool {
+  claim if (old self).owns(slot) {
+    cell = (old self).cell_in(slot)
+    result == (not cell.entry.is_retired) and @changes_only(slot, cell.retired(), old self)
+  }
+
   edit top = @bytes[@entry_at(slot) + @entry_size - 1]
-  replace(edit top, top | 0x80) < 0x80
+  was_needed = replace(edit top, top | 0x80) < 0x80
+  proof if @owns(slot) {
+    slot_has_cell(old self, slot)
+    entry_is_stored(old self, self, slot)
+    spec at = @entry_at(slot)
+    prove entry_in(@bytes, at, @entry_size)
+        == Entry { ..entry_in(old @bytes, at, @entry_size), is_retired: true } by {
+      cases @entry_size
+    }
+  }
+
+  was_needed
 }
 
 // Returns an entry's position if it isn't retired, and otherwise a number that's above any
 // position.
 pub inline fn Rows.needed_position(self, slot: Slot) -> u64 {
+  claim if @owns(slot) and result < min(@position_limit(), 1 << 32) {
+    @cell_in(slot).entry == Entry { position: u32(result), is_retired: false }
+  }
+
+  proof if @owns(slot) { slot_has_cell(self, slot) }
   @bytes.load_le64(@entry_at(slot)) & @entry_mask
 }
 
@@ -292,8 +350,8 @@ inline fn Rows.size_for(self, table_count: Size) -> Int {
 }
 
 fn Rows.set_table_count(edit self, table_count: Size) {
-  @table_count = table_count
   @row_size = @size_for(table_count)
+  @table_count = table_count
   @entries_at = table_count * tag_bytes
   @last_line_at = max(@row_size - cache_line - 1, 0)
   @used_lanes = low_bits(table_count * lane_count)
@@ -307,4 +365,111 @@ inline fn Rows.entry_at(self, slot: Slot) -> Int {
 
 inline fn low_bits(count: Int) -> u64 {
   if count >= 64 { u64.max_value() } else { (u64(1) << count) - 1 }
+}
+
+// One table's slots, with bucket n's four from index 4n on. The claims describe the rows by these.
+pub spec fn Rows.cells(self, table: Int) -> [Cell] {
+  opaque
+
+  claim result.size == lane_count * @count
+
+  range_list(0, lane_count * @count)
+    .map(index => @cell(index / lane_count, lane_count * table + index % lane_count))
+}
+
+spec fn Rows.cell(self, row: Int, lane: Int) -> Cell {
+  opaque
+
+  start = row * @row_size
+  Cell {
+    tag: tag_in(@bytes, start + 2 * lane),
+    entry: entry_in(@bytes, start + @entries_at + @entry_size * lane, @entry_size),
+  }
+}
+
+spec fn tag_in(bytes: [u8], at: Int) -> u16 {
+  if 0 <= at <= bytes.size - 2 { bytes.load_le16(at) } else { 0 }
+}
+
+// An entry is a little-endian number, whose top bit says whether it's retired.
+spec fn entry_in(bytes: [u8], at: Int, size: Int) -> Entry {
+  opaque
+
+  if not (2 <= size <= 5 and 0 <= at <= bytes.size - size) {
+    return Entry { position: 0, is_retired: false }
+  }
+
+  (a, b) = (u32(bytes[at]), u32(bytes[at + 1]))
+  position = match size {
+    2 => a | ((b & 0x7f) << 8)
+    3 => a | (b << 8) | ((u32(bytes[at + 2]) & 0x7f) << 16)
+    4 => bytes.load_le32(at) & 0x7fff_ffff
+    else => bytes.load_le32(at)
+  }
+
+  Entry { position, is_retired: bytes[at + size - 1] >= 0x80 }
+}
+
+pub spec fn Cell.retired(self) -> Cell {
+  Cell { tag: @tag, entry: Entry { position: @entry.position, is_retired: true } }
+}
+
+// Every position that an entry can hold is below this.
+pub spec fn Rows.position_limit(self) -> Int { Int(@entry_mask >> 1) + 1 }
+
+// Whether a slot is one of these rows'.
+pub spec fn Rows.owns(self, slot: Slot) -> Bool {
+  is_row_start(slot.row_at, @row_size)
+    and @row_of(slot) < @count
+    and slot.lane < lane_count * @table_count
+}
+
+pub spec fn Rows.row_of(self, slot: Slot) -> Int { row_from(slot.row_at, @row_size) }
+
+// Where a slot is among its table's `cells`.
+pub spec fn Rows.index_of(self, slot: Slot) -> Int {
+  lane_count * @row_of(slot) + slot.lane % lane_count
+}
+
+pub spec fn Rows.cell_in(self, slot: Slot) -> Cell {
+  require @owns(slot)
+
+  @cells(slot.table())[@index_of(slot)]
+}
+
+pub spec fn Rows.has_layout_of(self, other: Rows) -> Bool {
+  @has_shape_of(other) and @table_count == other.table_count and @row_size == other.row_size
+}
+
+// Whether the two have tables of one size.
+pub spec fn Rows.has_shape_of(self, other: Rows) -> Bool {
+  @count == other.count and @entry_size == other.entry_size and @entry_mask == other.entry_mask
+}
+
+// The slot now holds this cell, and every other slot of every table is as it was.
+pub spec fn Rows.changes_only(self, slot: Slot, cell: Cell, earlier: Rows) -> Bool {
+  require earlier.owns(slot)
+
+  @keeps_other_tables(slot.table(), earlier)
+    and @cells(slot.table())
+      == earlier.cells(slot.table()).with_item_at(earlier.index_of(slot), cell)
+}
+
+pub spec fn Rows.keeps_other_tables(self, table: Int, earlier: Rows) -> Bool {
+  @has_layout_of(earlier)
+    and every other in 0..@table_count { other == table or @cells(other) == earlier.cells(other) }
+}
+
+spec fn row_from(row_at: Size, row_size: Size) -> Int {
+  opaque
+
+  claim result >= 0
+
+  if row_size == 0 { 0 } else { row_at / row_size }
+}
+
+spec fn is_row_start(row_at: Size, row_size: Size) -> Bool {
+  opaque
+
+  row_at == row_from(row_at, row_size) * row_size
 }

@@ -1,0 +1,196 @@
+// Lemmas that tie the rows' bytes to their cells.
+
+part of rows
+
+proof fn row_start_divides(row: Row, row_size: Size) {
+  claim if row_size > 0 and row * row_size < 1 << 56 {
+    is_row_start(row * row_size, row_size) and row_from(row * row_size, row_size) == row
+  }
+
+  if row_size > 0 { index_splits(row, 0, row_size) }
+}
+
+// Rows don't overlap, and nor do the entries in one.
+proof fn comes_before(first: Int, second: Int, size: Int) {
+  require size >= 0
+  claim if first < second { first * size + size <= second * size }
+  claim if second < first { second * size + size <= first * size }
+}
+
+proof fn cell_is_inside(rows: Rows, row: Int, lane: Int) {
+  require 0 <= row < rows.count, 0 <= lane < lane_count * rows.table_count
+  claim 0 <= row * rows.row_size, (row + 1) * rows.row_size + padding <= rows.bytes.size
+  claim 0 <= rows.entry_size * lane
+  claim rows.entries_at + rows.entry_size * lane + rows.entry_size <= rows.row_size
+
+  comes_before(row, rows.count, rows.row_size)
+  comes_before(lane, lane_count * rows.table_count, rows.entry_size)
+}
+
+proof fn cells_has_cell(rows: Rows, row: Int, lane: Int) {
+  require 0 <= row < rows.count, 0 <= lane
+  claim rows.cells(lane / lane_count)[lane_count * row + lane % lane_count] == rows.cell(row, lane)
+}
+
+proof fn slot_has_cell(rows: Rows, slot: Slot) {
+  require rows.owns(slot)
+
+  spec at = rows.entry_at(slot)
+  spec bits = rows.bytes.load_le64(at) & rows.entry_mask
+
+  claim slot.row_at == rows.row_of(slot) * rows.row_size
+  claim 0 <= at <= rows.bytes.size - 8, rows.tag_at(slot) + 2 <= at
+  claim rows.cell_in(slot).tag == rows.bytes.load_le16(rows.tag_at(slot))
+  claim rows.cell_in(slot).entry == entry_in(rows.bytes, at, rows.entry_size)
+  claim rows.cell_in(slot).entry == Entry {
+    position: u32.wrap(bits & (rows.entry_mask >> 1)),
+    is_retired: bits > (rows.entry_mask >> 1),
+  }
+
+  prove slot.row_at == rows.row_of(slot) * rows.row_size
+  cell_is_inside(rows, rows.row_of(slot), slot.lane)
+  cells_has_cell(rows, rows.row_of(slot), slot.lane)
+  unfold rows.cell(rows.row_of(slot), slot.lane)
+  word_has_entry(rows.bytes, at, rows.entry_size, rows.entry_mask)
+}
+
+proof fn word_has_entry(bytes: [u8], at: Int, size: Int, mask: u64) {
+  require 2 <= size <= 5, mask == (1 << (8 * size)) - 1, 0 <= at <= bytes.size - 8
+
+  spec bits = bytes.load_le64(at) & mask
+
+  claim entry_in(bytes, at, size)
+      == Entry { position: u32.wrap(bits & (mask >> 1)), is_retired: bits > (mask >> 1) } by {
+    cases size
+  }
+}
+
+proof fn bucket_has_tags(rows: Rows, row: Row, table: Size) {
+  require row < rows.count, table < rows.table_count
+
+  spec at = row * rows.row_size + tag_bytes * table
+
+  claim 0 <= at <= rows.bytes.size - 8
+  claim every lane in 0..lane_count {
+    Bucket { word: rows.bytes.load_le64(at) }.tag(lane)
+      == rows.cells(table)[lane_count * row + lane].tag
+  } by {
+    cell_is_inside(rows, row, lane_count * table)
+    cells_has_cell(rows, row, lane_count * table + lane)
+    unfold rows.cell(row, lane_count * table + lane)
+    cases lane
+  }
+
+  cell_is_inside(rows, row, lane_count * table)
+}
+
+// Only the bytes from `from` up to `to` differ.
+spec fn differs_only_in(a: [u8], b: [u8], from: Int, to: Int) -> Bool {
+  a.size == b.size and every at in 0..a.size { from <= at < to or a[at] == b[at] }
+}
+
+proof fn same_bytes_same_entry(a: [u8], a_at: Int, b: [u8], b_at: Int, size: Int) {
+  require 2 <= size <= 5, 0 <= a_at <= a.size - size, 0 <= b_at <= b.size - size
+  require every k in 0..size { a[a_at + k] == b[b_at + k] }
+  claim entry_in(a, a_at, size) == entry_in(b, b_at, size) by { cases size }
+}
+
+proof fn tag_is_stored(before: Rows, after: Rows, slot: Slot) {
+  spec at = before.tag_at(slot)
+
+  require before.owns(slot), after.has_layout_of(before)
+  require differs_only_in(before.bytes, after.bytes, at, at + 2)
+
+  claim after.changes_only(
+    slot,
+    Cell { ..before.cell_in(slot), tag: tag_in(after.bytes, at) },
+    before,
+  )
+
+  slot_has_cell(before, slot)
+  slot_has_cell(after, slot)
+  same_bytes_same_entry(
+    before.bytes,
+    before.entry_at(slot),
+    after.bytes,
+    before.entry_at(slot),
+    before.entry_size,
+  )
+  store_is_local(before, after, slot, at, at + 2)
+}
+
+proof fn entry_is_stored(before: Rows, after: Rows, slot: Slot) {
+  spec at = before.entry_at(slot)
+
+  require before.owns(slot), after.has_layout_of(before)
+  require differs_only_in(before.bytes, after.bytes, at, at + before.entry_size)
+
+  claim after.changes_only(
+    slot,
+    Cell { ..before.cell_in(slot), entry: entry_in(after.bytes, at, before.entry_size) },
+    before,
+  )
+
+  slot_has_cell(before, slot)
+  slot_has_cell(after, slot)
+  store_is_local(before, after, slot, at, at + before.entry_size)
+}
+
+spec fn is_tag_or_entry(rows: Rows, row: Int, lane: Int, from: Int, to: Int) -> Bool {
+  start = row * rows.row_size
+  (from == start + 2 * lane and to == from + 2)
+    or (from == start + rows.entries_at + rows.entry_size * lane and to == from + rows.entry_size)
+}
+
+proof fn store_is_local(before: Rows, after: Rows, slot: Slot, from: Int, to: Int) {
+  require before.owns(slot), after.has_layout_of(before)
+  require is_tag_or_entry(before, before.row_of(slot), slot.lane, from, to)
+  require differs_only_in(before.bytes, after.bytes, from, to)
+  claim after.changes_only(slot, after.cell_in(slot), before)
+
+  prove every table in 0..before.table_count {
+    every index in 0..lane_count * before.count {
+      (table == slot.table() and index == before.index_of(slot))
+        or after.cells(table)[index] == before.cells(table)[index]
+    }
+  } by {
+    spec row = index / lane_count
+    spec lane = lane_count * table + index % lane_count
+    cells_has_cell(before, row, lane)
+    cells_has_cell(after, row, lane)
+    other_cell_stays(before, after, before.row_of(slot), slot.lane, from, to, row, lane)
+  }
+}
+
+proof fn other_cell_stays(
+  before: Rows,
+  after: Rows,
+  stored_row: Int,
+  stored_lane: Int,
+  from: Int,
+  to: Int,
+  row: Int,
+  lane: Int,
+) {
+  require after.has_layout_of(before)
+  require 0 <= stored_row < before.count, 0 <= stored_lane < lane_count * before.table_count
+  require 0 <= row < before.count, 0 <= lane < lane_count * before.table_count
+  require is_tag_or_entry(before, stored_row, stored_lane, from, to)
+  require differs_only_in(before.bytes, after.bytes, from, to)
+  claim (row == stored_row and lane == stored_lane)
+    or after.cell(row, lane) == before.cell(row, lane)
+
+  if row == stored_row and lane == stored_lane { return }
+  cell_is_inside(before, row, lane)
+  cell_is_inside(before, stored_row, stored_lane)
+  comes_before(row, stored_row, before.row_size)
+  comes_before(lane, stored_lane, before.entry_size)
+  spec at = row * before.row_size + before.entries_at + before.entry_size * lane
+  prove at + before.entry_size <= from or to <= at
+  same_bytes_same_entry(before.bytes, at, after.bytes, at, before.entry_size)
+  spec tag_at = row * before.row_size + 2 * lane
+  prove tag_at + 2 <= from or to <= tag_at
+  prove tag_in(before.bytes, tag_at) == tag_in(after.bytes, tag_at)
+  unfold before.cell(row, lane)
+  unfold after.cell(row, lane)
+}
