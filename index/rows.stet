@@ -177,10 +177,13 @@ pub inline fn Rows.needed_position(self, slot: Slot) -> u64 {
 
 // Returns a bit for each lane of the window from `first` on, which is set if the lane has this tag.
 pub inline fn Rows.lanes_with(self, tag: u16, row: Row, first: Size) -> u64 {
+  claim every lane in 0..window { has_bit(result, lane) == @has_tag(tag, row, first + lane) }
+
   at = @tag_at(@slot(row, first))
   width = lane_count * @table_count - first
   var lanes = @half_window_with(tag, at)
   if width > 32 { lanes |= @half_window_with(tag, at + window) << 32 }
+  proof row_has_tags(self, row)
   lanes & low_bits(width)
 }
 
@@ -190,6 +193,16 @@ pub inline fn Rows.fits_one_window(self) -> Bool { @table_count <= window / lane
 // `cuckoo.find` offers first.
 pub inline fn Rows.last_slot_with(self, tag: u16, home: Row, other: Row) -> Slot? {
   require @fits_one_window()
+  claim if result is some(slot) {
+    @owns(slot) and (@row_of(slot) == home or @row_of(slot) == other) and @cell_in(slot).tag == tag
+  }
+
+  // No lane that matches is higher, so there's none at all if it returns none.
+  claim every lane in 0..window {
+    if @has_tag(tag, home, lane) or @has_tag(tag, other, lane) {
+      result is some(slot) and lane <= slot.lane
+    }
+  }
 
   (home_at, other_at) = (@slot(home, 0).row_at, @slot(other, 0).row_at)
   var home_lanes = @half_window_with(tag, home_at), other_lanes = @half_window_with(tag, other_at)
@@ -200,6 +213,12 @@ pub inline fn Rows.last_slot_with(self, tag: u16, home: Row, other: Row) -> Slot
 
   home_lanes &= @used_lanes
   other_lanes &= @used_lanes
+  proof row_has_tags(self, home)
+  proof row_has_tags(self, other)
+  prove every lane in 0..window { has_bit(home_lanes, lane) == @has_tag(tag, home, lane) }
+  prove every lane in 0..window { has_bit(other_lanes, lane) == @has_tag(tag, other, lane) }
+  proof highest_lane(home_lanes, other_lanes)
+
   lanes = home_lanes | other_lanes
   if lanes == 0 { return none }
 
@@ -435,6 +454,13 @@ pub spec fn Rows.cell_in(self, slot: Slot) -> Cell {
   require @owns(slot)
 
   @cells(slot.table())[@index_of(slot)]
+}
+
+// Whether a row has this lane, and the tag is in it.
+pub spec fn Rows.has_tag(self, tag: u16, row: Int, lane: Int) -> Bool {
+  0 <= row < @count
+    and 0 <= lane < lane_count * @table_count
+    and @cells(lane / lane_count)[lane_count * row + lane % lane_count].tag == tag
 }
 
 pub spec fn Rows.has_layout_of(self, other: Rows) -> Bool {

@@ -194,3 +194,27 @@ proof fn other_cell_stays(
   unfold before.cell(row, lane)
   unfold after.cell(row, lane)
 }
+
+proof fn row_has_tags(rows: Rows, row: Row) {
+  require row < rows.count
+  claim every lane in 0..lane_count * rows.table_count {
+    rows.cells(lane / lane_count)[lane_count * row + lane % lane_count].tag
+      == tag_in(rows.bytes, row * rows.row_size + 2 * lane)
+  } by {
+    cells_has_cell(rows, row, lane)
+    unfold rows.cell(row, lane)
+  }
+}
+
+// The larger of two masks has the highest bit of either.
+pub proof fn highest_lane(a: u64, b: u64) {
+  spec top = (a | b).bit_width() - 1
+
+  claim if (a | b) != 0 {
+    0 <= top < 64 and has_bit(if a >= b { a } else { b }, top)
+  }
+
+  claim every lane in 0..64 {
+    if has_bit(a, lane) or has_bit(b, lane) { (a | b) != 0 and lane <= top }
+  }
+}
