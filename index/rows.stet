@@ -4,7 +4,7 @@
 // A row has all of its 16-bit tags first, so that vectors can compare them, and then an entry for
 // each. Table t has the lanes from 4t to 4t + 3.
 
-part proofs/rows
+part proofs/rows, proofs/moving_rows
 
 import bitset { BitSet }
 import masks
@@ -65,15 +65,21 @@ pub data Cell { tag: u16, entry: Entry }
 
 // Returns the rows of one empty table.
 pub fn Rows.new(capacity: Capacity) -> Rows {
+  claim result.table_count == 1 and result.is_free(0) and capacity <= result.position_limit()
+
   Rows.with_count((capacity * 100).ceil_div(load_percent * lane_count) + spare_buckets, capacity)
 }
 
 fn Rows.with_count(count: RowCount, capacity: Capacity) -> Rows {
+  claim result.table_count == 1 and result.is_free(0) and capacity <= result.position_limit()
+  claim result.count == count
+
   entry_size = max(((capacity - 1).bit_width() + 1).ceil_div(8), 2)
   var rows = Rows { count, entry_size, entry_mask: (u64(1) << (8 * entry_size)) - 1 }
   rows.bytes = List.filled(count * rows.size_for(1) + padding, 0)
   if rows.bytes.size > huge_page { reserve_aligned(edit rows.bytes, 0) }
   rows.set_table_count(1)
+  proof table_is_free(rows, 0)
   rows
 }
 
@@ -294,6 +300,12 @@ pub fn Rows.retire_all_but(edit self, table: Int, needed: BitSet) {
 
 // Makes room for `added` empty tables, the first of which becomes table `at`.
 pub fn Rows.insert_tables(edit self, at: Int, added: Size) {
+  require 0 <= at <= @table_count
+  claim @has_shape_of(old self) and @table_count == old @table_count + added
+  claim every table in 0..at { @cells(table) == (old self).cells(table) }
+  claim every table in at..at + added { @is_free(table) }
+  claim every table in at + added..@table_count { @cells(table) == (old self).cells(table - added) }
+
   if added == 0 { return }
   (tags, entries) = (tag_bytes, lane_count * @entry_size)
   (old_count, old_size) = (@table_count, @row_size)
@@ -303,61 +315,185 @@ pub fn Rows.insert_tables(edit self, at: Int, added: Size) {
 
   // A row is cut where the new tags go and where the new entries go. Everything moves up, so the
   // last part goes first.
-  first_cut = tags * at
-  second_cut = tags * old_count + entries * at
-  for row in reverse 0..@count {
-    (from, to) = (row * old_size, row * @row_size)
-    middle = to + first_cut + tags * added
-    last = to + second_cut + (tags + entries) * added
-    @bytes.copy_items(from + second_cut, last, old_size - second_cut)
-    @bytes.copy_items(from + first_cut, middle, second_cut - first_cut)
-    @bytes.copy_items(from, to, first_cut)
-    @bytes[to + first_cut..middle].fill(0)
-    @bytes[last - entries * added..last].fill(0)
+  cuts = Cuts {
+    first: tags * at,
+    first_gap: tags * added,
+    second: tags * old_count + entries * at,
+    second_gap: entries * added,
+    end: old_size,
   }
+
+  prove @row_size == cuts.spread_size()
+  spec before = @bytes
+  spread_rows(edit @bytes, @count, cuts)
+  proof tables_are_inserted(old self, before, self, at, added, cuts)
+}
+
+// A row of `end` bytes is cut in two places, and a gap of zeros goes in at each.
+data Cuts { first: Size, first_gap: Size, second: Size, second_gap: Size, end: Size }
+  where first <= second <= end
+
+inline fn Cuts.spread_size(self) -> Int { @end + @first_gap + @second_gap }
+
+inline fn spread_rows(edit bytes: [u8], count: RowCount, cuts: Cuts) {
+  claim every row in 0..count {
+    cuts.is_spread(old bytes, row * cuts.end, bytes, row * cuts.spread_size())
+  }
+
+  for row in reverse 0..count {
+    invariant every at in 0..min(row * cuts.end, bytes.size) { bytes[at] == (old bytes)[at] }
+    invariant every done in row..count {
+      cuts.is_spread(old bytes, done * cuts.end, bytes, done * cuts.spread_size())
+    }
+
+    spec before = bytes
+    spread_row(edit bytes, row * cuts.end, row * cuts.spread_size(), cuts)
+    prove every done in row + 1..count {
+      cuts.is_spread(old bytes, done * cuts.end, bytes, done * cuts.spread_size())
+    } by {
+      comes_before(row, done, cuts.spread_size())
+    }
+  }
+}
+
+inline fn spread_row(edit bytes: [u8], from: Int, to: Int, cuts: Cuts) {
+  proved require from <= to
+  claim cuts.is_spread(old bytes, from, bytes, to)
+  claim differs_only_in(old bytes, bytes, to, to + cuts.spread_size())
+
+  middle = to + cuts.first + cuts.first_gap
+  last = to + cuts.second + cuts.first_gap + cuts.second_gap
+  bytes.copy_items(from + cuts.second, last, cuts.end - cuts.second)
+  bytes.copy_items(from + cuts.first, middle, cuts.second - cuts.first)
+  bytes.copy_items(from, to, cuts.first)
+  bytes[to + cuts.first..middle].fill(0)
+  bytes[last - cuts.second_gap..last].fill(0)
 }
 
 // Drops each table that doesn't stay.
 pub fn Rows.retain_tables(edit self, stays: [Bool]) {
   require stays.size == @table_count
+  claim @has_shape_of(old self) and @table_count == staying(stays).size
+  claim every table, was in staying(stays) { @cells(table) == (old self).cells(was) }
 
-  // The parts of a row that stay, as their starts and sizes.
-  var parts = List<(Int, Int)>(), start = 0
-  for size in [tag_bytes, lane_count * @entry_size] {
-    for run in stays.chunks_by(each => each) {
-      if run[0] { parts.push((start, run.size * size)) }
-      start += run.size * size
-    }
-  }
-
-  old_size = @row_size
+  runs = runs_of(stays)
+  (old_size, old_entries_at) = (@row_size, @entries_at)
   @set_table_count(stays.count(each => each))
   if @row_size == old_size { return }
-  var to = 0
+  spec kept = staying(stays)
   for row in 0..@count {
-    for (from, size) in parts {
-      @bytes.copy_items(row * old_size + from, to, size)
-      to += size
-    }
+    invariant @has_shape_of(old self)
+      and @table_count == kept.size
+      and @bytes.size == (old @bytes).size
+    invariant every at in row * old_size..@bytes.size { @bytes[at] == (old @bytes)[at] }
+    invariant every done in 0..row { is_packed(old self, self, done, kept) }
+
+    spec before = self
+    (from, to) = (row * old_size, row * @row_size)
+    proof row_is_inside(old self, self, row)
+    pack(edit @bytes, from, to, tag_bytes, runs, proof_only(stays))
+    spec between = @bytes
+    pack(
+      edit @bytes,
+      from + old_entries_at,
+      to + @entries_at,
+      lane_count * @entry_size,
+      runs,
+      proof_only(stays),
+    )
+    proof row_is_packed(old self, before, between, self, row, stays)
   }
 
-  @bytes.truncate(to + padding)
+  spec packed = self
+  @bytes.truncate(@count * @row_size + padding)
+  proof tables_are_retained(old self, packed, self, kept)
+}
+
+// `count` neighboring tables that stay. The first was table `from`, and becomes table `to`.
+data Run { from: Size, to: Size, count: Size }
+
+fn runs_of(stays: [Bool]) -> List<Run> {
+  claim are_runs_of(result, staying(stays))
+
+  var runs = List<Run>(), to: Size = 0
+  for from, it_stays in stays {
+    invariant are_runs_of(runs, staying(stays[..from])) and to == staying(stays[..from]).size
+
+    prove staying(stays[..from + 1]) == staying(stays[..from]) + if it_stays { [from] } else { [] }
+    if not it_stays { continue }
+    if edit runs.last() is some(run) and run.from + run.count == from {
+      run.count += 1
+    } else {
+      runs.push(Run { from, to, count: 1 })
+    }
+
+    to += 1
+  }
+
+  runs
+}
+
+// Each table has `size` bytes from `from` on. Those that stay are put side by side from `to` on.
+inline fn pack(
+  edit bytes: [u8],
+  from: Size,
+  to: Size,
+  size: Size,
+  runs: [Run],
+  stays: ProofOnly<List<Bool>>,
+) {
+  spec kept = staying(stays)
+
+  proved require to <= from and are_runs_of(runs, kept)
+  claim has_packed(old bytes, from, bytes, to, size, kept)
+  claim differs_only_in(old bytes, bytes, to, to + size * kept.size)
+
+  for at, run in runs {
+    spec done = if at < runs.size { runs[at].to } else { kept.size }
+
+    invariant has_packed(old bytes, from, bytes, to, size, kept[..done])
+    invariant differs_only_in(old bytes, bytes, to, to + size * done)
+
+    spec before = bytes
+    bytes.copy_items(from + size * run.from, to + size * run.to, size * run.count)
+    proof run_is_packed(old bytes, before, bytes, from, to, size, kept, run)
+  }
 }
 
 // Copies the only table of `other` to table `at`.
 pub fn Rows.copy_table(edit self, other: Rows, at: Int) {
   require other.table_count == 1, other.count == @count, other.entry_size == @entry_size
+  require 0 <= at < @table_count
+  claim @cells(at) == other.cells(0) and @keeps_other_tables(at, old self)
 
   size = lane_count * @entry_size
+  proof buckets_are_their_own(self)
   for row in 0..@count {
+    invariant @has_layout_of(old self)
+    invariant every done in 0..row { same_bucket(other, 0, self, at, done) }
+    invariant keeps_other_buckets(old self, self, at)
+
     @prefetch_ahead(row, at)
     (from, to) = (other.slot(row, 0), @slot(row, lane_count * at))
+    spec before = self
     @bytes.store_le64(@tag_at(to), other.bytes.load_le64(other.tag_at(from)))
     @bytes[@entry_at(to)..][..size].copy_from(other.bytes[other.entry_at(from)..][..size])
+    proof bucket_is_inside(self, row, at)
+    proof bucket_is_copied(old self, other, before, self, at, row)
+    prove same_bucket(other, 0, self, at, row) by { unfold same_bucket(other, 0, self, at, row) }
+  }
+
+  proof same_table(other, 0, self, at)
+  prove every table in 0..@table_count {
+    table == at or @cells(table) == (old self).cells(table)
+  } by {
+    same_table(old self, table, self, table)
   }
 }
 
 pub fn Rows.free_spare_memory(edit self) {
+  claim identical(self, old self)
+
   var smaller = List<u8>()
   if @bytes.size > huge_page { reserve_aligned(edit smaller, @bytes.size) }
   smaller.extend(@bytes)
@@ -427,6 +563,21 @@ spec fn entry_in(bytes: [u8], at: Int, size: Int) -> Entry {
   }
 
   Entry { position, is_retired: bytes[at + size - 1] >= 0x80 }
+}
+
+pub spec fn Rows.is_free(self, table: Int) -> Bool {
+  every cell in @cells(table) { cell.tag == 0 }
+}
+
+// The numbers of the tables that stay, in order.
+pub spec fn staying(stays: [Bool]) -> [Int] {
+  claim result.size == stays.count(each => each)
+  claim every at, table in result {
+    at <= table <= stays.size - (result.size - at) and stays[table]
+  }
+
+  last = stays.last() else return []
+  staying(stays[..stays.size - 1]) + if last { [stays.size - 1] } else { [] }
 }
 
 pub spec fn Cell.retired(self) -> Cell {
