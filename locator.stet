@@ -126,6 +126,7 @@ fn Locator.total(self, amount: fn(Bank) -> Int) -> Int { amount(@main) + @shrunk
 
 // Appends a record to the open table. If that's full, it's sealed and a new one takes the record.
 inline fn Locator.write(edit self, record: Record, probe: Probe, previous: Newest?) {
+  proved require @main.takes(probe)
   claim ChunkLog.read never called and ChunkLog.read_if never called
 
   claim @adds_only(record, old self)

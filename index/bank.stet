@@ -4,7 +4,7 @@
 import bitset { BitSet }
 import ./chunk_log { Capacity, ChunkId, ChunkLog, Location, ReadMeter, Record }
 import ./cuckoo { Probe }
-import ./rows { Entry, Rows, Slot }
+import ./rows { Entry, Rows, Slot, staying }
 
 pub type Table {
   pub readonly log: ChunkLog,
@@ -24,6 +24,7 @@ pub fn Table.has_needless_records(self) -> Bool { @needed_count() < @log.size() 
 
 // The tables go from oldest to newest.
 pub type Bank { pub readonly capacity: Capacity, rows: Rows, pub readonly tables: List<Table> }
+  claim @tables.size == @rows.table_count
 
 // A chunk's last record in a table. It has no location if it's a deletion.
 pub data Hit { slot: Slot, position: u32, location: Location? }
@@ -41,6 +42,8 @@ pub inline fn Bank.last_table(self) -> Int { @tables.size - 1 }
 // Works out where a hash belongs, and starts loading the entries there. In a bank of one table,
 // that's the whole of both rows.
 pub inline fn Bank.probe(self, hash: u64) -> ignorable Probe {
+  claim @takes(result)
+
   probe = Probe.new(hash, @rows)
   cuckoo.prefetch_entries(@rows, probe)
   probe
@@ -88,6 +91,8 @@ pub inline fn Bank.glance(self, id: ChunkId, probe: Probe, edit meter: ReadMeter
 // Appends a record to the last table, and returns false if that table is full. If it
 // has the chunk already, `existing` is its slot, which is reused.
 pub inline fn Bank.append(edit self, record: Record, probe: Probe, existing: Slot?) -> Bool {
+  proved require @takes(probe)
+
   // However many entries it displaces, it doesn't read the log.
   claim ChunkLog.read never called and ChunkLog.read_if never called
   claim if not result { identical(self, old self) }
@@ -112,6 +117,7 @@ pub inline fn Bank.append(edit self, record: Record, probe: Probe, existing: Slo
 
 // Seals the last table, and begins a new one with this record.
 pub fn Bank.start_table(edit self, record: Record, probe: Probe) {
+  proved require @takes(probe)
   claim @adds_only(record, old self) and @tables.size == (old @tables).size + 1
 
   @rows.insert_tables(@tables.size, 1)
@@ -150,25 +156,26 @@ pub fn Bank.remove_tables(edit self, stays: [Bool]) -> List<ChunkLog> {
   @rows.retain_tables(stays)
   var logs = List<ChunkLog>()
   for at, table in take @tables.take() {
+    invariant @tables.size == staying(stays[..at]).size
+
     if stays[at] { @tables.push(table) } else { logs.push(table.log) }
   }
 
   logs
 }
 
-pub fn Bank.into_only_log(take self) -> ChunkLog {
+pub fn Bank.into_only_table(take self) -> Table {
   var tables = take @tables
-  tables.remove(0).log
+  tables.remove(0)
 }
 
 // Moves the tables of `others`, which have one each, to just before the last table.
 pub fn Bank.adopt(edit self, take others: List<Bank>) {
-  @rows.insert_tables(@last_table(), others.size)
-  for other in take others {
-    @rows.copy_table(other.rows, @last_table())
-    last = @tables.remove(@last_table())
-    @tables.append(other.tables)
-    @tables.push(last)
+  first = @last_table()
+  @rows.insert_tables(first, others.size)
+  for at, other in take others {
+    @rows.copy_table(other.rows, first + at)
+    @tables.insert(first + at, other.into_only_table())
   }
 }
 
@@ -177,6 +184,8 @@ pub fn Bank.free_spare_memory(edit self) { @rows.free_spare_memory() }
 
 // The memory that it takes apart from its logs.
 pub fn Bank.byte_count(self) -> Int { @rows.byte_count() }
+
+pub spec fn Bank.takes(self, probe: Probe) -> Bool { probe.is_for(@rows.count) }
 
 pub spec fn Bank.holds(self, hit: Hit, id: ChunkId) -> Bool {
   0 <= hit.slot.table() < @tables.size

@@ -2,8 +2,10 @@
 // Either bucket can be worked out from the other and the tag, so an entry can move without its key.
 // This module knows nothing of keys or logs.
 
+part proofs/cuckoo
+
 import ./bucket { Bucket, Lane, Tag, lane_count }
-import ./rows { Entry, Row, RowCount, Rows, Slot, window }
+import ./rows { Cell, Entry, Row, RowCount, Rows, Slot, window }
 
 // How many full buckets an insertion searches from before it gives up.
 const search_limit = 512
@@ -13,8 +15,11 @@ pub type Probe { tag: Tag, home: Row, other: Row }
 
 // The tag comes from the hash's low bits, and the home bucket from its high ones.
 pub inline fn Probe.new(hash: u64, rows: Rows) -> Probe {
+  claim result.is_for(rows.count)
+
   tag = max(u16.wrap(hash), 1)
   home = home_bucket(hash, rows.count)
+  proof other_row_is_alternate(home, tag, rows.count)
   Probe { tag, home, other: alternate_bucket(home, tag, rows.count) }
 }
 
@@ -60,7 +65,16 @@ pub inline fn find<T: Plain>(rows: Rows, probe: Probe, confirm: fn(Slot) -> T?) 
 // Adds an entry to a table, and displaces others if both of its buckets are full. Returns false if
 // it finds no room.
 pub inline fn insert(edit rows: Rows, table: Size, probe: Probe, entry: Entry) -> Bool {
+  proved require table < rows.table_count and probe.is_for(rows.count)
   claim if not result { identical(rows, old rows) }
+
+  // The table has just what it had, and the new entry. Each is in one of its own two buckets.
+  claim rows.keeps_other_tables(table, old rows)
+  claim if result {
+    every item: Item {
+      copies(rows, table, item) == copies(old rows, table, item) + Int(item == probe.item(entry))
+    }
+  }
 
   home = rows.bucket(probe.home, table)
   other = rows.bucket(probe.other, table)
@@ -72,22 +86,42 @@ pub inline fn insert(edit rows: Rows, table: Size, probe: Probe, entry: Entry) -
     rows.slot(row, lane_count * table + emptier.free_lane())
   }
 
-  rows.set_tag(slot, probe.tag)
-  rows.set_entry(slot, entry)
+  prove is_vacant(rows, table, slot, old rows)
+  proof rows_pair_up(probe.home, probe.tag, rows.count)
+  store(edit rows, slot, Cell { tag: probe.tag, entry })
   true
+}
+
+inline fn store(edit rows: Rows, slot: Slot, cell: Cell) {
+  proved require rows.owns(slot)
+  claim rows.changes_only(slot, cell, old rows) and replaces_item(rows, slot, old rows)
+
+  rows.set_tag(slot, cell.tag)
+  rows.set_entry(slot, cell.entry)
+  prove rows.changes_only(slot, cell, old rows)
+  proof one_item_changes(rows, slot, cell, old rows)
 }
 
 // Frees a slot in one of two full buckets. It searches breadth first for a chain of moves that ends
 // at a free lane, and moves nothing until it has one, so there's never an entry without a place.
-fn make_room(edit rows: Rows, table: Size, home: Int, other: Int) -> Slot? {
+fn make_room(edit rows: Rows, table: Size, home: Row, other: Row) -> Slot? {
+  proved require table < rows.table_count
+    and is_full(rows, table, home)
+    and is_full(rows, table, other)
   claim if result is none { identical(rows, old rows) }
+  claim if result is some(slot) {
+    is_vacant(rows, table, slot, old rows)
+      and (rows.row_of(slot) == home or rows.row_of(slot) == other)
+  }
 
   // One move is nearly always enough, and that needs no tree.
   for from in [home, other] {
+    invariant identical(rows, old rows)
+
     move = best_move(rows, table, from)
     if not move.bucket.is_full() {
       vacated = rows.slot(from, lane_count * table + move.lane)
-      move_entry(edit rows, vacated, move.free_slot(rows, table))
+      move_entry(edit rows, vacated, move.free_slot(rows, table), proof_only(old rows))
       return vacated
     }
   }
@@ -98,10 +132,15 @@ fn make_room(edit rows: Rows, table: Size, home: Int, other: Int) -> Slot? {
   tree[0] = u32(home)
   tree[1] = u32(other)
   for node in 0..search_limit {
+    invariant identical(rows, old rows) and tree[0] == home and tree[1] == other
+    invariant is_tree(rows, table, tree, min(2 + lane_count * node, search_limit))
+    invariant every earlier in 0..node { is_stuck(rows, table, tree[earlier]) }
+
     from = Int(tree[node])
     move = best_move(rows, table, from)
     first_child = 2 + lane_count * node
     if not move.bucket.is_full() {
+      prove is_first(tree, node)
       return move_chain(
         edit rows,
         table,
@@ -111,7 +150,17 @@ fn make_room(edit rows: Rows, table: Size, home: Int, other: Int) -> Slot? {
       )
     }
 
+    proof ways_out_are_alternates(rows, table, from)
+    spec grown = tree
     for lane in 0..min(lane_count, search_limit - first_child) {
+      invariant every earlier in 0..min(first_child, search_limit) {
+        tree[earlier] == grown[earlier]
+      }
+
+      invariant every child in first_child..first_child + lane {
+        tree[child] == way_out(rows, table, from, child - first_child)
+      }
+
       tree[first_child + lane] =
         u32(alternate_bucket(from, rows.bucket(from, table).tag(lane), rows.count))
     }
@@ -126,12 +175,24 @@ data Move { lane: Lane, to: Row, bucket: Bucket }
 // Finds the entry of a full bucket whose other bucket is emptiest. It doesn't branch on any, so all
 // four are loaded at once.
 inline fn best_move(rows: Rows, table: Size, from: Row) -> Move {
+  proved require table < rows.table_count and from < rows.count
+  claim result.is_in(rows, table) and result.to == way_out(rows, table, from, result.lane)
+  claim result.bucket.is_full() == is_stuck(rows, table, from)
+
   tags = rows.bucket(from, table)
+
+  proof ways_out_are_alternates(rows, table, from)
 
   // The lane is kept in the two bits of a bucket that matter least to how full it is.
   var best: u64 = u64.max_value()
   for lane in 0..lane_count {
+    invariant (best >> 48 != 0)
+      == every earlier in 0..lane { is_full(rows, table, way_out(rows, table, from, earlier)) }
+    invariant best >> 48 != 0 or not is_full(rows, table, way_out(rows, table, from, Int(best & 3)))
+
     bucket = rows.bucket(alternate_bucket(from, tags.tag(lane), rows.count), table)
+    prove bucket.is_full() == is_full(rows, table, way_out(rows, table, from, lane))
+    proof lane_rides_along(bucket, lane, best)
     best = min(best, (bucket.word & ~u64(3)) | u64(lane))
   }
 
@@ -141,22 +202,54 @@ inline fn best_move(rows: Rows, table: Size, from: Row) -> Move {
 }
 
 inline fn Move.free_slot(self, rows: Rows, table: Size) -> Slot {
+  proved require table < rows.table_count and @is_in(rows, table)
+  claim is_vacant(rows, table, result, rows) and rows.row_of(result) == @to
+
   rows.slot(@to, lane_count * table + @bucket.free_lane())
 }
 
-inline fn move_entry(edit rows: Rows, from: Slot, to: Slot) {
-  rows.set_tag(to, rows.tag(from))
-  rows.set_entry(to, rows.entry(from))
+// `start` is the rows as they were before the first move.
+inline fn move_entry(edit rows: Rows, from: Slot, to: Slot, start: ProofOnly<Rows>) {
+  proved require rows.owns(from) and is_vacant(rows, from.table(), to, start)
+  proved require rows.row_of(to) == other_row(rows.row_of(from), rows.cell_in(from).tag, rows.count)
+  claim is_vacant(rows, from.table(), from, start)
+  claim rows.changes_only(to, (old rows).cell_in(from), old rows)
+
+  proof rows_pair_up(rows.row_of(from), rows.cell_in(from).tag, rows.count)
+  store(edit rows, to, Cell { tag: rows.tag(from), entry: rows.entry(from) })
 }
 
 // Makes the moves that lead from a root to `leaf`, last first, and returns the root's vacated slot.
 // The chain is a shortest one, so it passes through no bucket twice.
 fn move_chain(edit rows: Rows, table: Size, tree: [u32], leaf: Int, free: Slot) -> Slot {
+  spec last = parent_of(leaf)
+
+  proved require leaf >= 2 and is_tree(rows, table, tree, last + 1) and is_first(tree, last)
+  proved require is_vacant(rows, table, free, rows) and not is_full(rows, table, rows.row_of(free))
+  proved require rows.row_of(free) == child_row(rows, table, tree, leaf)
+  claim is_vacant(rows, table, result, old rows)
+  claim rows.row_of(result) == tree[0] or (last > 0 and rows.row_of(result) == tree[1])
+
   var node = leaf, to = free
   while node >= 2 {
+    invariant is_vacant(rows, table, to, old rows)
+    invariant if node == leaf {
+      to == free
+    } else {
+      0 <= node <= last and rows.row_of(to) == tree[node] and is_first(tree, node)
+    }
+
+    invariant every earlier in 0..min(node, last + 1) {
+      has_same_bucket(rows, old rows, table, tree[earlier])
+    }
+
+    proof if node != leaf { parent_is_first(old rows, table, tree, node) }
+    prove rows.row_of(to) == child_row(old rows, table, tree, node)
+    prove every earlier in 0..=parent_of(node) { tree[earlier] != rows.row_of(to) }
+    prove has_same_bucket(rows, old rows, table, tree[parent_of(node)])
     parent = (node - 2) / lane_count
     from = rows.slot(tree[parent], lane_count * table + (node - 2) % lane_count)
-    move_entry(edit rows, from, to)
+    move_entry(edit rows, from, to, proof_only(old rows))
     (node, to) = (parent, from)
   }
 
@@ -182,4 +275,56 @@ pub proof fn two_moves_lead_back(bucket: Row, tag: u16, bucket_count: RowCount) 
 
   claim 0 <= other < bucket_count
   claim alternate_bucket(other, tag, bucket_count) == bucket
+}
+
+// An entry, with its tag and the lower of its two rows. Moving it changes none of these.
+pub data Item { tag: u16, row: Int, entry: Entry }
+
+// How many of a table's slots hold this item.
+pub spec fn copies(rows: Rows, table: Int, item: Item) -> Int {
+  claim result >= 0
+
+  copies_in(rows.cells(table), rows.count, item)
+}
+
+spec fn copies_in(cells: [Cell], row_count: RowCount, item: Item) -> Int {
+  opaque
+
+  claim result >= 0
+
+  range_list(0, cells.size)
+    .count(index => item_of(cells[index], index / lane_count, row_count) == item)
+}
+
+pub spec fn item_of(cell: Cell, row: Int, row_count: RowCount) -> Item? {
+  if cell.tag == 0 or not 0 <= row < row_count { return none }
+  Item { tag: cell.tag, row: min(row, other_row(row, cell.tag, row_count)), entry: cell.entry }
+}
+
+pub spec fn item_in(rows: Rows, slot: Slot) -> Item? {
+  if rows.owns(slot) { item_of(rows.cell_in(slot), rows.row_of(slot), rows.count) } else { none }
+}
+
+// The slot's item has replaced the one that it had.
+pub spec fn replaces_item(rows: Rows, slot: Slot, earlier: Rows) -> Bool {
+  every item: Item {
+    copies(rows, slot.table(), item) - Int(item_in(rows, slot) == item)
+      == copies(earlier, slot.table(), item) - Int(item_in(earlier, slot) == item)
+  }
+}
+
+pub spec fn Probe.item(self, entry: Entry) -> Item {
+  Item { tag: @tag, row: min(@home, @other), entry }
+}
+
+pub spec fn Probe.is_for(self, row_count: RowCount) -> Bool {
+  @home < row_count and @other == other_row(@home, @tag, row_count)
+}
+
+spec fn other_row(row: Int, tag: u16, row_count: RowCount) -> Int {
+  opaque
+
+  claim 0 <= result < row_count
+
+  if 0 <= row < row_count { alternate_bucket(row, tag, row_count) } else { 0 }
 }

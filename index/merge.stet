@@ -90,7 +90,7 @@ fn take_sparse_logs(
   var at = survey.stays[..shrunk.older_count].count(stays => not stays)
   for bank in take shrunk.banks.take() {
     var needed = bank.needed_positions(0)
-    log = bank.into_only_log()
+    log = bank.into_only_table().log
     if survey.drops_records {
       drop_needless_deletions(edit needed, log, main, sealed, hasher, edit meter)
     }

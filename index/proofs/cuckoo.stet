@@ -1,0 +1,139 @@
+// Why displacing entries loses none of them.
+
+part of cuckoo
+
+proof fn other_row_is_alternate(row: Row, tag: u16, row_count: RowCount) {
+  require row < row_count
+  claim other_row(row, tag, row_count) == alternate_bucket(row, tag, row_count)
+}
+
+proof fn rows_pair_up(row: Int, tag: u16, row_count: RowCount) {
+  require 0 <= row < row_count
+  claim other_row(other_row(row, tag, row_count), tag, row_count) == row
+
+  two_moves_lead_back(row, tag, row_count)
+  other_row_is_alternate(row, tag, row_count)
+  other_row_is_alternate(other_row(row, tag, row_count), tag, row_count)
+}
+
+pub proof fn one_item_changes(rows: Rows, slot: Slot, cell: Cell, earlier: Rows) {
+  require earlier.owns(slot), rows.changes_only(slot, cell, earlier)
+  claim replaces_item(rows, slot, earlier)
+
+  prove every item: Item {
+    copies(rows, slot.table(), item) - Int(item_in(rows, slot) == item)
+      == copies(earlier, slot.table(), item) - Int(item_in(earlier, slot) == item)
+  } by {
+    one_cell_changes(
+      rows.cells(slot.table()),
+      earlier.cells(slot.table()),
+      rows.index_of(slot),
+      rows.count,
+      item,
+    )
+  }
+}
+
+proof fn one_cell_changes(a: [Cell], b: [Cell], at: Int, row_count: RowCount, item: Item) {
+  require 0 <= at < a.size,
+    a.size == b.size,
+    every index in 0..a.size { index == at or a[index] == b[index] }
+  claim copies_in(a, row_count, item) - Int(item_of(a[at], at / lane_count, row_count) == item)
+    == copies_in(b, row_count, item) - Int(item_of(b[at], at / lane_count, row_count) == item)
+
+  unfold copies_in(a, row_count, item)
+  unfold copies_in(b, row_count, item)
+}
+
+// The slot can be overwritten, since the table's other slots hold all that it had at the start.
+spec fn is_vacant(rows: Rows, table: Int, slot: Slot, start: Rows) -> Bool {
+  rows.owns(slot)
+    and slot.table() == table
+    and rows.keeps_other_tables(table, start)
+    and every item: Item {
+      copies(rows, table, item) - Int(item_in(rows, slot) == item) == copies(start, table, item)
+    }
+}
+
+spec fn tag_of(rows: Rows, table: Int, row: Int, lane: Int) -> u16 {
+  if 0 <= row < rows.count and 0 <= lane < lane_count {
+    rows.cells(table)[lane_count * row + lane].tag
+  } else {
+    0
+  }
+}
+
+spec fn is_full(rows: Rows, table: Int, row: Int) -> Bool {
+  tag_of(rows, table, row, lane_count - 1) != 0
+}
+
+// The row that the entry in this lane would move to.
+spec fn way_out(rows: Rows, table: Int, row: Int, lane: Int) -> Int {
+  other_row(row, tag_of(rows, table, row, lane), rows.count)
+}
+
+proof fn ways_out_are_alternates(rows: Rows, table: Size, row: Row) {
+  require row < rows.count
+  claim every lane in 0..lane_count {
+    way_out(rows, table, row, lane)
+      == alternate_bucket(row, tag_of(rows, table, row, lane), rows.count)
+  } by {
+    other_row_is_alternate(row, tag_of(rows, table, row, lane), rows.count)
+  }
+}
+
+// No entry of this bucket can leave it in one move.
+spec fn is_stuck(rows: Rows, table: Int, row: Int) -> Bool {
+  every lane in 0..lane_count { is_full(rows, table, way_out(rows, table, row, lane)) }
+}
+
+proof fn lane_rides_along(bucket: Bucket, lane: Lane, best: u64) {
+  spec marked = (bucket.word & ~u64(3)) | u64(lane)
+
+  claim Int(marked & 3) == lane and (marked >> 48 != 0) == bucket.is_full()
+  claim (min(best, marked) >> 48 != 0) == (best >> 48 != 0 and bucket.is_full())
+}
+
+spec fn Move.is_in(self, rows: Rows, table: Int) -> Bool {
+  @to < rows.count
+    and every lane in 0..lane_count { @bucket.tag(lane) == tag_of(rows, table, @to, lane) }
+}
+
+spec fn has_same_bucket(rows: Rows, earlier: Rows, table: Int, row: Int) -> Bool {
+  every lane in 0..lane_count {
+    tag_of(rows, table, row, lane) == tag_of(earlier, table, row, lane)
+  }
+}
+
+spec fn parent_of(node: Int) -> Int { (node - 2) / lane_count }
+
+spec fn child_row(rows: Rows, table: Int, tree: [u32], node: Int) -> Int {
+  if node < 2 or parent_of(node) >= tree.size { return -1 }
+  way_out(rows, table, tree[parent_of(node)], (node - 2) % lane_count)
+}
+
+// The first `size` nodes are full buckets, and each but the roots is a way out of its parent.
+spec fn is_tree(rows: Rows, table: Int, tree: [u32], size: Int) -> Bool {
+  size <= tree.size and every node in 0..size {
+    is_full(rows, table, tree[node])
+      and (node < 2 or tree[node] == child_row(rows, table, tree, node))
+  }
+}
+
+// No earlier node has this one's bucket.
+spec fn is_first(tree: [u32], node: Int) -> Bool {
+  0 <= node < tree.size and every earlier in 0..node { tree[earlier] != tree[node] }
+}
+
+// If an earlier node had the parent's bucket, its child in the same lane would have this node's.
+// So a chain that ends at a bucket's first node passes through no bucket twice.
+proof fn parent_is_first(rows: Rows, table: Int, tree: [u32], node: Int) {
+  require node >= 2, is_tree(rows, table, tree, node + 1), is_first(tree, node)
+  claim is_first(tree, parent_of(node))
+
+  prove every earlier in 0..parent_of(node) { tree[earlier] != tree[parent_of(node)] } by {
+    spec child = 2 + lane_count * earlier + (node - 2) % lane_count
+    prove tree[child] == child_row(rows, table, tree, child)
+    prove tree[child] != tree[node]
+  }
+}
