@@ -58,7 +58,7 @@ pub simd fn Locator.get(edit self, id: ChunkId) -> Location? {
     :found(_, _, location) => location
     :absent if @shrunk.banks.is_empty() => none
     :absent => @search_shrunk(id)?.hit.location
-    :unsure(has_read) => @search(id, skips_first: has_read)?.hit.location
+    :unsure(rejected) => @search(id, rejected)?.hit.location
   }
 }
 
@@ -156,23 +156,26 @@ inline fn Locator.find_newest(edit self, id: ChunkId, probe: Probe) -> Newest? {
     }
     :absent if @shrunk.banks.is_empty() => none
     :absent => @search_shrunk(id)
-    :unsure(has_read) => @search(id, skips_first: has_read)
+    :unsure(rejected) => @search(id, rejected)
   }
 }
 
 // Every record but a chunk's newest is retired, so the banks can be searched in any order. A
 // retired deletion in the open table is found too, so that the chunk's next record reuses its slot.
-simd fn Locator.search(edit self, id: ChunkId, skips_first: Bool) -> Newest? {
+simd fn Locator.search(edit self, id: ChunkId, rejected: Slot?) -> Newest? {
   claim if result is some(newest) { @has(Record { id, location: newest.hit.location }) }
   claim @is_same_index(old self)
 
   simd512.enable()
   open = @main.last_table()
-  var skips = skips_first
-  found = @main.find(id, @main.probe(@hasher.hash(id)), edit @meter, (table, is_retired) => {
-    not replace(edit skips, false) and (not is_retired or table == open)
-  })
-
+  probe = @main.probe(@hasher.hash(id))
+  found = @main.find(
+    id,
+    probe,
+    edit @meter,
+    (table, is_retired) => not is_retired or table == open,
+    rejected,
+  )
   if found is some(hit) { return Newest { hit, shrunk_index: none } }
   @search_shrunk(id)
 }

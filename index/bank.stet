@@ -29,8 +29,9 @@ pub type Bank { pub readonly capacity: Capacity, rows: Rows, pub readonly tables
 // A chunk's last record in a table. It has no location if it's a deletion.
 pub data Hit { slot: Slot, position: u32, location: Location? }
 
-// `unsure` says whether the first entry's record was read, and so is known to be another chunk's.
-pub type Glance = found(Slot, u32, Location) | absent | unsure(Bool)
+// `unsure` has the first entry's slot if its record was read, and so is known to be another
+// chunk's.
+pub type Glance = found(Slot, u32, Location) | absent | unsure(Slot?)
 
 // Returns a bank of one empty table.
 pub fn Bank.new(capacity: Capacity) -> Bank {
@@ -52,24 +53,28 @@ pub inline fn Bank.probe(self, hash: u64) -> ignorable Probe {
 pub inline fn Bank.prefetch(self, hash: u64) { cuckoo.prefetch_tags(@rows, @probe(hash)) }
 
 // Returns a chunk's newest record among the entries that `is_wanted`, which gets each one's table
-// and whether it's retired.
+// and whether it's retired. `rejected` is a slot whose record is known to be another chunk's.
 pub inline fn Bank.find(
   self,
   id: ChunkId,
   probe: Probe,
   edit meter: ReadMeter,
   is_wanted: fn(Int, Bool) -> Bool,
+  rejected: Slot? = none,
 ) -> Hit? {
   // A matching tag is never trusted: a hit is a record with the full identifier.
   claim if result is some(hit) { @holds(hit, id) }
 
-  cuckoo.find(@rows, probe, slot => {
+  for slot in cuckoo.candidates(@rows, probe) {
     entry = @rows.entry(slot)
-    if not is_wanted(slot.table(), entry.is_retired) { return none }
+    if slot == rejected or not is_wanted(slot.table(), entry.is_retired) { continue }
     record = @tables[slot.table()].log.read(entry.position, edit meter)
-    if record.id != id { return none }
-    Hit { slot, position: entry.position, location: record.location }
-  })
+    if record.id == id {
+      return Hit { slot, position: entry.position, location: record.location }
+    }
+  }
+
+  none
 }
 
 // Tries just the first entry that `find` would. That settles nearly every lookup in few enough
@@ -79,12 +84,12 @@ pub inline fn Bank.glance(self, id: ChunkId, probe: Probe, edit meter: ReadMeter
     @holds(Hit { slot, position, location }, id)
   }
 
-  if not @rows.fits_one_window() { return :unsure(false) }
+  if not @rows.fits_one_window() { return :unsure(none) }
   slot = cuckoo.first_candidate(@rows, probe) else return :absent
   log = @tables[slot.table()].log
   position = @rows.needed_position(slot)
-  if not log.has_chunk_at(position) { return :unsure(false) }
-  location = log.read_if(u32(position), id, edit meter) else return :unsure(true)
+  if not log.has_chunk_at(position) { return :unsure(none) }
+  location = log.read_if(u32(position), id, edit meter) else return :unsure(slot)
   :found(slot, u32(position), location)
 }
 

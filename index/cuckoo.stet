@@ -5,7 +5,7 @@
 part proofs/cuckoo
 
 import ./bucket { Bucket, Lane, Tag, lane_count }
-import ./rows { Cell, Entry, Row, RowCount, Rows, Slot, window }
+import ./rows { Cell, Entry, Row, RowCount, Rows, Slot, highest_lane, window }
 
 // How many full buckets an insertion searches from before it gives up.
 const search_limit = 512
@@ -23,7 +23,7 @@ pub inline fn Probe.new(hash: u64, rows: Rows) -> Probe {
   Probe { tag, home, other: alternate_bucket(home, tag, rows.count) }
 }
 
-// Starts loading the tags that `find` and `insert` will search.
+// Starts loading the tags that `candidates` and `insert` will search.
 pub inline fn prefetch_tags(rows: Rows, probe: Probe) {
   rows.prefetch_tags(probe.home)
   rows.prefetch_tags(probe.other)
@@ -34,32 +34,96 @@ pub inline fn prefetch_entries(rows: Rows, probe: Probe) {
   rows.prefetch_entries(probe.other)
 }
 
-// Returns the first slot that `find` would offer, more quickly.
+// Returns the first of the `candidates`, more quickly.
 pub inline fn first_candidate(rows: Rows, probe: Probe) -> Slot? {
   require rows.fits_one_window()
+  claim if result is some(slot) { item_in(rows, slot) is not none }
+  claim if result is none and probe.is_for(rows.count) {
+    every table in 0..rows.table_count {
+      every entry: Entry { copies(rows, table, probe.item(entry)) == 0 }
+    }
+  }
 
+  proof if probe.is_for(rows.count) { items_are_in_their_rows(rows, probe) }
   rows.last_slot_with(probe.tag, probe.home, probe.other)
 }
 
-// Offers `confirm` each slot whose tag matches, from the last table to the first, and returns the
-// first answer that it gives. Entries for other keys can match too.
-pub inline fn find<T: Plain>(rows: Rows, probe: Probe, confirm: fn(Slot) -> T?) -> T? {
-  var first = (lane_count * rows.table_count - 1) / window * window
-  while first >= 0 {
-    var home_lanes = rows.lanes_with(probe.tag, probe.home, first)
-    var other_lanes = rows.lanes_with(probe.tag, probe.other, first)
-    while (home_lanes | other_lanes) != 0 {
-      row = if home_lanes >= other_lanes { probe.home } else { probe.other }
-      lane = (home_lanes | other_lanes).bit_width() - 1
-      if confirm(rows.slot(row, first + lane)) is some(found) { return found }
-      if row == probe.home { home_lanes ^= u64(1) << lane }
-      if row == probe.other { other_lanes ^= u64(1) << lane }
-    }
+// The slots whose tag matches, from the last table to the first. Entries for other keys can match
+// too. The two masks have the lanes that are left in the window from lane `first` on.
+pub type Candidates {
+  pub readonly rows: read Rows,
+  pub readonly probe: Probe,
+  first: Size,
+  home_lanes: u64 = 0,
+  other_lanes: u64 = 0,
+}
+  claim @first % window == 0
+  claim are_matches(@home_lanes, @rows, @probe.tag, @probe.home, @first)
+  claim are_matches(@other_lanes, @rows, @probe.tag, @probe.other, @first)
 
-    first -= window
+pub inline fn candidates(rows: Rows, probe: Probe) -> Candidates {
+  claim identical(result.rows, rows) and result.probe == probe
+
+  // None of the entries that were stored with this probe is left out.
+  claim if probe.is_for(rows.count) {
+    every table in 0..rows.table_count {
+      every entry: Entry {
+        copies(rows, table, probe.item(entry)) == 0 or result.will_offer(table, entry)
+      }
+    }
   }
 
-  none
+  proof if probe.is_for(rows.count) { items_are_in_their_rows(rows, probe) }
+  Candidates { rows, probe, first: (lane_count * rows.table_count).round_up(window) }
+}
+
+pub Candidates is Iterator {
+  inline fn next(edit self) -> Slot? {
+    claim identical(@rows, old @rows) and @probe == old @probe
+    claim if result is some(slot) { item_in(@rows, slot) is not none }
+    claim every table in 0..@rows.table_count {
+      every entry: Entry {
+        if (old self).will_offer(table, entry) {
+          result is some(slot)
+            and (@will_offer(table, entry)
+              or (slot.table() == table and @rows.cell_in(slot).entry == entry))
+        }
+      }
+    }
+
+    while (@home_lanes | @other_lanes) == 0 {
+      invariant identical(@rows, old @rows) and @probe == old @probe
+      invariant every row: Row {
+        every lane: Size {
+          if (old self).is_left(row, lane) { @is_left(row, lane) }
+        }
+      }
+
+      if @first == 0 { return none }
+      @first -= window
+      @home_lanes = @rows.lanes_with(@probe.tag, @probe.home, @first)
+      @other_lanes = @rows.lanes_with(@probe.tag, @probe.other, @first)
+    }
+
+    spec before = self
+    proof highest_lane(@home_lanes, @other_lanes)
+    row = if @home_lanes >= @other_lanes { @probe.home } else { @probe.other }
+    lane = (@home_lanes | @other_lanes).bit_width() - 1
+    prove @rows.has_tag(@probe.tag, row, @first + lane)
+    proof one_bit_flips(@home_lanes, lane)
+    proof one_bit_flips(@other_lanes, lane)
+    if row == @probe.home { @home_lanes ^= u64(1) << lane }
+    if row == @probe.other { @other_lanes ^= u64(1) << lane }
+    prove every each_row: Row {
+      every each_lane: Size {
+        if before.is_left(each_row, each_lane) {
+          @is_left(each_row, each_lane) or (each_row == row and each_lane == @first + lane)
+        }
+      }
+    }
+
+    @rows.slot(row, @first + lane)
+  }
 }
 
 // Adds an entry to a table, and displaces others if both of its buckets are full. Returns false if
@@ -319,6 +383,16 @@ pub spec fn Probe.item(self, entry: Entry) -> Item {
 
 pub spec fn Probe.is_for(self, row_count: RowCount) -> Bool {
   @home < row_count and @other == other_row(@home, @tag, row_count)
+}
+
+// Whether a slot of this table that has this entry is still to come.
+pub spec fn Candidates.will_offer(self, table: Int, entry: Entry) -> Bool {
+  opaque
+
+  any lane in lane_count * table..lane_count * (table + 1) {
+    (@is_left(@probe.home, lane) and has_entry(@rows, @probe.tag, entry, @probe.home, lane))
+      or (@is_left(@probe.other, lane) and has_entry(@rows, @probe.tag, entry, @probe.other, lane))
+  }
 }
 
 spec fn other_row(row: Int, tag: u16, row_count: RowCount) -> Int {

@@ -8,24 +8,11 @@ fn add(edit rows: Rows, table: Int, hash: u64, position: Int) -> Bool {
   })
 }
 
-fn offered(rows: Rows, hash: u64) -> List<Slot> {
-  var slots = List<Slot>()
-  refused: Slot? = none
-  expect find(rows, Probe.new(hash, rows), slot => {
-    slots.push(slot)
-    refused
-  }) is none
-
-  slots
-}
+fn offered(rows: Rows, hash: u64) -> List<Slot> { candidates(rows, Probe.new(hash, rows)).list() }
 
 fn has(rows: Rows, hash: u64, position: Int) -> Bool {
   entry = Entry { position: u32(position), is_retired: position % 3 == 0 }
-  find(rows, Probe.new(hash, rows), slot => if rows.entry(slot) == entry {
-    some(slot)
-  } else {
-    none
-  }) is not none
+  offered(rows, hash).any(slot => rows.entry(slot) == entry)
 }
 
 fn entry_count(rows: Rows) -> Int {
@@ -97,7 +84,6 @@ test "a table takes as many random entries as it was made for" {
 
 type WindowTables = Int where 1 <= it <= 16
 
-// A search that follows a glance skips its first slot, and would lose a chunk if the two differed.
 test "the first candidate is the first slot that's offered" (tables: WindowTables, seed: u64) {
   var rng = random.new(seed), rows = Rows.new(4)
   rows.insert_tables(0, tables - 1)

@@ -196,7 +196,7 @@ pub inline fn Rows.lanes_with(self, tag: u16, row: Row, first: Size) -> u64 {
 pub inline fn Rows.fits_one_window(self) -> Bool { @table_count <= window / lane_count }
 
 // Returns the slot in the highest lane of two rows that has this tag. On a tie, it's the one that
-// `cuckoo.find` offers first.
+// `cuckoo.candidates` offers first.
 pub inline fn Rows.last_slot_with(self, tag: u16, home: Row, other: Row) -> Slot? {
   require @fits_one_window()
   claim if result is some(slot) {

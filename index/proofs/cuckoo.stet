@@ -1,4 +1,4 @@
-// Why displacing entries loses none of them.
+// Why displacing entries loses none of them, and a search misses none.
 
 part of cuckoo
 
@@ -136,4 +136,63 @@ proof fn parent_is_first(rows: Rows, table: Int, tree: [u32], node: Int) {
     prove tree[child] == child_row(rows, table, tree, child)
     prove tree[child] != tree[node]
   }
+}
+
+spec fn are_matches(lanes: u64, rows: Rows, tag: u16, row: Int, first: Int) -> Bool {
+  every lane in 0..window {
+    if has_bit(lanes, lane) { rows.has_tag(tag, row, first + lane) }
+  }
+}
+
+spec fn Candidates.is_left(self, row: Int, lane: Int) -> Bool {
+  @rows.has_tag(@probe.tag, row, lane)
+    and ((row == @probe.home and (lane < @first or has_bit(@home_lanes, lane - @first)))
+      or (row == @probe.other and (lane < @first or has_bit(@other_lanes, lane - @first))))
+}
+
+spec fn has_entry(rows: Rows, tag: u16, entry: Entry, row: Int, lane: Int) -> Bool {
+  rows.has_tag(tag, row, lane)
+    and rows.cells(lane / lane_count)[lane_count * row + lane % lane_count].entry == entry
+}
+
+proof fn one_bit_flips(lanes: u64, lane: Int) {
+  require 0 <= lane < window
+  claim every each in 0..window {
+    each == lane or has_bit(lanes ^ (u64(1) << lane), each) == has_bit(lanes, each)
+  }
+}
+
+// An item that has a probe's tag and lower row is in one of that probe's two rows.
+proof fn items_are_in_their_rows(rows: Rows, probe: Probe) {
+  require probe.is_for(rows.count)
+  claim every table in 0..rows.table_count {
+    every entry: Entry {
+      copies(rows, table, probe.item(entry)) == 0
+        or any lane in lane_count * table..lane_count * (table + 1) {
+          has_entry(rows, probe.tag, entry, probe.home, lane)
+            or has_entry(rows, probe.tag, entry, probe.other, lane)
+        }
+    }
+  } by {
+    spec index = index_with(rows.cells(table), rows.count, probe.item(entry))
+    spec row = index / lane_count
+    rows_pair_up(row, probe.tag, rows.count)
+    rows_pair_up(probe.home, probe.tag, rows.count)
+    prove row == probe.home or row == probe.other
+    prove has_entry(rows, probe.tag, entry, row, lane_count * table + index % lane_count)
+  }
+}
+
+// Where an item is, if the cells have it.
+pub spec fn index_with(cells: [Cell], row_count: RowCount, item: Item) -> Int {
+  opaque
+
+  claim copies_in(cells, row_count, item) == 0
+    or (0 <= result < cells.size and item_of(cells[result], result / lane_count, row_count) == item)
+
+  proof unfold copies_in(cells, row_count, item)
+
+  range_list(0, cells.size)
+      .find_where(index => item_of(cells[index], index / lane_count, row_count) == item)
+    else 0
 }
