@@ -24,6 +24,7 @@ pub type TableCapacity = chunk_log.Capacity
 
 // The full-sized tables are in `main`. The last of them is open, and every other table is sealed.
 pub type Locator { hasher: IdHasher, main: Bank, shrunk: Shrunk, meter: ReadMeter }
+  claim @main.hasher == @hasher
 
 pub data Stats {
   chunks: Int,       // How many chunks `get` would find.
@@ -39,9 +40,10 @@ data Newest { hit: Hit, shrunk_index: Int? }
 // A lookup may search every table, so choose a capacity that gives you tens of them at most. Each
 // takes its memory when it's opened. Use a random seed if other people supply the chunks.
 pub fn Locator.new(table_capacity: TableCapacity, seed: u64) -> Locator {
+  hasher = IdHasher.new(seed)
   Locator {
-    hasher: IdHasher.new(seed),
-    main: Bank.new(table_capacity),
+    hasher,
+    main: Bank.new(table_capacity, hasher),
     shrunk: Shrunk {},
     meter: ReadMeter.new(),
   }
@@ -126,10 +128,14 @@ fn Locator.total(self, amount: fn(Bank) -> Int) -> Int { amount(@main) + @shrunk
 
 // Appends a record to the open table. If that's full, it's sealed and a new one takes the record.
 inline fn Locator.write(edit self, record: Record, probe: Probe, previous: Newest?) {
-  proved require @main.takes(probe)
+  proved require probe == @main.probe_of(record.id)
+  proved require if previous is some(newest) { @holds(newest, record.id) }
   claim ChunkLog.read never called and ChunkLog.read_if never called
 
   claim @adds_only(record, old self)
+  claim if previous is some(newest) and @is_in_open_table(newest) {
+    @main.record_in(newest.hit.slot) == record
+  }
 
   var existing: Slot? = none
   if previous is some(newest) {
@@ -146,7 +152,7 @@ inline fn Locator.write(edit self, record: Record, probe: Probe, previous: Newes
 }
 
 inline fn Locator.find_newest(edit self, id: ChunkId, probe: Probe) -> Newest? {
-  claim if result is some(newest) { @has(Record { id, location: newest.hit.location }) }
+  claim if result is some(newest) { @holds(newest, id) }
   claim @is_same_index(old self)
 
   match @main.glance(id, probe, edit @meter) {
@@ -163,7 +169,7 @@ inline fn Locator.find_newest(edit self, id: ChunkId, probe: Probe) -> Newest? {
 // Every record but a chunk's newest is retired, so the banks can be searched in any order. A
 // retired deletion in the open table is found too, so that the chunk's next record reuses its slot.
 simd fn Locator.search(edit self, id: ChunkId, rejected: Slot?) -> Newest? {
-  claim if result is some(newest) { @has(Record { id, location: newest.hit.location }) }
+  claim if result is some(newest) { @holds(newest, id) }
   claim @is_same_index(old self)
 
   simd512.enable()
@@ -181,7 +187,7 @@ simd fn Locator.search(edit self, id: ChunkId, rejected: Slot?) -> Newest? {
 }
 
 simd fn Locator.search_shrunk(edit self, id: ChunkId) -> Newest? {
-  claim if result is some(newest) { @has(Record { id, location: newest.hit.location }) }
+  claim if result is some(newest) { @holds(newest, id) }
   claim @is_same_index(old self)
 
   simd512.enable()
@@ -212,6 +218,12 @@ fn Locator.is_in_sealed_table(edit self, id: ChunkId) -> Bool {
 // Whether one of the logs has this record.
 spec fn Locator.has(self, record: Record) -> Bool {
   @main.has(record) or any bank in @shrunk.banks { bank.has(record) }
+}
+
+// Whether a search's answer is an entry that points at a record with the full identifier.
+spec fn Locator.holds(self, newest: Newest, id: ChunkId) -> Bool {
+  index = newest.shrunk_index else return @main.holds(newest.hit, id)
+  @shrunk.banks.get(index) is some(bank) and bank.holds(newest.hit, id)
 }
 
 // Nothing has changed but the count of reads.

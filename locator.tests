@@ -26,7 +26,7 @@ test "removing a chunk that isn't there writes nothing" {
   index.remove(id(1))
   before = index.main
   expect index.remove(id(1)) is none and index.remove(id(2)) is none
-  expect index.main == before
+  expect bank.is_same_bank(index.main, before)
 }
 
 test "a full table is sealed, and a new one begins" {
@@ -155,7 +155,7 @@ fn expect_logs_agree(index: Locator, model: Map<Int, Location>) {
     table = bank.tables[at]
     needed_before = needed.size
     positions = bank.needed_positions(at)
-    table.log.each_position(position => {
+    for position in table.log.in_order() {
       record = table.log.read(position, edit meter)
       if record.location is some(location) {
         replayed[record.id] = location
@@ -164,7 +164,7 @@ fn expect_logs_agree(index: Locator, model: Map<Int, Location>) {
       }
 
       if positions.has(position) { needed.push(record) }
-    })
+    }
 
     expect table.needed_count() == needed.size - needed_before
   }

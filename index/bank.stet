@@ -1,10 +1,13 @@
 // Tables of one capacity, which share their rows. A table is a log, and a cuckoo table that says
 // where each chunk's last record in that log is. Only the last table takes new records.
 
+part proofs/bank
+
 import bitset { BitSet }
 import ./chunk_log { Capacity, ChunkId, ChunkLog, Location, ReadMeter, Record }
-import ./cuckoo { Probe }
-import ./rows { Entry, Rows, Slot, staying }
+import ./cuckoo { Item, Probe, copies_in, item_in, probe_for }
+import ./id_hash { IdHasher }
+import ./rows { Cell, Entry, RowCount, Rows, Slot, staying }
 
 pub type Table {
   pub readonly log: ChunkLog,
@@ -16,6 +19,9 @@ pub type Table {
   // Whether a merge has dropped an older record since the deletions were last checked. Until then,
   // each one that isn't retired still hides a record.
   pub readonly may_have_needless_deletions: Bool = false,
+
+  // For the proofs: the position of each record that has an entry, and whether that's retired.
+  pub readonly marks: ProofOnly<SpecMap<u32, Bool>> = proof_only(SpecMap<u32, Bool>()),
 }
 
 pub fn Table.needed_count(self) -> Int { @chunk_count + @deletion_count }
@@ -23,8 +29,17 @@ pub fn Table.needed_count(self) -> Int { @chunk_count + @deletion_count }
 pub fn Table.has_needless_records(self) -> Bool { @needed_count() < @log.size() }
 
 // The tables go from oldest to newest.
-pub type Bank { pub readonly capacity: Capacity, rows: Rows, pub readonly tables: List<Table> }
-  claim @tables.size == @rows.table_count
+pub type Bank {
+  pub readonly capacity: Capacity,
+  rows: Rows,
+  pub readonly tables: List<Table>,
+  pub readonly hasher: ProofOnly<IdHasher>,
+}
+  claim @tables.size == @rows.table_count and @capacity <= @rows.position_limit()
+  claim every at, table in @tables {
+    table.log.capacity <= @rows.position_limit()
+      and table.is_indexed_by(@rows.cells(at), @rows.count, @hasher)
+  }
 
 // A chunk's last record in a table. It has no location if it's a deletion.
 pub data Hit { slot: Slot, position: u32, location: Location? }
@@ -34,8 +49,13 @@ pub data Hit { slot: Slot, position: u32, location: Location? }
 pub type Glance = found(Slot, u32, Location) | absent | unsure(Slot?)
 
 // Returns a bank of one empty table.
-pub fn Bank.new(capacity: Capacity) -> Bank {
-  Bank { capacity, rows: Rows.new(capacity), tables: [Table { log: ChunkLog.new(capacity) }] }
+pub fn Bank.new(capacity: Capacity, hasher: IdHasher) -> Bank {
+  claim result.hasher == hasher and result.tables.size == 1 and result.tables[0].is_empty()
+
+  rows = Rows.new(capacity)
+  table = Table { log: ChunkLog.new(capacity) }
+  proof empty_table_is_indexed(table, rows.cells(0), rows.count, hasher)
+  Bank { capacity, rows, tables: [table], hasher: proof_only(hasher) }
 }
 
 pub inline fn Bank.last_table(self) -> Int { @tables.size - 1 }
@@ -43,7 +63,7 @@ pub inline fn Bank.last_table(self) -> Int { @tables.size - 1 }
 // Works out where a hash belongs, and starts loading the entries there. In a bank of one table,
 // that's the whole of both rows.
 pub inline fn Bank.probe(self, hash: u64) -> ignorable Probe {
-  claim @takes(result)
+  claim result == probe_for(hash, @rows.count)
 
   probe = Probe.new(hash, @rows)
   cuckoo.prefetch_entries(@rows, probe)
@@ -96,7 +116,10 @@ pub inline fn Bank.glance(self, id: ChunkId, probe: Probe, edit meter: ReadMeter
 // Appends a record to the last table, and returns false if that table is full. If it
 // has the chunk already, `existing` is its slot, which is reused.
 pub inline fn Bank.append(edit self, record: Record, probe: Probe, existing: Slot?) -> Bool {
-  proved require @takes(probe)
+  proved require probe == @probe_of(record.id)
+  proved require if existing is some(slot) {
+    slot.table() == @last_table() and @record_in(slot) is some(earlier) and earlier.id == record.id
+  }
 
   // However many entries it displaces, it doesn't read the log.
   claim ChunkLog.read never called and ChunkLog.read_if never called
@@ -105,38 +128,66 @@ pub inline fn Bank.append(edit self, record: Record, probe: Probe, existing: Slo
     @adds_only(record, old self) and @tables.size == (old @tables).size
   }
 
+  claim if result and existing is some(slot) { @record_in(slot) == record }
+
   last = @last_table()
   edit table = @tables[last]
   if table.log.is_full() { return false }
   entry = Entry { position: table.log.position_for(record), is_retired: false }
   if existing is some(slot) {
+    proof slot_is_marked(old self, slot)
+    table.marks = proof_only(table.marks.without(@rows.cell_in(slot).entry.position))
     @rows.set_entry(slot, entry)
+    proof cuckoo.one_item_changes(
+      @rows,
+      slot,
+      Cell { ..(old @rows).cell_in(slot), entry },
+      old @rows,
+    )
   } else if not cuckoo.insert(edit @rows, last, probe, entry) {
     return false
   }
 
   table.log.append(record)
+  table.marks = proof_only(table.marks.with_entry(entry.position, false))
   if record.location is none { table.deletion_count += 1 } else { table.chunk_count += 1 }
+  proof append_is_indexed(old self, table, @rows.cells(last), record, existing)
   true
 }
 
 // Seals the last table, and begins a new one with this record.
 pub fn Bank.start_table(edit self, record: Record, probe: Probe) {
-  proved require @takes(probe)
+  proved require probe == @probe_of(record.id)
   claim @adds_only(record, old self) and @tables.size == (old @tables).size + 1
 
   @rows.insert_tables(@tables.size, 1)
   @tables.push(Table { log: ChunkLog.new(@capacity) })
+  proof empty_table_is_indexed(
+    @tables[@tables.size - 1],
+    @rows.cells(@tables.size - 1),
+    @rows.count,
+    @hasher,
+  )
   if not @append(record, probe, none) { panic("an empty table has room for a record") }
 }
 
 // Notes that a record is no longer needed, if that wasn't known. Its log stays as it is.
 pub inline fn Bank.retire(edit self, slot: Slot, is_deletion: Bool) {
-  claim @has_same_logs(old self)
+  proved require @record_in(slot) is not none
+  claim @has_same_logs(old self) and @record_in(slot) == (old self).record_in(slot)
 
-  if not @rows.retire(slot) { return }
+  proof slot_is_marked(self, slot)
+  spec cell = @rows.cell_in(slot)
+  if not @rows.retire(slot) {
+    prove @rows.cells(slot.table()) == (old @rows).cells(slot.table())
+    return
+  }
+
   edit table = @tables[slot.table()]
+  table.marks = proof_only(table.marks.with_entry(cell.entry.position, true))
   if is_deletion { table.deletion_count -= 1 } else { table.chunk_count -= 1 }
+  proof cuckoo.one_item_changes(@rows, slot, cell.retired(), old @rows)
+  proof retiring_is_indexed(old self, table, @rows.cells(slot.table()), slot)
 }
 
 pub fn Bank.needed_positions(self, table: Int) -> BitSet {
@@ -153,7 +204,17 @@ pub fn Bank.settle_deletions(edit self, table: Int, needed: BitSet) {
   settled.may_have_needless_deletions = false
   if needed.count() == settled.needed_count() { return }
   settled.deletion_count = needed.count() - settled.chunk_count
+  settled.marks = proof_only(marks_of(settled.marks, needed))
   @rows.retire_all_but(table, needed)
+  proof settling_is_indexed(
+    (old @tables)[table],
+    (old @rows).cells(table),
+    settled,
+    @rows.cells(table),
+    @rows.count,
+    @hasher,
+    needed,
+  )
 }
 
 // Removes each table that doesn't stay, and returns their logs.
@@ -162,6 +223,7 @@ pub fn Bank.remove_tables(edit self, stays: [Bool]) -> List<ChunkLog> {
   var logs = List<ChunkLog>()
   for at, table in take @tables.take() {
     invariant @tables.size == staying(stays[..at]).size
+    invariant every now, was in staying(stays[..at]) { identical(@tables[now], (old @tables)[was]) }
 
     if stays[at] { @tables.push(table) } else { logs.push(table.log) }
   }
@@ -170,15 +232,28 @@ pub fn Bank.remove_tables(edit self, stays: [Bool]) -> List<ChunkLog> {
 }
 
 pub fn Bank.into_only_table(take self) -> Table {
+  claim identical(result, @tables[0])
+
   var tables = take @tables
   tables.remove(0)
 }
 
 // Moves the tables of `others`, which have one each, to just before the last table.
 pub fn Bank.adopt(edit self, take others: List<Bank>) {
+  proved require every other in others { other.hasher == @hasher }
+
   first = @last_table()
   @rows.insert_tables(first, others.size)
   for at, other in take others {
+    invariant @rows.has_shape_of(old @rows) and @rows.table_count == first + 1 + (old others).size
+    invariant @tables.size == first + 1 + at
+    invariant identical(@tables[first + at], (old @tables)[first])
+    invariant @rows.cells(first + (old others).size) == (old @rows).cells(first)
+    invariant every done in 0..first + at {
+      @tables[done].log.capacity <= @rows.position_limit()
+        and @tables[done].is_indexed_by(@rows.cells(done), @rows.count, @hasher)
+    }
+
     @rows.copy_table(other.rows, first + at)
     @tables.insert(first + at, other.into_only_table())
   }
@@ -190,12 +265,50 @@ pub fn Bank.free_spare_memory(edit self) { @rows.free_spare_memory() }
 // The memory that it takes apart from its logs.
 pub fn Bank.byte_count(self) -> Int { @rows.byte_count() }
 
-pub spec fn Bank.takes(self, probe: Probe) -> Bool { probe.is_for(@rows.count) }
+pub spec fn Table.is_empty(self) -> Bool {
+  @log.size() == 0 and every position: u32 { not @marks.has(position) }
+}
+
+// The cells have an entry for each marked position, and no others. It's in one of the two buckets
+// that the record's identifier leads to, and under that identifier's tag.
+spec fn Table.is_indexed_by(self, cells: [Cell], row_count: RowCount, hasher: IdHasher) -> Bool {
+  indexes(cells, row_count, hasher, @log, @marks)
+}
+
+spec fn indexes(
+  cells: [Cell],
+  row_count: RowCount,
+  hasher: IdHasher,
+  log: ChunkLog,
+  marks: SpecMap<u32, Bool>,
+) -> Bool {
+  opaque
+
+  (every position: u32 {
+    not marks.has(position) or log.record_at(position) is not none
+  })
+    and every item: Item {
+      copies_in(cells, row_count, item) == Int(
+        marks.get(item.entry.position) == item.entry.is_retired
+          and log.record_at(item.entry.position) is some(record)
+          and item == probe_for(hasher.hash(record.id), row_count).item(item.entry)
+      )
+    }
+}
+
+pub spec fn Bank.probe_of(self, id: ChunkId) -> Probe { probe_for(@hasher.hash(id), @rows.count) }
+
+// A slot's entry, if it has one.
+pub spec fn Bank.entry_in(self, slot: Slot) -> Entry? { item_in(@rows, slot)?.entry }
+
+// The record that a slot's entry points at.
+pub spec fn Bank.record_in(self, slot: Slot) -> Record? {
+  (try @tables.get(slot.table())).log.record_at((try @entry_in(slot)).position)
+}
 
 pub spec fn Bank.holds(self, hit: Hit, id: ChunkId) -> Bool {
-  0 <= hit.slot.table() < @tables.size
-    and @tables[hit.slot.table()].log.record_at(hit.position)
-      == Record { id, location: hit.location }
+  @entry_in(hit.slot)?.position == hit.position
+    and @record_in(hit.slot) == Record { id, location: hit.location }
 }
 
 pub spec fn Bank.has(self, record: Record) -> Bool {

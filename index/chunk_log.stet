@@ -63,7 +63,7 @@ pub inline fn ChunkLog.append(edit self, record: Record) {
   // The record reads back, and every earlier one stays where it was.
   claim @record_at((old self).position_for(record)) == record
   claim @keeps_all_of(old self) and @size() == (old self).size() + 1
-  claim @positions() == (old self).positions() + [Int((old self).position_for(record))]
+  claim @positions() == (old self).positions() + [(old self).position_for(record)]
   claim @contents() == (old self).contents() + [record]
 
   if record.location is some(location) {
@@ -105,25 +105,34 @@ pub inline fn ChunkLog.read_if(
   @chunks.location_if(position, id)
 }
 
-// Visits the records' positions, from the oldest to the newest.
-pub inline fn ChunkLog.each_position(self, visit: fn(u32)) {
-  claim before visit_position(at, _) { @positions().get(visit_position.calls.size) == Int(at) }
-  claim visit_position.calls.size == @size()
+// Goes through the records' positions, from the oldest to the newest.
+pub type Cursor {
+  pub readonly log: read ChunkLog,
+  pub readonly turn: Size = 0,
+  deletion_count: Size = 0,
+}
+  claim @turn <= @log.size() and @deletion_count == deletions_before(@log.deletion_turns, @turn)
 
-  var deletion_count = 0
-  for turn in 0..@size() {
-    invariant deletion_count == deletions_before(@deletion_turns, turn)
-    invariant visit_position.calls.size == turn
+pub inline fn ChunkLog.in_order(self) -> Cursor { Cursor { log: self } }
 
-    is_deletion = @deletion_turns.has(turn)
-    position = if is_deletion { @capacity - 1 - deletion_count } else { turn - deletion_count }
-    visit_position(u32(position), visit)
-    deletion_count += Int(is_deletion)
+pub Cursor is Iterator {
+  inline fn next(edit self) -> u32? {
+    claim identical(@log, old @log) and @turn == old @turn + Int(result is not none)
+    claim result == @log.positions().get(old @turn)
+
+    if @turn == @log.size() { return none }
+    is_deletion = @log.deletion_turns.has(@turn)
+    position = if is_deletion {
+      @log.capacity - 1 - @deletion_count
+    } else {
+      @turn - @deletion_count
+    }
+
+    @turn += 1
+    @deletion_count += Int(is_deletion)
+    u32(position)
   }
 }
-
-// A claim can name this function's calls, and can't name a closure's.
-inline fn visit_position(position: u32, visit: fn(u32)) { visit(position) }
 
 pub fn ChunkLog.each_deletion(self, visit: fn(u32)) {
   for position in @capacity - @deletions.size..@capacity { visit(u32(position)) }
@@ -140,17 +149,15 @@ pub spec fn ChunkLog.record_at(self, position: u32) -> Record? {
 }
 
 // The records' positions, from the oldest to the newest.
-pub spec fn ChunkLog.positions(self) -> [Int] {
+pub spec fn ChunkLog.positions(self) -> [u32] {
   opaque
 
   claim result.size == @size()
-  claim every position in result {
-    0 <= position < @capacity and @record_at(u32(position)) is not none
-  }
+  claim every position in result { @record_at(position) is not none }
 
   proof deletions_add_up(@deletion_turns, @size())
 
-  range_list(0, @size()).map(turn => position_of_turn(@deletion_turns, turn, @capacity))
+  range_list(0, @size()).map(turn => u32(position_of_turn(@deletion_turns, turn, @capacity)))
 }
 
 // The records, from the oldest to the newest.
@@ -159,7 +166,7 @@ pub spec fn ChunkLog.contents(self) -> [Record] {
 
   claim result.size == @size()
 
-  @positions().map(position => @record_at(u32(position)) else never)
+  @positions().map(position => @record_at(position) else never)
 }
 
 spec fn position_of_turn(deletion_turns: BitSet, turn: Int, capacity: Int) -> Int {

@@ -5,10 +5,9 @@ test "records read back in order, and each read is counted" (records: List<Recor
     log.append(record)
   }
 
-  var meter = ReadMeter.new(), visited = List<u32>(), deletions = List<u32>()
-  log.each_position(position => visited.push(position))
+  var meter = ReadMeter.new(), deletions = List<u32>()
   log.each_deletion(position => deletions.push(position))
-  expect log.size() == records.size and visited == positions
+  expect log.size() == records.size and log.in_order().list() == positions
 
   for turn, record in records {
     expect log.read(positions[turn], edit meter) == record

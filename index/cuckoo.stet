@@ -15,12 +15,19 @@ pub type Probe { tag: Tag, home: Row, other: Row }
 
 // The tag comes from the hash's low bits, and the home bucket from its high ones.
 pub inline fn Probe.new(hash: u64, rows: Rows) -> Probe {
-  claim result.is_for(rows.count)
+  claim result == probe_for(hash, rows.count)
+
+  proof unfold probe_for(hash, rows.count)
+  Probe.among(hash, rows.count)
+}
+
+inline fn Probe.among(hash: u64, row_count: RowCount) -> Probe {
+  claim result.is_for(row_count)
 
   tag = max(u16.wrap(hash), 1)
-  home = home_bucket(hash, rows.count)
-  proof other_row_is_alternate(home, tag, rows.count)
-  Probe { tag, home, other: alternate_bucket(home, tag, rows.count) }
+  home = home_bucket(hash, row_count)
+  proof other_row_is_alternate(home, tag, row_count)
+  Probe { tag, home, other: alternate_bucket(home, tag, row_count) }
 }
 
 // Starts loading the tags that `candidates` and `insert` will search.
@@ -344,6 +351,10 @@ pub proof fn two_moves_lead_back(bucket: Row, tag: u16, bucket_count: RowCount) 
 // An entry, with its tag and the lower of its two rows. Moving it changes none of these.
 pub data Item { tag: u16, row: Int, entry: Entry }
 
+pub spec fn Item.flagged(self, is_retired: Bool) -> Item {
+  Item { ..self, entry: Entry { ..@entry, is_retired } }
+}
+
 // How many of a table's slots hold this item.
 pub spec fn copies(rows: Rows, table: Int, item: Item) -> Int {
   claim result >= 0
@@ -351,7 +362,7 @@ pub spec fn copies(rows: Rows, table: Int, item: Item) -> Int {
   copies_in(rows.cells(table), rows.count, item)
 }
 
-spec fn copies_in(cells: [Cell], row_count: RowCount, item: Item) -> Int {
+pub spec fn copies_in(cells: [Cell], row_count: RowCount, item: Item) -> Int {
   opaque
 
   claim result >= 0
@@ -379,6 +390,15 @@ pub spec fn replaces_item(rows: Rows, slot: Slot, earlier: Rows) -> Bool {
 
 pub spec fn Probe.item(self, entry: Entry) -> Item {
   Item { tag: @tag, row: min(@home, @other), entry }
+}
+
+// The proofs need only that a hash always has the same probe.
+pub spec fn probe_for(hash: u64, row_count: RowCount) -> Probe {
+  opaque
+
+  claim result.is_for(row_count)
+
+  Probe.among(hash, row_count)
 }
 
 pub spec fn Probe.is_for(self, row_count: RowCount) -> Bool {

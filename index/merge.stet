@@ -29,6 +29,8 @@ type Survey { stays: List<Bool> = [], needed: List<BitSet> = [], drops_records: 
 
 // The new tables come after the dense ones, and before the open one, which is the last in `main`.
 pub fn merge_sparse(edit main: Bank, edit shrunk: Shrunk, hasher: IdHasher, edit meter: ReadMeter) {
+  proved require main.hasher == hasher
+
   survey = survey_tables(edit main, shrunk, hasher, edit meter)
 
   // A lone table that needs all of its room would only be copied.
@@ -165,17 +167,19 @@ fn rebuild(
   hasher: IdHasher,
   edit meter: ReadMeter,
 ) -> List<Bank> {
+  claim every bank in result { bank.hasher == hasher }
+
   var builder = Builder { capacity, remaining: sources.sum(source => source.needed.count()) }
   for source in take sources {
     var batch = [u32(0); batch_size], count = 0
-    source.log.each_position(position => {
+    for position in source.log.in_order() {
       // About half are needed, so a branch on that would often go wrong.
       batch[count] = position
       count += Int(source.needed.has(position))
-      if count < batch_size { return }
+      if count < batch_size { continue }
       builder.copy_records(source.log, batch, hasher, edit meter)
       count = 0
-    })
+    }
 
     builder.copy_records(source.log, batch[..count], hasher, edit meter)
   }
@@ -199,8 +203,13 @@ fn Builder.copy_records(
   hasher: IdHasher,
   edit meter: ReadMeter,
 ) {
+  proved require every bank in @banks { bank.hasher == hasher }
+  claim every bank in @banks { bank.hasher == hasher }
+
   @batch.clear()
   for position in positions {
+    invariant every copied in @batch { copied.1 == hasher.hash(copied.0.id) }
+
     record = log.read(position, edit meter)
     hash = hasher.hash(record.id)
     if @banks.last() is some(bank) { bank.probe(hash) }
@@ -209,7 +218,9 @@ fn Builder.copy_records(
 
   for (record, hash) in @batch {
     while not (edit @banks.last() is some(bank) and bank.append(record, bank.probe(hash), none)) {
-      @banks.push(Bank.new(if is_sparse(@remaining, @capacity) { @remaining } else { @capacity }))
+      @banks.push(
+        Bank.new(if is_sparse(@remaining, @capacity) { @remaining } else { @capacity }, hasher)
+      )
     }
 
     @remaining -= 1

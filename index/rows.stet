@@ -288,9 +288,19 @@ pub fn Rows.needed_positions(self, table: Int, capacity: Capacity) -> BitSet {
 
 // Retires each of a table's entries whose position isn't one of these.
 pub fn Rows.retire_all_but(edit self, table: Int, needed: BitSet) {
+  require 0 <= table < @table_count
+  claim @keeps_other_tables(table, old self)
+    and @has_retired(old self, table, needed, lane_count * @count)
+
   for row in 0..@count {
+    invariant @keeps_other_tables(table, old self)
+      and @has_retired(old self, table, needed, lane_count * row)
+
     @prefetch_ahead(row, table)
     for lane in lane_count * table..lane_count * (table + 1) {
+      invariant @keeps_other_tables(table, old self)
+      invariant @has_retired(old self, table, needed, lane_count * (row - table) + lane)
+
       position = @entry(@slot(row, lane)).position
       if @tag(@slot(row, lane)) == 0 { continue }
       @set_entry(@slot(row, lane), Entry { position, is_retired: not needed.has(position) })
@@ -582,6 +592,21 @@ pub spec fn staying(stays: [Bool]) -> [Int] {
 
 pub spec fn Cell.retired(self) -> Cell {
   Cell { tag: @tag, entry: Entry { position: @entry.position, is_retired: true } }
+}
+
+pub spec fn Cell.retired_unless(self, needed: BitSet) -> Cell {
+  if @tag == 0 { return self }
+  Cell {
+    tag: @tag,
+    entry: Entry { position: @entry.position, is_retired: not needed.has(@entry.position) },
+  }
+}
+
+// The table's first `end` cells are retired unless they're needed, and the rest are as they were.
+spec fn Rows.has_retired(self, earlier: Rows, table: Int, needed: BitSet, end: Int) -> Bool {
+  @count == earlier.count and every index, cell in earlier.cells(table) {
+    @cells(table)[index] == if index < end { cell.retired_unless(needed) } else { cell }
+  }
 }
 
 // Every position that an entry can hold is below this.

@@ -196,3 +196,14 @@ pub spec fn index_with(cells: [Cell], row_count: RowCount, item: Item) -> Int {
       .find_where(index => item_of(cells[index], index / lane_count, row_count) == item)
     else 0
 }
+
+pub proof fn cell_is_counted(cells: [Cell], row_count: RowCount, index: Int) {
+  require 0 <= index < cells.size
+  claim if item_of(cells[index], index / lane_count, row_count) is some(item) {
+    copies_in(cells, row_count, item) > 0
+  }
+
+  if item_of(cells[index], index / lane_count, row_count) is some(item) {
+    unfold copies_in(cells, row_count, item)
+  }
+}
