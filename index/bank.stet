@@ -1,7 +1,7 @@
 // Tables of one capacity, which share their rows. A table is a log, and a cuckoo table that says
 // where each chunk's last record in that log is. Only the last table takes new records.
 
-part proofs/bank
+part proofs/bank, proofs/counting
 
 import bitset { BitSet }
 import ./chunk_log { Capacity, ChunkId, ChunkLog, Location, ReadMeter, Record }
@@ -28,6 +28,8 @@ pub fn Table.needed_count(self) -> Int { @chunk_count + @deletion_count }
 
 pub fn Table.has_needless_records(self) -> Bool { @needed_count() < @log.size() }
 
+pub fn Table.into_log(take self) -> ChunkLog { take @log }
+
 // The tables go from oldest to newest.
 pub type Bank {
   pub readonly capacity: Capacity,
@@ -51,6 +53,7 @@ pub type Glance = found(Slot, u32, Location) | absent | unsure(Slot?)
 // Returns a bank of one empty table.
 pub fn Bank.new(capacity: Capacity, hasher: IdHasher) -> Bank {
   claim result.hasher == hasher and result.tables.size == 1 and result.tables[0].is_empty()
+  claim every record: Record { result.copies(record) == 0 }
 
   rows = Rows.new(capacity)
   table = Table { log: ChunkLog.new(capacity) }
@@ -83,9 +86,39 @@ pub inline fn Bank.find(
   rejected: Slot? = none,
 ) -> Hit? {
   // A matching tag is never trusted: a hit is a record with the full identifier.
-  claim if result is some(hit) { @holds(hit, id) }
+  claim if result is some(hit) {
+    @holds(hit, id)
+      and @entry_in(hit.slot) is some(entry)
+      and is_wanted(hit.slot.table(), entry.is_retired)
+  }
 
+  // It misses no entry that's wanted.
+  claim if result is none and probe == @probe_of(id) and @is_other_chunk(rejected, id) {
+    every at, table in @tables {
+      every position: u32 {
+        if table.marks.get(position) is some(is_retired)
+            and table.log.record_at(position)?.id == id {
+          not is_wanted(at, is_retired)
+        }
+      }
+    }
+  }
+
+  proof marks_have_entries(self, id)
   for slot in cuckoo.candidates(@rows, probe) {
+    invariant identical(_rest.rows, @rows) and _rest.probe == probe
+    invariant if probe == @probe_of(id) and @is_other_chunk(rejected, id) {
+      every at, table in @tables {
+        every position: u32 {
+          if table.marks.get(position) is some(is_retired)
+              and table.log.record_at(position)?.id == id
+              and is_wanted(at, is_retired) {
+            _rest.will_offer(at, Entry { position, is_retired })
+          }
+        }
+      }
+    }
+
     entry = @rows.entry(slot)
     if slot == rejected or not is_wanted(slot.table(), entry.is_retired) { continue }
     record = @tables[slot.table()].log.read(entry.position, edit meter)
@@ -101,9 +134,17 @@ pub inline fn Bank.find(
 // instructions that the processor can wait for several lookups' memory at once.
 pub inline fn Bank.glance(self, id: ChunkId, probe: Probe, edit meter: ReadMeter) -> Glance {
   claim if result is :found(slot, position, location) {
-    @holds(Hit { slot, position, location }, id)
+    @holds(Hit { slot, position, location }, id) and @entry_in(slot)?.is_retired == false
   }
 
+  claim if result is :unsure(rejected) { @is_other_chunk(rejected, id) }
+  claim if result is :absent and probe == @probe_of(id) {
+    every table in @tables {
+      table.lacks(id, is_retired: false) and table.lacks(id, is_retired: true)
+    }
+  }
+
+  proof marks_have_entries(self, id)
   if not @rows.fits_one_window() { return :unsure(none) }
   slot = cuckoo.first_candidate(@rows, probe) else return :absent
   log = @tables[slot.table()].log
@@ -121,6 +162,8 @@ pub inline fn Bank.append(edit self, record: Record, probe: Probe, existing: Slo
     slot.table() == @last_table() and @record_in(slot) is some(earlier) and earlier.id == record.id
   }
 
+  proved require if existing is some(slot) { @entry_in(slot)?.is_retired == true }
+
   // However many entries it displaces, it doesn't read the log.
   claim ChunkLog.read never called and ChunkLog.read_if never called
   claim if not result { identical(self, old self) }
@@ -128,7 +171,22 @@ pub inline fn Bank.append(edit self, record: Record, probe: Probe, existing: Slo
     @adds_only(record, old self) and @tables.size == (old @tables).size
   }
 
-  claim if result and existing is some(slot) { @record_in(slot) == record }
+  claim if result and existing is some(slot) {
+    @record_in(slot) == record and @entry_in(slot)?.is_retired == false
+  }
+
+  // The record is needed. The last table's retired entries stay, apart from one that's reused.
+  claim every each: Record {
+    @copies(each) == (old self).copies(each) + Int(result and each == record)
+  }
+
+  claim if result {
+    reused = if existing is some(slot) { (old self).entry_in(slot)?.position } else { none }
+    every position: u32 {
+      @retired_in_last(position)
+        == if position == reused { none } else { (old self).retired_in_last(position) }
+    }
+  }
 
   last = @last_table()
   edit table = @tables[last]
@@ -151,6 +209,7 @@ pub inline fn Bank.append(edit self, record: Record, probe: Probe, existing: Slo
   table.log.append(record)
   table.marks = proof_only(table.marks.with_entry(entry.position, false))
   if record.location is none { table.deletion_count += 1 } else { table.chunk_count += 1 }
+  proof append_is_counted((old @tables)[last], table, record)
   proof append_is_indexed(old self, table, @rows.cells(last), record, existing)
   true
 }
@@ -159,6 +218,11 @@ pub inline fn Bank.append(edit self, record: Record, probe: Probe, existing: Slo
 pub fn Bank.start_table(edit self, record: Record, probe: Probe) {
   proved require probe == @probe_of(record.id)
   claim @adds_only(record, old self) and @tables.size == (old @tables).size + 1
+  claim every each: Record {
+    @copies(each) == (old self).copies(each) + Int(each == record)
+  }
+
+  claim every position: u32 { @retired_in_last(position) is none }
 
   @rows.insert_tables(@tables.size, 1)
   @tables.push(Table { log: ChunkLog.new(@capacity) })
@@ -174,7 +238,21 @@ pub fn Bank.start_table(edit self, record: Record, probe: Probe) {
 // Notes that a record is no longer needed, if that wasn't known. Its log stays as it is.
 pub inline fn Bank.retire(edit self, slot: Slot, is_deletion: Bool) {
   proved require @record_in(slot) is not none
-  claim @has_same_logs(old self) and @record_in(slot) == (old self).record_in(slot)
+
+  spec retired = (old self).record_in(slot)
+  spec was = (old self).entry_in(slot)
+
+  claim @has_same_logs(old self) and @record_in(slot) == retired
+  claim was is some(entry) and @entry_in(slot) == Entry { ..entry, is_retired: true }
+  claim every each: Record {
+    @copies(each) == (old self).copies(each) - Int(each == retired and was?.is_retired == false)
+  }
+
+  claim every position: u32 {
+    is_this = slot.table() == @last_table() and position == was?.position
+    @retired_in_last(position)
+      == if is_this { retired } else { (old self).retired_in_last(position) }
+  }
 
   proof slot_is_marked(self, slot)
   spec cell = @rows.cell_in(slot)
@@ -187,25 +265,51 @@ pub inline fn Bank.retire(edit self, slot: Slot, is_deletion: Bool) {
   table.marks = proof_only(table.marks.with_entry(cell.entry.position, true))
   if is_deletion { table.deletion_count -= 1 } else { table.chunk_count -= 1 }
   proof cuckoo.one_item_changes(@rows, slot, cell.retired(), old @rows)
+  proof one_mark_changes(
+    table.log,
+    (old @tables)[slot.table()].marks,
+    table.marks,
+    cell.entry.position,
+  )
   proof retiring_is_indexed(old self, table, @rows.cells(slot.table()), slot)
 }
 
 pub fn Bank.needed_positions(self, table: Int) -> BitSet {
+  claim 0 <= table < @tables.size
+    and every position: u32 { result.has(position) == @tables[table].needs(position) }
+
+  proof if 0 <= table < @tables.size {
+    needs_are_in_cells(@tables[table], @rows.cells(table), @rows.count, @hasher)
+  }
+
   @rows.needed_positions(table, @capacity)
 }
 
 pub fn Bank.doubt_deletions(edit self, table: Int) {
+  claim @tables.size == (old @tables).size
+    and every at, was in old @tables { @tables[at].has_records_of(was) }
+  claim every record: Record { @copies(record) == (old self).copies(record) }
+
   @tables[table].may_have_needless_deletions = true
 }
 
 // `needed` has all of a table's needed positions but those of some deletions, which are retired.
 pub fn Bank.settle_deletions(edit self, table: Int, needed: BitSet) {
+  proved require @tables.get(table) is some(before) and before.is_thinned_to(needed)
+  claim @tables.size == (old @tables).size
+    and every at, was in old @tables { at == table or identical(@tables[at], was) }
+  claim every record: Record {
+    keeps_chunk(record, (old self).copies(record), @copies(record))
+  }
+
   edit settled = @tables[table]
   settled.may_have_needless_deletions = false
   if needed.count() == settled.needed_count() { return }
   settled.deletion_count = needed.count() - settled.chunk_count
   settled.marks = proof_only(marks_of(settled.marks, needed))
   @rows.retire_all_but(table, needed)
+  proof thinning_keeps_chunks((old @tables)[table], needed)
+  proof picks_are_needs(settled, needed)
   proof settling_is_indexed(
     (old @tables)[table],
     (old @rows).cells(table),
@@ -217,18 +321,31 @@ pub fn Bank.settle_deletions(edit self, table: Int, needed: BitSet) {
   )
 }
 
-// Removes each table that doesn't stay, and returns their logs.
-pub fn Bank.remove_tables(edit self, stays: [Bool]) -> List<ChunkLog> {
-  @rows.retain_tables(stays)
-  var logs = List<ChunkLog>()
-  for at, table in take @tables.take() {
-    invariant @tables.size == staying(stays[..at]).size
-    invariant every now, was in staying(stays[..at]) { identical(@tables[now], (old @tables)[was]) }
-
-    if stays[at] { @tables.push(table) } else { logs.push(table.log) }
+// Removes each table that doesn't stay, and returns those.
+pub fn Bank.remove_tables(edit self, stays: [Bool]) -> List<Table> {
+  claim @tables.size == staying(stays).size and result.size == leaving(stays).size
+  claim every now, was in staying(stays) { identical(@tables[now], (old @tables)[was]) }
+  claim every now, was in leaving(stays) { identical(result[now], (old @tables)[was]) }
+  claim every record: Record {
+    @copies(record) + copies_in_tables(result, record) == (old self).copies(record)
   }
 
-  logs
+  @rows.retain_tables(stays)
+  var removed = List<Table>()
+  for at, table in take @tables.take() {
+    invariant @tables.size == staying(stays[..at]).size
+      and removed.size == leaving(stays[..at]).size
+    invariant every now, was in staying(stays[..at]) { identical(@tables[now], (old @tables)[was]) }
+    invariant every now, was in leaving(stays[..at]) { identical(removed[now], (old @tables)[was]) }
+    invariant every record: Record {
+      copies_in_tables(@tables, record) + copies_in_tables(removed, record)
+        == copies_in_tables((old @tables)[..at], record)
+    }
+
+    if stays[at] { @tables.push(table) } else { removed.push(table) }
+  }
+
+  removed
 }
 
 pub fn Bank.into_only_table(take self) -> Table {
@@ -241,12 +358,21 @@ pub fn Bank.into_only_table(take self) -> Table {
 // Moves the tables of `others`, which have one each, to just before the last table.
 pub fn Bank.adopt(edit self, take others: List<Bank>) {
   proved require every other in others { other.hasher == @hasher }
+  claim @tables.size > 0 and identical(@tables.last(), (old @tables).last())
+  claim every record: Record {
+    @copies(record) == (old self).copies(record) + copies_in_banks(others, record)
+  }
 
   first = @last_table()
   @rows.insert_tables(first, others.size)
   for at, other in take others {
     invariant @rows.has_shape_of(old @rows) and @rows.table_count == first + 1 + (old others).size
     invariant @tables.size == first + 1 + at
+    invariant every record: Record {
+      copies_in_tables(@tables, record)
+        == (old self).copies(record) + copies_in_banks((old others)[..at], record)
+    }
+
     invariant identical(@tables[first + at], (old @tables)[first])
     invariant @rows.cells(first + (old others).size) == (old @rows).cells(first)
     invariant every done in 0..first + at {
@@ -260,7 +386,11 @@ pub fn Bank.adopt(edit self, take others: List<Bank>) {
 }
 
 // Frees the rows' room for the tables that were removed.
-pub fn Bank.free_spare_memory(edit self) { @rows.free_spare_memory() }
+pub fn Bank.free_spare_memory(edit self) {
+  claim identical(self, old self)
+
+  @rows.free_spare_memory()
+}
 
 // The memory that it takes apart from its logs.
 pub fn Bank.byte_count(self) -> Int { @rows.byte_count() }
@@ -294,6 +424,81 @@ spec fn indexes(
           and item == probe_for(hasher.hash(record.id), row_count).item(item.entry)
       )
     }
+}
+
+// Whether the record at this position has an entry that isn't retired.
+pub spec fn Table.needs(self, position: u32) -> Bool { @marks.get(position) == false }
+
+// Whether the chunk has no entry here that's retired, or else none that isn't.
+pub spec fn Table.lacks(self, id: ChunkId, is_retired: Bool) -> Bool {
+  every position: u32 {
+    @marks.get(position) != is_retired or @log.record_at(position)?.id != id
+  }
+}
+
+pub spec fn Table.has_records_of(self, other: Table) -> Bool {
+  identical(@log, other.log) and identical(@marks, other.marks)
+}
+
+// `needed` has the positions that the table needs, but for some deletions.
+pub spec fn Table.is_thinned_to(self, needed: BitSet) -> Bool {
+  every position: u32 {
+    needed.has(position) == @needs(position) or (@needs(position) and @log.is_deletion_at(position))
+  }
+}
+
+// How many times the table needs this record.
+pub spec fn Table.copies(self, record: Record) -> Int { needed_copies(@log, @marks, record) }
+
+spec fn needed_copies(log: ChunkLog, marks: SpecMap<u32, Bool>, record: Record) -> Int {
+  opaque
+
+  claim 0 <= result <= log.size()
+
+  log.positions()
+    .count(position => marks.get(position) == false and log.record_at(position) == record)
+}
+
+// How many times a log has this record at one of these positions.
+pub spec fn picked_copies(log: ChunkLog, picks: BitSet, record: Record) -> Int {
+  log.positions().count(position => picks.has(position) and log.record_at(position) == record)
+}
+
+pub spec fn copies_in_tables(tables: [Table], record: Record) -> Int {
+  claim result >= 0
+
+  tables.sum(table => table.copies(record))
+}
+
+pub spec fn Bank.copies(self, record: Record) -> Int { copies_in_tables(@tables, record) }
+
+pub spec fn copies_in_banks(banks: [Bank], record: Record) -> Int {
+  claim result >= 0
+
+  banks.sum(bank => bank.copies(record))
+}
+
+// What a merge may do to a record's number of copies. It can only drop a deletion.
+pub spec fn keeps_chunk(record: Record, before: Int, after: Int) -> Bool {
+  after == before or (after < before and record.location is none)
+}
+
+// The numbers of the tables that don't stay, in order.
+pub spec fn leaving(stays: [Bool]) -> [Int] {
+  claim every table in result { 0 <= table < stays.size and not stays[table] }
+
+  last = stays.last() else return []
+  leaving(stays[..stays.size - 1]) + if last { [] } else { [stays.size - 1] }
+}
+
+// The last table's record at this position, if its entry is retired.
+pub spec fn Bank.retired_in_last(self, position: u32) -> Record? {
+  table = try @tables.last()
+  if table.marks.get(position) == true { table.log.record_at(position) } else { none }
+}
+
+pub spec fn Bank.is_other_chunk(self, slot: Slot?, id: ChunkId) -> Bool {
+  if slot is some(at) { @record_in(at)?.id != id } else { true }
 }
 
 pub spec fn Bank.probe_of(self, id: ChunkId) -> Probe { probe_for(@hasher.hash(id), @rows.count) }

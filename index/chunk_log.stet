@@ -73,7 +73,7 @@ pub inline fn ChunkLog.append(edit self, record: Record) {
     @deletions.push(record.id)
   }
 
-  proof earlier_turns_stay(old @deletion_turns, @deletion_turns, (old self).size(), @capacity)
+  proof earlier_turns_stay(old @deletion_turns, @deletion_turns, (old self).size())
 }
 
 pub inline fn ChunkLog.read(self, position: u32, edit meter: ReadMeter) -> Record {
@@ -100,6 +100,7 @@ pub inline fn ChunkLog.read_if(
 ) -> Location? {
   require @has_chunk_at(position)
   claim if result is not none { @record_at(position) == Record { id, location: result } }
+  claim (result is none) == (@record_at(position)?.id != id)
 
   meter.count += 1
   @chunks.location_if(position, id)
@@ -190,11 +191,33 @@ proof fn deletions_add_up(deletion_turns: BitSet, end: Size) {
   }
 }
 
-proof fn earlier_turns_stay(before: BitSet, after: BitSet, end: Size, capacity: Int) {
+proof fn earlier_turns_stay(before: BitSet, after: BitSet, end: Size) {
   require every turn in 0..end { before.has(turn) == after.has(turn) }
   claim every turn in 0..=end {
     deletions_before(before, turn) == deletions_before(after, turn)
   }
+}
+
+// Going through a log in order reaches each of its records once.
+pub proof fn each_position_once(log: ChunkLog, position: u32) {
+  claim log.positions().count_of(position) == Int(log.record_at(position) is not none)
+
+  deletions_add_up(log.deletion_turns, log.size())
+  prove every turn in 0..log.size() + 1 {
+    earlier = deletions_before(log.deletion_turns, turn)
+    log.positions()[..turn].count_of(position)
+      == Int(position < turn - earlier or log.capacity - earlier <= position < log.capacity)
+  } by {
+    if turn > 0 {
+      prove log.positions()[turn - 1]
+        == position_of_turn(log.deletion_turns, turn - 1, log.capacity)
+      prove log.positions()[..turn] == log.positions()[..turn - 1] + [log.positions()[turn - 1]]
+    }
+  }
+}
+
+pub spec fn ChunkLog.is_deletion_at(self, position: u32) -> Bool {
+  @record_at(position) is some(record) and record.location is none
 }
 
 pub spec fn ChunkLog.has(self, record: Record) -> Bool {

@@ -83,8 +83,8 @@ fn take_sparse_logs(
   edit meter: ReadMeter,
 ) -> List<Source> {
   var sources = List<Source>()
-  for at, log in take main.remove_tables(survey.stays) {
-    sources.push(Source { log, needed: survey.needed[at] })
+  for at, table in take main.remove_tables(survey.stays) {
+    sources.push(Source { log: table.into_log(), needed: survey.needed[at] })
   }
 
   // No table that's newer than a needed deletion has its chunk, so all may count as older.
@@ -92,7 +92,7 @@ fn take_sparse_logs(
   var at = survey.stays[..shrunk.older_count].count(stays => not stays)
   for bank in take shrunk.banks.take() {
     var needed = bank.needed_positions(0)
-    log = bank.into_only_table().log
+    log = bank.into_only_table().into_log()
     if survey.drops_records {
       drop_needless_deletions(edit needed, log, main, sealed, hasher, edit meter)
     }

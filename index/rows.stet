@@ -273,17 +273,39 @@ inline fn Rows.prefetch_ahead(self, row: Row, table: Size) {
 
 // The positions of a table's entries that aren't retired.
 pub fn Rows.needed_positions(self, table: Int, capacity: Capacity) -> BitSet {
+  require 0 <= table < @table_count
+  claim every position: u32 {
+    result.has(position) == needs_among(@cells(table), lane_count * @count, position)
+  }
+
   var words = List.filled(capacity.ceil_div(64), u64(0))
   for row in 0..@count {
+    invariant every position: u32 {
+      is_set(words, position) == needs_among(@cells(table), lane_count * row, position)
+    }
+
     @prefetch_ahead(row, table)
     for lane in lane_count * table..lane_count * (table + 1) {
+      invariant every position: u32 {
+        is_set(words, position)
+          == needs_among(@cells(table), lane_count * (row - table) + lane, position)
+      }
+
       entry = @entry(@slot(row, lane))
       is_needed = (@tag(@slot(row, lane)) != 0) & (not entry.is_retired)
-      words[entry.position / 64] |= u64(is_needed) << (entry.position % 64)
+      set_if(edit words, entry.position, is_needed)
     }
   }
 
   BitSet.of_words(words)
+}
+
+inline fn set_if(edit words: [u64], position: u32, is_needed: Bool) {
+  claim every each: u32 {
+    is_set(words, each) == (is_set(old words, each) or (is_needed and each == position))
+  }
+
+  words[position / 64] |= u64(is_needed) << (position % 64)
 }
 
 // Retires each of a table's entries whose position isn't one of these.
@@ -592,6 +614,17 @@ pub spec fn staying(stays: [Bool]) -> [Int] {
 
 pub spec fn Cell.retired(self) -> Cell {
   Cell { tag: @tag, entry: Entry { position: @entry.position, is_retired: true } }
+}
+
+spec fn is_set(words: [u64], position: u32) -> Bool {
+  has_bit(words.get(position / 64) else 0, position % 64)
+}
+
+// Whether one of the first `end` cells has this position, and isn't retired.
+pub spec fn needs_among(cells: [Cell], end: Int, position: u32) -> Bool {
+  any index in 0..min(end, cells.size) {
+    cells[index].tag != 0 and cells[index].entry == Entry { position, is_retired: false }
+  }
 }
 
 pub spec fn Cell.retired_unless(self, needed: BitSet) -> Cell {

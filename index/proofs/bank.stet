@@ -36,7 +36,7 @@ proof fn cell_is_marked(
   unfold indexes(cells, row_count, hasher, table.log, table.marks)
 }
 
-proof fn slot_is_marked(bank: Bank, slot: Slot) {
+pub proof fn slot_is_marked(bank: Bank, slot: Slot) {
   claim if item_in(bank.rows, slot) is some(item) {
     bank.tables[slot.table()].marks.get(item.entry.position) == item.entry.is_retired
       and bank.record_in(slot) is some(record)
@@ -181,4 +181,39 @@ proof fn settling_is_indexed(
 
   unfold indexes(earlier, row_count, hasher, before.log, before.marks)
   unfold indexes(cells, row_count, hasher, after.log, after.marks)
+}
+
+// Each of a chunk's marked records has an entry where the chunk's probe leads.
+proof fn marks_have_entries(bank: Bank, id: ChunkId) {
+  claim every at, table in bank.tables {
+    every position: u32 {
+      if table.marks.get(position) is some(is_retired) and table.log.record_at(position)?.id == id {
+        cuckoo.copies(bank.rows, at, bank.probe_of(id).item(Entry { position, is_retired })) == 1
+      }
+    }
+  } by {
+    unfold indexes(bank.rows.cells(at), bank.rows.count, bank.hasher, table.log, table.marks)
+  }
+}
+
+proof fn needs_are_in_cells(table: Table, cells: [Cell], row_count: RowCount, hasher: IdHasher) {
+  require table.is_indexed_by(cells, row_count, hasher), cells.size == 4 * row_count
+  claim every position: u32 {
+    rows.needs_among(cells, cells.size, position) == table.needs(position)
+  } by {
+    if table.needs(position) {
+      unfold indexes(cells, row_count, hasher, table.log, table.marks)
+      spec record = table.log.record_at(position) else never
+      spec item =
+        probe_for(hasher.hash(record.id), row_count).item(Entry { position, is_retired: false })
+      prove copies_in(cells, row_count, item) == 1
+      prove cells[cuckoo.index_with(cells, row_count, item)].entry == item.entry
+    } else {
+      prove every index, cell in cells {
+        cell.tag == 0 or cell.entry != Entry { position, is_retired: false }
+      } by {
+        cell_is_marked(table, cells, row_count, hasher, index)
+      }
+    }
+  }
 }
