@@ -25,6 +25,8 @@ pub type TableCapacity = chunk_log.Capacity
 // The full-sized tables are in `main`. The last of them is open, and every other table is sealed.
 pub type Locator { hasher: IdHasher, main: Bank, shrunk: Shrunk, meter: ReadMeter }
   claim @main.hasher == @hasher
+    and @main.tables.size > 0
+    and merge.are_lone_tables(@shrunk.banks, @hasher)
 
 pub data Stats {
   chunks: Int,       // How many chunks `get` would find.

@@ -5,9 +5,13 @@
 // hiding anything, and the tables that are merged don't have to be neighbors.
 
 import bitset { BitSet }
-import ./bank { Bank }
+import ./bank {
+  Bank, copies_in_banks, copies_in_tables, keeps_chunk, leaving, picked_copies,
+  thinning_keeps_chunks,
+}
 import ./chunk_log { Capacity, ChunkLog, ReadMeter, Record }
 import ./id_hash { IdHasher }
+import ./rows { staying }
 
 // How many records are copied at a time.
 const batch_size = 64
@@ -30,6 +34,16 @@ type Survey { stays: List<Bool> = [], needed: List<BitSet> = [], drops_records: 
 // The new tables come after the dense ones, and before the open one, which is the last in `main`.
 pub fn merge_sparse(edit main: Bank, edit shrunk: Shrunk, hasher: IdHasher, edit meter: ReadMeter) {
   proved require main.hasher == hasher
+    and main.tables.size > 0
+    and are_lone_tables(shrunk.banks, hasher)
+  claim main.hasher == hasher
+    and keeps_open_table(main, old main)
+    and are_lone_tables(shrunk.banks, hasher)
+
+  // Each needed record that has a location is still needed, and no other record becomes so.
+  claim every record: Record {
+    keeps_chunk(record, copies(old main, old shrunk, record), copies(main, shrunk, record))
+  }
 
   survey = survey_tables(edit main, shrunk, hasher, edit meter)
 
@@ -38,7 +52,9 @@ pub fn merge_sparse(edit main: Bank, edit shrunk: Shrunk, hasher: IdHasher, edit
   if survey.stays.has(false) or not (shrunk.banks.is_empty() or is_compact) {
     sources = take_sparse_logs(edit main, edit shrunk, survey, hasher, edit meter)
     var merged = rebuild(sources, main.capacity, hasher, edit meter)
+    spec rebuilt = merged
     shrunk.banks = merged.split_off(merged.partition_point(bank => bank.capacity == main.capacity))
+    prove identical(rebuilt, merged + shrunk.banks)
     main.adopt(merged)
     if main.tables.size < survey.stays.size { main.free_spare_memory() }
   }
@@ -53,8 +69,22 @@ fn survey_tables(
   hasher: IdHasher,
   edit meter: ReadMeter,
 ) -> Survey {
+  proved require main.tables.size > 0
+  claim keeps_open_table(main, old main) and result.is_of(main)
+  claim result.stays.size == main.tables.size and result.stays.last() == true
+  claim every record: Record {
+    keeps_chunk(record, (old main).copies(record), main.copies(record))
+  }
+
   var survey = Survey {}
-  for table in 0..=main.last_table() {
+  for table in 0..main.tables.size {
+    invariant keeps_open_table(main, old main) and main.tables.size == (old main).tables.size
+    invariant survey.is_of(main) and survey.stays.size == table
+    invariant table < main.tables.size or survey.stays.last() == true
+    invariant every record: Record {
+      keeps_chunk(record, (old main).copies(record), main.copies(record))
+    }
+
     if table == shrunk.older_count
         and shrunk.banks.any(bank => bank.tables[0].has_needless_records()) {
       survey.drops_records = true
@@ -82,21 +112,55 @@ fn take_sparse_logs(
   hasher: IdHasher,
   edit meter: ReadMeter,
 ) -> List<Source> {
+  proved require survey.is_of(main)
+    and survey.stays.last() == true
+    and are_lone_tables(shrunk.banks, hasher)
+  claim keeps_open_table(main, old main)
+  claim every record: Record {
+    keeps_chunk(
+      record,
+      copies(old main, old shrunk, record),
+      main.copies(record) + copies_in_sources(result, record),
+    )
+  }
+
   var sources = List<Source>()
-  for at, table in take main.remove_tables(survey.stays) {
+  removed = main.remove_tables(survey.stays)
+  spec tables = removed
+  for at, table in take removed {
+    invariant every record: Record {
+      keeps_chunk(
+        record,
+        copies_in_tables(tables[..at], record),
+        copies_in_sources(sources, record),
+      )
+    }
+
+    proof thinning_keeps_chunks(table, survey.needed[at])
     sources.push(Source { log: table.into_log(), needed: survey.needed[at] })
   }
 
   // No table that's newer than a needed deletion has its chunk, so all may count as older.
   sealed = List.filled(main.last_table(), true)
   var at = survey.stays[..shrunk.older_count].count(stays => not stays)
-  for bank in take shrunk.banks.take() {
+  for done, bank in take shrunk.banks.take() {
+    invariant every record: Record {
+      keeps_chunk(
+        record,
+        copies_in_tables(tables, record) + copies_in_banks((old shrunk.banks)[..done], record),
+        copies_in_sources(sources, record),
+      )
+    }
+
+    spec only = bank.tables[0]
+    prove every record: Record { bank.copies(record) == only.copies(record) }
     var needed = bank.needed_positions(0)
     log = bank.into_only_table().into_log()
     if survey.drops_records {
       drop_needless_deletions(edit needed, log, main, sealed, hasher, edit meter)
     }
 
+    proof thinning_keeps_chunks(only, needed)
     sources.insert(at, Source { log, needed })
     at += 1
   }
@@ -114,6 +178,13 @@ fn needed_if_sparse(
   hasher: IdHasher,
   edit meter: ReadMeter,
 ) -> BitSet? {
+  claim main.tables.size == (old main).tables.size
+  claim every at, table in old main.tables { at == stays.size or identical(main.tables[at], table) }
+  claim if result is some(needed) { main.tables[stays.size].is_thinned_to(needed) }
+  claim every record: Record {
+    keeps_chunk(record, (old main).copies(record), main.copies(record))
+  }
+
   at = stays.size
   table = main.tables[at]
 
@@ -146,8 +217,12 @@ fn drop_needless_deletions(
   hasher: IdHasher,
   edit meter: ReadMeter,
 ) {
+  claim drops_only_deletions(log, old needed, needed)
+
   has_older = stays.has(true)
   log.each_deletion(position => {
+    invariant drops_only_deletions(log, old needed, needed)
+
     if has_older and needed.has(position) {
       id = log.read(position, edit meter).id
       probe = main.probe(hasher.hash(id))
@@ -167,21 +242,19 @@ fn rebuild(
   hasher: IdHasher,
   edit meter: ReadMeter,
 ) -> List<Bank> {
-  claim every bank in result { bank.hasher == hasher }
+  claim are_lone_tables(result, hasher)
+  claim every record: Record {
+    copies_in_banks(result, record) == copies_in_sources(sources, record)
+  }
 
   var builder = Builder { capacity, remaining: sources.sum(source => source.needed.count()) }
-  for source in take sources {
-    var batch = [u32(0); batch_size], count = 0
-    for position in source.log.in_order() {
-      // About half are needed, so a branch on that would often go wrong.
-      batch[count] = position
-      count += Int(source.needed.has(position))
-      if count < batch_size { continue }
-      builder.copy_records(source.log, batch, hasher, edit meter)
-      count = 0
+  for done, source in take sources {
+    invariant are_lone_tables(builder.banks, hasher)
+    invariant every record: Record {
+      copies_in_banks(builder.banks, record) == copies_in_sources((old sources)[..done], record)
     }
 
-    builder.copy_records(source.log, batch[..count], hasher, edit meter)
+    builder.copy_source(source, hasher, edit meter)
   }
 
   builder.banks
@@ -195,6 +268,40 @@ type Builder {
   batch: List<(Record, u64)> = [],
 }
 
+fn Builder.copy_source(edit self, source: Source, hasher: IdHasher, edit meter: ReadMeter) {
+  proved require are_lone_tables(@banks, hasher)
+  claim are_lone_tables(@banks, hasher)
+  claim every record: Record {
+    copies_in_banks(@banks, record)
+      == copies_in_banks(old @banks, record) + picked_copies(source.log, source.needed, record)
+  }
+
+  var batch = [u32(0); batch_size], count = 0
+  for position in source.log.in_order() {
+    spec passed = source.log.positions()[.._rest.turn]
+
+    invariant identical(_rest.log, source.log)
+      and 0 <= count < batch_size
+      and are_lone_tables(@banks, hasher)
+    invariant every record: Record {
+      copies_in_banks(@banks, record) + copies_at(source.log, batch[..count], record)
+        == copies_in_banks(old @banks, record)
+          + passed.count(each => source.needed.has(each) and source.log.record_at(each) == record)
+    }
+
+    // About half are needed, so a branch on that would often go wrong.
+    spec waiting = batch[..count]
+    batch[count] = position
+    count += Int(source.needed.has(position))
+    prove batch[..count] == if source.needed.has(position) { waiting + [position] } else { waiting }
+    if count < batch_size { continue }
+    @copy_records(source.log, batch, hasher, edit meter)
+    count = 0
+  }
+
+  @copy_records(source.log, batch[..count], hasher, edit meter)
+}
+
 // Starts loading every record's rows before it inserts any, so that their cache misses overlap.
 fn Builder.copy_records(
   edit self,
@@ -203,12 +310,18 @@ fn Builder.copy_records(
   hasher: IdHasher,
   edit meter: ReadMeter,
 ) {
-  proved require every bank in @banks { bank.hasher == hasher }
-  claim every bank in @banks { bank.hasher == hasher }
+  proved require are_lone_tables(@banks, hasher)
+  claim are_lone_tables(@banks, hasher)
+  claim every record: Record {
+    copies_in_banks(@banks, record)
+      == copies_in_banks(old @banks, record) + copies_at(log, positions, record)
+  }
 
   @batch.clear()
-  for position in positions {
-    invariant every copied in @batch { copied.1 == hasher.hash(copied.0.id) }
+  for done, position in positions {
+    invariant @batch.size == done and every at, (record, hash) in @batch {
+      log.record_at(positions[at]) == record and hash == hasher.hash(record.id)
+    }
 
     record = log.read(position, edit meter)
     hash = hasher.hash(record.id)
@@ -216,8 +329,20 @@ fn Builder.copy_records(
     @batch.push((record, hash))
   }
 
-  for (record, hash) in @batch {
+  for done, (record, hash) in @batch {
+    invariant are_lone_tables(@banks, hasher)
+    invariant every each: Record {
+      copies_in_banks(@banks, each)
+        == copies_in_banks(old @banks, each) + copies_at(log, positions[..done], each)
+    }
+
+    spec before = @banks
     while not (edit @banks.last() is some(bank) and bank.append(record, bank.probe(hash), none)) {
+      invariant are_lone_tables(@banks, hasher)
+      invariant every each: Record {
+        copies_in_banks(@banks, each) == copies_in_banks(before, each)
+      }
+
       @banks.push(
         Bank.new(if is_sparse(@remaining, @capacity) { @remaining } else { @capacity }, hasher)
       )
@@ -225,4 +350,41 @@ fn Builder.copy_records(
 
     @remaining -= 1
   }
+}
+
+// How many times the whole index needs this record.
+pub spec fn copies(main: Bank, shrunk: Shrunk, record: Record) -> Int {
+  main.copies(record) + copies_in_banks(shrunk.banks, record)
+}
+
+pub spec fn are_lone_tables(banks: [Bank], hasher: IdHasher) -> Bool {
+  every bank in banks { bank.tables.size == 1 and bank.hasher == hasher }
+}
+
+pub spec fn keeps_open_table(main: Bank, earlier: Bank) -> Bool {
+  main.tables.last() is some(open)
+    and earlier.tables.last() is some(was)
+    and open.has_records_of(was)
+}
+
+// It has each leaving table's needed positions, but for some deletions.
+spec fn Survey.is_of(self, main: Bank) -> Bool {
+  @needed.size == leaving(@stays).size and every at, table in leaving(@stays) {
+    table < main.tables.size and main.tables[table].is_thinned_to(@needed[at])
+  }
+}
+
+spec fn drops_only_deletions(log: ChunkLog, before: BitSet, after: BitSet) -> Bool {
+  every position: u32 {
+    after.has(position) == before.has(position)
+      or (before.has(position) and log.is_deletion_at(position))
+  }
+}
+
+spec fn copies_in_sources(sources: [Source], record: Record) -> Int {
+  sources.sum(source => picked_copies(source.log, source.needed, record))
+}
+
+spec fn copies_at(log: ChunkLog, positions: [u32], record: Record) -> Int {
+  positions.count(position => log.record_at(position) == record)
 }
