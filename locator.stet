@@ -5,12 +5,14 @@
 
 pub module
 
+part proofs/locator
+
 import cpu/simd512
-import ./index/bank { Bank, Hit }
+import ./index/bank { Bank, Hit, keeps_chunk }
 import ./index/chunk_log { ChunkLog, ReadMeter, Record }
 import ./index/cuckoo { Probe }
 import ./index/id_hash { IdHasher }
-import ./index/merge { Shrunk, merge_sparse }
+import ./index/merge { Shrunk, are_lone_tables, copies, merge_sparse }
 import ./index/rows { Slot }
 
 // A chunk's 32-byte identifier, such as its SHA-256 or BLAKE3 digest.
@@ -23,10 +25,19 @@ pub type Location = chunk_log.Location
 pub type TableCapacity = chunk_log.Capacity
 
 // The full-sized tables are in `main`. The last of them is open, and every other table is sealed.
-pub type Locator { hasher: IdHasher, main: Bank, shrunk: Shrunk, meter: ReadMeter }
-  claim @main.hasher == @hasher
-    and @main.tables.size > 0
-    and merge.are_lone_tables(@shrunk.banks, @hasher)
+pub type Locator {
+  hasher: IdHasher,
+  main: Bank,
+  shrunk: Shrunk,
+  meter: ReadMeter,
+
+  // The map that it stands for, which is only for the claims and takes no memory.
+  pub readonly chunks: ProofOnly<SpecMap<ChunkId, Location>>,
+}
+  claim @main.hasher == @hasher and @main.tables.size > 0
+  claim are_lone_tables(@shrunk.banks, @hasher)
+  claim needs_just(@main, @shrunk, @chunks)
+  claim retires_only_deletions(@main, @shrunk)
 
 pub data Stats {
   chunks: Int,       // How many chunks `get` would find.
@@ -42,22 +53,27 @@ data Newest { hit: Hit, shrunk_index: Int? }
 // A lookup may search every table, so choose a capacity that gives you tens of them at most. Each
 // takes its memory when it's opened. Use a random seed if other people supply the chunks.
 pub fn Locator.new(table_capacity: TableCapacity, seed: u64) -> Locator {
+  claim result.chunks.is_empty()
+
   hasher = IdHasher.new(seed)
   Locator {
     hasher,
     main: Bank.new(table_capacity, hasher),
     shrunk: Shrunk {},
     meter: ReadMeter.new(),
+    chunks: proof_only(SpecMap<ChunkId, Location>()),
   }
 }
 
 // Returns where a chunk is, or none if it was never stored or has been removed. It edits only the
 // count of log reads.
 pub simd fn Locator.get(edit self, id: ChunkId) -> Location? {
+  claim result == @chunks.get(id)
   claim if result is not none { @has(Record { id, location: result }) }
   claim @is_same_index(old self)
 
   simd512.enable()
+  proof newest_has_the_answer(self, id)
   match @main.glance(id, @main.probe(@hasher.hash(id)), edit @meter) {
     :found(_, _, location) => location
     :absent if @shrunk.banks.is_empty() => none
@@ -76,6 +92,7 @@ pub fn Locator.prefetch(self, id: ChunkId) {
 
 // Records where a chunk is, and returns where it was before.
 pub simd fn Locator.put(edit self, id: ChunkId, location: Location) -> ignorable Location? {
+  claim result == (old @chunks).get(id) and @chunks == (old @chunks).with_entry(id, location)
   claim @adds_only(Record { id, location }, old self)
   claim if result is not none { (old self).has(Record { id, location: result }) }
 
@@ -88,6 +105,7 @@ pub simd fn Locator.put(edit self, id: ChunkId, location: Location) -> ignorable
 
 // Records that a chunk is gone, and returns where it was. If it isn't there, nothing is written.
 pub simd fn Locator.remove(edit self, id: ChunkId) -> ignorable Location? {
+  claim result == (old @chunks).get(id) and @chunks == (old @chunks).without(id)
   claim if result is none {
     @is_same_index(old self)
   } else {
@@ -104,6 +122,7 @@ pub simd fn Locator.remove(edit self, id: ChunkId) -> ignorable Location? {
   // A deletion is only needed to hide a record in an older table. That's cheap to look for now,
   // while the rows are in the cache, and saves a merge from checking.
   if @is_in_open_table(previous) and not @is_in_sealed_table(id) {
+    proof bank.entry_is_counted(@main, previous.hit.slot)
     @main.retire(previous.hit.slot, is_deletion: true)
   }
 
@@ -113,6 +132,8 @@ pub simd fn Locator.remove(edit self, id: ChunkId) -> ignorable Location? {
 // Merges the sealed tables that need at most half of a table's capacity, and frees their memory and
 // their logs. It changes no answer of `get`.
 pub fn Locator.merge_sparse_tables(edit self) {
+  claim identical(@chunks, old @chunks)
+
   merge_sparse(edit @main, edit @shrunk, @hasher, edit @meter)
 }
 
@@ -130,33 +151,49 @@ fn Locator.total(self, amount: fn(Bank) -> Int) -> Int { amount(@main) + @shrunk
 
 // Appends a record to the open table. If that's full, it's sealed and a new one takes the record.
 inline fn Locator.write(edit self, record: Record, probe: Probe, previous: Newest?) {
-  proved require probe == @main.probe_of(record.id)
-  proved require if previous is some(newest) { @holds(newest, record.id) }
+  proved require probe == @main.probe_of(record.id) and @is_newest(previous, record.id)
   claim ChunkLog.read never called and ChunkLog.read_if never called
-
-  claim @adds_only(record, old self)
+  claim @chunks == replayed(old @chunks, record) and @adds_only(record, old self)
   claim if previous is some(newest) and @is_in_open_table(newest) {
     @main.record_in(newest.hit.slot) == record
+      and @main.entry_in(newest.hit.slot)?.is_retired == false
   }
 
+  proof if previous is none { absent_has_no_copies(self, record.id) }
   var existing: Slot? = none
   if previous is some(newest) {
+    proof newest_is_counted(self, newest, record.id)
+    if @is_in_open_table(newest) { existing = newest.hit.slot }
     if newest.shrunk_index is some(index) {
       @shrunk.banks[index].retire(newest.hit.slot, newest.hit.location is none)
     } else {
       @main.retire(newest.hit.slot, newest.hit.location is none)
     }
+  }
 
-    if @is_in_open_table(newest) { existing = newest.hit.slot }
+  // Now none of the chunk's records is needed, and only `existing` can be in the open table.
+  prove every each: Record {
+    copies(@main, @shrunk, each)
+      == if each.id == record.id { 0 } else { copies(old @main, old @shrunk, each) }
+  }
+
+  spec reused = if existing is some(slot) { @main.entry_in(slot)?.position } else { none }
+  prove every position: u32 {
+    position == reused
+      or (@main.retired_in_last(position)?.id != record.id
+        and @main.retired_in_last(position) == (old @main).retired_in_last(position))
   }
 
   if not @main.append(record, probe, existing) { @main.start_table(record, probe) }
+  @chunks = proof_only(replayed(@chunks, record))
 }
 
 inline fn Locator.find_newest(edit self, id: ChunkId, probe: Probe) -> Newest? {
-  claim if result is some(newest) { @holds(newest, id) }
+  proved require probe == @main.probe_of(id)
+  claim @is_newest(result, id) and result?.hit.location == @chunks.get(id)
   claim @is_same_index(old self)
 
+  proof newest_has_the_answer(self, id)
   match @main.glance(id, probe, edit @meter) {
     :found(slot, position, location) => Newest {
       hit: Hit { slot, position, location },
@@ -171,7 +208,8 @@ inline fn Locator.find_newest(edit self, id: ChunkId, probe: Probe) -> Newest? {
 // Every record but a chunk's newest is retired, so the banks can be searched in any order. A
 // retired deletion in the open table is found too, so that the chunk's next record reuses its slot.
 simd fn Locator.search(edit self, id: ChunkId, rejected: Slot?) -> Newest? {
-  claim if result is some(newest) { @holds(newest, id) }
+  proved require @main.is_other_chunk(rejected, id)
+  claim @is_newest(result, id)
   claim @is_same_index(old self)
 
   simd512.enable()
@@ -189,12 +227,15 @@ simd fn Locator.search(edit self, id: ChunkId, rejected: Slot?) -> Newest? {
 }
 
 simd fn Locator.search_shrunk(edit self, id: ChunkId) -> Newest? {
-  claim if result is some(newest) { @holds(newest, id) }
+  proved require is_absent_from(@main, id)
+  claim @is_newest(result, id)
   claim @is_same_index(old self)
 
   simd512.enable()
   hash = @hasher.hash(id)
   for index, bank in @shrunk.banks {
+    invariant every searched in @shrunk.banks[..index] { searched.needs_none_of(id) }
+
     if bank.find(id, bank.probe(hash), edit @meter, (_, is_retired) => not is_retired)
         is some(hit) {
       return Newest { hit, shrunk_index: index }
@@ -222,10 +263,51 @@ spec fn Locator.has(self, record: Record) -> Bool {
   @main.has(record) or any bank in @shrunk.banks { bank.has(record) }
 }
 
-// Whether a search's answer is an entry that points at a record with the full identifier.
-spec fn Locator.holds(self, newest: Newest, id: ChunkId) -> Bool {
-  index = newest.shrunk_index else return @main.holds(newest.hit, id)
-  @shrunk.banks.get(index) is some(bank) and bank.holds(newest.hit, id)
+// The needed records with a location are just the map's entries, once each. A chunk that isn't in
+// the map may have one needed deletion.
+spec fn needs_just(main: Bank, shrunk: Shrunk, chunks: SpecMap<ChunkId, Location>) -> Bool {
+  every record: Record {
+    keeps_chunk(record, Int(chunks.get(record.id) == record.location), copies(main, shrunk, record))
+  }
+}
+
+// A retired entry in the open table is a deletion, and is the only entry of its chunk that a search
+// accepts.
+spec fn retires_only_deletions(main: Bank, shrunk: Shrunk) -> Bool {
+  every position: u32 {
+    if main.retired_in_last(position) is some(deletion) {
+      deletion.location is none
+        and (every record: Record {
+          record.id != deletion.id or copies(main, shrunk, record) == 0
+        })
+        and every other: u32 {
+          other == position or main.retired_in_last(other)?.id != deletion.id
+        }
+    }
+  }
+}
+
+// What a search has to return: an entry for a record with the full identifier, which is needed or
+// is in the open table. It may return none only if there's no such entry.
+spec fn Locator.is_newest(self, found: Newest?, id: ChunkId) -> Bool {
+  newest = found
+    else return is_absent_from(@main, id) and every bank in @shrunk.banks { bank.needs_none_of(id) }
+  bank = (if newest.shrunk_index is some(index) { @shrunk.banks.get(index) } else { some(@main) })
+    else return false
+  bank.holds(newest.hit, id)
+    and (bank.entry_in(newest.hit.slot)?.is_retired == false or @is_in_open_table(newest))
+}
+
+spec fn is_absent_from(main: Bank, id: ChunkId) -> Bool {
+  main.needs_none_of(id) and every position: u32 { main.retired_in_last(position)?.id != id }
+}
+
+spec fn replayed(chunks: SpecMap<ChunkId, Location>, record: Record) -> SpecMap<ChunkId, Location> {
+  if record.location is some(location) {
+    chunks.with_entry(record.id, location)
+  } else {
+    chunks.without(record.id)
+  }
 }
 
 // Nothing has changed but the count of reads.

@@ -491,6 +491,10 @@ pub spec fn leaving(stays: [Bool]) -> [Int] {
   leaving(stays[..stays.size - 1]) + if last { [] } else { [stays.size - 1] }
 }
 
+pub spec fn Bank.needs_none_of(self, id: ChunkId) -> Bool {
+  every table in @tables { table.lacks(id, is_retired: false) }
+}
+
 // The last table's record at this position, if its entry is retired.
 pub spec fn Bank.retired_in_last(self, position: u32) -> Record? {
   table = try @tables.last()

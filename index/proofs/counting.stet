@@ -107,7 +107,7 @@ pub proof fn entry_is_counted(bank: Bank, slot: Slot) {
 }
 
 pub proof fn no_entry_no_copies(bank: Bank, id: ChunkId) {
-  require every table in bank.tables { table.lacks(id, is_retired: false) }
+  require bank.needs_none_of(id)
   claim every record: Record { record.id != id or bank.copies(record) == 0 } by {
     prove every table in bank.tables { table.copies(record) == 0 } by {
       unfold needed_copies(table.log, table.marks, record)
