@@ -81,7 +81,16 @@ pub inline fn candidates(rows: Rows, probe: Probe) -> Candidates {
   }
 
   proof if probe.is_for(rows.count) { items_are_in_their_rows(rows, probe) }
-  Candidates { rows, probe, first: (lane_count * rows.table_count).round_up(window) }
+
+  // Comparing the last window here, outside the loop, makes a search a little quicker.
+  first = (lane_count * rows.table_count - 1) / window * window
+  Candidates {
+    rows,
+    probe,
+    first,
+    home_lanes: rows.lanes_with(probe.tag, probe.home, first),
+    other_lanes: rows.lanes_with(probe.tag, probe.other, first),
+  }
 }
 
 pub Candidates is Iterator {
