@@ -246,3 +246,30 @@ test "a merge drops a shrunk table's old record along with the deletion that hid
   both.expect_same(24)
   expect both.index.stats().log_records == 2  // Chunks 20 and 22.
 }
+
+// The records of the shrunk tables, from the oldest to the newest.
+fn shrunk_records(index: Locator) -> List<Record> {
+  var meter = ReadMeter.new()
+  index.shrunk.banks.flat_map(bank => {
+    log = bank.tables[0].log
+    log.in_order().map(position => log.read(position, edit meter))
+  })
+}
+
+test "a merge keeps the records of several shrunk tables in their order" {
+  var both = with_many_shrunk_tables()
+  before = shrunk_records(both.index)
+  both.merge()
+  expect shrunk_records(both.index) == before
+}
+
+test "a deletion goes with the record that it hid, whichever shrunk table had that" {
+  var both = with_many_shrunk_tables()
+  both.remove(each(1, 21, 41, 61))
+
+  // Nine more that collide seal the deletion's table, and make no other record needless.
+  for chunk in 81..99 by 2 { both.put(chunk) }
+  both.merge()
+  both.expect_same(99)
+  expect both.index.stats().log_records == both.model.size
+}

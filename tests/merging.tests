@@ -101,6 +101,22 @@ test "deletions that keep a table dense aren't read while the records that they 
   expect index.stats() == before
 }
 
+test "a dense table's deletions are checked once when an older record goes, not at every merge" {
+  var index = index_of(30)
+  for n in [10, 11, 12, 13, 20, 21, 22, 23] { index.remove(id(n)) }
+  move_on(edit index, 200)
+  for n in 0..6 { index.put(id(n), place(100 + n)) }
+
+  // It reads the four records that it moves, each deletion, and the record that each hides.
+  reads = index.stats().log_reads
+  index.merge_sparse_tables()
+  before = index.stats()
+  expect before.log_reads - reads == 4 + 8 + 8
+
+  index.merge_sparse_tables()
+  expect index.stats() == before
+}
+
 test "a merge loses nothing when its own insertions fail" {
   var index = Locator.new(1000, seed)
   for n in 0..100 { index.put(twin(n), place(n)) }
