@@ -132,7 +132,7 @@ pub simd fn Locator.remove(edit self, id: ChunkId) -> ignorable Location? {
 // Merges the sealed tables that need at most half of a table's capacity, and frees their memory and
 // their logs. It changes no answer of `get`.
 pub fn Locator.merge_sparse_tables(edit self) {
-  claim identical(@chunks, old @chunks)
+  claim identical(@chunks, old @chunks) and merge.keeps_open_table(@main, old @main)
 
   merge_sparse(edit @main, edit @shrunk, @hasher, edit @meter)
 }
