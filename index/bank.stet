@@ -106,7 +106,6 @@ pub inline fn Bank.find(
 
   proof marks_have_entries(self, id)
   for slot in cuckoo.candidates(@rows, probe) {
-    invariant identical(_rest.rows, @rows) and _rest.probe == probe
     invariant if probe == @probe_of(id) and @is_other_chunk(rejected, id) {
       every at, table in @tables {
         every position: u32 {
@@ -256,10 +255,7 @@ pub inline fn Bank.retire(edit self, slot: Slot, is_deletion: Bool) {
 
   proof slot_is_marked(self, slot)
   spec cell = @rows.cell_in(slot)
-  if not @rows.retire(slot) {
-    prove @rows.cells(slot.table()) == (old @rows).cells(slot.table())
-    return
-  }
+  if not @rows.retire(slot) { return }
 
   edit table = @tables[slot.table()]
   table.marks = proof_only(table.marks.with_entry(cell.entry.position, true))
@@ -366,8 +362,6 @@ pub fn Bank.adopt(edit self, take others: List<Bank>) {
   first = @last_table()
   @rows.insert_tables(first, others.size)
   for at, other in take others {
-    invariant @rows.has_shape_of(old @rows) and @rows.table_count == first + 1 + (old others).size
-    invariant @tables.size == first + 1 + at
     invariant every record: Record {
       copies_in_tables(@tables, record)
         == (old self).copies(record) + copies_in_banks((old others)[..at], record)

@@ -202,7 +202,6 @@ proof fn earlier_turns_stay(before: BitSet, after: BitSet, end: Size) {
 pub proof fn each_position_once(log: ChunkLog, position: u32) {
   claim log.positions().count_of(position) == Int(log.record_at(position) is not none)
 
-  deletions_add_up(log.deletion_turns, log.size())
   prove every turn in 0..log.size() + 1 {
     earlier = deletions_before(log.deletion_turns, turn)
     log.positions()[..turn].count_of(position)
@@ -211,7 +210,6 @@ pub proof fn each_position_once(log: ChunkLog, position: u32) {
     if turn > 0 {
       prove log.positions()[turn - 1]
         == position_of_turn(log.deletion_turns, turn - 1, log.capacity)
-      prove log.positions()[..turn] == log.positions()[..turn - 1] + [log.positions()[turn - 1]]
     }
   }
 }

@@ -17,7 +17,6 @@ pub type Probe { tag: Tag, home: Row, other: Row }
 pub inline fn Probe.new(hash: u64, rows: Rows) -> Probe {
   claim result == probe_for(hash, rows.count)
 
-  proof unfold probe_for(hash, rows.count)
   Probe.among(hash, rows.count)
 }
 
@@ -26,7 +25,6 @@ inline fn Probe.among(hash: u64, row_count: RowCount) -> Probe {
 
   tag = max(u16.wrap(hash), 1)
   home = home_bucket(hash, row_count)
-  proof other_row_is_alternate(home, tag, row_count)
   Probe { tag, home, other: alternate_bucket(home, tag, row_count) }
 }
 
@@ -166,7 +164,6 @@ pub inline fn insert(edit rows: Rows, table: Size, probe: Probe, entry: Entry) -
     rows.slot(row, lane_count * table + emptier.free_lane())
   }
 
-  prove is_vacant(rows, table, slot, old rows)
   proof rows_pair_up(probe.home, probe.tag, rows.count)
   store(edit rows, slot, Cell { tag: probe.tag, entry })
   true
@@ -178,7 +175,6 @@ inline fn store(edit rows: Rows, slot: Slot, cell: Cell) {
 
   rows.set_tag(slot, cell.tag)
   rows.set_entry(slot, cell.entry)
-  prove rows.changes_only(slot, cell, old rows)
   proof one_item_changes(rows, slot, cell, old rows)
 }
 
@@ -196,8 +192,6 @@ fn make_room(edit rows: Rows, table: Size, home: Row, other: Row) -> Slot? {
 
   // One move is nearly always enough, and that needs no tree.
   for from in [home, other] {
-    invariant identical(rows, old rows)
-
     move = best_move(rows, table, from)
     if not move.bucket.is_full() {
       vacated = rows.slot(from, lane_count * table + move.lane)
@@ -212,7 +206,6 @@ fn make_room(edit rows: Rows, table: Size, home: Row, other: Row) -> Slot? {
   tree[0] = u32(home)
   tree[1] = u32(other)
   for node in 0..search_limit {
-    invariant identical(rows, old rows) and tree[0] == home and tree[1] == other
     invariant is_tree(rows, table, tree, min(2 + lane_count * node, search_limit))
     invariant every earlier in 0..node { is_stuck(rows, table, tree[earlier]) }
 
@@ -220,6 +213,7 @@ fn make_room(edit rows: Rows, table: Size, home: Row, other: Row) -> Slot? {
     move = best_move(rows, table, from)
     first_child = 2 + lane_count * node
     if not move.bucket.is_full() {
+      // An earlier node with this bucket would have found the same move.
       prove is_first(tree, node)
       return move_chain(
         edit rows,
@@ -231,12 +225,7 @@ fn make_room(edit rows: Rows, table: Size, home: Row, other: Row) -> Slot? {
     }
 
     proof ways_out_are_alternates(rows, table, from)
-    spec grown = tree
     for lane in 0..min(lane_count, search_limit - first_child) {
-      invariant every earlier in 0..min(first_child, search_limit) {
-        tree[earlier] == grown[earlier]
-      }
-
       invariant every child in first_child..first_child + lane {
         tree[child] == way_out(rows, table, from, child - first_child)
       }
@@ -325,6 +314,8 @@ fn move_chain(edit rows: Rows, table: Size, tree: [u32], leaf: Int, free: Slot) 
 
     proof if node != leaf { parent_is_first(old rows, table, tree, node) }
     prove rows.row_of(to) == child_row(old rows, table, tree, node)
+
+    // No move that's still to be made starts from the bucket that this one changes.
     prove every earlier in 0..=parent_of(node) { tree[earlier] != rows.row_of(to) }
     prove has_same_bucket(rows, old rows, table, tree[parent_of(node)])
     parent = (node - 2) / lane_count

@@ -11,7 +11,6 @@ import ./bank {
 }
 import ./chunk_log { Capacity, ChunkLog, ReadMeter, Record }
 import ./id_hash { IdHasher }
-import ./rows { staying }
 
 // How many records are copied at a time.
 const batch_size = 64
@@ -52,9 +51,7 @@ pub fn merge_sparse(edit main: Bank, edit shrunk: Shrunk, hasher: IdHasher, edit
   if survey.stays.has(false) or not (shrunk.banks.is_empty() or is_compact) {
     sources = take_sparse_logs(edit main, edit shrunk, survey, hasher, edit meter)
     var merged = rebuild(sources, main.capacity, hasher, edit meter)
-    spec rebuilt = merged
     shrunk.banks = merged.split_off(merged.partition_point(bank => bank.capacity == main.capacity))
-    prove identical(rebuilt, merged + shrunk.banks)
     main.adopt(merged)
     if main.tables.size < survey.stays.size { main.free_spare_memory() }
   }
@@ -248,14 +245,7 @@ fn rebuild(
   }
 
   var builder = Builder { capacity, remaining: sources.sum(source => source.needed.count()) }
-  for done, source in take sources {
-    invariant are_lone_tables(builder.banks, hasher)
-    invariant every record: Record {
-      copies_in_banks(builder.banks, record) == copies_in_sources((old sources)[..done], record)
-    }
-
-    builder.copy_source(source, hasher, edit meter)
-  }
+  for source in take sources { builder.copy_source(source, hasher, edit meter) }
 
   builder.banks
 }

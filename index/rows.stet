@@ -79,7 +79,6 @@ fn Rows.with_count(count: RowCount, capacity: Capacity) -> Rows {
   rows.bytes = List.filled(count * rows.size_for(1) + padding, 0)
   if rows.bytes.size > huge_page { reserve_aligned(edit rows.bytes, 0) }
   rows.set_table_count(1)
-  proof table_is_free(rows, 0)
   rows
 }
 
@@ -90,7 +89,6 @@ pub inline fn Rows.slot(self, row: Row, lane: Size) -> Slot {
   claim result.lane == lane
   claim if lane < lane_count * @table_count { @owns(result) and @row_of(result) == row }
 
-  proof row_start_divides(row, @row_size)
   Slot { row_at: row * @row_size, lane }
 }
 
@@ -109,7 +107,6 @@ pub inline fn Rows.bucket(self, row: Row, table: Size) -> Bucket {
 pub inline fn Rows.tag(self, slot: Slot) -> u16 {
   claim if @owns(slot) { result == @cell_in(slot).tag }
 
-  proof if @owns(slot) { slot_has_cell(self, slot) }
   @bytes.load_le16(@tag_at(slot))
 }
 
@@ -144,7 +141,7 @@ pub inline fn Rows.set_entry(edit self, slot: Slot, entry: Entry) {
   bytes.store_le16(0, u16.wrap(bits))
   bytes.store_le16(bytes.size - 2, u16.wrap(bits >> (8 * (bytes.size - 2))))
   if bytes.size == 5 { bytes[2] = u8.wrap(bits >> 16) }
-  prove entry_in(@bytes, at, @entry_size) == entry by { cases @entry_size }
+  prove entry_in(@bytes, at, @entry_size) == entry
   proof if @owns(slot) { entry_is_stored(old self, self, slot) }
 }
 
@@ -162,9 +159,7 @@ pub inline fn Rows.retire(edit self, slot: Slot) -> Bool {
     entry_is_stored(old self, self, slot)
     spec at = @entry_at(slot)
     prove entry_in(@bytes, at, @entry_size)
-        == Entry { ..entry_in(old @bytes, at, @entry_size), is_retired: true } by {
-      cases @entry_size
-    }
+      == Entry { ..entry_in(old @bytes, at, @entry_size), is_retired: true }
   }
 
   was_needed
@@ -280,10 +275,6 @@ pub fn Rows.needed_positions(self, table: Int, capacity: Capacity) -> BitSet {
 
   var words = List.filled(capacity.ceil_div(64), u64(0))
   for row in 0..@count {
-    invariant every position: u32 {
-      is_set(words, position) == needs_among(@cells(table), lane_count * row, position)
-    }
-
     @prefetch_ahead(row, table)
     for lane in lane_count * table..lane_count * (table + 1) {
       invariant every position: u32 {
@@ -320,7 +311,6 @@ pub fn Rows.retire_all_but(edit self, table: Int, needed: BitSet) {
 
     @prefetch_ahead(row, table)
     for lane in lane_count * table..lane_count * (table + 1) {
-      invariant @keeps_other_tables(table, old self)
       invariant @has_retired(old self, table, needed, lane_count * (row - table) + lane)
 
       position = @entry(@slot(row, lane)).position
@@ -355,7 +345,6 @@ pub fn Rows.insert_tables(edit self, at: Int, added: Size) {
     end: old_size,
   }
 
-  prove @row_size == cuts.spread_size()
   spec before = @bytes
   spread_rows(edit @bytes, @count, cuts)
   proof tables_are_inserted(old self, before, self, at, added, cuts)
@@ -378,13 +367,7 @@ inline fn spread_rows(edit bytes: [u8], count: RowCount, cuts: Cuts) {
       cuts.is_spread(old bytes, done * cuts.end, bytes, done * cuts.spread_size())
     }
 
-    spec before = bytes
     spread_row(edit bytes, row * cuts.end, row * cuts.spread_size(), cuts)
-    prove every done in row + 1..count {
-      cuts.is_spread(old bytes, done * cuts.end, bytes, done * cuts.spread_size())
-    } by {
-      comes_before(row, done, cuts.spread_size())
-    }
   }
 }
 
@@ -414,15 +397,11 @@ pub fn Rows.retain_tables(edit self, stays: [Bool]) {
   if @row_size == old_size { return }
   spec kept = staying(stays)
   for row in 0..@count {
-    invariant @has_shape_of(old self)
-      and @table_count == kept.size
-      and @bytes.size == (old @bytes).size
+    // Everything moves down, so the rows that are still to be packed haven't been overwritten.
     invariant every at in row * old_size..@bytes.size { @bytes[at] == (old @bytes)[at] }
-    invariant every done in 0..row { is_packed(old self, self, done, kept) }
 
     spec before = self
     (from, to) = (row * old_size, row * @row_size)
-    proof row_is_inside(old self, self, row)
     pack(edit @bytes, from, to, tag_bytes, runs, proof_only(stays))
     spec between = @bytes
     pack(
@@ -451,7 +430,6 @@ fn runs_of(stays: [Bool]) -> List<Run> {
   for from, it_stays in stays {
     invariant are_runs_of(runs, staying(stays[..from])) and to == staying(stays[..from]).size
 
-    prove staying(stays[..from + 1]) == staying(stays[..from]) + if it_stays { [from] } else { [] }
     if not it_stays { continue }
     if edit runs.last() is some(run) and run.from + run.count == from {
       run.count += 1
@@ -486,9 +464,7 @@ inline fn pack(
     invariant has_packed(old bytes, from, bytes, to, size, kept[..done])
     invariant differs_only_in(old bytes, bytes, to, to + size * done)
 
-    spec before = bytes
     bytes.copy_items(from + size * run.from, to + size * run.to, size * run.count)
-    proof run_is_packed(old bytes, before, bytes, from, to, size, kept, run)
   }
 }
 
@@ -499,20 +475,15 @@ pub fn Rows.copy_table(edit self, other: Rows, at: Int) {
   claim @cells(at) == other.cells(0) and @keeps_other_tables(at, old self)
 
   size = lane_count * @entry_size
-  proof buckets_are_their_own(self)
   for row in 0..@count {
     invariant @has_layout_of(old self)
-    invariant every done in 0..row { same_bucket(other, 0, self, at, done) }
-    invariant keeps_other_buckets(old self, self, at)
 
     @prefetch_ahead(row, at)
     (from, to) = (other.slot(row, 0), @slot(row, lane_count * at))
     spec before = self
     @bytes.store_le64(@tag_at(to), other.bytes.load_le64(other.tag_at(from)))
     @bytes[@entry_at(to)..][..size].copy_from(other.bytes[other.entry_at(from)..][..size])
-    proof bucket_is_inside(self, row, at)
     proof bucket_is_copied(old self, other, before, self, at, row)
-    prove same_bucket(other, 0, self, at, row) by { unfold same_bucket(other, 0, self, at, row) }
   }
 
   proof same_table(other, 0, self, at)

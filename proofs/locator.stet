@@ -32,7 +32,6 @@ proof fn newest_has_the_answer(index: Locator, id: ChunkId) {
 
   claim if index.is_newest(none, id) { not index.chunks.has(id) } by {
     absent_has_no_copies(index, id)
-    chunk_is_needed(index, id)
   }
 }
 

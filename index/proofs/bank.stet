@@ -10,12 +10,6 @@ proof fn empty_table_is_indexed(
 ) {
   require table.is_empty(), every cell in cells { cell.tag == 0 }
   claim table.is_indexed_by(cells, row_count, hasher)
-
-  prove every item: Item { copies_in(cells, row_count, item) == 0 } by {
-    prove copies_in(cells, row_count, item) == 0 or cuckoo.index_with(cells, row_count, item) >= 0
-  }
-
-  unfold indexes(cells, row_count, hasher, table.log, table.marks)
 }
 
 proof fn cell_is_marked(
@@ -33,7 +27,6 @@ proof fn cell_is_marked(
   }
 
   cuckoo.cell_is_counted(cells, row_count, index)
-  unfold indexes(cells, row_count, hasher, table.log, table.marks)
 }
 
 pub proof fn slot_is_marked(bank: Bank, slot: Slot) {
@@ -119,13 +112,6 @@ proof fn retiring_is_indexed(bank: Bank, after: Table, cells: [Cell], slot: Slot
 
   slot_is_marked(bank, slot)
   prove before.is_indexed_by(bank.rows.cells(slot.table()), bank.rows.count, bank.hasher)
-  unfold indexes(
-    bank.rows.cells(slot.table()),
-    bank.rows.count,
-    bank.hasher,
-    before.log,
-    before.marks,
-  )
   unfold indexes(cells, bank.rows.count, bank.hasher, after.log, after.marks)
 }
 
@@ -173,14 +159,7 @@ proof fn settling_is_indexed(
         copies_in(earlier, row_count, item.flagged(false))
           + copies_in(earlier, row_count, item.flagged(true))
       }
-  } by {
-    unfold copies_in(cells, row_count, item)
-    unfold copies_in(earlier, row_count, item.flagged(false))
-    unfold copies_in(earlier, row_count, item.flagged(true))
   }
-
-  unfold indexes(earlier, row_count, hasher, before.log, before.marks)
-  unfold indexes(cells, row_count, hasher, after.log, after.marks)
 }
 
 // Each of a chunk's marked records has an entry where the chunk's probe leads.
@@ -206,7 +185,6 @@ proof fn needs_are_in_cells(table: Table, cells: [Cell], row_count: RowCount, ha
       spec record = table.log.record_at(position) else never
       spec item =
         probe_for(hasher.hash(record.id), row_count).item(Entry { position, is_retired: false })
-      prove copies_in(cells, row_count, item) == 1
       prove cells[cuckoo.index_with(cells, row_count, item)].entry == item.entry
     } else {
       prove every index, cell in cells {

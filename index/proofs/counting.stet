@@ -27,8 +27,6 @@ proof fn one_mark_changes(
       position => before.get(position) == false and log.record_at(position) == record,
       position => after.get(position) == false and log.record_at(position) == record,
     )
-    unfold needed_copies(log, before, record)
-    unfold needed_copies(log, after, record)
   }
 }
 
@@ -80,8 +78,6 @@ proof fn picks_are_needs(table: Table, needed: BitSet) {
   require every position: u32 { needed.has(position) == table.needs(position) }
   claim every record: Record {
     table.copies(record) == picked_copies(table.log, needed, record)
-  } by {
-    unfold needed_copies(table.log, table.marks, record)
   }
 }
 

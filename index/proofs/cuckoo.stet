@@ -2,18 +2,9 @@
 
 part of cuckoo
 
-proof fn other_row_is_alternate(row: Row, tag: u16, row_count: RowCount) {
-  require row < row_count
-  claim other_row(row, tag, row_count) == alternate_bucket(row, tag, row_count)
-}
-
 proof fn rows_pair_up(row: Int, tag: u16, row_count: RowCount) {
   require 0 <= row < row_count
   claim other_row(other_row(row, tag, row_count), tag, row_count) == row
-
-  two_moves_lead_back(row, tag, row_count)
-  other_row_is_alternate(row, tag, row_count)
-  other_row_is_alternate(other_row(row, tag, row_count), tag, row_count)
 }
 
 pub proof fn one_item_changes(rows: Rows, slot: Slot, cell: Cell, earlier: Rows) {
@@ -77,8 +68,6 @@ proof fn ways_out_are_alternates(rows: Rows, table: Size, row: Row) {
   claim every lane in 0..lane_count {
     way_out(rows, table, row, lane)
       == alternate_bucket(row, tag_of(rows, table, row, lane), rows.count)
-  } by {
-    other_row_is_alternate(row, tag_of(rows, table, row, lane), rows.count)
   }
 }
 
@@ -134,7 +123,6 @@ proof fn parent_is_first(rows: Rows, table: Int, tree: [u32], node: Int) {
   prove every earlier in 0..parent_of(node) { tree[earlier] != tree[parent_of(node)] } by {
     spec child = 2 + lane_count * earlier + (node - 2) % lane_count
     prove tree[child] == child_row(rows, table, tree, child)
-    prove tree[child] != tree[node]
   }
 }
 
@@ -176,9 +164,6 @@ proof fn items_are_in_their_rows(rows: Rows, probe: Probe) {
   } by {
     spec index = index_with(rows.cells(table), rows.count, probe.item(entry))
     spec row = index / lane_count
-    rows_pair_up(row, probe.tag, rows.count)
-    rows_pair_up(probe.home, probe.tag, rows.count)
-    prove row == probe.home or row == probe.other
     prove has_entry(rows, probe.tag, entry, row, lane_count * table + index % lane_count)
   }
 }
@@ -201,9 +186,5 @@ pub proof fn cell_is_counted(cells: [Cell], row_count: RowCount, index: Int) {
   require 0 <= index < cells.size
   claim if item_of(cells[index], index / lane_count, row_count) is some(item) {
     copies_in(cells, row_count, item) > 0
-  }
-
-  if item_of(cells[index], index / lane_count, row_count) is some(item) {
-    unfold copies_in(cells, row_count, item)
   }
 }

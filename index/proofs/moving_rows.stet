@@ -38,9 +38,6 @@ proof fn bucket_is_inside(rows: Rows, row: Int, table: Int) {
   claim 0 <= row * rows.row_size, (row + 1) * rows.row_size <= rows.count * rows.row_size
   claim 0 <= rows.entry_size * table
   claim rows.entries_start(row, table) + lane_count * rows.entry_size <= (row + 1) * rows.row_size
-
-  comes_before(row, rows.count, rows.row_size)
-  comes_before(table, rows.table_count, rows.entry_size)
 }
 
 proof fn same_table(a: Rows, a_table: Size, b: Rows, b_table: Size) {
@@ -52,8 +49,6 @@ proof fn same_table(a: Rows, a_table: Size, b: Rows, b_table: Size) {
   } by {
     spec row = index / lane_count
     spec lane = index % lane_count
-    cells_has_cell(a, row, lane_count * a_table + lane)
-    cells_has_cell(b, row, lane_count * b_table + lane)
     same_cell(a, a_table, b, b_table, row, lane)
   }
 }
@@ -61,21 +56,6 @@ proof fn same_table(a: Rows, a_table: Size, b: Rows, b_table: Size) {
 proof fn same_cell(a: Rows, a_table: Size, b: Rows, b_table: Size, row: Int, lane: Int) {
   require a.has_shape_of(b), same_bucket(a, a_table, b, b_table, row), 0 <= lane < lane_count
   claim a.cell(row, lane_count * a_table + lane) == b.cell(row, lane_count * b_table + lane)
-
-  unfold same_bucket(a, a_table, b, b_table, row)
-  comes_before(lane, lane_count, a.entry_size)
-  spec offset = a.entry_size * lane
-  same_bytes_same_entry(
-    a.bytes,
-    a.entries_start(row, a_table) + offset,
-    b.bytes,
-    b.entries_start(row, b_table) + offset,
-    a.entry_size,
-  )
-  prove tag_in(a.bytes, a.tags_start(row, a_table) + 2 * lane)
-    == tag_in(b.bytes, b.tags_start(row, b_table) + 2 * lane)
-  unfold a.cell(row, lane_count * a_table + lane)
-  unfold b.cell(row, lane_count * b_table + lane)
 }
 
 proof fn table_is_free(rows: Rows, table: Int) {
@@ -88,10 +68,7 @@ proof fn table_is_free(rows: Rows, table: Int) {
 
   prove every index in 0..lane_count * rows.count { rows.cells(table)[index].tag == 0 } by {
     spec row = index / lane_count
-    spec lane = lane_count * table + index % lane_count
-    cells_has_cell(rows, row, lane)
     prove are_zeros(rows.bytes, rows.tags_start(row, table), tag_bytes)
-    unfold rows.cell(row, lane)
   }
 }
 
@@ -171,9 +148,7 @@ proof fn bucket_is_spread(
   require cuts.is_spread(grown, row * before.row_size, after.bytes, row * after.row_size)
   claim same_bucket(before, table, after, if table < at { table } else { table + added }, row)
 
-  bucket_is_inside(before, row, table)
   comes_before(table, at, before.entry_size)
-  unfold same_bucket(before, table, after, if table < at { table } else { table + added }, row)
 }
 
 // The runs follow each other, and together are the tables that are kept.
@@ -194,40 +169,6 @@ spec fn has_packed(a: [u8], from: Int, b: [u8], to: Int, size: Int, kept: [Int])
   every table, was in kept { same_bytes(a, from + size * was, b, to + size * table, size) }
 }
 
-proof fn run_is_packed(
-  first: [u8],
-  before: [u8],
-  after: [u8],
-  from: Size,
-  to: Size,
-  size: Size,
-  kept: [Int],
-  run: Run,
-) {
-  spec start = to + size * run.to
-
-  require to <= from, run.is_in(kept)
-  require has_packed(first, from, before, to, size, kept[..run.to])
-  require differs_only_in(first, before, to, start)
-  require differs_only_in(before, after, start, start + size * run.count)
-  require same_bytes(before, from + size * run.from, after, start, size * run.count)
-
-  claim has_packed(first, from, after, to, size, kept[..run.to + run.count])
-
-  comes_before(run.to, run.from, size)
-  prove every table in 0..run.to + run.count {
-    same_bytes(first, from + size * kept[table], after, to + size * table, size)
-  } by {
-    comes_before(table, run.to, size)
-    comes_before(table, run.to + run.count, size)
-    if table >= run.to {
-      multiply_both_sides(kept[table], table - run.to + run.from, size)
-    } else {
-      prove same_bytes(first, from + size * kept[table], before, to + size * table, size)
-    }
-  }
-}
-
 spec fn is_packed(before: Rows, after: Rows, row: Int, kept: [Int]) -> Bool {
   every table, was in kept { same_bucket(before, was, after, table, row) }
 }
@@ -236,9 +177,6 @@ proof fn row_is_inside(wide: Rows, narrow: Rows, row: Int) {
   require narrow.has_shape_of(wide), narrow.table_count <= wide.table_count, 0 <= row < wide.count
   claim 0 <= row * narrow.row_size <= row * wide.row_size
   claim narrow.row_size <= wide.row_size, narrow.entries_at <= wide.entries_at
-
-  comes_before(narrow.table_count, wide.table_count, wide.entry_size)
-  comes_before(narrow.row_size, wide.row_size, row)
 }
 
 // A bucket stays the same as another if the bytes that change are all outside it.
@@ -248,10 +186,6 @@ proof fn bucket_stays(source: Rows, was: Int, before: Rows, after: Rows, table: 
     source.has_shape_of(before)
   require same_bucket(before, table, after, table, row)
   claim same_bucket(source, was, after, table, row)
-
-  unfold same_bucket(source, was, before, table, row)
-  unfold same_bucket(before, table, after, table, row)
-  unfold same_bucket(source, was, after, table, row)
 }
 
 proof fn early_bucket_stays(before: Rows, after: Rows, table: Int, row: Int, end: Int) {
@@ -260,10 +194,6 @@ proof fn early_bucket_stays(before: Rows, after: Rows, table: Int, row: Int, end
     0 <= table < before.table_count
   require same_bytes(before.bytes, 0, after.bytes, 0, end * before.row_size)
   claim same_bucket(before, table, after, table, row)
-
-  bucket_is_inside(before, row, table)
-  comes_before(row, end, before.row_size)
-  unfold same_bucket(before, table, after, table, row)
 }
 
 proof fn row_is_packed(
@@ -298,10 +228,7 @@ proof fn row_is_packed(
   claim every done in 0..row + 1 { is_packed(first, after, done, kept) }
 
   row_is_inside(first, after, row)
-  comes_before(row, after.count, after.row_size)
   prove every table, was in kept { same_bucket(first, was, after, table, row) } by {
-    bucket_is_inside(first, row, was)
-    bucket_is_inside(after, row, table)
     prove same_bytes(
       before.bytes,
       from + tag_bytes * was,
@@ -309,14 +236,6 @@ proof fn row_is_packed(
       to + tag_bytes * table,
       tag_bytes,
     )
-    prove same_bytes(
-      between,
-      from + first.entries_at + size * was,
-      after.bytes,
-      to + after.entries_at + size * table,
-      size,
-    )
-    unfold same_bucket(first, was, after, table, row)
   }
 
   prove every done in 0..row {
@@ -334,7 +253,6 @@ proof fn tables_are_retained(first: Rows, packed: Rows, after: Rows, kept: [Int]
   require same_bytes(packed.bytes, 0, after.bytes, 0, after.count * after.row_size)
   claim every table, was in kept { after.cells(table) == first.cells(was) } by {
     prove every row in 0..first.count { same_bucket(first, was, after, table, row) } by {
-      early_bucket_stays(packed, after, table, row, after.count)
       bucket_stays(first, was, packed, after, table, row)
     }
 
@@ -378,19 +296,7 @@ proof fn other_bucket_stays(
   claim same_bucket(before, table, after, table, row)
 
   bucket_is_inside(before, row, table)
-  bucket_is_inside(before, stored_row, stored_table)
   comes_before(row, stored_row, before.row_size)
-  comes_before(table, stored_table, before.entry_size)
-  unfold same_bucket(before, table, after, table, row)
-}
-
-proof fn buckets_are_their_own(rows: Rows) {
-  claim every table in 0..rows.table_count {
-    every row in 0..rows.count { same_bucket(rows, table, rows, table, row) }
-  } by {
-    bucket_is_inside(rows, row, table)
-    unfold same_bucket(rows, table, rows, table, row)
-  }
 }
 
 proof fn bucket_is_copied(first: Rows, other: Rows, before: Rows, after: Rows, at: Int, row: Int) {
@@ -400,10 +306,7 @@ proof fn bucket_is_copied(first: Rows, other: Rows, before: Rows, after: Rows, a
     0 <= row < first.count
   require differs_only_in_bucket(before, after, row, at), keeps_other_buckets(first, before, at)
   require every done in 0..row { same_bucket(other, 0, before, at, done) }
-  claim every done in 0..row { same_bucket(other, 0, after, at, done) } by {
-    other_bucket_stays(before, after, row, at, done, at)
-    bucket_stays(other, 0, before, after, at, done)
-  }
+  claim every done in 0..row { same_bucket(other, 0, after, at, done) }
 
   claim every table in 0..first.table_count {
     every each in 0..first.count { table == at or same_bucket(first, table, after, table, each) }

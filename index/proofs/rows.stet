@@ -2,14 +2,6 @@
 
 part of rows
 
-proof fn row_start_divides(row: Row, row_size: Size) {
-  claim if row_size > 0 and row * row_size < 1 << 56 {
-    is_row_start(row * row_size, row_size) and row_from(row * row_size, row_size) == row
-  }
-
-  if row_size > 0 { index_splits(row, 0, row_size) }
-}
-
 // Rows don't overlap, and nor do the entries in one.
 proof fn comes_before(first: Int, second: Int, size: Int) {
   require size >= 0
@@ -22,9 +14,6 @@ proof fn cell_is_inside(rows: Rows, row: Int, lane: Int) {
   claim 0 <= row * rows.row_size, (row + 1) * rows.row_size + padding <= rows.bytes.size
   claim 0 <= rows.entry_size * lane
   claim rows.entries_at + rows.entry_size * lane + rows.entry_size <= rows.row_size
-
-  comes_before(row, rows.count, rows.row_size)
-  comes_before(lane, lane_count * rows.table_count, rows.entry_size)
 }
 
 proof fn cells_has_cell(rows: Rows, row: Int, lane: Int) {
@@ -48,9 +37,7 @@ proof fn slot_has_cell(rows: Rows, slot: Slot) {
   }
 
   prove slot.row_at == rows.row_of(slot) * rows.row_size
-  cell_is_inside(rows, rows.row_of(slot), slot.lane)
   cells_has_cell(rows, rows.row_of(slot), slot.lane)
-  unfold rows.cell(rows.row_of(slot), slot.lane)
   word_has_entry(rows.bytes, at, rows.entry_size, rows.entry_mask)
 }
 
@@ -60,9 +47,7 @@ proof fn word_has_entry(bytes: [u8], at: Int, size: Int, mask: u64) {
   spec bits = bytes.load_le64(at) & mask
 
   claim entry_in(bytes, at, size)
-      == Entry { position: u32.wrap(bits & (mask >> 1)), is_retired: bits > (mask >> 1) } by {
-    cases size
-  }
+    == Entry { position: u32.wrap(bits & (mask >> 1)), is_retired: bits > (mask >> 1) }
 }
 
 proof fn bucket_has_tags(rows: Rows, row: Row, table: Size) {
@@ -75,13 +60,8 @@ proof fn bucket_has_tags(rows: Rows, row: Row, table: Size) {
     Bucket { word: rows.bytes.load_le64(at) }.tag(lane)
       == rows.cells(table)[lane_count * row + lane].tag
   } by {
-    cell_is_inside(rows, row, lane_count * table)
     cells_has_cell(rows, row, lane_count * table + lane)
-    unfold rows.cell(row, lane_count * table + lane)
-    cases lane
   }
-
-  cell_is_inside(rows, row, lane_count * table)
 }
 
 // Only the bytes from `from` up to `to` differ.
@@ -92,7 +72,7 @@ spec fn differs_only_in(a: [u8], b: [u8], from: Int, to: Int) -> Bool {
 proof fn same_bytes_same_entry(a: [u8], a_at: Int, b: [u8], b_at: Int, size: Int) {
   require 2 <= size <= 5, 0 <= a_at <= a.size - size, 0 <= b_at <= b.size - size
   require every k in 0..size { a[a_at + k] == b[b_at + k] }
-  claim entry_in(a, a_at, size) == entry_in(b, b_at, size) by { cases size }
+  claim entry_in(a, a_at, size) == entry_in(b, b_at, size)
 }
 
 proof fn tag_is_stored(before: Rows, after: Rows, slot: Slot) {
@@ -109,13 +89,6 @@ proof fn tag_is_stored(before: Rows, after: Rows, slot: Slot) {
 
   slot_has_cell(before, slot)
   slot_has_cell(after, slot)
-  same_bytes_same_entry(
-    before.bytes,
-    before.entry_at(slot),
-    after.bytes,
-    before.entry_at(slot),
-    before.entry_size,
-  )
   store_is_local(before, after, slot, at, at + 2)
 }
 
@@ -181,18 +154,10 @@ proof fn other_cell_stays(
     or after.cell(row, lane) == before.cell(row, lane)
 
   if row == stored_row and lane == stored_lane { return }
-  cell_is_inside(before, row, lane)
   cell_is_inside(before, stored_row, stored_lane)
   comes_before(row, stored_row, before.row_size)
-  comes_before(lane, stored_lane, before.entry_size)
   spec at = row * before.row_size + before.entries_at + before.entry_size * lane
-  prove at + before.entry_size <= from or to <= at
   same_bytes_same_entry(before.bytes, at, after.bytes, at, before.entry_size)
-  spec tag_at = row * before.row_size + 2 * lane
-  prove tag_at + 2 <= from or to <= tag_at
-  prove tag_in(before.bytes, tag_at) == tag_in(after.bytes, tag_at)
-  unfold before.cell(row, lane)
-  unfold after.cell(row, lane)
 }
 
 proof fn row_has_tags(rows: Rows, row: Row) {
@@ -200,9 +165,6 @@ proof fn row_has_tags(rows: Rows, row: Row) {
   claim every lane in 0..lane_count * rows.table_count {
     rows.cells(lane / lane_count)[lane_count * row + lane % lane_count].tag
       == tag_in(rows.bytes, row * rows.row_size + 2 * lane)
-  } by {
-    cells_has_cell(rows, row, lane)
-    unfold rows.cell(row, lane)
   }
 }
 
