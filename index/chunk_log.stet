@@ -114,7 +114,11 @@ pub type Cursor {
 }
   claim @turn <= @log.size() and @deletion_count == deletions_before(@log.deletion_turns, @turn)
 
-pub inline fn ChunkLog.in_order(self) -> Cursor { Cursor { log: self } }
+pub inline fn ChunkLog.in_order(self) -> Cursor {
+  claim identical(result.log, self) and result.turn == 0
+
+  Cursor { log: self }
+}
 
 pub Cursor is Iterator {
   inline fn next(edit self) -> u32? {
