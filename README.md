@@ -57,17 +57,30 @@ To measure those, run `stet build bench/main.stet -o tmp/bench && tmp/bench 2000
 bench/month.stet is a backup service's month: that first backup, and then 30 nights of 4 million lookups, 900,000 writes and a merge. It takes 44 s, or 37 s with `prefetch`. Its memory peaks at 2.2 GB, of which the index is 263 MB and nearly all the rest is the simulated logs.
 
 ## What's proved
-- A location that `get` returns is from a log record with that full identifier, whatever tags collide.
-- Adding a record to a table never reads a record from the log, however many entries it displaces. (`put` and `remove` look the chunk up, which may. The simulation also repacks a log's memory when a number needs more bytes, and doesn't count that as reading.)
-- An insertion that fails leaves its table exactly as it was.
-- Writing a record adds it to the newest log, where it reads back exactly, and every earlier record still reads the same at the same position.
-- The two buckets of an entry lead to each other through its tag, and comparing 32 tags at once marks just the ones that match.
+These hold for any identifiers, locations, capacity and seed, and any order of calls.
+
+- **It answers as a map would.** `get` returns the location from the chunk's latest `put`, or none if there's been none or the chunk was removed since. `put` and `remove` return what `get` would have, and change no other chunk's answer. So every stored chunk is found, the newest record wins, including a deletion, and no collision of tags gives you another chunk's location.
+- **A merge changes no answer.** No chunk is lost, no deleted one comes back, and the open table's log stays as it is.
+- **The logs only grow, between merges.** `put` and `remove` add just their own record, after the open log's earlier ones or alone in a new log, and leave every other log exactly as it was. Removing a chunk that isn't there writes nothing. A log gives its records back as they were written, and in that order.
+- **An insertion loses nothing.** One that succeeds keeps every entry that it displaces, and one that fails leaves its table exactly as it was. A table also keeps its entries when others join or leave its rows.
+- **Adding a record to a table never reads a record from the log,** however many entries it displaces. (`put` and `remove` look the chunk up, which may. The simulation also repacks a log's memory when a number needs more bytes, and doesn't count that as reading.)
+
+The claims on `Locator` and its methods state the first three, with `chunks` as the map. They rest on the claims below, whose lemmas are in proofs/ and index/proofs/.
+
+| Module | What its claims say |
+|-|-|
+| index/rows.stet | A store changes one slot, a comparison marks just the lanes that match, and moving the rows keeps each table's slots. |
+| index/cuckoo.stet | An entry is always in one of its two buckets, and a search offers every entry that was stored with its tag and buckets. |
+| index/bank.stet | Each entry points at a record whose identifier leads to it, and a lookup checks the full identifier. |
+| index/merge.stet | The only needed records that a merge drops are deletions, and it makes no other record needed. |
+
+The proofs are about calls that return. They don't show that a call can't panic or run forever, and they take the claims of std and bitset as given. Indexes, sums and `require` lines that aren't proved safe are checked at run time, as is that a new table takes its first record.
 
 ## What's only tested
-- That `get` finds every stored chunk, and that the newest record wins, including a deletion. The index is compared with a Map and with a replay of its logs, on chunks that are made to collide, and with the plain version in tests/plain.tests.
-- That a log gives its records back in the order that they were written.
-- That an insertion that succeeds keeps the entries that it displaces, and that a table keeps its entries when others join or leave its rows.
-- That a merge changes no answer, frees space, and keeps as many tables and records as the plain version.
-- The memory and the number of reads for each chunk. test/scale.stet also checks every answer for two million chunks, and test/month.stet for a small month.
+- That calls do return. The index is compared with a Map, and with the plain version in tests/plain.tests, on chunks that are made to collide. The Map tests include so many collisions that a merge leaves several shrunk tables.
+- That replaying the logs from the oldest record on would give the same chunks. So it's only tested that a merge keeps each deletion that still hides a record. No answer depends on that, since a lookup ignores replaced records.
+- Which tables a merge picks, that the others keep their logs, and that it keeps as many tables and records as the plain version.
+- That a table fills up before it's sealed, and the order in which a search tries the tables.
+- The numbers in `stats`, and the memory and the reads for each chunk. test/scale.stet also checks every answer for two million chunks, and test/month.stet for a small month.
 
-Indexes and sums that aren't proved safe are checked at run time.
+Nothing checks the times, or that a merge gives the rows' spare memory back to the system. Those are measured with bench/.
