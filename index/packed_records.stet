@@ -3,7 +3,7 @@
 // multiplication.
 
 import masks
-import ./huge_pages { huge_page, reserve_aligned }
+import ./huge_pages { reserve_aligned }
 
 // A chunk's full identifier, such as its SHA-256 or BLAKE3 digest.
 pub type ChunkId = [u8; 32]
@@ -14,8 +14,8 @@ pub data Location { container: u64, offset: u64, length: u64 }
 // Room is made for this many items at a time.
 const items_per_block = 64
 
-// A list that outgrows a huge page reserves this much, which is enough for the allocator to map it
-// by itself. What isn't written takes no memory.
+// This is enough for the allocator to map a list by itself. A memory limit counts what's reserved,
+// written or not, so a list only reserves this once it needs half.
 const large_list_bytes = 32 << 20
 
 // An item is its container, offset, length and identifier, in that order. Each number is loaded
@@ -73,8 +73,12 @@ fn PackedRecords.make_room(edit self) {
   claim every index in 0..@size { @item(u32(index)) == (old self).item(u32(index)) }
 
   added = min(@size + 1, items_per_block) * @layout.item_size()
-  if @bytes.size <= huge_page < @bytes.size + added {
-    reserve_aligned(edit @bytes, large_list_bytes)
+  if @bytes.size <= large_list_bytes / 2 < @bytes.size + added {
+    // Growing in place would split the huge pages that are already filled.
+    var aligned = List<u8>()
+    reserve_aligned(edit aligned, large_list_bytes)
+    aligned.extend(@bytes)
+    @bytes = aligned
   }
 
   @bytes.grow_by(added, 0)

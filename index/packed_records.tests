@@ -1,5 +1,5 @@
 import random
-import ./samples { id }
+import ./samples { id, place }
 
 fn expect_same_as_list(items: [(ChunkId, Location)]) {
   var packed = PackedRecords.new()
@@ -33,4 +33,11 @@ test "an item takes only the bytes that the largest numbers need" {
   expect packed.layout.item_size() == 32 + 1 + 2
   packed.push(id(1), Location { container: 0, offset: 0, length: u64.max_value() })
   expect packed.layout.item_size() == 32 + 1 + 2 + 8
+}
+
+test "items read back after a list has moved to huge pages" {
+  var packed = PackedRecords.new()
+  count = large_list_bytes / 2 / 32
+  for n in 0..count { packed.push(id(n), place(n)) }
+  for n in 0..count { expect packed.item(u32(n)) == (id(n), place(n)) }
 }
