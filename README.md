@@ -82,5 +82,6 @@ The proofs are about calls that return. They don't show that a call can't panic 
 - Which tables a merge picks, that the others keep their logs, and that it keeps as many tables and records as the plain version.
 - That a table fills up before it's sealed, and the order in which a search tries the tables.
 - The numbers in `stats`, and the memory and the reads for each chunk. test/scale.stet also checks every answer for two million chunks, and test/month.stet for a small month.
+- That the memory which counts against a limit stays within about three times the size of the slots and the records, between calls, and that a merge gives back the memory of the tables that it drops.
 
-Nothing checks the times, or that a merge gives the rows' spare memory back to the system. Those are measured with bench/.
+Nothing checks the times, which are measured with bench/.

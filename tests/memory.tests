@@ -66,3 +66,13 @@ test "at every size, memory is in proportion to the slots and the records" {
     it.expect_in_proportion()
   })
 }
+
+// Nearly 200 tables go, whose rows would be several times all that's left.
+test "a merge gives back the memory of the tables that it drops" {
+  watch(capacity: 1000, number_bytes: 1, (edit it) => {
+    it.put(100_000)
+    it.thin_out(100_000, step: each(50, 1000))
+    it.index.merge_sparse_tables()
+    it.expect_in_proportion()
+  })
+}
