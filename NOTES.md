@@ -1,6 +1,7 @@
 # Notes
 
 ## Open questions
+- **Must memory stay small even if the seed leaks?** It's taken that the seed stays private, so rule 7 holds only then. Chunks that share a tag and both buckets seal a table for every eight: 800 of them took 2.6 GB and 41 s at a capacity of 5 million. A merge usually wins that memory back, but among such chunks it can also make the index larger. The alternative is a small overflow list for each table, which would cost a check on every lookup that misses.
 - **How long is an identifier, and what does a chunk map to?** SPEC.md doesn't say. An identifier is 32 bytes, as from SHA-256 or BLAKE3, and it maps to a container, an offset and a length.
 - **Does "simulated" mean that nothing is saved?** It's taken that way. The logs are in memory and count their reads. They never fail, and no index is reopened from them. A log's bytes may be repacked in memory as it grows, which changes no record and isn't counted as reading.
 - **What is "a failed insertion"?** It's taken as a table finding no slot for an entry. The caller never sees one, since the table is sealed and the record goes in the next.

@@ -34,8 +34,8 @@ fn main() {
 | `stats()` | Counts the chunks, tables, bytes of index, log records and log reads. |
 
 - **Capacity.** A lookup compares tags in every table, and is quickest with up to 16 of them. Each takes its memory when it's opened, and the write that opens it moves the other tables' entries, at about 40 ms for each 250 MB. About a quarter of the chunks that you expect is a good capacity.
-- **Seed.** Keep it random and private if other people supply the chunks. Someone who knows it can make tables seal while nearly empty, which costs memory and time, but changes no answer.
-- **Merging.** Replaced and deleted records take space until you merge, so merge after you expire a backup.
+- **Seed.** Keep it random and private if other people supply the chunks. Someone who knows it can seal a table with every eight chunks, and so run the program out of memory. That changes no answer.
+- **Merging.** Replaced and deleted records take space until you merge, so merge after you expire a backup. Leave room for that, since a merge copies a table's records before it frees them.
 
 demo/main.stet is a small backup service, which `stet run demo/main.stet` runs.
 
