@@ -80,7 +80,7 @@ The proofs are about calls that return. They don't show that a call can't panic 
 - That calls do return. The index is compared with a Map, and with the plain version in tests/plain.tests, on chunks that are made to collide. The Map tests include so many collisions that a merge leaves several shrunk tables.
 - That replaying the logs from the oldest record on would give the same chunks. So it's only tested that a merge keeps each deletion that still hides a record. No answer depends on that, since a lookup ignores replaced records.
 - Which tables a merge picks, that the others keep their logs, and that it keeps as many tables and records as the plain version.
-- That a table fills up before it's sealed, and the order in which a search tries the tables.
+- That a table fills up before it's sealed, unless its chunks can't all fit in their buckets, and the order in which a search tries the tables.
 - The numbers in `stats`, and the memory and the reads for each chunk. test/scale.stet also checks every answer for two million chunks, and test/month.stet for a small month.
 - That the memory which counts against a limit stays within about three times the size of the slots and the records, between calls, and that a merge gives back the memory of the tables that it drops.
 

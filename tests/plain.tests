@@ -1,14 +1,18 @@
 // The plain version of the index: logs that are searched from the newest record back, with no tags
-// and no bookkeeping. It never seals a table early.
+// and no bookkeeping. It seals a table early only if its chunks can't all fit in their buckets.
 
 import locator { ChunkId, Location }
+import ../index/cuckoo { can_all_fit }
+import ../index/id_hash { IdHasher }
 
 data Entry { id: ChunkId, location: Location? }
 
 // The logs go from oldest to newest, and the last is open.
-pub type PlainLocator { capacity: Int, logs: List<List<Entry>> = [[]] }
+pub type PlainLocator { capacity: Int, hasher: IdHasher, logs: List<List<Entry>> = [[]] }
 
-pub fn PlainLocator.new(capacity: Int) -> PlainLocator { PlainLocator { capacity } }
+pub fn PlainLocator.new(capacity: Int, seed: u64) -> PlainLocator {
+  PlainLocator { capacity, hasher: IdHasher.new(seed) }
+}
 
 pub fn PlainLocator.get(self, id: ChunkId) -> Location? {
   for log in reverse @logs {
@@ -31,8 +35,14 @@ pub fn PlainLocator.remove(edit self, id: ChunkId) -> Location? {
 }
 
 fn PlainLocator.write(edit self, entry: Entry) {
-  if @logs[@logs.size - 1].size == @capacity { @logs.push([]) }
+  if not @fits(@logs[@logs.size - 1] + [entry], @capacity) { @logs.push([]) }
   @logs[@logs.size - 1].push(entry)
+}
+
+// A chunk takes one slot, however many records it has.
+fn PlainLocator.fits(self, log: [Entry], capacity: Int) -> Bool {
+  ids = Set.of(log.map(entry => entry.id))
+  log.size <= capacity and can_all_fit(ids.map(id => @hasher.hash(id)), capacity)
 }
 
 pub fn PlainLocator.merge_sparse_tables(edit self) {
@@ -50,7 +60,14 @@ pub fn PlainLocator.merge_sparse_tables(edit self) {
     if needed.size <= @capacity / 2 { moved.append(needed) } else { kept.push(log) }
   }
 
-  for part in moved.chunks(@capacity) { kept.push(copy part) }
+  while not moved.is_empty() {
+    capacity = if moved.size <= @capacity / 2 { moved.size } else { @capacity }
+    var count = min(moved.size, capacity)
+    while not @fits(moved[..count], capacity) { count -= 1 }
+    kept.push(copy moved[..count])
+    moved.remove_range(0, count)
+  }
+
   kept.push(@logs[@logs.size - 1])
   @logs = kept
 }

@@ -9,7 +9,7 @@ import ./plain { PlainLocator }
 type Both { index: Locator, plain: PlainLocator }
 
 fn Both.new(capacity: Int) -> Both {
-  Both { index: Locator.new(capacity, seed), plain: PlainLocator.new(capacity) }
+  Both { index: Locator.new(capacity, seed), plain: PlainLocator.new(capacity, seed) }
 }
 
 fn Both.get(edit self, chunk: ChunkId) -> ignorable Location? {
@@ -31,7 +31,7 @@ fn Both.merge(edit self) {
   expect stats.tables == @plain.table_count() and stats.log_records == @plain.record_count()
 }
 
-// Three chunks share a tag and both buckets, which is too few to seal a table early.
+// Three chunks share a tag and both buckets.
 fn id_of(chunk: Int) -> ChunkId {
   if chunk < 3 { twin(chunk) } else { id(chunk) }
 }
@@ -53,7 +53,7 @@ test "generated steps, with any locations" (capacity: SmallCapacity, steps: List
   }
 }
 
-test "a long run, with many tables" (capacity: SmallCapacity, run: u64) {
+fn expect_same_over_long_run(capacity: Int, run: u64) {
   var both = Both.new(capacity), rng = random.new(run)
   for time in 0..400 {
     // Low numbers come up more, so some chunks stay untouched in old tables.
@@ -66,6 +66,14 @@ test "a long run, with many tables" (capacity: SmallCapacity, run: u64) {
 
     both.get(id_of(rng.below(80)))
   }
+}
+
+test "a long run, with many tables" (capacity: SmallCapacity, run: u64) {
+  expect_same_over_long_run(capacity, run)
+}
+
+test "a run in which five chunks have only one bucket, and so seal a table early" {
+  expect_same_over_long_run(9, 1 << 37)
 }
 
 test "a small service's two months, with real digests" {
