@@ -1,9 +1,8 @@
 # Notes
 
 ## Open questions
-- **Must memory stay small even if the seed leaks?** It's taken that the seed stays private, so rule 7 holds only then. Chunks that share a tag and both buckets seal a table for every eight: 800 of them took 2.6 GB and 41 s at a capacity of 5 million. A merge usually wins that memory back, but among such chunks it can also make the index larger. The alternative is a small overflow list for each table, which would cost a check on every lookup that misses.
+- **When a new seed splits a table, which records are "copied to another table"?** It's taken that all of that table's are. The next save writes each piece to a file of its own and deletes the old file. Leaving the pieces in one file would break the limit on disk space once a merge dropped some of them.
 - **How long is an identifier, and what does a chunk map to?** SPEC.md doesn't say. An identifier is 32 bytes, as from SHA-256 or BLAKE3, and it maps to a container, an offset and a length.
-- **Does "simulated" mean that nothing is saved?** It's taken that way. The logs are in memory and count their reads. They never fail, and no index is reopened from them. A log's bytes may be repacked in memory as it grows, which changes no record and isn't counted as reading.
 - **What is "a failed insertion"?** It's taken as a table finding no slot for an entry. The caller never sees one, since the table is sealed and the record goes in the next.
 - **When is a table sparse, and who merges it?** It's sparse when the records that are still needed would fill at most half a table. Merging happens only when the caller asks.
 
@@ -13,8 +12,12 @@
 3. Displacing entries never reads the log.
 4. An insertion loses no earlier entry, and one that fails changes nothing.
 5. A merge changes no answer: no chunk is lost, and no deleted chunk comes back.
-6. A record in a log is never changed. A log only grows, until a merge drops all of it.
-7. The index takes a few bytes for each chunk, and holds no identifier.
+6. A record's contents, position and order in its log never change, though the log may repack its memory, uncounted. A log only grows, until a merge drops all of it or reopening with a new seed splits it.
+7. While the seed is private, the index takes a few bytes for each chunk. It holds no identifier.
+8. Wherever a crash comes, even while I save a merge or recover from another crash, I get back exactly the chunks of one save, no older than my last finished one.
+9. The logs alone give the right answers: after any merges and restarts, no chunk is lost or back at an old location, and no deleted chunk returns.
+10. Damage to what a finished save stored is refused, unless it can't be told from an interrupted save. No bytes cause a panic or a wrong location.
+11. The seed is never saved, and the package touches no file.
 
 ## Other rules
 - A table's capacity counts records, so each overwrite and each deletion uses one. It's from 1 to 2^32, since a position has at most 32 bits.
@@ -24,3 +27,9 @@
 - A merge keeps a deletion for as long as an older table that stays has a record of that chunk.
 - A table that a merge makes is shrunk only if it's sparse. Any other has a full table's slots.
 - `index_bytes` counts each table's slots, used or not. A slot is a 2-byte tag and an entry of 2 to 5 bytes, which is the fewest that hold a position and one more bit.
+- A save appends at most 128 bytes for each record written or copied since the last one, and leaves at most 128 for each record in the logs. Both limits allow 256 more for each table.
+- Saving changes no answer or statistic, except that each record that it hands over counts as a read. A save with nothing to do has no steps, but the first save of an empty index stores its capacity.
+- Reopened with the same seed, an index has the statistics of its save, with no reads, and goes on to the same answers, tables and records. Its reads may differ, since its first merge checks the deletions again.
+- Reopened with a new seed, an index keeps its tables, and splits any whose records no longer fit.
+- Reopening takes at most about twice as long as writing the records did.
+- Two files with one number are refused as damage.
