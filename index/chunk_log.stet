@@ -120,6 +120,21 @@ pub inline fn ChunkLog.in_order(self) -> Cursor {
   Cursor { log: self }
 }
 
+// Skips the oldest records. It takes no time for those, since it counts back from the newest.
+pub fn ChunkLog.in_order_from(self, first: Size) -> Cursor {
+  require first <= @size()
+  claim identical(result.log, self) and result.turn == first
+
+  var deletion_count = @deletions.size
+  for turn in reverse first..@size() {
+    invariant deletion_count == deletions_before(@deletion_turns, turn)
+
+    deletion_count -= Int(@deletion_turns.has(turn))
+  }
+
+  Cursor { log: self, turn: first, deletion_count }
+}
+
 pub Cursor is Iterator {
   inline fn next(edit self) -> u32? {
     claim identical(@log, old @log) and @turn == old @turn + Int(result is not none)

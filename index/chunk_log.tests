@@ -11,6 +11,7 @@ test "records read back in order, and each read is counted" (records: List<Recor
 
   for turn, record in records {
     expect log.read(positions[turn], edit meter) == record
+    expect log.in_order_from(turn).list() == positions[turn..]
     expect deletions.has(positions[turn]) == (record.location is none)
   }
 

@@ -1,0 +1,63 @@
+// A log's file, which is just its records from the oldest to the newest. README.md has the layout.
+
+import crc
+import ./chunk_log { ChunkLog, Location, ReadMeter, Record }
+
+pub const record_size = 57
+
+// How much of a log is saved, and where. The checksum is the CRC-64 of those records' bytes.
+pub data LogFile { number: Int, record_count: Size = 0, checksum: u64 = 0 }
+
+pub fn LogFile.byte_count(self) -> Int { @record_count * record_size }
+
+// Returns the bytes to append to the file, and counts them as saved.
+pub fn LogFile.catch_up(edit self, log: ChunkLog, edit meter: ReadMeter) -> List<u8> {
+  var bytes = List.filled((log.size() - @record_count) * record_size, u8(0)), done = 0
+  for position in log.in_order_from(@record_count) {
+    encode(edit bytes.chunk(done, record_size), log.read(position, edit meter))
+    done += 1
+  }
+
+  @record_count = log.size()
+  @checksum = crc.crc64(@checksum, bytes)
+  bytes
+}
+
+// Returns the saved records' bytes, or none if the file doesn't begin with them.
+pub fn LogFile.saved_part(self, file: [u8]) -> [u8]? {
+  saved = try file.slice(0, @byte_count())
+  if crc.crc64(0, saved) == @checksum { saved } else { none }
+}
+
+pub inline fn record_count(bytes: [u8]) -> Size { bytes.size / record_size }
+
+// Returns the record that comes after `turn` others.
+pub inline fn record_in(bytes: [u8], turn: Size) -> Record {
+  decode(bytes.chunk(turn, record_size))
+}
+
+inline fn encode(edit item: [u8], record: Record) {
+  item[..32].copy_from(record.id)
+  if record.location is some(location) {
+    item[32] = 1
+    item.store_le64(33, location.container)
+    item.store_le64(41, location.offset)
+    item.store_le64(49, location.length)
+  } else {
+    item[32..].fill(0)
+  }
+}
+
+inline fn decode(item: [u8]) -> Record {
+  var id = [u8(0); 32]
+  id.copy_from(item[..32])
+  if item[32] == 0 { return Record { id, location: none } }
+  Record {
+    id,
+    location: Location {
+      container: item.load_le64(33),
+      offset: item.load_le64(41),
+      length: item.load_le64(49),
+    },
+  }
+}
