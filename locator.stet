@@ -11,7 +11,9 @@ import cpu/simd512
 import ./index/bank { Bank, Hit, keeps_chunk }
 import ./index/chunk_log { ChunkLog, ReadMeter, Record }
 import ./index/cuckoo { Probe }
+import ./index/folder { Folder }
 import ./index/id_hash { IdHasher }
+import ./index/manifest { SavedLog }
 import ./index/merge { Shrunk, are_lone_tables, copies, merge_sparse }
 import ./index/rows { Slot }
 
@@ -24,12 +26,18 @@ pub type Location = chunk_log.Location
 // How many records a table takes before it's sealed, from 1 to 2^32.
 pub type TableCapacity = chunk_log.Capacity
 
+// One change to a numbered file:
+// - `:append(number, bytes)` adds to its end, and creates it if it's new.
+// - `:delete(number)` deletes it.
+pub type SaveStep = folder.Step
+
 // The full-sized tables are in `main`. The last of them is open, and every other table is sealed.
 pub type Locator {
   hasher: IdHasher,
   main: Bank,
   shrunk: Shrunk,
   meter: ReadMeter,
+  folder: Folder,
 
   // The map that it stands for, which is only for the claims and takes no memory.
   pub readonly chunks: ProofOnly<SpecMap<ChunkId, Location>>,
@@ -61,6 +69,7 @@ pub fn Locator.new(table_capacity: TableCapacity, seed: u64) -> Locator {
     main: Bank.new(table_capacity, hasher),
     shrunk: Shrunk {},
     meter: ReadMeter.new(),
+    folder: Folder.new(),
     chunks: proof_only(SpecMap<ChunkId, Location>()),
   }
 }
@@ -135,6 +144,23 @@ pub fn Locator.merge_sparse_tables(edit self) {
   claim identical(@chunks, old @chunks) and merge.keeps_open_table(@main, old @main)
 
   merge_sparse(edit @main, edit @shrunk, @hasher, edit @meter)
+}
+
+// Returns the steps that bring the files up to date. Do them in order, and have each on the disk
+// before you start the next. If you can't finish them, reopen before you save again.
+pub fn Locator.save(edit self) -> List<SaveStep> {
+  var save = @folder.begin_save(@main.capacity)
+  @main.save_logs(edit save, edit @meter)
+  for edit bank in @shrunk.banks { bank.save_logs(edit save, edit @meter) }
+
+  full_sized = files_of(@main, is_shrunk: false)
+  shrunk = @shrunk.banks.flat_map(bank => files_of(bank, is_shrunk: true))
+  older_count = @shrunk.older_count
+  @folder.end_save(save, full_sized[..older_count] + shrunk + full_sized[older_count..])
+}
+
+fn files_of(bank: Bank, is_shrunk: Bool) -> List<SavedLog> {
+  bank.tables.filter_map(table => SavedLog { file: try table.file, is_shrunk })
 }
 
 pub fn Locator.stats(self) -> Stats {

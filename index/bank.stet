@@ -6,7 +6,9 @@ part proofs/bank, proofs/counting
 import bitset { BitSet }
 import ./chunk_log { Capacity, ChunkId, ChunkLog, Location, ReadMeter, Record }
 import ./cuckoo { Item, Probe, copies_in, item_in, probe_for }
+import ./folder { Save }
 import ./id_hash { IdHasher }
+import ./log_file { LogFile }
 import ./rows { Cell, Entry, RowCount, Rows, Slot, staying }
 
 pub type Table {
@@ -19,6 +21,9 @@ pub type Table {
   // Whether a merge has dropped an older record since the deletions were last checked. Until then,
   // each one that isn't retired still hides a record.
   pub readonly may_have_needless_deletions: Bool = false,
+
+  // Where its log was last saved.
+  pub readonly file: LogFile? = none,
 
   // For the proofs: the position of each record that has an entry, and whether that's retired.
   pub readonly marks: ProofOnly<SpecMap<u32, Bool>> = proof_only(SpecMap<u32, Bool>()),
@@ -384,6 +389,11 @@ pub fn Bank.free_spare_memory(edit self) {
   claim identical(self, old self)
 
   @rows.free_spare_memory()
+}
+
+// Adds the records that aren't saved yet to `save`.
+pub fn Bank.save_logs(edit self, edit save: Save, edit meter: ReadMeter) {
+  for edit table in @tables { save.add_log(table.log, edit table.file, edit meter) }
 }
 
 // The memory that it takes apart from its logs.

@@ -1,0 +1,65 @@
+// What the caller's numbered files hold, and the steps that bring them up to date.
+//
+// A save adds to the logs' files, then writes a new manifest, and only then deletes what the old
+// one needed. So wherever it stops, the newest whole manifest has all of its records.
+
+import ./chunk_log { Capacity, ChunkLog, ReadMeter }
+import ./log_file { LogFile }
+import ./manifest { Manifest, SavedLog }
+
+// Each case begins with a file's number.
+pub type Step = append(Int, List<u8>) | delete(Int)
+
+// The files as they are once the caller has done every step so far.
+pub type Folder { manifest: Manifest? = none }
+
+pub fn Folder.new() -> Folder { Folder {} }
+
+// A save whose steps are being worked out. Its files are numbered above the last manifest.
+pub type Save { previous: Manifest, next_log_number: Int, steps: List<Step> }
+
+pub fn Folder.begin_save(edit self, capacity: Capacity) -> Save {
+  var steps = List<Step>()
+  previous = @manifest.take() else {
+    // With this, a log is never there without a manifest, so losing one isn't taken for a crash.
+    empty = Manifest { number: 0, capacity }
+    steps.push(:append(empty.number, empty.encode()))
+    empty
+  }
+
+  Save { next_log_number: previous.number + 1, previous, steps }
+}
+
+// Appends the records that a log's file lacks. A log has no file until it has a record.
+pub fn Save.add_log(edit self, log: ChunkLog, edit file: LogFile?, edit meter: ReadMeter) {
+  if log.size() == (file?.record_count else 0) { return }
+  var grown = file else {
+    @next_log_number += 2
+    LogFile { number: @next_log_number - 2 }
+  }
+
+  @steps.push(:append(grown.number, grown.catch_up(log, edit meter)))
+  file = grown
+}
+
+// `logs` has the file of every log in the index, from the oldest to the newest.
+pub fn Folder.end_save(edit self, take save: Save, take logs: List<SavedLog>) -> List<Step> {
+  Save { previous, next_log_number, steps: earlier_steps } = take save
+  var steps = earlier_steps
+  if logs == previous.logs {
+    @manifest = previous
+    return steps
+  }
+
+  next = Manifest { number: next_log_number + 1, capacity: previous.capacity, logs }
+  steps.push(:append(next.number, next.encode()))
+  steps.push(:delete(previous.number))
+
+  kept = Set.of(next.logs.map(log => log.file.number))
+  for log in previous.logs {
+    if not kept.has(log.file.number) { steps.push(:delete(log.file.number)) }
+  }
+
+  @manifest = next
+  steps
+}

@@ -1,0 +1,34 @@
+// A caller's numbered files, kept in memory.
+
+import locator { Locator, SaveStep }
+
+pub data Disk { files: Map<Int, List<u8>> = Map() }
+
+pub fn Disk.apply(edit self, step: SaveStep) {
+  match step {
+    :append(number, bytes) => @files.get_or_insert(number, []).extend(bytes)
+    :delete(number) => expect @files.swap_remove(number) is not none
+  }
+}
+
+pub fn Disk.byte_count(self) -> Int { @files.values().sum(bytes => bytes.size) }
+
+// Does a whole save, checks the rules that every save keeps, and returns how many records it
+// handed over.
+pub fn Disk.save(edit self, edit index: Locator) -> ignorable Int {
+  before = index.stats()
+  steps = index.save()
+  for step in steps { @apply(step) }
+
+  after = index.stats()
+  handed_over = after.log_reads - before.log_reads
+  expect locator.Stats { ..after, log_reads: before.log_reads } == before
+  expect appended_by(steps) <= 128 * handed_over + 256 * after.tables
+  expect @byte_count() <= 128 * after.log_records + 256 * after.tables
+  expect index.save().is_empty() and index.stats() == after
+  handed_over
+}
+
+pub fn appended_by(steps: [SaveStep]) -> Int {
+  steps.sum(step => if step is :append(_, bytes) { bytes.size } else { 0 })
+}
