@@ -5,16 +5,17 @@
 
 pub module
 
-part proofs/locator
+part reopening, proofs/locator
 
 import cpu/simd512
 import ./index/bank { Bank, Hit, keeps_chunk }
 import ./index/chunk_log { ChunkLog, ReadMeter, Record }
 import ./index/cuckoo { Probe }
-import ./index/folder { Folder }
+import ./index/folder { CheckedLog, Folder }
 import ./index/id_hash { IdHasher }
+import ./index/log_file { record_count, record_in }
 import ./index/manifest { SavedLog }
-import ./index/merge { Shrunk, are_lone_tables, copies, merge_sparse }
+import ./index/merge { Shrunk, add_to_last, are_lone_tables, copies, merge_sparse }
 import ./index/rows { Slot }
 
 // A chunk's 32-byte identifier, such as its SHA-256 or BLAKE3 digest.
@@ -30,6 +31,15 @@ pub type TableCapacity = chunk_log.Capacity
 // - `:append(number, bytes)` adds to its end, and creates it if it's new.
 // - `:delete(number)` deletes it.
 pub type SaveStep = folder.Step
+
+// One of the files that the steps have made: `SavedFile { number, bytes }`.
+pub type SavedFile = folder.File
+
+// Why the files can't be reopened:
+// - `:wrong_capacity(saved)` gives the capacity that they were saved with.
+// - `:damaged(number)` gives a file that isn't as it was saved.
+// - `:missing(number)` gives a file that's gone. If that's the manifest, its number isn't known.
+pub type ReopenError = folder.OpenError
 
 // The full-sized tables are in `main`. The last of them is open, and every other table is sealed.
 pub type Locator {
@@ -190,11 +200,7 @@ inline fn Locator.write(edit self, record: Record, probe: Probe, previous: Newes
   if previous is some(newest) {
     proof newest_is_counted(self, newest, record.id)
     if @is_in_open_table(newest) { existing = newest.hit.slot }
-    if newest.shrunk_index is some(index) {
-      @shrunk.banks[index].retire(newest.hit.slot, newest.hit.location is none)
-    } else {
-      @main.retire(newest.hit.slot, newest.hit.location is none)
-    }
+    retire(edit @main, edit @shrunk, newest)
   }
 
   // Now none of the chunk's records is needed, and only `existing` can be in the open table.
@@ -212,6 +218,14 @@ inline fn Locator.write(edit self, record: Record, probe: Probe, previous: Newes
 
   if not @main.append(record, probe, existing) { @main.start_table(record, probe) }
   @chunks = proof_only(replayed(@chunks, record))
+}
+
+inline fn retire(edit main: Bank, edit shrunk: Shrunk, newest: Newest) {
+  if newest.shrunk_index is some(index) {
+    shrunk.banks[index].retire(newest.hit.slot, newest.hit.location is none)
+  } else {
+    main.retire(newest.hit.slot, newest.hit.location is none)
+  }
 }
 
 inline fn Locator.find_newest(edit self, id: ChunkId, probe: Probe) -> Newest? {

@@ -228,6 +228,12 @@ pub fn Bank.start_table(edit self, record: Record, probe: Probe) {
 
   claim every position: u32 { @retired_in_last(position) is none }
 
+  @open_table()
+  if not @append(record, probe, none) { panic("an empty table has room for a record") }
+}
+
+// Seals the last table, and begins an empty one.
+pub fn Bank.open_table(edit self) {
   @rows.insert_tables(@tables.size, 1)
   @tables.push(Table { log: ChunkLog.new(@capacity) })
   proof empty_table_is_indexed(
@@ -236,7 +242,6 @@ pub fn Bank.start_table(edit self, record: Record, probe: Probe) {
     @rows.count,
     @hasher,
   )
-  if not @append(record, probe, none) { panic("an empty table has room for a record") }
 }
 
 // Notes that a record is no longer needed, if that wasn't known. Its log stays as it is.
@@ -394,6 +399,13 @@ pub fn Bank.free_spare_memory(edit self) {
 // Adds the records that aren't saved yet to `save`.
 pub fn Bank.save_logs(edit self, edit save: Save, edit meter: ReadMeter) {
   for edit table in @tables { save.add_log(table.log, edit table.file, edit meter) }
+}
+
+// Notes the file that the last table was just filled from, unless it took only some of the records.
+// Then the next save copies each piece to a file of its own.
+pub fn Bank.note_file(edit self, file: LogFile) {
+  edit table = @tables[@last_table()]
+  if table.log.size() == file.record_count { table.file = file }
 }
 
 // The memory that it takes apart from its logs.

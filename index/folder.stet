@@ -5,15 +5,66 @@
 
 import ./chunk_log { Capacity, ChunkLog, ReadMeter }
 import ./log_file { LogFile }
-import ./manifest { Manifest, SavedLog }
+import ./manifest { Manifest, SavedLog, is_manifest }
 
 // Each case begins with a file's number.
 pub type Step = append(Int, List<u8>) | delete(Int)
+
+pub data File { number: Int, bytes: List<u8> }
+
+pub type OpenError = wrong_capacity(Capacity) | damaged(Int) | missing(Int?)
+
+pub OpenError is Shown {
+  fn text(self) -> Text {
+    match self {
+      :wrong_capacity(saved) => "the index was saved with a table capacity of {saved}"
+      :damaged(number) => "the index's file {number} is damaged"
+      :missing(some(number)) => "the index's file {number} is missing"
+      :missing(none) => "the index's manifest is missing"
+    }
+  }
+}
 
 // The files as they are once the caller has done every step so far.
 pub type Folder { manifest: Manifest? = none }
 
 pub fn Folder.new() -> Folder { Folder {} }
+
+// The bytes of a log's saved records, which match their checksum.
+pub data CheckedLog { file: LogFile, is_shrunk: Bool, bytes: [u8] }
+
+// Finds the last save that took effect, and returns its logs from the oldest to the newest.
+pub fn Folder.open(capacity: Capacity, files: [File]) -> (Folder, List<CheckedLog>)
+    fails OpenError {
+  if files.is_empty() { return (Folder {}, []) }
+  var places = Map<Int, Int>()
+  for at, file in files {
+    if places.put(file.number, at) is not none { fail :damaged(file.number) }
+  }
+
+  last = newest_manifest(files)
+  if last.capacity != capacity { fail :wrong_capacity(last.capacity) }
+
+  var logs = List<CheckedLog>()
+  for log in last.logs {
+    number = log.file.number
+    stored = files[places.get(number) else fail :missing(number)].bytes
+    bytes = log.file.saved_part(stored) else fail :damaged(number)
+    if stored.size > bytes.size { fail :damaged(number) }
+    logs.push(CheckedLog { file: log.file, is_shrunk: log.is_shrunk, bytes })
+  }
+
+  (Folder { manifest: last }, logs)
+}
+
+fn newest_manifest(files: [File]) -> Manifest fails OpenError {
+  var whole = files.filter_map(file => Manifest.decode(file.number, file.bytes))
+  whole.sort_by(each => each.number)
+  whole.pop() else {
+    numbers = files.map(file => file.number).filter(is_manifest)
+    fail if numbers.min() is some(oldest) { :damaged(oldest) } else { :missing(none) }
+  }
+}
 
 // A save whose steps are being worked out. Its files are numbered above the last manifest.
 pub type Save { previous: Manifest, next_log_number: Int, steps: List<Step> }

@@ -38,6 +38,7 @@ pub fn Manifest.encode(self) -> List<u8> {
 
 // Returns none unless the bytes are a whole manifest that was saved under this number.
 pub fn Manifest.decode(number: Int, bytes: [u8]) -> Manifest? {
+  if not is_manifest(number) { return none }
   end = bytes.size - checksum_size
   if bytes.size < least_size or (end - header_size) % entry_size != 0 { return none }
   if not bytes.starts_with(magic) or bytes.load_le64(end) != crc.crc64(0, bytes[..end]) {

@@ -326,19 +326,34 @@ fn Builder.copy_records(
         == copies_in_banks(old @banks, each) + copies_at(log, positions[..done], each)
     }
 
-    spec before = @banks
-    while not (edit @banks.last() is some(bank) and bank.append(record, bank.probe(hash), none)) {
-      invariant are_lone_tables(@banks, hasher)
-      invariant every each: Record {
-        copies_in_banks(@banks, each) == copies_in_banks(before, each)
-      }
+    add_to_last(edit @banks, record, hash, @remaining, @capacity, hasher)
+    @remaining -= 1
+  }
+}
 
-      @banks.push(
-        Bank.new(if is_sparse(@remaining, @capacity) { @remaining } else { @capacity }, hasher)
-      )
+// Appends a record to the last of these tables, or else to a new one. `remaining` counts it and the
+// records that will follow it.
+pub inline fn add_to_last(
+  edit banks: List<Bank>,
+  record: Record,
+  hash: u64,
+  remaining: Int,
+  capacity: Capacity,
+  hasher: IdHasher,
+) {
+  proved require are_lone_tables(banks, hasher) and hash == hasher.hash(record.id)
+  claim are_lone_tables(banks, hasher)
+  claim every each: Record {
+    copies_in_banks(banks, each) == copies_in_banks(old banks, each) + Int(each == record)
+  }
+
+  while not (edit banks.last() is some(bank) and bank.append(record, bank.probe(hash), none)) {
+    invariant are_lone_tables(banks, hasher)
+    invariant every each: Record {
+      copies_in_banks(banks, each) == copies_in_banks(old banks, each)
     }
 
-    @remaining -= 1
+    banks.push(Bank.new(if is_sparse(remaining, capacity) { remaining } else { capacity }, hasher))
   }
 }
 

@@ -1,6 +1,6 @@
 // A caller's numbered files, kept in memory.
 
-import locator { Locator, SaveStep }
+import locator { Locator, SaveStep, SavedFile }
 
 pub data Disk { files: Map<Int, List<u8>> = Map() }
 
@@ -9,6 +9,15 @@ pub fn Disk.apply(edit self, step: SaveStep) {
     :append(number, bytes) => @files.get_or_insert(number, []).extend(bytes)
     :delete(number) => expect @files.swap_remove(number) is not none
   }
+}
+
+// The files, from the last that was made to the first.
+pub fn Disk.list(self) -> List<SavedFile> {
+  @files.map((number, bytes) => SavedFile { number, bytes }).reversed()
+}
+
+pub fn Disk.reopen(self, capacity: Int, seed: u64) -> Locator {
+  Locator.reopen(capacity, seed, @list())
 }
 
 pub fn Disk.byte_count(self) -> Int { @files.values().sum(bytes => bytes.size) }

@@ -1,0 +1,65 @@
+// Rebuilds an index by writing its saved records again, from the oldest on.
+//
+// With the same seed, each table gets the same insertions as before, and so ends up with the same
+// slots. With another, a record may find no slot, and then its log is split there.
+
+part of locator
+
+// Returns the index as it was at the last finished save, or at an interrupted one after that.
+// `files` are all that the saves' steps have left, in any order. With none, the index is empty.
+pub fn Locator.reopen(table_capacity: TableCapacity, seed: u64, files: [SavedFile]) -> Locator
+    fails ReopenError {
+  (saved, logs) = Folder.open(table_capacity, files)
+  var index = Locator.new(table_capacity, seed)
+  index.folder = saved
+  index.replay(logs)
+  index
+}
+
+fn Locator.replay(edit self, logs: [CheckedLog]) {
+  var shrunk_left = logs.sum(log => if log.is_shrunk { log.file.record_count } else { 0 })
+  for log in logs {
+    if @main.tables[@main.last_table()].log.size() > 0 { @main.open_table() }
+    if log.is_shrunk {
+      @replay_shrunk(log, shrunk_left)
+      shrunk_left -= log.file.record_count
+    } else {
+      @replay_full_sized(log)
+    }
+  }
+
+  // The logs don't say which deletions still hide a record, so the next merge finds that out.
+  for table in 0..@main.tables.size { @main.doubt_deletions(table) }
+  @meter = ReadMeter.new()
+}
+
+// Fills the open table.
+simd fn Locator.replay_full_sized(edit self, log: CheckedLog) {
+  simd512.enable()
+  for turn in 0..record_count(log.bytes) {
+    record = record_in(log.bytes, turn)
+    probe = @main.probe(@hasher.hash(record.id))
+    @write(record, probe, @find_newest(record.id, probe))
+  }
+
+  @main.note_file(log.file)
+}
+
+// Adds a shrunk table just before the open one, which is still empty. As when a merge made it, it
+// has room for the `left` records that are in it and in the newer shrunk tables.
+simd fn Locator.replay_shrunk(edit self, log: CheckedLog, left: Int) {
+  simd512.enable()
+  @shrunk.older_count = @main.last_table()
+  @shrunk.banks.push(Bank.new(left, @hasher))
+  for turn in 0..record_count(log.bytes) {
+    record = record_in(log.bytes, turn)
+    hash = @hasher.hash(record.id)
+    if @find_newest(record.id, @main.probe(hash)) is some(previous) {
+      retire(edit @main, edit @shrunk, previous)
+    }
+
+    add_to_last(edit @shrunk.banks, record, hash, left - turn, @main.capacity, @hasher)
+  }
+
+  @shrunk.banks[@shrunk.banks.size - 1].note_file(log.file)
+}
