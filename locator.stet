@@ -30,6 +30,7 @@ pub type TableCapacity = chunk_log.Capacity
 // One change to a numbered file:
 // - `:append(number, bytes)` adds to its end, and creates it if it's new.
 // - `:delete(number)` deletes it.
+// - `:cut(number, size)` keeps its first `size` bytes, and drops what an interrupted save added.
 pub type SaveStep = folder.Step
 
 // One of the files that the steps have made: `SavedFile { number, bytes }`.

@@ -8,7 +8,7 @@ import ./log_file { LogFile }
 import ./manifest { Manifest, SavedLog, is_manifest }
 
 // Each case begins with a file's number.
-pub type Step = append(Int, List<u8>) | delete(Int)
+pub type Step = append(Int, List<u8>) | delete(Int) | cut(Int, Size)
 
 pub data File { number: Int, bytes: List<u8> }
 
@@ -25,8 +25,9 @@ pub OpenError is Shown {
   }
 }
 
-// The files as they are once the caller has done every step so far.
-pub type Folder { manifest: Manifest? = none }
+// The files as they are once the caller has done every step so far. `cleanup` clears away what an
+// interrupted save left. It goes first in the next save, which can then use the same numbers.
+pub type Folder { manifest: Manifest? = none, cleanup: List<Step> = [] }
 
 pub fn Folder.new() -> Folder { Folder {} }
 
@@ -37,6 +38,10 @@ pub data CheckedLog { file: LogFile, is_shrunk: Bool, bytes: [u8] }
 pub fn Folder.open(capacity: Capacity, files: [File]) -> (Folder, List<CheckedLog>)
     fails OpenError {
   if files.is_empty() { return (Folder {}, []) }
+  if files is [only] and only.number == 0 and only.bytes.size < manifest.least_size {
+    return (Folder { cleanup: [:delete(0)] }, [])
+  }
+
   var places = Map<Int, Int>()
   for at, file in files {
     if places.put(file.number, at) is not none { fail :damaged(file.number) }
@@ -45,18 +50,26 @@ pub fn Folder.open(capacity: Capacity, files: [File]) -> (Folder, List<CheckedLo
   last = newest_manifest(files)
   if last.capacity != capacity { fail :wrong_capacity(last.capacity) }
 
-  var logs = List<CheckedLog>()
-  for log in last.logs {
+  var logs = List<CheckedLog>(), cleanup = List<Step>()
+  for at, log in last.logs {
     number = log.file.number
-    stored = files[places.get(number) else fail :missing(number)].bytes
+    stored = files[places.swap_remove(number) else fail :missing(number)].bytes
     bytes = log.file.saved_part(stored) else fail :damaged(number)
-    if stored.size > bytes.size { fail :damaged(number) }
+    if stored.size > bytes.size {
+      // No save adds to a log once it has been saved as a sealed one.
+      if at < last.logs.size - 1 { fail :damaged(number) }
+      cleanup.push(:cut(number, bytes.size))
+    }
+
     logs.push(CheckedLog { file: log.file, is_shrunk: log.is_shrunk, bytes })
   }
 
-  (Folder { manifest: last }, logs)
+  places.swap_remove(last.number)
+  for number in places.keys().sorted() { cleanup.push(:delete(number)) }
+  (Folder { manifest: last, cleanup }, logs)
 }
 
+// A finished save leaves only its own manifest, so a damaged one has no older one to fall back on.
 fn newest_manifest(files: [File]) -> Manifest fails OpenError {
   var whole = files.filter_map(file => Manifest.decode(file.number, file.bytes))
   whole.sort_by(each => each.number)
@@ -70,7 +83,7 @@ fn newest_manifest(files: [File]) -> Manifest fails OpenError {
 pub type Save { previous: Manifest, next_log_number: Int, steps: List<Step> }
 
 pub fn Folder.begin_save(edit self, capacity: Capacity) -> Save {
-  var steps = List<Step>()
+  var steps = @cleanup.take()
   previous = @manifest.take() else {
     // With this, a log is never there without a manifest, so losing one isn't taken for a crash.
     empty = Manifest { number: 0, capacity }

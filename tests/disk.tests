@@ -8,6 +8,29 @@ pub fn Disk.apply(edit self, step: SaveStep) {
   match step {
     :append(number, bytes) => @files.get_or_insert(number, []).extend(bytes)
     :delete(number) => expect @files.swap_remove(number) is not none
+    :cut(number, size) => {
+      edit bytes = @files.get(number) else panic("there's no file to cut")
+      expect size < bytes.size
+      bytes.truncate(size)
+    }
+  }
+}
+
+// Calls `visit` with the files at each point where a crash could stop these steps. An append may
+// stop after any number of its bytes, even none.
+pub fn Disk.each_crash(self, steps: [SaveStep], visit: fn(Disk)) {
+  var disk = copy self
+  for step in steps {
+    visit(disk)
+    if step is :append(number, bytes) {
+      for size in 0..bytes.size {
+        var torn = copy disk
+        torn.apply(:append(number, copy bytes[..size]))
+        visit(torn)
+      }
+    }
+
+    disk.apply(step)
   }
 }
 
