@@ -7,16 +7,19 @@ import ../index/id_hash { IdHasher }
 
 data Entry { id: ChunkId, location: Location? }
 
+// `saved_count` is how many of its entries a save has handed over.
+data Log { capacity: Int, entries: List<Entry> = [], saved_count: Int = 0 }
+
 // The logs go from oldest to newest, and the last is open.
-pub type PlainLocator { capacity: Int, hasher: IdHasher, logs: List<List<Entry>> = [[]] }
+pub type PlainLocator { capacity: Int, hasher: IdHasher, logs: List<Log> }
 
 pub fn PlainLocator.new(capacity: Int, seed: u64) -> PlainLocator {
-  PlainLocator { capacity, hasher: IdHasher.new(seed) }
+  PlainLocator { capacity, hasher: IdHasher.new(seed), logs: [Log { capacity }] }
 }
 
 pub fn PlainLocator.get(self, id: ChunkId) -> Location? {
   for log in reverse @logs {
-    if log.last_where(entry => entry.id == id) is some(entry) { return entry.location }
+    if log.entries.last_where(entry => entry.id == id) is some(entry) { return entry.location }
   }
 
   none
@@ -35,8 +38,11 @@ pub fn PlainLocator.remove(edit self, id: ChunkId) -> Location? {
 }
 
 fn PlainLocator.write(edit self, entry: Entry) {
-  if not @fits(@logs[@logs.size - 1] + [entry], @capacity) { @logs.push([]) }
-  @logs[@logs.size - 1].push(entry)
+  if not @fits(@logs[@logs.size - 1].entries + [entry], @capacity) {
+    @logs.push(Log { capacity: @capacity })
+  }
+
+  @logs[@logs.size - 1].entries.push(entry)
 }
 
 // A chunk takes one slot, however many records it has.
@@ -46,25 +52,37 @@ fn PlainLocator.fits(self, log: [Entry], capacity: Int) -> Bool {
 }
 
 pub fn PlainLocator.merge_sparse_tables(edit self) {
-  var kept = List<List<Entry>>(), moved = List<Entry>()
+  var kept = List<Log>(), sparse = List<Log>(), moved = List<Entry>()
   for at, log in @logs[..@logs.size - 1] {
     var needed = List<Entry>()
-    for position, entry in log {
-      is_newest = not has(log[position + 1..], entry.id)
-        and not @logs[at + 1..].any(newer => has(newer, entry.id))
-      if is_newest and (entry.location is not none or kept.any(older => has(older, entry.id))) {
+    for position, entry in log.entries {
+      is_newest = not has(log.entries[position + 1..], entry.id)
+        and not @logs[at + 1..].any(newer => has(newer.entries, entry.id))
+      if is_newest
+          and (entry.location is not none or kept.any(older => has(older.entries, entry.id))) {
         needed.push(entry)
       }
     }
 
-    if needed.size <= @capacity / 2 { moved.append(needed) } else { kept.push(log) }
+    if needed.size <= @capacity / 2 {
+      sparse.push(log)
+      moved.append(needed)
+    } else {
+      kept.push(log)
+    }
+  }
+
+  // A lone shrunk table that needs all of its room isn't copied, so it needn't be saved again.
+  if sparse is [only] and only.entries == moved and only.capacity == moved.size {
+    kept.push(only)
+    moved.clear()
   }
 
   while not moved.is_empty() {
     capacity = if moved.size <= @capacity / 2 { moved.size } else { @capacity }
     var count = min(moved.size, capacity)
     while not @fits(moved[..count], capacity) { count -= 1 }
-    kept.push(copy moved[..count])
+    kept.push(Log { capacity, entries: copy moved[..count] })
     moved.remove_range(0, count)
   }
 
@@ -72,8 +90,41 @@ pub fn PlainLocator.merge_sparse_tables(edit self) {
   @logs = kept
 }
 
+// Returns how many records were written or copied since the last save.
+pub fn PlainLocator.save(edit self) -> Int {
+  unsaved = @logs.sum(log => log.entries.size - log.saved_count)
+  for edit log in @logs { log.saved_count = log.entries.size }
+  unsaved
+}
+
+// A log that no longer fits is copied to as many as it takes. A shrunk one has room for the shrunk
+// records that are left, as after a merge.
+pub fn PlainLocator.with_seed(self, seed: u64) -> PlainLocator {
+  var next = PlainLocator { ..self, hasher: IdHasher.new(seed), logs: [] }
+  var shrunk_left = @logs.filter(log => log.capacity < @capacity).sum(log => log.entries.size)
+  for log in @logs {
+    if next.fits(log.entries, log.capacity) {
+      next.logs.push(log)
+      if log.capacity < @capacity { shrunk_left -= log.entries.size }
+      continue
+    }
+
+    var left = copy log.entries
+    while not left.is_empty() {
+      capacity = if log.capacity < @capacity { shrunk_left } else { @capacity }
+      var count = left.size
+      while not next.fits(left[..count], capacity) { count -= 1 }
+      next.logs.push(Log { capacity, entries: copy left[..count] })
+      left.remove_range(0, count)
+      if capacity < @capacity { shrunk_left -= count }
+    }
+  }
+
+  next
+}
+
 fn has(log: [Entry], id: ChunkId) -> Bool { log.any(entry => entry.id == id) }
 
 pub fn PlainLocator.table_count(self) -> Int { @logs.size }
 
-pub fn PlainLocator.record_count(self) -> Int { @logs.sum(log => log.size) }
+pub fn PlainLocator.record_count(self) -> Int { @logs.sum(log => log.entries.size) }
