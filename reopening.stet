@@ -5,6 +5,8 @@
 
 part of locator
 
+const records_ahead = 8
+
 // Returns the index as it was at the last finished save, or at an interrupted one after that.
 // `files` are all that the saves' steps have left, in any order. With none, the index is empty.
 pub fn Locator.reopen(table_capacity: TableCapacity, seed: u64, files: [SavedFile]) -> Locator
@@ -37,6 +39,7 @@ fn Locator.replay(edit self, logs: [CheckedLog]) {
 simd fn Locator.replay_full_sized(edit self, log: CheckedLog) {
   simd512.enable()
   for turn in 0..record_count(log.bytes) {
+    @prefetch_ahead(log.bytes, turn)
     record = record_in(log.bytes, turn)
     probe = @main.probe(@hasher.hash(record.id))
     @write(record, probe, @find_newest(record.id, probe))
@@ -52,6 +55,7 @@ simd fn Locator.replay_shrunk(edit self, log: CheckedLog, left: Int) {
   @shrunk.older_count = @main.last_table()
   @shrunk.banks.push(Bank.new(left, @hasher))
   for turn in 0..record_count(log.bytes) {
+    @prefetch_ahead(log.bytes, turn)
     record = record_in(log.bytes, turn)
     hash = @hasher.hash(record.id)
     if @find_newest(record.id, @main.probe(hash)) is some(previous) {
@@ -62,4 +66,11 @@ simd fn Locator.replay_shrunk(edit self, log: CheckedLog, left: Int) {
   }
 
   @shrunk.banks[@shrunk.banks.size - 1].note_file(log.file)
+}
+
+// Without this, reopening would be far slower than a caller's writes with `prefetch`.
+inline fn Locator.prefetch_ahead(self, bytes: [u8], turn: Size) {
+  if turn + records_ahead < record_count(bytes) {
+    @prefetch(record_in(bytes, turn + records_ahead).id)
+  }
 }

@@ -6,13 +6,13 @@ import cores
 import locator { ChunkId, Location, Locator, TableCapacity }
 import splitmix
 
-fn id(n: Int) -> ChunkId {
+pub fn id(n: Int) -> ChunkId {
   var bytes = [u8(0); 32], state = u64(n) * 4 *% splitmix.increment
   for at in 0..32 by 8 { bytes.store_le64(at, splitmix.next(edit state)) }
   bytes
 }
 
-fn place(n: Int) -> Location {
+pub fn place(n: Int) -> Location {
   Location { container: u64(n >> 10), offset: u64(n), length: 4096 }
 }
 
