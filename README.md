@@ -1,7 +1,7 @@
 # Keyless Chunk Locator
 A Stet package that finds backup chunks by their 32-byte identifiers, without keeping the identifiers in memory. An entry is a 16-bit tag and a log position in a partial-key cuckoo table. That comes to 5.26 bytes a chunk in a full table of up to 8 million records, and 6.32 up to 2 billion. The full records are in append-only logs, and a lookup reads one only where a tag matches.
 
-The logs are simulated. They're held in memory and count their reads, and nothing is saved. A record there takes 32 bytes for its identifier, and for each number of its location as many bytes as the largest in that log needs.
+The logs are simulated: they're held in memory and count their reads. You can also keep them in files, and reopen the index from those after a restart or a crash. In memory, a record takes 32 bytes for its identifier, and for each number of its location as many bytes as the largest in that log needs.
 
 ## Using it
 Add it to a program with `stet add PATH_TO_THIS_FOLDER backup/locator`.
@@ -31,13 +31,98 @@ fn main() {
 | `remove(id)` | Records a deletion, and returns where the chunk was. |
 | `prefetch(id)` | Starts loading the tags and positions for a chunk that you'll ask about soon. |
 | `merge_sparse_tables()` | Rereads the sealed tables that are at most half needed, and packs their records into new ones. |
+| `save()` | Returns the steps that bring your files up to date. The package itself touches no file. |
+| `Locator.reopen(table_capacity, seed, files)` | Rebuilds the index from those files, or fails with a `ReopenError`. |
 | `stats()` | Counts the chunks, tables, bytes of index, log records and log reads. |
 
 - **Capacity.** A lookup compares tags in every table, and is quickest with up to 16 of them. Each takes its memory when it's opened, and the write that opens it moves the other tables' entries, at about 40 ms for each 250 MB. About a quarter of the chunks that you expect is a good capacity.
-- **Seed.** Keep it random and private if other people supply the chunks. Someone who knows it can seal a table with every eight chunks, and so run the program out of memory. That changes no answer.
+- **Seed.** Keep it random and private if other people supply the chunks. Someone who knows it can seal a table with every eight chunks, and so run the program out of memory. That changes no answer. If it leaks, reopen with a new seed and merge, which wins the memory back. The seed is never saved.
 - **Merging.** Replaced and deleted records take space until you merge, so merge after you expire a backup. Leave room for that, since a merge copies a table's records before it frees them.
 
 demo/main.stet is a small backup service, which `stet run demo/main.stet` runs.
+
+## Keeping it in files
+This program keeps an index in a folder between runs. It's demo/keep.stet.
+
+```stet
+import io
+import backup/locator { Location, Locator, SavedFile }
+import sha256
+
+fn open_index(folder: Path) -> Locator {
+  var files = List<SavedFile>()
+  for name in io.list_names(folder) {
+    number = name.to_int() else continue
+    path: Path = "{folder}/{name}"
+    io.sync(path)  // The last run may have been killed before it synced this.
+    files.push(SavedFile { number, bytes: io.read(path) })
+  }
+
+  Locator.reopen(table_capacity: 1_000_000, seed: Random.bytes(8).load_le64(0), files)
+}
+
+// Each step is on the disk before the next begins.
+fn save_index(edit index: Locator, folder: Path) {
+  for step in index.save() {
+    match step {
+      :append(number, bytes) => {
+        var file = io.open_appender("{folder}/{number}")
+        file.add(bytes)
+        file.sync()
+      }
+      :cut(number, size) => {
+        file = io.open_to_write("{folder}/{number}")
+        file.resize(size)
+        file.sync()
+      }
+      :delete(number) => io.remove("{folder}/{number}")
+    }
+  }
+}
+
+fn main() {
+  folder: Path = "chunk-index"
+  io.make_folders(folder)
+  _lock = io.lock("{folder}/lock")  // Only one run may use the files at a time.
+  var index = open_index(folder)
+  for chunk in Env.args() {
+    id = sha256.sha256(chunk.text())
+    if index.get(id) is none {
+      index.put(id, Location { container: u64(index.stats().chunks), offset: 0, length: 1 })
+    }
+  }
+
+  save_index(edit index, folder)
+  Console.print("{index.stats().chunks} chunks")
+}
+```
+
+- **Start with `reopen`,** which gives an empty index if there are no files. An index from `new` knows nothing of earlier files, and saving it among them would spoil them.
+- **Do the steps in order,** and finish each before the next. If you can't finish them, reopen before you save again.
+- **After a crash** you get the chunks of your last finished save, or of an interrupted one after it, and never a mixture. The next save clears away what was left.
+- **The seed may change.** With the same one, the index goes on to the same answers, tables and records as if it had never stopped. With another, a table whose records no longer fit is split, and the next save copies its pieces to new files.
+- **Errors.** `:wrong_capacity` gives the saved capacity. `:damaged` and `:missing` give the file's number, except that a missing manifest's isn't known.
+- **Memory.** A save's steps hold 57 bytes for each new record, and `reopen` takes all of the files at once.
+
+### The files
+Each log has a file with an odd number, and a *manifest*, with an even number, lists the logs of one save. Numbers in a file are 8 bytes, little-endian, and checksums are CRC-64/XZ.
+
+| Part | Bytes | Layout |
+|-|-:|-|
+| A log | 57 a record | Its records, from the oldest to the newest |
+| A record | 57 | The identifier, a byte that's 1, and the container, offset and length. A deletion has the identifier and 25 zeros. |
+| A manifest | 32, and 32 a log | `chunkix1`, its own number, the table capacity, an entry for each log from the oldest to the newest, and the checksum of all that |
+| An entry | 32 | The log's number, how many of its records are saved, their checksum, and 1 if its table is shrunk or else 0 |
+
+A save appends the new records to their logs, writes a new manifest with a higher number than any of them, and then deletes the old manifest and the logs that are no longer listed. Reopening goes by the whole manifest with the highest number. The first save begins with manifest 0, which lists no log, so that a lost manifest is never taken for a crash.
+
+### Damage that isn't noticed
+A changed byte, a shortened file or a missing one is refused. These look just like an interrupted save, and are treated as one:
+- Every file is gone, or all that's left is less than 32 bytes of file 0. The index is then empty.
+- There are bytes after the saved end of the newest log, or there's a file that the manifest doesn't list. **The next save removes them,** so pass only the index's own files.
+- A crash left two manifests, and the newer is damaged or lost. You get the older save if its logs are all there. Damage to files that only the older one needs is ignored.
+
+Nor can it tell if all the files are replaced by an earlier copy, or if someone changes them and works out the checksums again.
 
 ## Speed
 The tables keep their buckets side by side in shared rows, with the tags and positions together. So a lookup waits for memory twice, once for two rows and once for the log, and that's nearly all of its time. A real disk would add its own for each read.
@@ -53,6 +138,8 @@ These are for 20 million chunks in tables of 5 million records, on one core of a
 | A merge after removing 3 chunks in 4, for each record in the logs | 27 ns | 0.14 |
 
 To measure those, run `stet build bench/main.stet -o tmp/bench && tmp/bench 20000000 5000000`.
+
+Reopening those 20 million chunks takes about as long as putting them does with `prefetch`, and saving them takes less. bench/saving.stet measures both, and leaves out the disk's time.
 
 bench/month.stet is a backup service's month: that first backup, and then 30 nights of 4 million lookups, 900,000 writes and a merge. It takes 44 s, or 37 s with `prefetch`. Its memory peaks at 2.2 GB, of which the index is 263 MB and nearly all the rest is the simulated logs.
 

@@ -1,0 +1,54 @@
+// Keeps an index in a folder between runs. Each run adds the chunks that it's given.
+//
+//     keep CHUNK...
+
+import io
+import locator { Location, Locator, SavedFile }
+import sha256
+
+fn open_index(folder: Path) -> Locator {
+  var files = List<SavedFile>()
+  for name in io.list_names(folder) {
+    number = name.to_int() else continue
+    path: Path = "{folder}/{name}"
+    io.sync(path)  // The last run may have been killed before it synced this.
+    files.push(SavedFile { number, bytes: io.read(path) })
+  }
+
+  Locator.reopen(table_capacity: 1_000_000, seed: Random.bytes(8).load_le64(0), files)
+}
+
+// Each step is on the disk before the next begins.
+fn save_index(edit index: Locator, folder: Path) {
+  for step in index.save() {
+    match step {
+      :append(number, bytes) => {
+        var file = io.open_appender("{folder}/{number}")
+        file.add(bytes)
+        file.sync()
+      }
+      :cut(number, size) => {
+        file = io.open_to_write("{folder}/{number}")
+        file.resize(size)
+        file.sync()
+      }
+      :delete(number) => io.remove("{folder}/{number}")
+    }
+  }
+}
+
+fn main() {
+  folder: Path = "chunk-index"
+  io.make_folders(folder)
+  _lock = io.lock("{folder}/lock")  // Only one run may use the files at a time.
+  var index = open_index(folder)
+  for chunk in Env.args() {
+    id = sha256.sha256(chunk.text())
+    if index.get(id) is none {
+      index.put(id, Location { container: u64(index.stats().chunks), offset: 0, length: 1 })
+    }
+  }
+
+  save_index(edit index, folder)
+  Console.print("{index.stats().chunks} chunks")
+}
