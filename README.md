@@ -50,21 +50,23 @@ import backup/locator { Location, Locator, SavedFile }
 import sha256
 
 fn open_index(folder: Path) -> Locator {
+  io.sync(folder)  // The last run may have been killed before it did this.
   var files = List<SavedFile>()
   for name in io.list_names(folder) {
     number = name.to_int() else continue
-    path: Path = "{folder}/{name}"
-    io.sync(path)  // The last run may have been killed before it synced this.
-    files.push(SavedFile { number, bytes: io.read(path) })
+    files.push(SavedFile { number, bytes: io.read("{folder}/{name}") })
   }
 
   Locator.reopen(table_capacity: 1_000_000, seed: Random.bytes(8).load_le64(0), files)
 }
 
-// Each step is on the disk before the next begins.
+// Each step is on the disk before the next begins. A new file only appears once it's synced, so the
+// next run can't rely on bytes that a failing disk has lost.
 fn save_index(edit index: Locator, folder: Path) {
   for step in index.save() {
     match step {
+      :append(number, bytes) if not io.exists("{folder}/{number}") =>
+        io.save("{folder}/{number}", bytes)
       :append(number, bytes) => {
         var file = io.open_appender("{folder}/{number}")
         file.add(bytes)
