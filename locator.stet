@@ -160,9 +160,20 @@ pub fn Locator.merge_sparse_tables(edit self) {
 // Returns the steps that bring the files up to date. Do them in order, and have each on the disk
 // before you start the next. If you can't finish them, reopen before you save again.
 pub fn Locator.save(edit self) -> List<SaveStep> {
+  claim identical(@chunks, old @chunks)
+
   var save = @folder.begin_save(@main.capacity)
   @main.save_logs(edit save, edit @meter)
-  for edit bank in @shrunk.banks { bank.save_logs(edit save, edit @meter) }
+  for at in 0..@shrunk.banks.size {
+    invariant @shrunk.banks.size == (old @shrunk.banks).size
+      and are_lone_tables(@shrunk.banks, @hasher)
+    invariant every index, was in old @shrunk.banks { @shrunk.banks[index].has_records_of(was) }
+    invariant every record: Record {
+      copies(@main, @shrunk, record) == copies(old @main, old @shrunk, record)
+    }
+
+    @shrunk.banks[at].save_logs(edit save, edit @meter)
+  }
 
   full_sized = files_of(@main, is_shrunk: false)
   shrunk = @shrunk.banks.flat_map(bank => files_of(bank, is_shrunk: true))

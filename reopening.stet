@@ -21,7 +21,7 @@ pub fn Locator.reopen(table_capacity: TableCapacity, seed: u64, files: [SavedFil
 fn Locator.replay(edit self, logs: [CheckedLog]) {
   var shrunk_left = logs.sum(log => if log.is_shrunk { log.file.record_count } else { 0 })
   for log in logs {
-    if @main.tables[@main.last_table()].log.size() > 0 { @main.open_table() }
+    @seal_if_used()
     if log.is_shrunk {
       @replay_shrunk(log, shrunk_left)
       shrunk_left -= log.file.record_count
@@ -31,9 +31,17 @@ fn Locator.replay(edit self, logs: [CheckedLog]) {
   }
 
   // The logs don't say which deletions still hide a record, so the next merge finds that out.
-  for table in 0..@main.tables.size { @main.doubt_deletions(table) }
+  for table in 0..@main.tables.size { @doubt_deletions(table) }
   @meter = ReadMeter.new()
 }
+
+fn Locator.seal_if_used(edit self) {
+  claim @is_between_logs()
+
+  if @main.tables[@main.last_table()].log.size() > 0 { @main.open_table() }
+}
+
+fn Locator.doubt_deletions(edit self, table: Int) { @main.doubt_deletions(table) }
 
 // Fills the open table.
 simd fn Locator.replay_full_sized(edit self, log: CheckedLog) {
@@ -42,7 +50,8 @@ simd fn Locator.replay_full_sized(edit self, log: CheckedLog) {
     @prefetch_ahead(log.bytes, turn)
     record = record_in(log.bytes, turn)
     probe = @main.probe(@hasher.hash(record.id))
-    @write(record, probe, @find_newest(record.id, probe))
+    previous = @find_newest(record.id, probe)
+    @write(record, probe, previous)
   }
 
   @main.note_file(log.file)
@@ -51,21 +60,40 @@ simd fn Locator.replay_full_sized(edit self, log: CheckedLog) {
 // Adds a shrunk table just before the open one, which is still empty. As when a merge made it, it
 // has room for the `left` records that are in it and in the newer shrunk tables.
 simd fn Locator.replay_shrunk(edit self, log: CheckedLog, left: Int) {
+  proved require @is_between_logs()
+
   simd512.enable()
   @shrunk.older_count = @main.last_table()
   @shrunk.banks.push(Bank.new(left, @hasher))
   for turn in 0..record_count(log.bytes) {
-    @prefetch_ahead(log.bytes, turn)
-    record = record_in(log.bytes, turn)
-    hash = @hasher.hash(record.id)
-    if @find_newest(record.id, @main.probe(hash)) is some(previous) {
-      retire(edit @main, edit @shrunk, previous)
-    }
+    invariant @is_between_logs()
 
-    add_to_last(edit @shrunk.banks, record, hash, left - turn, @main.capacity, @hasher)
+    @prefetch_ahead(log.bytes, turn)
+    @write_shrunk(record_in(log.bytes, turn), left - turn)
   }
 
   @shrunk.banks[@shrunk.banks.size - 1].note_file(log.file)
+}
+
+inline fn Locator.write_shrunk(edit self, record: Record, left: Int) {
+  proved require @is_between_logs()
+  claim @is_between_logs() and @chunks == replayed(old @chunks, record)
+
+  hash = @hasher.hash(record.id)
+  previous = @find_newest(record.id, @main.probe(hash))
+  proof if previous is none { absent_has_no_copies(self, record.id) }
+  if previous is some(newest) {
+    proof newest_is_counted(self, newest, record.id)
+    retire(edit @main, edit @shrunk, newest)
+  }
+
+  prove every each: Record {
+    copies(@main, @shrunk, each)
+      == if each.id == record.id { 0 } else { copies(old @main, old @shrunk, each) }
+  }
+
+  add_to_last(edit @shrunk.banks, record, hash, left, @main.capacity, @hasher)
+  @chunks = proof_only(replayed(@chunks, record))
 }
 
 // Without this, reopening would be far slower than a caller's writes with `prefetch`.
@@ -73,4 +101,8 @@ inline fn Locator.prefetch_ahead(self, bytes: [u8], turn: Size) {
   if turn + records_ahead < record_count(bytes) {
     @prefetch(record_in(bytes, turn + records_ahead).id)
   }
+}
+
+spec fn Locator.is_between_logs(self) -> Bool {
+  @main.tables[@main.tables.size - 1].log.size() == 0
 }

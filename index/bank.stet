@@ -234,6 +234,11 @@ pub fn Bank.start_table(edit self, record: Record, probe: Probe) {
 
 // Seals the last table, and begins an empty one.
 pub fn Bank.open_table(edit self) {
+  claim @tables.size == (old @tables).size + 1 and @tables[@tables.size - 1].is_empty()
+  claim every at, was in old @tables { identical(@tables[at], was) }
+  claim @rows.count == (old @rows).count
+  claim every record: Record { @copies(record) == (old self).copies(record) }
+
   @rows.insert_tables(@tables.size, 1)
   @tables.push(Table { log: ChunkLog.new(@capacity) })
   proof empty_table_is_indexed(
@@ -292,8 +297,7 @@ pub fn Bank.needed_positions(self, table: Int) -> BitSet {
 }
 
 pub fn Bank.doubt_deletions(edit self, table: Int) {
-  claim @tables.size == (old @tables).size
-    and every at, was in old @tables { @tables[at].has_records_of(was) }
+  claim @has_records_of(old self)
   claim every record: Record { @copies(record) == (old self).copies(record) }
 
   @tables[table].may_have_needless_deletions = true
@@ -398,12 +402,24 @@ pub fn Bank.free_spare_memory(edit self) {
 
 // Adds the records that aren't saved yet to `save`.
 pub fn Bank.save_logs(edit self, edit save: Save, edit meter: ReadMeter) {
-  for edit table in @tables { save.add_log(table.log, edit table.file, edit meter) }
+  claim @has_records_of(old self)
+  claim every record: Record { @copies(record) == (old self).copies(record) }
+
+  for at in 0..@tables.size {
+    invariant @has_records_of(old self) and identical(@rows, old @rows)
+    invariant every record: Record { @copies(record) == (old self).copies(record) }
+
+    edit table = @tables[at]
+    save.add_log(table.log, edit table.file, edit meter)
+  }
 }
 
 // Notes the file that the last table was just filled from, unless it took only some of the records.
 // Then the next save copies each piece to a file of its own.
 pub fn Bank.note_file(edit self, file: LogFile) {
+  claim @has_records_of(old self)
+  claim every record: Record { @copies(record) == (old self).copies(record) }
+
   edit table = @tables[@last_table()]
   if table.log.size() == file.record_count { table.file = file }
 }
@@ -538,6 +554,11 @@ pub spec fn Bank.holds(self, hit: Hit, id: ChunkId) -> Bool {
 
 pub spec fn Bank.has(self, record: Record) -> Bool {
   any table in @tables { table.log.has(record) }
+}
+
+pub spec fn Bank.has_records_of(self, earlier: Bank) -> Bool {
+  @tables.size == earlier.tables.size
+    and every at, table in earlier.tables { @tables[at].has_records_of(table) }
 }
 
 pub spec fn Bank.has_same_logs(self, earlier: Bank) -> Bool {
