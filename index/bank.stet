@@ -1,7 +1,7 @@
 // Tables of one capacity, which share their rows. A table is a log, and a cuckoo table that says
 // where each chunk's last record in that log is. Only the last table takes new records.
 
-part proofs/bank, proofs/counting
+part proofs/bank, proofs/counting, proofs/latest
 
 import bitset { BitSet }
 import ./chunk_log { Capacity, ChunkId, ChunkLog, Location, ReadMeter, Record }
@@ -48,6 +48,8 @@ pub type Bank {
       and table.is_indexed_by(@rows.cells(at), @rows.count, @hasher)
   }
 
+  claim every table in @tables { marks_each_latest(table.log, table.marks) }
+
 // A chunk's last record in a table. It has no location if it's a deletion.
 pub data Hit { slot: Slot, position: u32, location: Location? }
 
@@ -59,6 +61,7 @@ pub type Glance = found(Slot, u32, Location) | absent | unsure(Slot?)
 pub fn Bank.new(capacity: Capacity, hasher: IdHasher) -> Bank {
   claim result.hasher == hasher and result.tables.size == 1 and result.tables[0].is_empty()
   claim every record: Record { result.copies(record) == 0 }
+  claim result.counts_its_needs() and result.tables[0].needed_count() == 0
 
   rows = Rows.new(capacity)
   table = Table { log: ChunkLog.new(capacity) }
@@ -192,6 +195,11 @@ pub inline fn Bank.append(edit self, record: Record, probe: Probe, existing: Slo
     }
   }
 
+  claim if result { @extends(record, old self) }
+  claim if result and (old self).counts_its_needs() {
+    @counts_its_needs() and @tables[0].needless_count() == (old @tables)[0].needless_count()
+  }
+
   last = @last_table()
   edit table = @tables[last]
   if table.log.is_full() { return false }
@@ -211,10 +219,13 @@ pub inline fn Bank.append(edit self, record: Record, probe: Probe, existing: Slo
   }
 
   table.log.append(record)
+  proof chunk_log.appended_is_latest((old @tables)[last].log, table.log, record, entry.position)
   table.marks = proof_only(table.marks.with_entry(entry.position, false))
   if record.location is none { table.deletion_count += 1 } else { table.chunk_count += 1 }
   proof append_is_counted((old @tables)[last], table, record)
   proof append_is_indexed(old self, table, @rows.cells(last), record, existing)
+  proof append_is_marked((old @tables)[last], table, record)
+  proof append_stays_fresh((old @tables)[last], table, record)
   true
 }
 
@@ -227,6 +238,7 @@ pub fn Bank.start_table(edit self, record: Record, probe: Probe) {
   }
 
   claim every position: u32 { @retired_in_last(position) is none }
+  claim @extends(record, old self)
 
   @open_table()
   if not @append(record, probe, none) { panic("an empty table has room for a record") }
@@ -236,7 +248,7 @@ pub fn Bank.start_table(edit self, record: Record, probe: Probe) {
 pub fn Bank.open_table(edit self) {
   claim @tables.size == (old @tables).size + 1 and @tables[@tables.size - 1].is_empty()
   claim every at, was in old @tables { identical(@tables[at], was) }
-  claim @rows.count == (old @rows).count
+  claim @rows.count == (old @rows).count and @thins(old self)
   claim every record: Record { @copies(record) == (old self).copies(record) }
 
   @rows.insert_tables(@tables.size, 1)
@@ -267,6 +279,9 @@ pub inline fn Bank.retire(edit self, slot: Slot, is_deletion: Bool) {
     @retired_in_last(position)
       == if is_this { retired } else { (old self).retired_in_last(position) }
   }
+
+  claim @thins(old self)
+  claim if (old self).counts_its_needs() { @counts_its_needs() }
 
   proof slot_is_marked(self, slot)
   spec cell = @rows.cell_in(slot)
@@ -311,6 +326,8 @@ pub fn Bank.settle_deletions(edit self, table: Int, needed: BitSet) {
   claim every record: Record {
     keeps_chunk(record, (old self).copies(record), @copies(record))
   }
+
+  claim @thins(old self)
 
   edit settled = @tables[table]
   settled.may_have_needless_deletions = false
@@ -373,6 +390,12 @@ pub fn Bank.adopt(edit self, take others: List<Bank>) {
     @copies(record) == (old self).copies(record) + copies_in_banks(others, record)
   }
 
+  claim @tables.size == (old @tables).size + others.size
+  claim every at in 0..(old @tables).size - 1 { identical(@tables[at], (old @tables)[at]) }
+  claim if every other in others { other.tables.first()?.is_fresh() == true } {
+    every at in (old @tables).size - 1..@tables.size - 1 { @tables[at].is_fresh() }
+  }
+
   first = @last_table()
   @rows.insert_tables(first, others.size)
   for at, other in take others {
@@ -382,6 +405,13 @@ pub fn Bank.adopt(edit self, take others: List<Bank>) {
     }
 
     invariant identical(@tables[first + at], (old @tables)[first])
+    invariant @tables.size == (old @tables).size + at
+    invariant every table in @tables { marks_each_latest(table.log, table.marks) }
+    invariant every kept in 0..first { identical(@tables[kept], (old @tables)[kept]) }
+    invariant if every each in old others { each.tables.first()?.is_fresh() == true } {
+      every done in first..first + at { @tables[done].is_fresh() }
+    }
+
     invariant @rows.cells(first + (old others).size) == (old @rows).cells(first)
     invariant every done in 0..first + at {
       @tables[done].log.capacity <= @rows.position_limit()
@@ -469,7 +499,86 @@ pub spec fn Table.lacks(self, id: ChunkId, is_retired: Bool) -> Bool {
 }
 
 pub spec fn Table.has_records_of(self, other: Table) -> Bool {
-  identical(@log, other.log) and identical(@marks, other.marks)
+  identical(@log, other.log)
+    and identical(@marks, other.marks)
+    and @needless_count() == other.needless_count()
+}
+
+pub spec fn Table.needless_count(self) -> Int { @log.size() - @chunk_count - @deletion_count }
+
+// Each chunk's latest record has an entry, so a chunk with no entry isn't in the log.
+spec fn marks_each_latest(log: ChunkLog, marks: SpecMap<u32, Bool>) -> Bool {
+  opaque
+
+  every id: ChunkId {
+    if log.latest_position(id) is some(position) { marks.has(position) }
+  }
+}
+
+// It needs a record of each chunk that it has, as a table does when a merge has just made it.
+pub spec fn Table.is_fresh(self) -> Bool { needs_each_latest(@log, @marks) }
+
+spec fn needs_each_latest(log: ChunkLog, marks: SpecMap<u32, Bool>) -> Bool {
+  opaque
+
+  every record: Record {
+    if needed_copies(log, marks, record) > 0 {
+      log.latest(record.id) is not none
+    } else {
+      log.latest(record.id) != record
+    }
+  }
+}
+
+// It has one table, whose counts only say that every record is needed while the table is fresh.
+pub spec fn Bank.counts_its_needs(self) -> Bool {
+  @tables is [only]
+    and only.log.capacity == @capacity
+    and (only.needless_count() > 0 or (only.needless_count() == 0 and only.is_fresh()))
+}
+
+// A chunk's newest record in one table. A table that isn't there counts as an empty one.
+pub spec fn Bank.latest_in(self, table: Int, id: ChunkId) -> Record? {
+  (try @tables.get(table)).log.latest(id)
+}
+
+pub spec fn Bank.needed_in(self, table: Int, record: Record) -> Int {
+  claim result >= 0
+
+  if @tables.get(table) is some(found) { found.copies(record) } else { 0 }
+}
+
+// Each table has the records that it had, and needs no more of them.
+pub spec fn Bank.thins(self, earlier: Bank) -> Bool {
+  opaque
+
+  (every table: Int {
+    every id: ChunkId { @latest_in(table, id) == earlier.latest_in(table, id) }
+  })
+    and every table: Int {
+      every record: Record {
+        @needed_in(table, record) <= earlier.needed_in(table, record)
+      }
+    }
+}
+
+// The last table has one more record, which it needs.
+pub spec fn Bank.extends(self, added: Record, earlier: Bank) -> Bool {
+  opaque
+
+  last = @tables.size - 1
+  (every table: Int {
+    every id: ChunkId {
+      @latest_in(table, id)
+        == if table == last and id == added.id { some(added) } else { earlier.latest_in(table, id) }
+    }
+  })
+    and every table: Int {
+      every record: Record {
+        @needed_in(table, record)
+          == earlier.needed_in(table, record) + Int(table == last and record == added)
+      }
+    }
 }
 
 // `needed` has the positions that the table needs, but for some deletions.
@@ -557,7 +666,8 @@ pub spec fn Bank.has(self, record: Record) -> Bool {
 }
 
 pub spec fn Bank.has_records_of(self, earlier: Bank) -> Bool {
-  @tables.size == earlier.tables.size
+  @capacity == earlier.capacity
+    and @tables.size == earlier.tables.size
     and every at, table in earlier.tables { @tables[at].has_records_of(table) }
 }
 

@@ -41,6 +41,7 @@ pub type ChunkLog {
 
 pub fn ChunkLog.new(capacity: Capacity) -> ChunkLog {
   claim result.contents() == []
+  claim every id: ChunkId { result.latest(id) is none }
 
   ChunkLog { capacity }
 }
@@ -187,6 +188,53 @@ pub spec fn ChunkLog.contents(self) -> [Record] {
   claim result.size == @size()
 
   @positions().map(position => @record_at(position) else never)
+}
+
+// A chunk's newest record in this log.
+pub spec fn ChunkLog.latest(self, id: ChunkId) -> Record? {
+  opaque
+
+  claim if result is some(record) { record.id == id and @size() > 0 }
+
+  last_of(@contents(), id)
+}
+
+// Where that record is.
+pub spec fn ChunkLog.latest_position(self, id: ChunkId) -> u32? {
+  opaque
+
+  claim if result is some(position) {
+    @latest(id) is not none and @record_at(position) == @latest(id)
+  } else {
+    @latest(id) is none
+  }
+
+  @positions()[try last_turn_of(@contents(), id)]
+}
+
+pub spec fn last_of(records: [Record], id: ChunkId) -> Record? {
+  records[try last_turn_of(records, id)]
+}
+
+spec fn last_turn_of(records: [Record], id: ChunkId) -> Int? {
+  claim if result is some(turn) { 0 <= turn < records.size and records[turn].id == id }
+
+  last = try records.last()
+  if last.id == id { records.size - 1 } else { last_turn_of(records[..records.size - 1], id) }
+}
+
+// A record that's appended becomes its chunk's latest, and changes no other chunk's.
+pub proof fn appended_is_latest(before: ChunkLog, after: ChunkLog, record: Record, position: u32) {
+  require after.contents() == before.contents() + [record]
+  require after.positions() == before.positions() + [position]
+  claim every id: ChunkId {
+    after.latest(id) == if id == record.id { some(record) } else { before.latest(id) }
+  }
+
+  claim every id: ChunkId {
+    after.latest_position(id)
+      == if id == record.id { some(position) } else { before.latest_position(id) }
+  }
 }
 
 spec fn position_of_turn(deletion_turns: BitSet, turn: Int, capacity: Int) -> Int {
