@@ -12,6 +12,7 @@ import ./index/bank { Bank, Hit, keeps_chunk }
 import ./index/chunk_log { ChunkLog, ReadMeter, Record }
 import ./index/cuckoo { Probe }
 import ./index/folder { CheckedLog, Folder }
+import ./index/history { needs_only_newest }
 import ./index/id_hash { IdHasher }
 import ./index/log_file { record_count, record_in }
 import ./index/manifest { SavedLog }
@@ -57,6 +58,7 @@ pub type Locator {
   claim are_lone_tables(@shrunk.banks, @hasher)
   claim needs_just(@main, @shrunk, @chunks)
   claim retires_only_deletions(@main, @shrunk)
+  claim @shrunk.older_count < @main.tables.size and needs_only_newest(@main, @shrunk)
 
 pub data Stats {
   chunks: Int,       // How many chunks `get` would find.
@@ -75,9 +77,11 @@ pub fn Locator.new(table_capacity: TableCapacity, seed: u64) -> Locator {
   claim result.chunks.is_empty()
 
   hasher = IdHasher.new(seed)
+  main = Bank.new(table_capacity, hasher)
+  proof history.new_index_is_in_order(main, Shrunk {})
   Locator {
     hasher,
-    main: Bank.new(table_capacity, hasher),
+    main,
     shrunk: Shrunk {},
     meter: ReadMeter.new(),
     folder: Folder.new(),
@@ -143,7 +147,9 @@ pub simd fn Locator.remove(edit self, id: ChunkId) -> ignorable Location? {
   // while the rows are in the cache, and saves a merge from checking.
   if @is_in_open_table(previous) and not @is_in_sealed_table(id) {
     proof bank.entry_is_counted(@main, previous.hit.slot)
+    spec written = @main
     @main.retire(previous.hit.slot, is_deletion: true)
+    proof history.thinning_keeps_order(@main, @shrunk, written, @shrunk)
   }
 
   location
@@ -155,6 +161,7 @@ pub fn Locator.merge_sparse_tables(edit self) {
   claim identical(@chunks, old @chunks) and merge.keeps_open_table(@main, old @main)
 
   merge_sparse(edit @main, edit @shrunk, @hasher, edit @meter)
+  proof merge_keeps_order(old self, @main, @shrunk)
 }
 
 // Returns the steps that bring the files up to date. Do them in order, and have each on the disk
@@ -167,6 +174,7 @@ pub fn Locator.save(edit self) -> List<SaveStep> {
   for at in 0..@shrunk.banks.size {
     invariant @shrunk.banks.size == (old @shrunk.banks).size
       and are_lone_tables(@shrunk.banks, @hasher)
+    invariant @shrunk.older_count == old @shrunk.older_count
     invariant every index, was in old @shrunk.banks { @shrunk.banks[index].has_records_of(was) }
     invariant every record: Record {
       copies(@main, @shrunk, record) == copies(old @main, old @shrunk, record)
@@ -174,6 +182,8 @@ pub fn Locator.save(edit self) -> List<SaveStep> {
 
     @shrunk.banks[at].save_logs(edit save, edit @meter)
   }
+
+  proof history.thinning_keeps_order(@main, @shrunk, old @main, old @shrunk)
 
   full_sized = files_of(@main, is_shrunk: false)
   shrunk = @shrunk.banks.flat_map(bank => files_of(bank, is_shrunk: true))
@@ -228,7 +238,10 @@ inline fn Locator.write(edit self, record: Record, probe: Probe, previous: Newes
         and @main.retired_in_last(position) == (old @main).retired_in_last(position))
   }
 
+  proof history.thinning_keeps_order(@main, @shrunk, old @main, old @shrunk)
+  spec retired = @main
   if not @main.append(record, probe, existing) { @main.start_table(record, probe) }
+  proof history.writing_keeps_order(@main, @shrunk, retired, record)
   @chunks = proof_only(replayed(@chunks, record))
 }
 

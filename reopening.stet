@@ -39,9 +39,13 @@ fn Locator.seal_if_used(edit self) {
   claim @is_between_logs()
 
   if @main.tables[@main.last_table()].log.size() > 0 { @main.open_table() }
+  proof history.thinning_keeps_order(@main, @shrunk, old @main, @shrunk)
 }
 
-fn Locator.doubt_deletions(edit self, table: Int) { @main.doubt_deletions(table) }
+fn Locator.doubt_deletions(edit self, table: Int) {
+  @main.doubt_deletions(table)
+  proof history.thinning_keeps_order(@main, @shrunk, old @main, @shrunk)
+}
 
 // Fills the open table.
 simd fn Locator.replay_full_sized(edit self, log: CheckedLog) {
@@ -54,30 +58,39 @@ simd fn Locator.replay_full_sized(edit self, log: CheckedLog) {
     @write(record, probe, previous)
   }
 
+  spec filled = @main
   @main.note_file(log.file)
+  proof history.thinning_keeps_order(@main, @shrunk, filled, @shrunk)
 }
 
 // Adds a shrunk table just before the open one, which is still empty. As when a merge made it, it
 // has room for the `left` records that are in it and in the newer shrunk tables.
 simd fn Locator.replay_shrunk(edit self, log: CheckedLog, left: Int) {
+  require @shrunk.banks.is_empty() or @shrunk.older_count == @main.last_table()
   proved require @is_between_logs()
 
   simd512.enable()
   @shrunk.older_count = @main.last_table()
+  proof history.no_shrunk_no_place(@main, @shrunk.older_count)
+  spec placed = @shrunk
   @shrunk.banks.push(Bank.new(left, @hasher))
+  proof history.thinning_keeps_order(@main, @shrunk, @main, placed)
   for turn in 0..record_count(log.bytes) {
-    invariant @is_between_logs()
+    invariant @is_between_logs() and @shrunk.older_count == @main.last_table()
 
     @prefetch_ahead(log.bytes, turn)
     @write_shrunk(record_in(log.bytes, turn), left - turn)
   }
 
+  spec filled = @shrunk
   @shrunk.banks[@shrunk.banks.size - 1].note_file(log.file)
+  proof history.thinning_keeps_order(@main, @shrunk, @main, filled)
 }
 
 inline fn Locator.write_shrunk(edit self, record: Record, left: Int) {
-  proved require @is_between_logs()
-  claim @is_between_logs() and @chunks == replayed(old @chunks, record)
+  proved require @is_between_logs() and @shrunk.older_count == @main.last_table()
+  claim @is_between_logs() and @shrunk.older_count == @main.last_table()
+  claim @chunks == replayed(old @chunks, record)
 
   hash = @hasher.hash(record.id)
   previous = @find_newest(record.id, @main.probe(hash))
@@ -92,7 +105,10 @@ inline fn Locator.write_shrunk(edit self, record: Record, left: Int) {
       == if each.id == record.id { 0 } else { copies(old @main, old @shrunk, each) }
   }
 
+  proof history.thinning_keeps_order(@main, @shrunk, old @main, old @shrunk)
+  spec retired = @shrunk
   add_to_last(edit @shrunk.banks, record, hash, left, @main.capacity, @hasher)
+  proof history.writing_shrunk_keeps_order(@main, @shrunk, retired, record)
   @chunks = proof_only(replayed(@chunks, record))
 }
 

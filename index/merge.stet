@@ -10,6 +10,7 @@ import ./bank {
   thinning_keeps_chunks,
 }
 import ./chunk_log { Capacity, ChunkLog, ReadMeter, Record }
+import ./history { are_fresh, is_in_order, is_merged }
 import ./id_hash { IdHasher }
 
 // How many records are copied at a time.
@@ -35,6 +36,8 @@ pub fn merge_sparse(edit main: Bank, edit shrunk: Shrunk, hasher: IdHasher, edit
   proved require main.hasher == hasher
     and main.tables.size > 0
     and are_lone_tables(shrunk.banks, hasher)
+    and is_in_order(main)
+  claim is_merged(main) and are_fresh(shrunk.banks) and shrunk.older_count == main.tables.size - 1
   claim main.hasher == hasher
     and keeps_open_table(main, old main)
     and are_lone_tables(shrunk.banks, hasher)
@@ -50,10 +53,14 @@ pub fn merge_sparse(edit main: Bank, edit shrunk: Shrunk, hasher: IdHasher, edit
   is_compact = shrunk.banks is [only] and only.tables[0].needed_count() == only.capacity
   if survey.stays.has(false) or not (shrunk.banks.is_empty() or is_compact) {
     sources = take_sparse_logs(edit main, edit shrunk, survey, hasher, edit meter)
+    spec kept = main
     var merged = rebuild(sources, main.capacity, hasher, edit meter)
     shrunk.banks = merged.split_off(merged.partition_point(bank => bank.capacity == main.capacity))
     main.adopt(merged)
     if main.tables.size < survey.stays.size { main.free_spare_memory() }
+    proof history.adopting_merges(main, kept)
+  } else {
+    proof history.adopting_merges(main, main)
   }
 
   shrunk.older_count = main.last_table()
@@ -66,7 +73,8 @@ fn survey_tables(
   hasher: IdHasher,
   edit meter: ReadMeter,
 ) -> Survey {
-  proved require main.tables.size > 0
+  proved require main.tables.size > 0 and is_in_order(main)
+  claim is_in_order(main)
   claim keeps_open_table(main, old main) and result.is_of(main)
   claim result.stays.size == main.tables.size and result.stays.last() == true
   claim every record: Record {
@@ -76,6 +84,7 @@ fn survey_tables(
   var survey = Survey {}
   for table in 0..main.tables.size {
     invariant keeps_open_table(main, old main) and main.tables.size == (old main).tables.size
+    invariant is_in_order(main)
     invariant survey.is_of(main) and survey.stays.size == table
     invariant table < main.tables.size or survey.stays.last() == true
     invariant every record: Record {
@@ -87,7 +96,10 @@ fn survey_tables(
       survey.drops_records = true
     }
 
+    spec before = main
     if survey.drops_records { main.doubt_deletions(table) }
+    proof history.same_records_thin(main, before)
+    proof history.thinning_keeps_bank_in_order(main, before)
     if table < main.last_table()
         and needed_if_sparse(edit main, survey.stays, hasher, edit meter) is some(needed) {
       if needed.count() < main.tables[table].log.size() { survey.drops_records = true }
@@ -112,7 +124,9 @@ fn take_sparse_logs(
   proved require survey.is_of(main)
     and survey.stays.last() == true
     and are_lone_tables(shrunk.banks, hasher)
-  claim keeps_open_table(main, old main)
+    and is_in_order(main)
+    and survey.stays.size == main.tables.size
+  claim keeps_open_table(main, old main) and is_in_order(main)
   claim every record: Record {
     keeps_chunk(
       record,
@@ -123,6 +137,7 @@ fn take_sparse_logs(
 
   var sources = List<Source>()
   removed = main.remove_tables(survey.stays)
+  proof history.removing_keeps_order(main, old main, survey.stays)
   spec tables = removed
   for at, table in take removed {
     invariant every record: Record {
@@ -175,7 +190,8 @@ fn needed_if_sparse(
   hasher: IdHasher,
   edit meter: ReadMeter,
 ) -> BitSet? {
-  claim main.tables.size == (old main).tables.size
+  proved require is_in_order(main)
+  claim main.tables.size == (old main).tables.size and is_in_order(main)
   claim every at, table in old main.tables { at == stays.size or identical(main.tables[at], table) }
   claim if result is some(needed) { main.tables[stays.size].is_thinned_to(needed) }
   claim every record: Record {
@@ -201,6 +217,7 @@ fn needed_if_sparse(
 
   if is_sparse(needed.count(), main.capacity) { return needed }
   main.settle_deletions(at, needed)
+  proof history.thinning_keeps_bank_in_order(main, old main)
   none
 }
 
@@ -239,7 +256,7 @@ fn rebuild(
   hasher: IdHasher,
   edit meter: ReadMeter,
 ) -> List<Bank> {
-  claim are_lone_tables(result, hasher)
+  claim are_lone_tables(result, hasher) and are_fresh(result)
   claim every record: Record {
     copies_in_banks(result, record) == copies_in_sources(sources, record)
   }
@@ -259,8 +276,8 @@ type Builder {
 }
 
 fn Builder.copy_source(edit self, source: Source, hasher: IdHasher, edit meter: ReadMeter) {
-  proved require are_lone_tables(@banks, hasher)
-  claim are_lone_tables(@banks, hasher)
+  proved require are_lone_tables(@banks, hasher) and are_fresh(@banks)
+  claim are_lone_tables(@banks, hasher) and are_fresh(@banks)
   claim every record: Record {
     copies_in_banks(@banks, record)
       == copies_in_banks(old @banks, record) + picked_copies(source.log, source.needed, record)
@@ -273,6 +290,7 @@ fn Builder.copy_source(edit self, source: Source, hasher: IdHasher, edit meter: 
     invariant identical(_rest.log, source.log)
       and 0 <= count < batch_size
       and are_lone_tables(@banks, hasher)
+      and are_fresh(@banks)
     invariant every record: Record {
       copies_in_banks(@banks, record) + copies_at(source.log, batch[..count], record)
         == copies_in_banks(old @banks, record)
@@ -300,8 +318,8 @@ fn Builder.copy_records(
   hasher: IdHasher,
   edit meter: ReadMeter,
 ) {
-  proved require are_lone_tables(@banks, hasher)
-  claim are_lone_tables(@banks, hasher)
+  proved require are_lone_tables(@banks, hasher) and are_fresh(@banks)
+  claim are_lone_tables(@banks, hasher) and are_fresh(@banks)
   claim every record: Record {
     copies_in_banks(@banks, record)
       == copies_in_banks(old @banks, record) + copies_at(log, positions, record)
@@ -320,7 +338,7 @@ fn Builder.copy_records(
   }
 
   for done, (record, hash) in @batch {
-    invariant are_lone_tables(@banks, hasher)
+    invariant are_lone_tables(@banks, hasher) and are_fresh(@banks)
     invariant every each: Record {
       copies_in_banks(@banks, each)
         == copies_in_banks(old @banks, each) + copies_at(log, positions[..done], each)
@@ -342,19 +360,29 @@ pub inline fn add_to_last(
   hasher: IdHasher,
 ) {
   proved require are_lone_tables(banks, hasher) and hash == hasher.hash(record.id)
-  claim are_lone_tables(banks, hasher)
+  claim are_lone_tables(banks, hasher) and history.extends(banks, record, old banks)
+  claim if are_fresh(old banks) { are_fresh(banks) }
   claim every each: Record {
     copies_in_banks(banks, each) == copies_in_banks(old banks, each) + Int(each == record)
   }
 
+  spec var padded = banks
   while not (edit banks.last() is some(bank) and bank.append(record, bank.probe(hash), none)) {
-    invariant are_lone_tables(banks, hasher)
+    invariant are_lone_tables(banks, hasher) and identical(banks, padded)
+    invariant (old banks).is_prefix_of(banks)
+    invariant every at in (old banks).size..banks.size {
+      banks[at].tables[0].log.size() == 0 and banks[at].tables[0].needless_count() == 0
+    }
+
     invariant every each: Record {
       copies_in_banks(banks, each) == copies_in_banks(old banks, each)
     }
 
     banks.push(Bank.new(if is_sparse(remaining, capacity) { remaining } else { capacity }, hasher))
+    spec padded = banks
   }
+
+  proof history.last_extends(banks, record, padded, old banks)
 }
 
 // How many times the whole index needs this record.
@@ -363,7 +391,9 @@ pub spec fn copies(main: Bank, shrunk: Shrunk, record: Record) -> Int {
 }
 
 pub spec fn are_lone_tables(banks: [Bank], hasher: IdHasher) -> Bool {
-  every bank in banks { bank.tables.size == 1 and bank.hasher == hasher }
+  every bank in banks {
+    bank.tables.size == 1 and bank.hasher == hasher and bank.counts_its_needs()
+  }
 }
 
 pub spec fn keeps_open_table(main: Bank, earlier: Bank) -> Bool {

@@ -56,3 +56,35 @@ proof fn absent_has_no_copies(index: Locator, id: ChunkId) {
     }
   }
 }
+
+proof fn merge_keeps_order(before: Locator, main: Bank, shrunk: Shrunk) {
+  require history.is_merged(main),
+    history.are_fresh(shrunk.banks),
+    shrunk.older_count == main.tables.size - 1
+  require main.hasher == before.hasher, are_lone_tables(shrunk.banks, main.hasher)
+  require merge.keeps_open_table(main, before.main)
+  require every record: Record {
+    keeps_chunk(record, copies(before.main, before.shrunk, record), copies(main, shrunk, record))
+  }
+
+  claim needs_only_newest(main, shrunk)
+
+  spec open = main.tables.size - 1
+  spec was_open = before.main.tables.size - 1
+  prove history.needs_one_each(main, shrunk) by { unfold history.needs_one_each(main, shrunk) }
+  prove every record: Record {
+    if copies(main, shrunk, record) > 0 and main.latest_in(open, record.id) is not none {
+      main.latest_in(open, record.id) == record and main.needed_in(open, record) > 0
+    }
+  } by {
+    history.open_table_is_newest(before.main, before.shrunk, record)
+  }
+
+  prove every record: Record {
+    main.needed_in(open, record) == 0 or main.latest_in(open, record.id) == record
+  } by {
+    history.pair_is_in_order(before.main, record, was_open, was_open)
+  }
+
+  history.merging_keeps_order(main, shrunk)
+}

@@ -39,3 +39,15 @@ proof fn append_stays_fresh(before: Table, after: Table, added: Record) {
   unfold needs_each_latest(before.log, before.marks)
   unfold needs_each_latest(after.log, after.marks)
 }
+
+pub proof fn fresh_needs_latest(table: Table, record: Record) {
+  claim if table.is_fresh() {
+    if table.log.latest(record.id) is some(latest) {
+      table.copies(latest) > 0
+    } else {
+      table.copies(record) == 0
+    }
+  }
+
+  unfold needs_each_latest(table.log, table.marks)
+}
