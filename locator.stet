@@ -12,7 +12,7 @@ import ./index/bank { Bank, Hit, keeps_chunk }
 import ./index/chunk_log { ChunkLog, ReadMeter, Record }
 import ./index/cuckoo { Probe }
 import ./index/folder { CheckedLog, Folder }
-import ./index/history { needs_only_newest }
+import ./index/history { deletion_of, is_gone, needs_only_newest }
 import ./index/id_hash { IdHasher }
 import ./index/log_file { record_count, record_in }
 import ./index/manifest { SavedLog }
@@ -59,6 +59,7 @@ pub type Locator {
   claim needs_just(@main, @shrunk, @chunks)
   claim retires_only_deletions(@main, @shrunk)
   claim @shrunk.older_count < @main.tables.size and needs_only_newest(@main, @shrunk)
+  claim hides_removed(@main, @shrunk, @chunks)
 
 pub data Stats {
   chunks: Int,       // How many chunks `get` would find.
@@ -79,6 +80,7 @@ pub fn Locator.new(table_capacity: TableCapacity, seed: u64) -> Locator {
   hasher = IdHasher.new(seed)
   main = Bank.new(table_capacity, hasher)
   proof history.new_index_is_in_order(main, Shrunk {})
+  proof history.new_index_shows_nothing(main, Shrunk {})
   Locator {
     hasher,
     main,
@@ -147,6 +149,7 @@ pub simd fn Locator.remove(edit self, id: ChunkId) -> ignorable Location? {
   // while the rows are in the cache, and saves a merge from checking.
   if @is_in_open_table(previous) and not @is_in_sealed_table(id) {
     proof bank.entry_is_counted(@main, previous.hit.slot)
+    proof history.lone_deletion_is_gone(@main, @shrunk, id)
     spec written = @main
     @main.retire(previous.hit.slot, is_deletion: true)
     proof history.thinning_keeps_order(@main, @shrunk, written, @shrunk)
@@ -160,8 +163,10 @@ pub simd fn Locator.remove(edit self, id: ChunkId) -> ignorable Location? {
 pub fn Locator.merge_sparse_tables(edit self) {
   claim identical(@chunks, old @chunks) and merge.keeps_open_table(@main, old @main)
 
+  prove merge.are_older_than_open(@shrunk.banks, @main) by { shrunk_are_older(self) }
   merge_sparse(edit @main, edit @shrunk, @hasher, edit @meter)
   proof merge_keeps_order(old self, @main, @shrunk)
+  proof merge_keeps_hiding(old self, @main, @shrunk)
 }
 
 // Returns the steps that bring the files up to date. Do them in order, and have each on the disk
@@ -210,6 +215,7 @@ fn Locator.total(self, amount: fn(Bank) -> Int) -> Int { amount(@main) + @shrunk
 // Appends a record to the open table. If that's full, it's sealed and a new one takes the record.
 inline fn Locator.write(edit self, record: Record, probe: Probe, previous: Newest?) {
   proved require probe == @main.probe_of(record.id) and @is_newest(previous, record.id)
+  claim @main.latest_in(@main.last_table(), record.id) == record
   claim ChunkLog.read never called and ChunkLog.read_if never called
   claim @chunks == replayed(old @chunks, record) and @adds_only(record, old self)
   claim if previous is some(newest) and @is_in_open_table(newest) {
@@ -242,6 +248,7 @@ inline fn Locator.write(edit self, record: Record, probe: Probe, previous: Newes
   spec retired = @main
   if not @main.append(record, probe, existing) { @main.start_table(record, probe) }
   proof history.writing_keeps_order(@main, @shrunk, retired, record)
+  proof history.writing_keeps_gone(@main, @shrunk, retired, record)
   @chunks = proof_only(replayed(@chunks, record))
 }
 
@@ -318,7 +325,9 @@ inline fn Locator.is_in_open_table(self, newest: Newest) -> Bool {
 // The shrunk tables don't count, since every merge drops their retired records.
 fn Locator.is_in_sealed_table(edit self, id: ChunkId) -> Bool {
   claim @is_same_index(old self)
+  claim result or every table in 0..@main.last_table() { @main.latest_in(table, id) is none }
 
+  proof bank.no_entry_no_record(@main, id)
   open = @main.last_table()
   @main.find(id, @main.probe(@hasher.hash(id)), edit @meter, (table, _) => table < open) is not none
 }
@@ -333,6 +342,13 @@ spec fn Locator.has(self, record: Record) -> Bool {
 spec fn needs_just(main: Bank, shrunk: Shrunk, chunks: SpecMap<ChunkId, Location>) -> Bool {
   every record: Record {
     keeps_chunk(record, Int(chunks.get(record.id) == record.location), copies(main, shrunk, record))
+  }
+}
+
+// A chunk that isn't in the map has a deletion that's needed, unless it has nothing to hide.
+spec fn hides_removed(main: Bank, shrunk: Shrunk, chunks: SpecMap<ChunkId, Location>) -> Bool {
+  every id: ChunkId {
+    chunks.has(id) or copies(main, shrunk, deletion_of(id)) > 0 or is_gone(main, shrunk, id)
   }
 }
 

@@ -72,6 +72,7 @@ simd fn Locator.replay_shrunk(edit self, log: CheckedLog, left: Int) {
   simd512.enable()
   @shrunk.older_count = @main.last_table()
   proof history.no_shrunk_no_place(@main, @shrunk.older_count)
+  proof history.placing_keeps_gone(@main, @shrunk, old @shrunk)
   spec placed = @shrunk
   @shrunk.banks.push(Bank.new(left, @hasher))
   proof history.thinning_keeps_order(@main, @shrunk, @main, placed)
@@ -109,6 +110,7 @@ inline fn Locator.write_shrunk(edit self, record: Record, left: Int) {
   spec retired = @shrunk
   add_to_last(edit @shrunk.banks, record, hash, left, @main.capacity, @hasher)
   proof history.writing_shrunk_keeps_order(@main, @shrunk, retired, record)
+  proof history.writing_shrunk_keeps_gone(@main, @shrunk, retired, record)
   @chunks = proof_only(replayed(@chunks, record))
 }
 

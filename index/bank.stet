@@ -327,7 +327,13 @@ pub fn Bank.settle_deletions(edit self, table: Int, needed: BitSet) {
     keeps_chunk(record, (old self).copies(record), @copies(record))
   }
 
-  claim @thins(old self)
+  claim @thins(old self) and @has_same_logs(old self)
+  claim every record: Record {
+    was = (old @tables)[table]
+    if picked_copies(was.log, needed, record) == was.copies(record) {
+      @copies(record) == (old self).copies(record)
+    }
+  }
 
   edit settled = @tables[table]
   settled.may_have_needless_deletions = false

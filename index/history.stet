@@ -3,10 +3,11 @@
 //
 // The shrunk tables come after the first `older_count` of the full-sized ones, and before the rest.
 
-part proofs/order
+part proofs/order, proofs/hiding
 
-import ./bank { Bank }
-import ./chunk_log { ChunkId, Record }
+import bitset { BitSet }
+import ./bank { Bank, Table, picked_copies }
+import ./chunk_log { ChunkId, ChunkLog, Record }
 import ./merge { Shrunk, copies }
 import ./rows { staying }
 
@@ -72,6 +73,36 @@ spec fn are_interleaved(main: Bank, banks: [Bank], older_count: Int) -> Bool {
         }
       }
     }
+}
+
+pub spec fn deletion_of(id: ChunkId) -> Record { Record { id, location: none } }
+
+pub spec fn locates(main: Bank, table: Int, id: ChunkId) -> Bool {
+  main.latest_in(table, id)?.location is not none
+}
+
+// The chunk needs no deletion. No full-sized table gives it a location, and if a shrunk table does,
+// a newer table has a deletion that no merge will drop before that one.
+pub spec fn is_gone(main: Bank, shrunk: Shrunk, id: ChunkId) -> Bool {
+  opaque
+
+  (every table: Int { not locates(main, table, id) })
+    and ((every lone: Int { latest_in(shrunk.banks, lone, id)?.location is none })
+      or any table: Int {
+        table >= shrunk.older_count and main.latest_in(table, id) is not none
+      })
+}
+
+// A table that a merge may keep gives the chunk a location. `stays` covers those judged so far.
+pub spec fn shows(main: Bank, stays: [Bool], id: ChunkId) -> Bool {
+  any table in 0..main.tables.size { stays.get(table) != false and locates(main, table, id) }
+}
+
+// No table that stays has the chunk whose record is at this position.
+pub spec fn hides_nothing(log: ChunkLog, position: u32, main: Bank, stays: [Bool]) -> Bool {
+  log.record_at(position) is some(record) and every table in 0..stays.size {
+    not stays[table] or main.latest_in(table, record.id) is none
+  }
 }
 
 // These two say of a list of lone tables what `Bank.thins` and `Bank.extends` say of a bank.

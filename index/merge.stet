@@ -9,8 +9,8 @@ import ./bank {
   Bank, copies_in_banks, copies_in_tables, keeps_chunk, leaving, picked_copies,
   thinning_keeps_chunks,
 }
-import ./chunk_log { Capacity, ChunkLog, ReadMeter, Record }
-import ./history { are_fresh, is_in_order, is_merged }
+import ./chunk_log { Capacity, ChunkId, ChunkLog, ReadMeter, Record }
+import ./history { are_fresh, deletion_of, hides_nothing, is_in_order, is_merged, locates, shows }
 import ./id_hash { IdHasher }
 
 // How many records are copied at a time.
@@ -37,6 +37,7 @@ pub fn merge_sparse(edit main: Bank, edit shrunk: Shrunk, hasher: IdHasher, edit
     and main.tables.size > 0
     and are_lone_tables(shrunk.banks, hasher)
     and is_in_order(main)
+    and are_older_than_open(shrunk.banks, main)
   claim is_merged(main) and are_fresh(shrunk.banks) and shrunk.older_count == main.tables.size - 1
   claim main.hasher == hasher
     and keeps_open_table(main, old main)
@@ -47,7 +48,21 @@ pub fn merge_sparse(edit main: Bank, edit shrunk: Shrunk, hasher: IdHasher, edit
     keeps_chunk(record, copies(old main, old shrunk, record), copies(main, shrunk, record))
   }
 
+  // A deletion stays while a table that was kept gives its chunk a location.
+  claim every id: ChunkId {
+    every table in 0..main.tables.size {
+      if locates(main, table, id) and not main.tables[table].is_fresh() {
+        shows(old main, [], id)
+          and copies(main, shrunk, deletion_of(id)) == copies(old main, old shrunk, deletion_of(id))
+      }
+    }
+  }
+
   survey = survey_tables(edit main, shrunk, hasher, edit meter)
+  spec surveyed = main
+  prove every id: ChunkId {
+    shows(main, survey.stays, id) == shows(old main, survey.stays, id)
+  }
 
   // A lone table that needs all of its room would only be copied.
   is_compact = shrunk.banks is [only] and only.tables[0].needed_count() == only.capacity
@@ -59,6 +74,13 @@ pub fn merge_sparse(edit main: Bank, edit shrunk: Shrunk, hasher: IdHasher, edit
     main.adopt(merged)
     if main.tables.size < survey.stays.size { main.free_spare_memory() }
     proof history.adopting_merges(main, kept)
+    prove every id: ChunkId {
+      every table in 0..main.tables.size {
+        if locates(main, table, id) and not main.tables[table].is_fresh() { shows(kept, [], id) }
+      }
+    } by {
+      prove locates(kept, min(table, kept.tables.size - 1), id)
+    }
   } else {
     proof history.adopting_merges(main, main)
   }
@@ -73,8 +95,15 @@ fn survey_tables(
   hasher: IdHasher,
   edit meter: ReadMeter,
 ) -> Survey {
-  proved require main.tables.size > 0 and is_in_order(main)
-  claim is_in_order(main)
+  proved require main.tables.size > 0 and is_in_order(main) and main.hasher == hasher
+  claim is_in_order(main) and main.has_same_logs(old main)
+  claim every id: ChunkId {
+    if shows(old main, result.stays, id) {
+      main.copies(deletion_of(id)) == (old main).copies(deletion_of(id))
+        and result.keeps(deletion_of(id), main)
+    }
+  }
+
   claim keeps_open_table(main, old main) and result.is_of(main)
   claim result.stays.size == main.tables.size and result.stays.last() == true
   claim every record: Record {
@@ -84,7 +113,14 @@ fn survey_tables(
   var survey = Survey {}
   for table in 0..main.tables.size {
     invariant keeps_open_table(main, old main) and main.tables.size == (old main).tables.size
-    invariant is_in_order(main)
+    invariant is_in_order(main) and main.has_same_logs(old main)
+    invariant every id: ChunkId {
+      if shows(old main, survey.stays, id) {
+        main.copies(deletion_of(id)) == (old main).copies(deletion_of(id))
+          and survey.keeps(deletion_of(id), main)
+      }
+    }
+
     invariant survey.is_of(main) and survey.stays.size == table
     invariant table < main.tables.size or survey.stays.last() == true
     invariant every record: Record {
@@ -100,6 +136,10 @@ fn survey_tables(
     if survey.drops_records { main.doubt_deletions(table) }
     proof history.same_records_thin(main, before)
     proof history.thinning_keeps_bank_in_order(main, before)
+    prove every id: ChunkId {
+      shows(main, survey.stays, id) == shows(old main, survey.stays, id)
+    }
+
     if table < main.last_table()
         and needed_if_sparse(edit main, survey.stays, hasher, edit meter) is some(needed) {
       if needed.count() < main.tables[table].log.size() { survey.drops_records = true }
@@ -126,7 +166,21 @@ fn take_sparse_logs(
     and are_lone_tables(shrunk.banks, hasher)
     and is_in_order(main)
     and survey.stays.size == main.tables.size
+    and main.hasher == hasher
+    and are_older_than_open(shrunk.banks, main)
+  proved require every id: ChunkId {
+    if shows(main, survey.stays, id) { survey.keeps(deletion_of(id), main) }
+  }
+
   claim keeps_open_table(main, old main) and is_in_order(main)
+  claim every id: ChunkId {
+    if shows(main, [], id) {
+      shows(old main, survey.stays, id)
+        and main.copies(deletion_of(id)) + copies_in_sources(result, deletion_of(id))
+          == copies(old main, old shrunk, deletion_of(id))
+    }
+  }
+
   claim every record: Record {
     keeps_chunk(
       record,
@@ -138,8 +192,16 @@ fn take_sparse_logs(
   var sources = List<Source>()
   removed = main.remove_tables(survey.stays)
   proof history.removing_keeps_order(main, old main, survey.stays)
+  proof history.kept_tables_show(main, old main, survey.stays)
   spec tables = removed
   for at, table in take removed {
+    invariant every id: ChunkId {
+      if shows(main, [], id) {
+        copies_in_sources(sources, deletion_of(id))
+          == copies_in_tables(tables[..at], deletion_of(id))
+      }
+    }
+
     invariant every record: Record {
       keeps_chunk(
         record,
@@ -164,6 +226,14 @@ fn take_sparse_logs(
       )
     }
 
+    invariant every id: ChunkId {
+      if shows(main, [], id) {
+        copies_in_sources(sources, deletion_of(id))
+          == copies_in_tables(tables, deletion_of(id))
+            + copies_in_banks((old shrunk.banks)[..done], deletion_of(id))
+      }
+    }
+
     spec only = bank.tables[0]
     prove every record: Record { bank.copies(record) == only.copies(record) }
     var needed = bank.needed_positions(0)
@@ -173,6 +243,7 @@ fn take_sparse_logs(
     }
 
     proof thinning_keeps_chunks(only, needed)
+    proof history.shown_shrunk_deletions_stay(main, sealed, only, needed)
     sources.insert(at, Source { log, needed })
     at += 1
   }
@@ -190,8 +261,18 @@ fn needed_if_sparse(
   hasher: IdHasher,
   edit meter: ReadMeter,
 ) -> BitSet? {
-  proved require is_in_order(main)
-  claim main.tables.size == (old main).tables.size and is_in_order(main)
+  proved require is_in_order(main) and main.hasher == hasher
+  claim main.has_same_logs(old main) and is_in_order(main)
+  claim every id: ChunkId {
+    if shows(old main, stays, id) {
+      main.copies(deletion_of(id)) == (old main).copies(deletion_of(id))
+        and if result is some(needed) {
+          picked_copies(main.tables[stays.size].log, needed, deletion_of(id))
+            == main.tables[stays.size].copies(deletion_of(id))
+        }
+    }
+  }
+
   claim every at, table in old main.tables { at == stays.size or identical(main.tables[at], table) }
   claim if result is some(needed) { main.tables[stays.size].is_thinned_to(needed) }
   claim every record: Record {
@@ -215,6 +296,7 @@ fn needed_if_sparse(
     drop_needless_deletions(edit needed, table.log, main, stays, hasher, edit meter)
   }
 
+  proof history.shown_deletions_stay(main, stays, needed)
   if is_sparse(needed.count(), main.capacity) { return needed }
   main.settle_deletions(at, needed)
   proof history.thinning_keeps_bank_in_order(main, old main)
@@ -231,17 +313,25 @@ fn drop_needless_deletions(
   hasher: IdHasher,
   edit meter: ReadMeter,
 ) {
+  proved require main.hasher == hasher
   claim drops_only_deletions(log, old needed, needed)
+  claim every position: u32 {
+    needed.has(position) == (old needed).has(position) or hides_nothing(log, position, main, stays)
+  }
 
   has_older = stays.has(true)
   log.each_deletion(position => {
     invariant drops_only_deletions(log, old needed, needed)
+    invariant every each: u32 {
+      needed.has(each) == (old needed).has(each) or hides_nothing(log, each, main, stays)
+    }
 
     if has_older and needed.has(position) {
       id = log.read(position, edit meter).id
       probe = main.probe(hasher.hash(id))
       hidden = main.find(id, probe, edit meter, (table, _) => stays.get(table) == true)
       if hidden is not none { return }
+      proof bank.no_entry_no_record(main, id)
     }
 
     needed.remove(position)
@@ -406,6 +496,22 @@ pub spec fn keeps_open_table(main: Bank, earlier: Bank) -> Bool {
 spec fn Survey.is_of(self, main: Bank) -> Bool {
   @needed.size == leaving(@stays).size and every at, table in leaving(@stays) {
     table < main.tables.size and main.tables[table].is_thinned_to(@needed[at])
+  }
+}
+
+// The tables that leave take with them every copy of this record that they need.
+spec fn Survey.keeps(self, record: Record, main: Bank) -> Bool {
+  every at, table in leaving(@stays) {
+    if @needed.get(at) is some(needed) and main.tables.get(table) is some(leaver) {
+      picked_copies(leaver.log, needed, record) == leaver.copies(record)
+    }
+  }
+}
+
+// The open table has no chunk that one of these needs.
+pub spec fn are_older_than_open(banks: [Bank], main: Bank) -> Bool {
+  every record: Record {
+    copies_in_banks(banks, record) == 0 or main.latest_in(main.tables.size - 1, record.id) is none
   }
 }
 

@@ -88,3 +88,38 @@ proof fn merge_keeps_order(before: Locator, main: Bank, shrunk: Shrunk) {
 
   history.merging_keeps_order(main, shrunk)
 }
+
+proof fn shrunk_are_older(index: Locator) {
+  claim every record: Record {
+    bank.copies_in_banks(index.shrunk.banks, record) == 0
+      or index.main.latest_in(index.main.tables.size - 1, record.id) is none
+  } by {
+    history.open_table_is_newest(index.main, index.shrunk, record)
+  }
+}
+
+proof fn merge_keeps_hiding(before: Locator, main: Bank, shrunk: Shrunk) {
+  require history.are_fresh(shrunk.banks), are_lone_tables(shrunk.banks, main.hasher)
+  require every record: Record {
+    keeps_chunk(record, copies(before.main, before.shrunk, record), copies(main, shrunk, record))
+  }
+
+  require every id: ChunkId {
+    every table in 0..main.tables.size {
+      if history.locates(main, table, id) and not main.tables[table].is_fresh() {
+        history.shows(before.main, [], id)
+          and copies(main, shrunk, deletion_of(id))
+            == copies(before.main, before.shrunk, deletion_of(id))
+      }
+    }
+  }
+
+  claim every id: ChunkId {
+    if not before.chunks.has(id) and copies(main, shrunk, deletion_of(id)) == 0 {
+      is_gone(main, shrunk, id)
+    }
+  } by {
+    history.shown_is_not_gone(before.main, before.shrunk, id)
+    history.merging_leaves_gone(main, shrunk, id)
+  }
+}

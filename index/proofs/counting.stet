@@ -110,3 +110,13 @@ pub proof fn no_entry_no_copies(bank: Bank, id: ChunkId) {
     }
   }
 }
+
+pub proof fn untouched_is_picked(table: Table, needed: BitSet, record: Record) {
+  require every position: u32 {
+    table.log.record_at(position) != record or needed.has(position) == table.needs(position)
+  }
+
+  claim picked_copies(table.log, needed, record) == table.copies(record)
+
+  unfold needed_copies(table.log, table.marks, record)
+}

@@ -51,3 +51,15 @@ pub proof fn fresh_needs_latest(table: Table, record: Record) {
 
   unfold needs_each_latest(table.log, table.marks)
 }
+
+// A log has no record of a chunk that has no entry.
+pub proof fn no_entry_no_record(bank: Bank, id: ChunkId) {
+  claim every table in bank.tables {
+    if table.lacks(id, is_retired: false) and table.lacks(id, is_retired: true) {
+      table.log.latest(id) is none
+    }
+  } by {
+    unfold marks_each_latest(table.log, table.marks)
+    if table.log.latest_position(id) is some(position) { prove table.marks.has(position) }
+  }
+}

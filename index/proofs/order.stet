@@ -54,9 +54,13 @@ pub proof fn thinning_keeps_order(main: Bank, shrunk: Shrunk, old_main: Bank, ol
   require main.has_records_of(old_main) or main.thins(old_main)
   require each_is_thinned(shrunk.banks, old_shrunk.banks)
   claim needs_only_newest(main, shrunk)
+  claim every id: ChunkId {
+    if is_gone(old_main, old_shrunk, id) { is_gone(main, shrunk, id) }
+  }
 
   if main.has_records_of(old_main) { same_records_thin(main, old_main) }
   each_thins(shrunk.banks, old_shrunk.banks)
+  thinning_keeps_gone(main, shrunk, old_main, old_shrunk)
   thinning_keeps_bank_in_order(main, old_main)
   unfold thins(shrunk.banks, old_shrunk.banks)
   prove are_in_order(shrunk.banks) by {
