@@ -58,7 +58,7 @@ pub type Locator {
   claim are_lone_tables(@shrunk.banks, @hasher)
   claim needs_just(@main, @shrunk, @chunks)
   claim retires_only_deletions(@main, @shrunk)
-  claim @shrunk.older_count < @main.tables.size and needs_only_newest(@main, @shrunk)
+  claim 0 <= @shrunk.older_count < @main.tables.size and needs_only_newest(@main, @shrunk)
   claim hides_removed(@main, @shrunk, @chunks)
 
 pub data Stats {
@@ -330,6 +330,17 @@ fn Locator.is_in_sealed_table(edit self, id: ChunkId) -> Bool {
   proof bank.no_entry_no_record(@main, id)
   open = @main.last_table()
   @main.find(id, @main.probe(@hasher.hash(id)), edit @meter, (table, _) => table < open) is not none
+}
+
+// The logs alone give the right answers, after any calls: replaying them from the oldest record on
+// loses no chunk, leaves none at an old location, and brings back none that was removed.
+pub proof fn logs_give_the_chunks(index: Locator) {
+  claim every id: ChunkId {
+    history.replay(history.all_records(index.main, index.shrunk)).get(id) == index.chunks.get(id)
+  } by {
+    last_record_has_the_answer(index, id)
+    history.replay_takes_last(history.all_records(index.main, index.shrunk), id)
+  }
 }
 
 // Whether one of the logs has this record.

@@ -223,6 +223,12 @@ spec fn last_turn_of(records: [Record], id: ChunkId) -> Int? {
   if last.id == id { records.size - 1 } else { last_turn_of(records[..records.size - 1], id) }
 }
 
+pub proof fn last_of_joined(older: [Record], newer: [Record], id: ChunkId) {
+  claim last_of(older + newer, id) == (last_of(newer, id) else last_of(older, id))
+
+  if newer.size > 0 { last_of_joined(older, newer[..newer.size - 1], id) }
+}
+
 // A record that's appended becomes its chunk's latest, and changes no other chunk's.
 pub proof fn appended_is_latest(before: ChunkLog, after: ChunkLog, record: Record, position: u32) {
   require after.contents() == before.contents() + [record]

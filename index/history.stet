@@ -3,13 +3,47 @@
 //
 // The shrunk tables come after the first `older_count` of the full-sized ones, and before the rest.
 
-part proofs/order, proofs/hiding
+part proofs/order, proofs/hiding, proofs/replay
 
 import bitset { BitSet }
 import ./bank { Bank, Table, picked_copies }
-import ./chunk_log { ChunkId, ChunkLog, Record }
+import ./chunk_log { ChunkId, ChunkLog, Location, Record, last_of }
 import ./merge { Shrunk, copies }
 import ./rows { staying }
+
+// The chunks that are left after going through these records in order.
+pub spec fn replay(records: [Record]) -> SpecMap<ChunkId, Location> {
+  last = records.last() else return SpecMap<ChunkId, Location>()
+  earlier = replay(records[..records.size - 1])
+  if last.location is some(location) {
+    earlier.with_entry(last.id, location)
+  } else {
+    earlier.without(last.id)
+  }
+}
+
+// Every record in every log, from the oldest to the newest.
+pub spec fn all_records(main: Bank, shrunk: Shrunk) -> [Record] {
+  require 0 <= shrunk.older_count <= main.tables.size
+
+  records_of(main.tables[..shrunk.older_count])
+    + records_of(tables_of(shrunk.banks))
+    + records_of(main.tables[shrunk.older_count..])
+}
+
+spec fn records_of(tables: [Table]) -> [Record] {
+  last = tables.last() else return []
+  records_of(tables[..tables.size - 1]) + last.log.contents()
+}
+
+spec fn tables_of(banks: [Bank]) -> [Table] {
+  claim if every lone in banks { lone.tables.size == 1 } {
+    result.size == banks.size and every at, lone in banks { identical(result[at], lone.tables[0]) }
+  }
+
+  last = banks.last() else return []
+  tables_of(banks[..banks.size - 1]) + last.tables
+}
 
 pub spec fn latest_in(banks: [Bank], table: Int, id: ChunkId) -> Record? {
   (try banks.get(table)).latest_in(0, id)

@@ -123,3 +123,15 @@ proof fn merge_keeps_hiding(before: Locator, main: Bank, shrunk: Shrunk) {
     history.merging_leaves_gone(main, shrunk, id)
   }
 }
+
+proof fn last_record_has_the_answer(index: Locator, id: ChunkId) {
+  claim chunk_log.last_of(history.all_records(index.main, index.shrunk), id)?.location
+    == index.chunks.get(id)
+
+  spec record = Record { id, location: index.chunks.get(id) }
+  if copies(index.main, index.shrunk, record) > 0 {
+    history.needed_is_last(index.main, index.shrunk, record)
+  } else {
+    history.gone_is_not_last(index.main, index.shrunk, id)
+  }
+}
