@@ -12,9 +12,9 @@ import ./index/bank { Bank, Hit, keeps_chunk }
 import ./index/chunk_log { ChunkLog, ReadMeter, Record }
 import ./index/cuckoo { Probe }
 import ./index/folder { CheckedLog, Folder }
-import ./index/history { deletion_of, is_gone, needs_only_newest }
+import ./index/history { deletion_of, is_gone, needs_only_newest, replay_onto, replayed }
 import ./index/id_hash { IdHasher }
-import ./index/log_file { record_count, record_in }
+import ./index/log_file { record_count, record_in, records_in }
 import ./index/manifest { SavedLog }
 import ./index/merge { Shrunk, add_to_last, are_lone_tables, copies, merge_sparse }
 import ./index/rows { Slot }
@@ -75,7 +75,7 @@ data Newest { hit: Hit, shrunk_index: Int? }
 // A lookup may search every table, so choose a capacity that gives you tens of them at most. Each
 // takes its memory when it's opened. Use a random seed if other people supply the chunks.
 pub fn Locator.new(table_capacity: TableCapacity, seed: u64) -> Locator {
-  claim result.chunks.is_empty()
+  claim result.chunks.is_empty() and identical(result.chunks, SpecMap<ChunkId, Location>())
 
   hasher = IdHasher.new(seed)
   main = Bank.new(table_capacity, hasher)
@@ -217,7 +217,7 @@ inline fn Locator.write(edit self, record: Record, probe: Probe, previous: Newes
   proved require probe == @main.probe_of(record.id) and @is_newest(previous, record.id)
   claim @main.latest_in(@main.last_table(), record.id) == record
   claim ChunkLog.read never called and ChunkLog.read_if never called
-  claim @chunks == replayed(old @chunks, record) and @adds_only(record, old self)
+  claim identical(@chunks, replayed(old @chunks, record)) and @adds_only(record, old self)
   claim if previous is some(newest) and @is_in_open_table(newest) {
     @main.record_in(newest.hit.slot) == record
       and @main.entry_in(newest.hit.slot)?.is_retired == false
@@ -392,14 +392,6 @@ spec fn Locator.is_newest(self, found: Newest?, id: ChunkId) -> Bool {
 
 spec fn is_absent_from(main: Bank, id: ChunkId) -> Bool {
   main.needs_none_of(id) and every position: u32 { main.retired_in_last(position)?.id != id }
-}
-
-spec fn replayed(chunks: SpecMap<ChunkId, Location>, record: Record) -> SpecMap<ChunkId, Location> {
-  if record.location is some(location) {
-    chunks.with_entry(record.id, location)
-  } else {
-    chunks.without(record.id)
-  }
 }
 
 // Nothing has changed but the count of reads.

@@ -11,6 +11,10 @@ const records_ahead = 8
 // `files` are all that the saves' steps have left, in any order. With none, the index is empty.
 pub fn Locator.reopen(table_capacity: TableCapacity, seed: u64, files: [SavedFile]) -> Locator
     fails ReopenError {
+  claim if succeeds {
+    result.chunks == history.replay(saved_records(Folder.open(table_capacity, files).1))
+  }
+
   (saved, logs) = Folder.open(table_capacity, files)
   var index = Locator.new(table_capacity, seed)
   index.folder = saved
@@ -19,8 +23,14 @@ pub fn Locator.reopen(table_capacity: TableCapacity, seed: u64, files: [SavedFil
 }
 
 fn Locator.replay(edit self, logs: [CheckedLog]) {
+  // Whatever the seed, it ends up with just the chunks that the saved records leave.
+  claim identical(@chunks, replay_onto(old @chunks, saved_records(logs)))
+
   var shrunk_left = logs.sum(log => if log.is_shrunk { log.file.record_count } else { 0 })
-  for log in logs {
+  for at, log in logs {
+    invariant identical(@chunks, replay_onto(old @chunks, saved_records(logs[..at])))
+
+    proof history.replay_in_two(old @chunks, saved_records(logs[..at]), records_in(log.bytes))
     @seal_if_used()
     if log.is_shrunk {
       @replay_shrunk(log, shrunk_left)
@@ -36,7 +46,7 @@ fn Locator.replay(edit self, logs: [CheckedLog]) {
 }
 
 fn Locator.seal_if_used(edit self) {
-  claim @is_between_logs()
+  claim @is_between_logs() and identical(@chunks, old @chunks)
 
   if @main.tables[@main.last_table()].log.size() > 0 { @main.open_table() }
   proof history.thinning_keeps_order(@main, @shrunk, old @main, @shrunk)
@@ -49,8 +59,12 @@ fn Locator.doubt_deletions(edit self, table: Int) {
 
 // Fills the open table.
 simd fn Locator.replay_full_sized(edit self, log: CheckedLog) {
+  claim identical(@chunks, replay_onto(old @chunks, records_in(log.bytes)))
+
   simd512.enable()
   for turn in 0..record_count(log.bytes) {
+    invariant identical(@chunks, replay_onto(old @chunks, records_in(log.bytes)[..turn]))
+
     @prefetch_ahead(log.bytes, turn)
     record = record_in(log.bytes, turn)
     probe = @main.probe(@hasher.hash(record.id))
@@ -68,6 +82,7 @@ simd fn Locator.replay_full_sized(edit self, log: CheckedLog) {
 simd fn Locator.replay_shrunk(edit self, log: CheckedLog, left: Int) {
   require @shrunk.banks.is_empty() or @shrunk.older_count == @main.last_table()
   proved require @is_between_logs()
+  claim identical(@chunks, replay_onto(old @chunks, records_in(log.bytes)))
 
   simd512.enable()
   @shrunk.older_count = @main.last_table()
@@ -77,6 +92,7 @@ simd fn Locator.replay_shrunk(edit self, log: CheckedLog, left: Int) {
   @shrunk.banks.push(Bank.new(left, @hasher))
   proof history.thinning_keeps_order(@main, @shrunk, @main, placed)
   for turn in 0..record_count(log.bytes) {
+    invariant identical(@chunks, replay_onto(old @chunks, records_in(log.bytes)[..turn]))
     invariant @is_between_logs() and @shrunk.older_count == @main.last_table()
 
     @prefetch_ahead(log.bytes, turn)
@@ -91,7 +107,7 @@ simd fn Locator.replay_shrunk(edit self, log: CheckedLog, left: Int) {
 inline fn Locator.write_shrunk(edit self, record: Record, left: Int) {
   proved require @is_between_logs() and @shrunk.older_count == @main.last_table()
   claim @is_between_logs() and @shrunk.older_count == @main.last_table()
-  claim @chunks == replayed(old @chunks, record)
+  claim identical(@chunks, replayed(old @chunks, record))
 
   hash = @hasher.hash(record.id)
   previous = @find_newest(record.id, @main.probe(hash))
@@ -123,4 +139,9 @@ inline fn Locator.prefetch_ahead(self, bytes: [u8], turn: Size) {
 
 spec fn Locator.is_between_logs(self) -> Bool {
   @main.tables[@main.tables.size - 1].log.size() == 0
+}
+
+spec fn saved_records(logs: [CheckedLog]) -> [Record] {
+  last = logs.last() else return []
+  saved_records(logs[..logs.size - 1]) + records_in(last.bytes)
 }

@@ -13,12 +13,25 @@ import ./rows { staying }
 
 // The chunks that are left after going through these records in order.
 pub spec fn replay(records: [Record]) -> SpecMap<ChunkId, Location> {
-  last = records.last() else return SpecMap<ChunkId, Location>()
-  earlier = replay(records[..records.size - 1])
-  if last.location is some(location) {
-    earlier.with_entry(last.id, location)
+  replay_onto(SpecMap<ChunkId, Location>(), records)
+}
+
+pub spec fn replay_onto(
+  chunks: SpecMap<ChunkId, Location>,
+  records: [Record],
+) -> SpecMap<ChunkId, Location> {
+  last = records.last() else return chunks
+  replayed(replay_onto(chunks, records[..records.size - 1]), last)
+}
+
+pub spec fn replayed(
+  chunks: SpecMap<ChunkId, Location>,
+  record: Record,
+) -> SpecMap<ChunkId, Location> {
+  if record.location is some(location) {
+    chunks.with_entry(record.id, location)
   } else {
-    earlier.without(last.id)
+    chunks.without(record.id)
   }
 }
 

@@ -12,9 +12,19 @@ pub fn LogFile.byte_count(self) -> Int { @record_count * record_size }
 
 // Returns the bytes to append to the file, and counts them as saved.
 pub fn LogFile.catch_up(edit self, log: ChunkLog, edit meter: ReadMeter) -> List<u8> {
+  spec first = old @record_count
+
+  // The bytes read back as just the records that weren't saved, in their order.
+  claim records_in(result) == log.contents()[first..] and result.size % record_size == 0
+  claim @record_count == log.size() and @number == old @number
+
   var bytes = List.filled((log.size() - @record_count) * record_size, u8(0)), done = 0
   for position in log.in_order_from(@record_count) {
-    encode(edit bytes.chunk(done, record_size), log.read(position, edit meter))
+    invariant identical(_rest.log, log) and _rest.turn == first + done and done >= 0
+    invariant bytes.size == (log.size() - first) * record_size
+    invariant every turn in 0..done { record_in(bytes, turn) == log.contents()[first + turn] }
+
+    store(edit bytes, done, log.read(position, edit meter))
     done += 1
   }
 
@@ -36,7 +46,17 @@ pub inline fn record_in(bytes: [u8], turn: Size) -> Record {
   decode(bytes.chunk(turn, record_size))
 }
 
+inline fn store(edit bytes: [u8], turn: Size, record: Record) {
+  claim record_in(bytes, turn) == record
+  claim every earlier in 0..turn { record_in(bytes, earlier) == record_in(old bytes, earlier) }
+
+  encode(edit bytes.chunk(turn, record_size), record)
+}
+
 inline fn encode(edit item: [u8], record: Record) {
+  proved require item.size == record_size
+  claim decode(item) == record
+
   item[..32].copy_from(record.id)
   if record.location is some(location) {
     item[32] = 1
@@ -60,4 +80,16 @@ inline fn decode(item: [u8]) -> Record {
       length: item.load_le64(49),
     },
   }
+}
+
+pub spec fn records_in(bytes: [u8]) -> [Record] {
+  require bytes.size <= 1 << 48
+
+  range_list(0, bytes.size / record_size).map(turn => record_in(bytes, turn))
+}
+
+// A file that's been appended to has its earlier records, and then the new ones.
+pub proof fn appending_keeps_records(file: List<u8>, size_before: Size) {
+  require size_before <= file.size, size_before % record_size == 0
+  claim records_in(file) == records_in(file[..size_before]) + records_in(file[size_before..])
 }

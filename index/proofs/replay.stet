@@ -8,6 +8,15 @@ pub proof fn replay_takes_last(records: [Record], id: ChunkId) {
   if records.size > 0 { replay_takes_last(records[..records.size - 1], id) }
 }
 
+pub proof fn replay_in_two(chunks: SpecMap<ChunkId, Location>, older: [Record], newer: [Record]) {
+  claim identical(
+    replay_onto(chunks, older + newer),
+    replay_onto(replay_onto(chunks, older), newer),
+  )
+
+  if newer.size > 0 { replay_in_two(chunks, older, newer[..newer.size - 1]) }
+}
+
 // The last of these tables that has a record of the chunk.
 spec fn newest_with(tables: [Table], id: ChunkId) -> Int? {
   claim if result is some(at) {
