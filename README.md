@@ -151,23 +151,31 @@ These hold for any identifiers, locations, capacity and seed, and any order of c
 - **It answers as a map would.** `get` returns the location from the chunk's latest `put`, or none if there's been none or the chunk was removed since. `put` and `remove` return what `get` would have, and change no other chunk's answer. So every stored chunk is found, the newest record wins, including a deletion, and no collision of tags gives you another chunk's location.
 - **A merge changes no answer.** No chunk is lost, no deleted one comes back, and the open table's log stays as it is.
 - **The logs only grow, between merges.** `put` and `remove` add just their own record, after the open log's earlier ones or alone in a new log, and leave every other log exactly as it was. Removing a chunk that isn't there writes nothing. A log gives its records back as they were written, and in that order.
+- **The logs alone give the right answers.** After any writes, merges and reopenings, replaying the logs from the oldest record on gives just the chunks that `get` finds. No chunk is lost or back at an old location, and no deleted one returns.
+- **Reopening replays the saved records.** If it returns an index, that has just the chunks that those records leave, whatever the seed, and everything here holds for it. Finding the right save's records among the files is only tested.
+- **Records survive as bytes.** What a save appends for a log reads back as the records after those that it counts as saved, in their order. Saving changes no answer. That the manifest lists every log, in the right order and with the right count, is only tested.
 - **An insertion loses nothing.** One that succeeds keeps every entry that it displaces, and one that fails leaves its table exactly as it was. A table also keeps its entries when others join or leave its rows.
 - **Adding a record to a table never reads a record from the log,** however many entries it displaces. (`put` and `remove` look the chunk up, which may. The simulation also repacks a log's memory when a number needs more bytes, and doesn't count that as reading.)
 
-The claims on `Locator` and its methods state the first three, with `chunks` as the map. They rest on the claims below, whose lemmas are in proofs/ and index/proofs/.
+The claims on `Locator` and its methods state the first three, with `chunks` as the map, and `logs_give_the_chunks` states the fourth. They rest on the claims below, whose lemmas are in proofs/ and index/proofs/.
 
 | Module | What its claims say |
 |-|-|
 | index/rows.stet | A store changes one slot, a comparison marks just the lanes that match, and moving the rows keeps each table's slots. |
 | index/cuckoo.stet | An entry is always in one of its two buckets, and a search offers every entry that was stored with its tag and buckets. |
 | index/bank.stet | Each entry points at a record whose identifier leads to it, and a lookup checks the full identifier. |
-| index/merge.stet | The only needed records that a merge drops are deletions, and it makes no other record needed. |
+| index/merge.stet | The only needed records that a merge drops are deletions that hide no location, and it makes no other record needed. |
+| index/history.stet | A needed record is its chunk's newest in any log, and a removed chunk's old locations stay hidden. |
+| index/log_file.stet | A record's bytes read back as that record, and appending to a file keeps its earlier records. |
 
 The proofs are about calls that return. They don't show that a call can't panic or run forever, and they take the claims of std and bitset as given. Indexes, sums and `require` lines that aren't proved safe are checked at run time, as is that a new table takes its first record.
 
 ## What's only tested
 - That calls do return. The index is compared with a Map, and with the plain version in tests/plain.tests, on chunks that are made to collide. The Map tests include so many collisions that a merge leaves several shrunk tables.
-- That replaying the logs from the oldest record on would give the same chunks. So it's only tested that a merge keeps each deletion that still hides a record. No answer depends on that, since a lookup ignores replaced records.
+- That a crash leaves one save's chunks. tests/crashes.tests stops a first save and a merge's save at every byte, and then stops the next save at every byte too. tests/restarts.tests mixes crashes, merges and new seeds at random. demo/keep.stet is run under simulated kills, power losses and disk failures.
+- That undamaged files are accepted, that damaged ones are refused, and that forged ones cause no panic. tests/damage.tests changes each byte of a few saves, and cuts and removes each file.
+- That with the same seed a reopened index goes on as one that never stopped, and that the files don't depend on the seed.
+- The limits on what a save appends and leaves, and that a second save has no steps. test/saving.stet checks the limits for a million chunks.
 - Which tables a merge picks, that the others keep their logs, and that it keeps as many tables and records as the plain version.
 - That a table fills up before it's sealed, unless its chunks can't all fit in their buckets, and the order in which a search tries the tables.
 - The numbers in `stats`, and the memory and the reads for each chunk. test/scale.stet also checks every answer for two million chunks, and test/month.stet for a small month.

@@ -1,7 +1,8 @@
 // Locates backup chunks by their 32-byte identifiers, with 5 or 6 bytes of memory to a record.
 //
 // The identifiers are in append-only logs, which simulate a disk. Each log has a cuckoo table of
-// short tags and log positions, and a lookup reads the log only where a tag matches.
+// short tags and log positions, and a lookup reads the log only where a tag matches. The caller can
+// keep the logs in files, with `save` and `reopen`.
 
 pub module
 

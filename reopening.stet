@@ -80,6 +80,7 @@ simd fn Locator.replay_full_sized(edit self, log: CheckedLog) {
 // Adds a shrunk table just before the open one, which is still empty. As when a merge made it, it
 // has room for the `left` records that are in it and in the newer shrunk tables.
 simd fn Locator.replay_shrunk(edit self, log: CheckedLog, left: Int) {
+  // A manifest whose shrunk logs aren't side by side has been refused.
   require @shrunk.banks.is_empty() or @shrunk.older_count == @main.last_table()
   proved require @is_between_logs()
   claim identical(@chunks, replay_onto(old @chunks, records_in(log.bytes)))
