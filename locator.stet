@@ -80,8 +80,6 @@ pub fn Locator.new(table_capacity: TableCapacity, seed: u64) -> Locator {
 
   hasher = IdHasher.new(seed)
   main = Bank.new(table_capacity, hasher)
-  proof history.new_index_is_in_order(main, Shrunk {})
-  proof history.new_index_shows_nothing(main, Shrunk {})
   Locator {
     hasher,
     main,

@@ -113,10 +113,7 @@ inline fn Locator.write_shrunk(edit self, record: Record, left: Int) {
   hash = @hasher.hash(record.id)
   previous = @find_newest(record.id, @main.probe(hash))
   proof if previous is none { absent_has_no_copies(self, record.id) }
-  if previous is some(newest) {
-    proof newest_is_counted(self, newest, record.id)
-    retire(edit @main, edit @shrunk, newest)
-  }
+  if previous is some(newest) { retire(edit @main, edit @shrunk, newest) }
 
   prove every each: Record {
     copies(@main, @shrunk, each)

@@ -442,9 +442,6 @@ pub fn Bank.save_logs(edit self, edit save: Save, edit meter: ReadMeter) {
   claim every record: Record { @copies(record) == (old self).copies(record) }
 
   for at in 0..@tables.size {
-    invariant @has_records_of(old self) and identical(@rows, old @rows)
-    invariant every record: Record { @copies(record) == (old self).copies(record) }
-
     edit table = @tables[at]
     save.add_log(table.log, edit table.file, edit meter)
   }

@@ -127,11 +127,7 @@ pub fn ChunkLog.in_order_from(self, first: Size) -> Cursor {
   claim identical(result.log, self) and result.turn == first
 
   var deletion_count = @deletions.size
-  for turn in reverse first..@size() {
-    invariant deletion_count == deletions_before(@deletion_turns, turn)
-
-    deletion_count -= Int(@deletion_turns.has(turn))
-  }
+  for turn in reverse first..@size() { deletion_count -= Int(@deletion_turns.has(turn)) }
 
   Cursor { log: self, turn: first, deletion_count }
 }

@@ -299,7 +299,6 @@ fn needed_if_sparse(
   proof history.shown_deletions_stay(main, stays, needed)
   if is_sparse(needed.count(), main.capacity) { return needed }
   main.settle_deletions(at, needed)
-  proof history.thinning_keeps_bank_in_order(main, old main)
   none
 }
 
@@ -321,7 +320,6 @@ fn drop_needless_deletions(
 
   has_older = stays.has(true)
   log.each_deletion(position => {
-    invariant drops_only_deletions(log, old needed, needed)
     invariant every each: u32 {
       needed.has(each) == (old needed).has(each) or hides_nothing(log, each, main, stays)
     }
@@ -428,7 +426,6 @@ fn Builder.copy_records(
   }
 
   for done, (record, hash) in @batch {
-    invariant are_lone_tables(@banks, hasher) and are_fresh(@banks)
     invariant every each: Record {
       copies_in_banks(@banks, each)
         == copies_in_banks(old @banks, each) + copies_at(log, positions[..done], each)

@@ -71,7 +71,7 @@ proof fn merge_keeps_order(before: Locator, main: Bank, shrunk: Shrunk) {
 
   spec open = main.tables.size - 1
   spec was_open = before.main.tables.size - 1
-  prove history.needs_one_each(main, shrunk) by { unfold history.needs_one_each(main, shrunk) }
+  prove history.needs_one_each(main, shrunk)
   prove every record: Record {
     if copies(main, shrunk, record) > 0 and main.latest_in(open, record.id) is not none {
       main.latest_in(open, record.id) == record and main.needed_in(open, record) > 0
@@ -119,7 +119,6 @@ proof fn merge_keeps_hiding(before: Locator, main: Bank, shrunk: Shrunk) {
       is_gone(main, shrunk, id)
     }
   } by {
-    history.shown_is_not_gone(before.main, before.shrunk, id)
     history.merging_leaves_gone(main, shrunk, id)
   }
 }

@@ -2,36 +2,12 @@
 
 part of history
 
-pub proof fn new_index_shows_nothing(main: Bank, shrunk: Shrunk) {
-  require shrunk.banks.is_empty(), main.tables is [only] and only.is_empty()
-  claim every id: ChunkId { is_gone(main, shrunk, id) } by { unfold is_gone(main, shrunk, id) }
-}
-
-proof fn thinning_keeps_gone(main: Bank, shrunk: Shrunk, old_main: Bank, old_shrunk: Shrunk) {
-  require main.thins(old_main), thins(shrunk.banks, old_shrunk.banks)
-  require shrunk.older_count == old_shrunk.older_count
-  claim every id: ChunkId {
-    if is_gone(old_main, old_shrunk, id) { is_gone(main, shrunk, id) }
-  } by {
-    unfold main.thins(old_main)
-    unfold thins(shrunk.banks, old_shrunk.banks)
-    unfold is_gone(old_main, old_shrunk, id)
-    unfold is_gone(main, shrunk, id)
-  }
-}
-
 pub proof fn writing_keeps_gone(main: Bank, shrunk: Shrunk, old_main: Bank, added: Record) {
   require main.extends(added, old_main)
-  claim main.latest_in(main.tables.size - 1, added.id) == added by {
-    unfold main.extends(added, old_main)
-  }
+  claim main.latest_in(main.tables.size - 1, added.id) == added
 
   claim every id: ChunkId {
     if id != added.id and is_gone(old_main, shrunk, id) { is_gone(main, shrunk, id) }
-  } by {
-    unfold main.extends(added, old_main)
-    unfold is_gone(old_main, shrunk, id)
-    unfold is_gone(main, shrunk, id)
   }
 }
 
@@ -45,10 +21,6 @@ pub proof fn writing_shrunk_keeps_gone(
     shrunk.older_count == old_shrunk.older_count
   claim every id: ChunkId {
     if id != added.id and is_gone(main, old_shrunk, id) { is_gone(main, shrunk, id) }
-  } by {
-    unfold extends(shrunk.banks, added, old_shrunk.banks)
-    unfold is_gone(main, old_shrunk, id)
-    unfold is_gone(main, shrunk, id)
   }
 }
 
@@ -57,9 +29,6 @@ pub proof fn placing_keeps_gone(main: Bank, shrunk: Shrunk, old_shrunk: Shrunk) 
   require shrunk.banks.is_empty() or shrunk.older_count == old_shrunk.older_count
   claim every id: ChunkId {
     if is_gone(main, old_shrunk, id) { is_gone(main, shrunk, id) }
-  } by {
-    unfold is_gone(main, old_shrunk, id)
-    unfold is_gone(main, shrunk, id)
   }
 }
 
@@ -71,8 +40,6 @@ pub proof fn lone_deletion_is_gone(main: Bank, shrunk: Shrunk, id: ChunkId) {
   require every table in 0..open { main.latest_in(table, id) is none }
 
   claim is_gone(main, shrunk, id)
-
-  unfold is_gone(main, shrunk, id)
 }
 
 // A table that shows a deleted chunk is older than its needed deletion, which so isn't dropped.
@@ -94,10 +61,6 @@ pub proof fn shown_deletions_stay(main: Bank, stays: [Bool], needed: BitSet) {
   } by {
     bank.thinning_keeps_chunks(judged, needed)
     if judged.copies(deletion_of(id)) > 0 {
-      prove every table: Int { table < stays.size or not locates(main, table, id) } by {
-        pair_is_in_order(main, deletion_of(id), stays.size, table)
-      }
-
       bank.untouched_is_picked(judged, needed, deletion_of(id))
     }
   }
@@ -126,7 +89,6 @@ pub proof fn shown_shrunk_deletions_stay(
       picked_copies(judged.log, needed, deletion_of(id)) == judged.copies(deletion_of(id))
     }
   } by {
-    bank.thinning_keeps_chunks(judged, needed)
     if judged.copies(deletion_of(id)) > 0 {
       bank.untouched_is_picked(judged, needed, deletion_of(id))
     }
@@ -138,10 +100,6 @@ pub proof fn kept_tables_show(main: Bank, earlier: Bank, stays: [Bool]) {
   require every now, was in staying(stays) { identical(main.tables[now], earlier.tables[was]) }
   claim every id: ChunkId {
     if shows(main, [], id) { shows(earlier, stays, id) }
-  } by {
-    prove every table in 0..main.tables.size {
-      locates(main, table, id) == locates(earlier, staying(stays)[table], id)
-    }
   }
 }
 
@@ -156,25 +114,6 @@ pub proof fn merging_leaves_gone(main: Bank, shrunk: Shrunk, id: ChunkId) {
   claim is_gone(main, shrunk, id)
 
   needed_is_counted(main, shrunk)
-  prove every table: Int { not locates(main, table, id) } by {
-    if 0 <= table < main.tables.size and main.latest_in(table, id) is some(latest) {
-      bank.fresh_needs_latest(main.tables[table], latest)
-      prove main.needed_in(table, latest) == 0
-    }
-  }
 
-  prove every lone: Int { latest_in(shrunk.banks, lone, id) is none } by {
-    if latest_in(shrunk.banks, lone, id) is some(latest) {
-      bank.fresh_needs_latest(shrunk.banks[lone].tables[0], latest)
-      prove needed_in(shrunk.banks, lone, latest) == 0
-    }
-  }
-
-  unfold is_gone(main, shrunk, id)
-}
-
-pub proof fn shown_is_not_gone(main: Bank, shrunk: Shrunk, id: ChunkId) {
-  claim not (shows(main, [], id) and is_gone(main, shrunk, id))
-
-  unfold is_gone(main, shrunk, id)
+  prove every lone: Int { latest_in(shrunk.banks, lone, id) is none }
 }

@@ -20,9 +20,6 @@ proof fn append_is_marked(before: Table, after: Table, added: Record) {
   }
 
   claim marks_each_latest(after.log, after.marks)
-
-  unfold marks_each_latest(before.log, before.marks)
-  unfold marks_each_latest(after.log, after.marks)
 }
 
 proof fn append_stays_fresh(before: Table, after: Table, added: Record) {
@@ -35,9 +32,6 @@ proof fn append_stays_fresh(before: Table, after: Table, added: Record) {
   }
 
   claim if before.is_fresh() { after.is_fresh() }
-
-  unfold needs_each_latest(before.log, before.marks)
-  unfold needs_each_latest(after.log, after.marks)
 }
 
 pub proof fn fresh_needs_latest(table: Table, record: Record) {
@@ -48,8 +42,6 @@ pub proof fn fresh_needs_latest(table: Table, record: Record) {
       table.copies(record) == 0
     }
   }
-
-  unfold needs_each_latest(table.log, table.marks)
 }
 
 // A log has no record of a chunk that has no entry.
@@ -58,8 +50,5 @@ pub proof fn no_entry_no_record(bank: Bank, id: ChunkId) {
     if table.lacks(id, is_retired: false) and table.lacks(id, is_retired: true) {
       table.log.latest(id) is none
     }
-  } by {
-    unfold marks_each_latest(table.log, table.marks)
-    if table.log.latest_position(id) is some(position) { prove table.marks.has(position) }
   }
 }

@@ -5,8 +5,6 @@ part of history
 pub proof fn same_records_thin(main: Bank, earlier: Bank) {
   require main.has_records_of(earlier)
   claim main.thins(earlier)
-
-  unfold main.thins(earlier)
 }
 
 pub proof fn each_thins(banks: [Bank], earlier: [Bank]) {
@@ -21,8 +19,6 @@ pub proof fn each_thins(banks: [Bank], earlier: [Bank]) {
   } by {
     if 0 <= table < earlier.size { unfold banks[table].thins(earlier[table]) }
   }
-
-  unfold thins(banks, earlier)
 }
 
 // `padded` is `earlier`, with any empty tables that were added before the record was.
@@ -35,18 +31,11 @@ pub proof fn last_extends(banks: [Bank], added: Record, padded: [Bank], earlier:
   require banks[last].tables.size == 1, banks[last].extends(added, padded[last])
 
   claim extends(banks, added, earlier)
-
-  unfold banks[last].extends(added, padded[last])
-  unfold extends(banks, added, earlier)
 }
 
 pub proof fn thinning_keeps_bank_in_order(main: Bank, earlier: Bank) {
   require main.thins(earlier), is_in_order(earlier)
   claim is_in_order(main)
-
-  unfold main.thins(earlier)
-  unfold is_in_order(earlier)
-  unfold is_in_order(main)
 }
 
 pub proof fn thinning_keeps_order(main: Bank, shrunk: Shrunk, old_main: Bank, old_shrunk: Shrunk) {
@@ -58,18 +47,11 @@ pub proof fn thinning_keeps_order(main: Bank, shrunk: Shrunk, old_main: Bank, ol
     if is_gone(old_main, old_shrunk, id) { is_gone(main, shrunk, id) }
   }
 
-  if main.has_records_of(old_main) { same_records_thin(main, old_main) }
   each_thins(shrunk.banks, old_shrunk.banks)
-  thinning_keeps_gone(main, shrunk, old_main, old_shrunk)
   thinning_keeps_bank_in_order(main, old_main)
   unfold thins(shrunk.banks, old_shrunk.banks)
-  prove are_in_order(shrunk.banks) by {
-    unfold are_in_order(old_shrunk.banks)
-    unfold are_in_order(shrunk.banks)
-  }
+  prove are_in_order(shrunk.banks)
 
-  unfold main.thins(old_main)
-  unfold are_interleaved(old_main, old_shrunk.banks, shrunk.older_count)
   unfold are_interleaved(main, shrunk.banks, shrunk.older_count)
 }
 
@@ -99,13 +81,8 @@ pub proof fn writing_keeps_order(main: Bank, shrunk: Shrunk, old_main: Bank, add
     }
   }
 
-  unfold main.extends(added, old_main)
-  prove is_in_order(main) by {
-    unfold is_in_order(old_main)
-    unfold is_in_order(main)
-  }
+  prove is_in_order(main)
 
-  unfold are_interleaved(old_main, shrunk.banks, shrunk.older_count)
   unfold are_interleaved(main, shrunk.banks, shrunk.older_count)
 }
 
@@ -133,12 +110,8 @@ pub proof fn writing_shrunk_keeps_order(
   }
 
   unfold extends(shrunk.banks, added, old_shrunk.banks)
-  prove are_in_order(shrunk.banks) by {
-    unfold are_in_order(old_shrunk.banks)
-    unfold are_in_order(shrunk.banks)
-  }
+  prove are_in_order(shrunk.banks)
 
-  unfold are_interleaved(main, old_shrunk.banks, shrunk.older_count)
   unfold are_interleaved(main, shrunk.banks, shrunk.older_count)
 }
 
@@ -168,8 +141,6 @@ pub proof fn open_table_is_newest(main: Bank, shrunk: Shrunk, record: Record) {
   }
 
   counted_is_needed(main, shrunk, record)
-  unfold is_in_order(main)
-  unfold are_interleaved(main, shrunk.banks, shrunk.older_count)
 }
 
 proof fn two_are_counted(main: Bank, shrunk: Shrunk, record: Record, one: Int, other: Int) {
@@ -237,10 +208,7 @@ pub proof fn merging_keeps_order(main: Bank, shrunk: Shrunk) {
       }
 
       if 0 <= newer < open { bank.fresh_needs_latest(main.tables[newer], record) }
-      unfold is_merged(main)
     }
-
-    unfold is_in_order(main)
   }
 
   prove are_in_order(shrunk.banks) by {
@@ -257,13 +225,7 @@ pub proof fn merging_keeps_order(main: Bank, shrunk: Shrunk) {
       if latest_in(shrunk.banks, newer, record.id) is some(other) {
         only_one_needs(main, shrunk, record, other, table, newer)
       }
-
-      if 0 <= newer < shrunk.banks.size {
-        bank.fresh_needs_latest(shrunk.banks[newer].tables[0], record)
-      }
     }
-
-    unfold are_in_order(shrunk.banks)
   }
 
   prove every record: Record {
@@ -275,7 +237,6 @@ pub proof fn merging_keeps_order(main: Bank, shrunk: Shrunk) {
   } by {
     if latest_in(shrunk.banks, lone, record.id) is some(other) {
       only_one_needs(main, shrunk, record, other, table, lone)
-      bank.fresh_needs_latest(shrunk.banks[lone].tables[0], record)
     }
   }
 
@@ -283,27 +244,12 @@ pub proof fn merging_keeps_order(main: Bank, shrunk: Shrunk) {
     every lone: Int {
       needed_in(shrunk.banks, lone, record) == 0 or main.latest_in(open, record.id) is none
     }
-  } by {
-    only_one_needs(main, shrunk, record, record, open, lone)
   }
-
-  unfold are_interleaved(main, shrunk.banks, shrunk.older_count)
 }
 
 // With no shrunk tables, it doesn't matter where they'd go.
 pub proof fn no_shrunk_no_place(main: Bank, older_count: Int) {
   claim are_interleaved(main, [], older_count)
-
-  unfold are_interleaved(main, [], older_count)
-}
-
-pub proof fn new_index_is_in_order(main: Bank, shrunk: Shrunk) {
-  require shrunk.banks.is_empty(), main.tables is [only] and only.is_empty()
-  claim needs_only_newest(main, shrunk)
-
-  no_shrunk_no_place(main, shrunk.older_count)
-  unfold is_in_order(main)
-  unfold are_in_order(shrunk.banks)
 }
 
 pub proof fn removing_keeps_order(main: Bank, earlier: Bank, stays: [Bool]) {
@@ -327,8 +273,6 @@ pub proof fn removing_keeps_order(main: Bank, earlier: Bank, stays: [Bool]) {
       pair_is_in_order(earlier, record, staying(stays)[table], staying(stays)[newer])
     }
   }
-
-  unfold is_in_order(main)
 }
 
 pub proof fn pair_is_in_order(main: Bank, record: Record, table: Int, newer: Int) {
@@ -336,8 +280,6 @@ pub proof fn pair_is_in_order(main: Bank, record: Record, table: Int, newer: Int
   claim if table <= newer and main.needed_in(table, record) > 0 {
     main.latest_in(newer, record.id) == if newer == table { some(record) } else { none }
   }
-
-  unfold is_in_order(main)
 }
 
 proof fn staying_is_sorted(stays: [Bool]) {
@@ -363,9 +305,5 @@ pub proof fn adopting_merges(main: Bank, kept: Bank) {
         }
       }
     }
-  } by {
-    pair_is_in_order(kept, record, table, newer)
   }
-
-  unfold is_merged(main)
 }

@@ -40,7 +40,6 @@ proof fn newest_table_has_last(tables: [Table], id: ChunkId) {
   if tables.last() is some(last) {
     newest_table_has_last(tables[..tables.size - 1], id)
     chunk_log.last_of_joined(records_of(tables[..tables.size - 1]), last.log.contents(), id)
-    unfold last.log.latest(id)
   }
 }
 
@@ -73,15 +72,13 @@ proof fn last_is_newest(main: Bank, shrunk: Shrunk, id: ChunkId) {
 
   claim every table: Int {
     table <= split + (newer else -1) or main.latest_in(table, id) is none
-  } by {
-    if split <= table < main.tables.size {
-      prove identical(main.tables[split..][table - split], main.tables[table])
-    }
   }
 
   newest_table_has_last(main.tables[..split], id)
   newest_table_has_last(tables_of(shrunk.banks), id)
   newest_table_has_last(main.tables[split..], id)
+
+  // The three runs of tables are joined one at a time.
   spec first = records_of(main.tables[..split])
   spec second = records_of(tables_of(shrunk.banks))
   chunk_log.last_of_joined(first, second, id)
@@ -96,8 +93,6 @@ pub proof fn needed_is_last(main: Bank, shrunk: Shrunk, record: Record) {
 
   last_is_newest(main, shrunk, record.id)
   counted_is_needed(main, shrunk, record)
-  unfold is_in_order(main)
-  unfold are_in_order(shrunk.banks)
   unfold are_interleaved(main, shrunk.banks, shrunk.older_count)
 }
 
@@ -108,5 +103,4 @@ pub proof fn gone_is_not_last(main: Bank, shrunk: Shrunk, id: ChunkId) {
   claim last_of(all_records(main, shrunk), id)?.location is none
 
   last_is_newest(main, shrunk, id)
-  unfold is_gone(main, shrunk, id)
 }
