@@ -99,7 +99,15 @@ pub simd fn Locator.get(edit self, id: ChunkId) -> Location? {
 
   simd512.enable()
   proof newest_has_the_answer(self, id)
-  match @main.glance(id, @main.probe(@hasher.hash(id)), edit @meter) {
+  glance = @main.glance(id, @main.probe(@hasher.hash(id)), edit @meter)
+
+  // Without these two steps, the proof takes a long search.
+  prove if glance is :found(slot, position, location) {
+    (old self).is_newest(Newest { hit: Hit { slot, position, location }, shrunk_index: none }, id)
+  }
+
+  prove if glance is :absent { is_absent_from(@main, id) }
+  match glance {
     :found(_, _, location) => location
     :absent if @shrunk.banks.is_empty() => none
     :absent => @search_shrunk(id)?.hit.location
