@@ -1,7 +1,7 @@
 # Notes
 
 ## Open questions
-- **When a new seed splits a table, which records are "copied to another table"?** It's taken that all of that table's are. The next save writes each piece to a file of its own and deletes the old file. Leaving the pieces in one file would break the limit on disk space once a merge dropped some of them.
+- **Should merges with a limit come to an end even when chunks collide so badly that a merge's own new table is sealed at most half full?** That table is full-sized and sparse, so the next merge takes it again, with a limit or without. It happens every time with 41 chunks of one hash at a capacity of 20, and it takes a leaked seed, or bad luck at a tiny capacity. The ticket's must-hold 2 then can't be met while a limit that covers every table leaves the same tables as no limit, and that merge keeps its results. Those two are kept, so rule 13 has an exception. Shrinking such tables would meet the words, but every call would then copy all of them, whatever its limit, and reopening refuses that many shrunk records.
 - **How long is an identifier, and what does a chunk map to?** SPEC.md doesn't say. An identifier is 32 bytes, as from SHA-256 or BLAKE3, and it maps to a container, an offset and a length.
 - **What is "a failed insertion"?** It's taken as a table finding no slot for an entry. The caller never sees one, since the table is sealed and the record goes in the next.
 - **When is a table sparse, and who merges it?** It's sparse when the records that are still needed would fill at most half a table. Merging happens only when the caller asks.
@@ -18,18 +18,24 @@
 9. The logs alone give the right answers: after any merges and restarts, no chunk is lost or back at an old location, and no deleted chunk returns.
 10. Damage to what a finished save stored is refused, unless it can't be told from an interrupted save. No bytes cause a panic or a wrong location.
 11. The seed is never saved, and the package touches no file.
+12. A merge takes no more full-sized tables than my limit, and never the open one.
+13. If I keep merging, with any limit and no writes between, I come to a point where a merge with no limit would take no full-sized table. The one exception is a table that those merges made and collisions sealed early, in which every record is needed (see the first question).
 
 ## Other rules
 - A table's capacity counts records, so each overwrite and each deletion uses one. It's from 1 to 2^32, since a position has at most 32 bits.
 - A table is sealed by the first record that it can't take, and so a full one stays open until the next write.
 - Removing a chunk that isn't there writes nothing. Putting a chunk where it already is writes a record.
 - A merge never touches the open table. The sparse tables needn't be neighbors, and a lone one is shrunk to fit.
-- A merge keeps a deletion for as long as an older table that stays has a record of that chunk.
+- A merge with a limit, from 1 up, chooses among the full-sized tables that one with no limit would take at that moment. It takes as many as it may, from the most stale locations down, and the older first on a tie.
+- A stale location is a record that gives a location for a chunk that has since been put again or removed. A deletion is never one.
+- Every merge also takes the shrunk tables, which don't count against a limit. Each table that it doesn't take keeps its log and its file.
+- A limit that covers all of the sparse tables leaves the same tables and records as no limit.
+- A merge keeps a deletion for as long as an older table that stays has a record of that chunk, even if that table stays only because of the limit.
 - A table that a merge makes is shrunk only if it's sparse. Any other has a full table's slots.
 - `index_bytes` counts each table's slots, used or not. A slot is a 2-byte tag and an entry of 2 to 5 bytes, which is the fewest that hold a position and one more bit.
 - A save appends at most 128 bytes for each record written or copied since the last one, and leaves at most 128 for each record in the logs. Both limits allow 256 more for each table.
 - Saving changes no answer or statistic, except that each record that it hands over counts as a read. A save with nothing to do has no steps, but the first save of an empty index stores its capacity.
 - Reopened with the same seed, an index has the statistics of its save, with no reads, and goes on to the same answers, tables and records. Its reads may differ, since its first merge checks the deletions again.
-- Reopened with a new seed, an index keeps its tables, and splits any whose records no longer fit.
+- Reopened with a new seed, an index keeps its tables, and splits any whose records no longer fit. All of a split table's records count as copied.
 - Reopening takes at most about twice as long as writing the records did.
 - Two files with one number are refused as damage.
