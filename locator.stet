@@ -17,7 +17,9 @@ import ./index/history { deletion_of, is_gone, needs_only_newest, replay_onto, r
 import ./index/id_hash { IdHasher }
 import ./index/log_file { record_count, record_in, records_in }
 import ./index/manifest { SavedLog }
-import ./index/merge { Shrunk, add_to_last, are_lone_tables, copies, merge_sparse }
+import ./index/merge {
+  Choice, Shrunk, add_to_last, are_lone_tables, choose_stalest, copies, merge_sparse,
+}
 import ./index/rows { Slot }
 
 // A chunk's 32-byte identifier, such as its SHA-256 or BLAKE3 digest.
@@ -28,6 +30,9 @@ pub type Location = chunk_log.Location
 
 // How many records a table takes before it's sealed, from 1 to 2^32.
 pub type TableCapacity = chunk_log.Capacity
+
+// The most full-sized tables that one merge may take.
+pub type MergeLimit = Int where it >= 1
 
 // One change to a numbered file:
 // - `:append(number, bytes)` adds to its end, and creates it if it's new.
@@ -170,8 +175,25 @@ pub simd fn Locator.remove(edit self, id: ChunkId) -> ignorable Location? {
 pub fn Locator.merge_sparse_tables(edit self) {
   claim identical(@chunks, old @chunks) and merge.keeps_open_table(@main, old @main)
 
+  @merge_tables(:all_sparse)
+}
+
+// Merges up to `limit` of the full-sized tables that `merge_sparse_tables` would, along with any
+// that an earlier merge shrank. It begins with those that have the most locations of chunks that
+// have since been put again or removed, and with the older on a tie. The others keep their logs and
+// files.
+pub fn Locator.merge_stalest_tables(edit self, limit: MergeLimit) {
+  claim identical(@chunks, old @chunks) and merge.keeps_open_table(@main, old @main)
+
+  chosen = choose_stalest(@main, @shrunk, limit, @hasher, edit @meter)
+  @merge_tables(:only(chosen))
+}
+
+fn Locator.merge_tables(edit self, choice: Choice) {
+  claim identical(@chunks, old @chunks) and merge.keeps_open_table(@main, old @main)
+
   prove merge.are_older_than_open(@shrunk.banks, @main) by { shrunk_are_older(self) }
-  merge_sparse(edit @main, edit @shrunk, @hasher, edit @meter)
+  merge_sparse(edit @main, edit @shrunk, choice, @hasher, edit @meter)
   proof merge_keeps_order(old self, @main, @shrunk)
   proof merge_keeps_hiding(old self, @main, @shrunk)
 }

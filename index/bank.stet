@@ -33,6 +33,9 @@ pub fn Table.needed_count(self) -> Int { @chunk_count + @deletion_count }
 
 pub fn Table.has_needless_records(self) -> Bool { @needed_count() < @log.size() }
 
+// How many of its records give a location for a chunk that has since been put again or removed.
+pub fn Table.stale_count(self) -> Int { @log.location_count() - @chunk_count }
+
 pub fn Table.into_log(take self) -> ChunkLog { take @log }
 
 // The tables go from oldest to newest.

@@ -48,6 +48,9 @@ pub fn ChunkLog.new(capacity: Capacity) -> ChunkLog {
 
 pub inline fn ChunkLog.size(self) -> Int { @chunks.size + @deletions.size }
 
+// How many of its records aren't deletions.
+pub fn ChunkLog.location_count(self) -> Int { @chunks.size }
+
 pub inline fn ChunkLog.is_full(self) -> Bool { @size() >= @capacity }
 
 // Where `append` would put this record.

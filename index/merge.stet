@@ -25,14 +25,75 @@ pub data Shrunk {
   older_count: Int = 0,
 }
 
+fn Shrunk.has_needless_records(self) -> Bool {
+  @banks.any(bank => bank.tables[0].has_needless_records())
+}
+
 // A log that's being merged, and the positions of its records that are still needed.
 type Source { log: ChunkLog, needed: BitSet }
 
 // Which of the full-sized tables stay, and the needed positions of each that doesn't.
 type Survey { stays: List<Bool> = [], needed: List<BitSet> = [], drops_records: Bool = false }
 
-// The new tables come after the dense ones, and before the open one, which is the last in `main`.
-pub fn merge_sparse(edit main: Bank, edit shrunk: Shrunk, hasher: IdHasher, edit meter: ReadMeter) {
+// Which of the sealed full-sized tables a merge takes.
+pub type Choice = all_sparse | only(List<Int>)
+
+// Returns up to `limit` of the tables that `:all_sparse` would take, from the most stale locations
+// down. It mustn't retire any deletion, since the table whose record that hides may not be chosen.
+pub fn choose_stalest(
+  main: Bank,
+  shrunk: Shrunk,
+  limit: Int,
+  hasher: IdHasher,
+  edit meter: ReadMeter,
+) -> List<Int> {
+  var ranked = List.filled_by(main.last_table(), table => table)
+  ranked.sort_by(table => (-main.tables[table].stale_count(), table))
+
+  var chosen = List<Int>(), would_stay = List<Bool>()
+  for table in ranked {
+    if chosen.size >= limit { break }
+
+    // Whether a table is sparse depends on which of the older ones stay.
+    while would_stay.size <= table {
+      would_stay.push(not would_be_sparse(main, shrunk, would_stay, hasher, edit meter))
+    }
+
+    if not would_stay[table] { chosen.push(table) }
+  }
+
+  chosen
+}
+
+// Judges the table that comes after those in `stays`, and reads its deletions only if they decide.
+fn would_be_sparse(
+  main: Bank,
+  shrunk: Shrunk,
+  stays: [Bool],
+  hasher: IdHasher,
+  edit meter: ReadMeter,
+) -> Bool {
+  at = stays.size
+  table = main.tables[at]
+  if is_sparse(table.needed_count(), main.capacity) { return true }
+  if not is_sparse(table.chunk_count, main.capacity) { return false }
+
+  is_in_doubt = table.may_have_needless_deletions
+    or stays.has(false)
+    or (at >= shrunk.older_count and shrunk.has_needless_records())
+  is_in_doubt
+    and is_sparse(still_needed(main, stays, is_in_doubt, hasher, edit meter).count(), main.capacity)
+}
+
+// Merges the shrunk tables along with the chosen ones. The new tables come after those that stay,
+// and before the open one, which is the last in `main`.
+pub fn merge_sparse(
+  edit main: Bank,
+  edit shrunk: Shrunk,
+  choice: Choice,
+  hasher: IdHasher,
+  edit meter: ReadMeter,
+) {
   proved require main.hasher == hasher
     and main.tables.size > 0
     and are_lone_tables(shrunk.banks, hasher)
@@ -58,7 +119,7 @@ pub fn merge_sparse(edit main: Bank, edit shrunk: Shrunk, hasher: IdHasher, edit
     }
   }
 
-  survey = survey_tables(edit main, shrunk, hasher, edit meter)
+  survey = survey_tables(edit main, shrunk, choice, hasher, edit meter)
   spec surveyed = main
   prove every id: ChunkId {
     shows(main, survey.stays, id) == shows(old main, survey.stays, id)
@@ -92,6 +153,7 @@ pub fn merge_sparse(edit main: Bank, edit shrunk: Shrunk, hasher: IdHasher, edit
 fn survey_tables(
   edit main: Bank,
   shrunk: Shrunk,
+  choice: Choice,
   hasher: IdHasher,
   edit meter: ReadMeter,
 ) -> Survey {
@@ -127,10 +189,7 @@ fn survey_tables(
       keeps_chunk(record, (old main).copies(record), main.copies(record))
     }
 
-    if table == shrunk.older_count
-        and shrunk.banks.any(bank => bank.tables[0].has_needless_records()) {
-      survey.drops_records = true
-    }
+    if table == shrunk.older_count and shrunk.has_needless_records() { survey.drops_records = true }
 
     spec before = main
     if survey.drops_records { main.doubt_deletions(table) }
@@ -141,7 +200,7 @@ fn survey_tables(
     }
 
     if table < main.last_table()
-        and needed_if_sparse(edit main, survey.stays, hasher, edit meter) is some(needed) {
+        and needed_if_taken(edit main, survey.stays, choice, hasher, edit meter) is some(needed) {
       if needed.count() < main.tables[table].log.size() { survey.drops_records = true }
       survey.needed.push(needed)
       survey.stays.push(false)
@@ -253,6 +312,27 @@ fn take_sparse_logs(
 
 fn is_sparse(record_count: Int, capacity: Capacity) -> Bool { record_count <= capacity / 2 }
 
+// Returns the needed positions of the table that comes after those in `stays`, if it goes.
+fn needed_if_taken(
+  edit main: Bank,
+  stays: [Bool],
+  choice: Choice,
+  hasher: IdHasher,
+  edit meter: ReadMeter,
+) -> BitSet? {
+  :only(chosen) = choice else return needed_if_sparse(edit main, stays, hasher, edit meter)
+
+  // It goes even if it isn't sparse after all, as when the limit keeps what its deletions hide.
+  if chosen.has(stays.size) {
+    is_in_doubt = main.tables[stays.size].may_have_needless_deletions
+    return still_needed(main, stays, is_in_doubt, hasher, edit meter)
+  }
+
+  // Once every table is dense, their deletions are settled, so that later merges needn't read them.
+  if chosen.is_empty() { _ = needed_if_sparse(edit main, stays, hasher, edit meter) }
+  none
+}
+
 // Judges the table that comes after those in `stays`, and returns its needed positions if it's
 // sparse.
 fn needed_if_sparse(
@@ -291,15 +371,28 @@ fn needed_if_sparse(
     return none
   }
 
-  var needed = main.needed_positions(at)
-  if is_in_doubt {
-    drop_needless_deletions(edit needed, table.log, main, stays, hasher, edit meter)
-  }
-
-  proof history.shown_deletions_stay(main, stays, needed)
+  needed = still_needed(main, stays, is_in_doubt, hasher, edit meter)
   if is_sparse(needed.count(), main.capacity) { return needed }
   main.settle_deletions(at, needed)
   none
+}
+
+// The needed positions of the table that comes after those in `stays`.
+fn still_needed(
+  main: Bank,
+  stays: [Bool],
+  is_in_doubt: Bool,
+  hasher: IdHasher,
+  edit meter: ReadMeter,
+) -> BitSet {
+  at = stays.size
+  var needed = main.needed_positions(at)
+  if is_in_doubt {
+    drop_needless_deletions(edit needed, main.tables[at].log, main, stays, hasher, edit meter)
+  }
+
+  proof history.shown_deletions_stay(main, stays, needed)
+  needed
 }
 
 // A deletion is needed while an older table that stays has any record of its chunk. Without it, a

@@ -7,11 +7,13 @@ pub fn chunk(letter: u8) -> ChunkId { id(letter) }
 
 pub fn at(n: u64) -> Location { Location { container: n, offset: n, length: n } }
 
-// "A1" puts A at 1, "-A" removes it, and "merge" merges.
+// "A1" puts A at 1, "-A" removes it, "merge" merges, and "merge2" does so with a limit of 2.
 pub fn run(edit index: Locator, script: Str) {
   for word in script.words() {
     if word == "merge" {
       index.merge_sparse_tables()
+    } else if word.strip_prefix("merge") is some(limit) {
+      index.merge_stalest_tables(limit.to_int() else panic("not a number"))
     } else if word[0] == '-' {
       index.remove(chunk(word[1]))
     } else {
