@@ -1,7 +1,7 @@
 // Merging with a limit, as a user of the package sees it.
 
 import locator { Locator }
-import ../index/samples { seed }
+import ../index/samples { id, place, seed }
 import ./disk { Disk }
 import ./letters { index_after, run, summary }
 
@@ -82,4 +82,38 @@ test "deletions aren't stale locations, so a table of them goes last" {
 
 test "a table that isn't sparse stays, though it has a stale location" {
   expect summary(index_after("A1 B2 C3 D4 A5 merge1")) == "A5 B2 C3 D4: 2 tables, 5 records"
+}
+
+// What the logs alone give.
+fn summary_once_reopened(script: Str) -> Text {
+  var index = index_after(script), disk = Disk {}
+  disk.save(edit index)
+  summary(disk.reopen(4, seed))
+}
+
+test "a deletion is copied while the limit keeps the sparse table that has its chunk" {
+  start = "A1 B2 C3 D4 -A B5 B6 B7 B8"
+  expect summary_once_reopened("{start} merge1") == "B8 C3 D4: 3 tables, 6 records"
+  expect summary_once_reopened("{start} merge1 merge1") == "B8 C3 D4: 2 tables, 3 records"
+}
+
+test "a dense table keeps a deletion that only a merge with no limit would free" {
+  var index = Locator.new(10, seed), disk = Disk {}
+  for n in 0..30 { index.put(id(n), place(n)) }
+
+  // The fourth table is dense even without the deletion of 20. The second and third become sparse.
+  for n in [0, 20] { index.remove(id(n)) }
+  for n in [30, 30, 30, 30, 31, 32, 33, 34] { index.put(id(n), place(n)) }
+  for n in [10, 11, 12, 13, 14, 21, 22, 23, 24] { index.put(id(n), place(n)) }
+  index.merge_stalest_tables(1)
+  expect index.stats().log_records == 49 - 5
+
+  // Now the fourth goes before the third, and its two deletions are copied.
+  for n in 30..35 { index.put(id(n), place(n)) }
+  index.merge_stalest_tables(1)
+  expect index.stats().log_records == 49 - 8
+
+  disk.save(edit index)
+  var reopened = disk.reopen(10, seed)
+  expect reopened.get(id(20)) is none and reopened.stats().chunks == 33
 }

@@ -51,29 +51,66 @@ fn PlainLocator.fits(self, log: [Entry], capacity: Int) -> Bool {
   log.size <= capacity and can_all_fit(ids.map(id => @hasher.hash(id)), capacity)
 }
 
-pub fn PlainLocator.merge_sparse_tables(edit self) {
-  var kept = List<Log>(), sparse = List<Log>(), moved = List<Entry>()
-  for at, log in @logs[..@logs.size - 1] {
-    var needed = List<Entry>()
-    for position, entry in log.entries {
-      is_newest = not has(log.entries[position + 1..], entry.id)
-        and not @logs[at + 1..].any(newer => has(newer.entries, entry.id))
-      if is_newest
-          and (entry.location is not none or kept.any(older => has(older.entries, entry.id))) {
-        needed.push(entry)
-      }
-    }
+fn PlainLocator.is_newest(self, at: Int, position: Int) -> Bool {
+  id = @logs[at].entries[position].id
+  not has(@logs[at].entries[position + 1..], id)
+    and not @logs[at + 1..].any(newer => has(newer.entries, id))
+}
 
-    if needed.size <= @capacity / 2 {
-      sparse.push(log)
-      moved.append(needed)
+// What's needed of a log, if `kept` are the older ones that stay.
+fn PlainLocator.needed(self, at: Int, kept: [Log]) -> List<Entry> {
+  var needed = List<Entry>()
+  for position, entry in @logs[at].entries {
+    if @is_newest(at, position)
+        and (entry.location is not none or kept.any(older => has(older.entries, entry.id))) {
+      needed.push(entry)
+    }
+  }
+
+  needed
+}
+
+fn PlainLocator.stale_locations(self, at: Int) -> Int {
+  var count = 0
+  for position, entry in @logs[at].entries {
+    if entry.location is not none and not @is_newest(at, position) { count += 1 }
+  }
+
+  count
+}
+
+// The logs that a merge with no limit would take, from the oldest on.
+fn PlainLocator.sparse_logs(self) -> List<Int> {
+  var kept = List<Log>(), sparse = List<Int>()
+  for at, log in @logs[..@logs.size - 1] {
+    if @needed(at, kept).size <= @capacity / 2 { sparse.push(at) } else { kept.push(log) }
+  }
+
+  sparse
+}
+
+pub fn PlainLocator.merge_sparse_tables(edit self) { @merge(@sparse_logs()) }
+
+pub fn PlainLocator.merge_stalest_tables(edit self, limit: Int) {
+  sparse = @sparse_logs()
+  shrunk = sparse.filter(at => @logs[at].capacity < @capacity)
+  stalest = sparse.filter(at => not shrunk.has(at)).sorted_by(at => -@stale_locations(at))
+  @merge(shrunk + stalest.first_items(limit))
+}
+
+fn PlainLocator.merge(edit self, chosen: [Int]) {
+  var kept = List<Log>(), taken = List<Log>(), moved = List<Entry>()
+  for at, log in @logs[..@logs.size - 1] {
+    if chosen.has(at) {
+      taken.push(log)
+      moved.append(@needed(at, kept))
     } else {
       kept.push(log)
     }
   }
 
   // A lone shrunk table that needs all of its room isn't copied, so it needn't be saved again.
-  if sparse is [only] and only.entries == moved and only.capacity == moved.size {
+  if taken is [only] and only.entries == moved and only.capacity == moved.size {
     kept.push(only)
     moved.clear()
   }

@@ -52,6 +52,12 @@ fn Run.merge(edit self) {
   if edit @now.unstopped is some(unstopped) { unstopped.merge_sparse_tables() }
 }
 
+fn Run.merge_stalest(edit self, limit: Int) {
+  @index.merge_stalest_tables(limit)
+  @now.plain.merge_stalest_tables(limit)
+  if edit @now.unstopped is some(unstopped) { unstopped.merge_stalest_tables(limit) }
+}
+
 fn Run.save(edit self) {
   expect @disk.save(edit @index) == @now.plain.save()
   (@saved, @saved_seed) = (@now, @current_seed)
@@ -97,12 +103,13 @@ fn Run.expect_same_stats(self) {
 }
 
 // Some seeds make half of the chunks collide, so that tables are sealed early and logs are split.
-fn expect_to_survive(capacity: Int, seeds: [u64], run: u64) {
+fn expect_to_survive(capacity: Int, seeds: [u64], run: u64, has_limits: Bool = false) {
   var rng = random.new(run), it = Run.new(capacity, seeds[0])
   for time in 0..300 {
     // Low numbers come up more, so some chunks stay untouched in old tables.
     chunk = min(rng.below(chunk_count), rng.below(chunk_count))
     match rng.below(40) {
+      0..=2 if has_limits and rng.below(8) > 0 => it.merge_stalest(1 + rng.below(2))
       0..=2 => it.merge()
       3..=4 => it.save()
       5 => {
@@ -131,6 +138,20 @@ test "with one seed, it goes on as if it had never stopped" (capacity: Capacity,
 
 test "with seeds that change, it keeps the chunks of one save" (capacity: Capacity, run: u64) {
   expect_to_survive(capacity, [seed + 1, seed], run)
+}
+
+test "with one seed, limited merges go on as if it had never stopped" (
+  capacity: Capacity,
+  run: u64,
+) {
+  expect_to_survive(capacity, [seed + run % 2], run, has_limits: true)
+}
+
+test "with seeds that change, limited merges keep one save's chunks" (
+  capacity: Capacity,
+  run: u64,
+) {
+  expect_to_survive(capacity, [seed + 1, seed], run, has_limits: true)
 }
 
 test "a shrunk table whose records no longer fit is split, and its pieces can be saved" {

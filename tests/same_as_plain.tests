@@ -27,6 +27,16 @@ fn Both.remove(edit self, chunk: ChunkId) { expect @index.remove(chunk) == @plai
 fn Both.merge(edit self) {
   @index.merge_sparse_tables()
   @plain.merge_sparse_tables()
+  @expect_same_stats()
+}
+
+fn Both.merge_stalest(edit self, limit: Int) {
+  @index.merge_stalest_tables(limit)
+  @plain.merge_stalest_tables(limit)
+  @expect_same_stats()
+}
+
+fn Both.expect_same_stats(self) {
   stats = @index.stats()
   expect stats.tables == @plain.table_count() and stats.log_records == @plain.record_count()
 }
@@ -37,7 +47,8 @@ fn id_of(chunk: Int) -> ChunkId {
 }
 
 type Chunk = Int where 0 <= it < 12
-type Step = put(Chunk, Location) | remove(Chunk) | merge
+type SmallLimit = Int where 1 <= it <= 3
+type Step = put(Chunk, Location) | remove(Chunk) | merge | merge_stalest(SmallLimit)
 type SmallCapacity = Int where 1 <= it <= 12
 
 test "generated steps, with any locations" (capacity: SmallCapacity, steps: List<Step>) {
@@ -47,18 +58,20 @@ test "generated steps, with any locations" (capacity: SmallCapacity, steps: List
       :put(chunk, location) => both.put(id_of(chunk), location)
       :remove(chunk) => both.remove(id_of(chunk))
       :merge => both.merge()
+      :merge_stalest(limit) => both.merge_stalest(limit)
     }
 
     for chunk in 0..12 { both.get(id_of(chunk)) }
   }
 }
 
-fn expect_same_over_long_run(capacity: Int, run: u64) {
+fn expect_same_over_long_run(capacity: Int, run: u64, has_limits: Bool = false) {
   var both = Both.new(capacity), rng = random.new(run)
   for time in 0..400 {
     // Low numbers come up more, so some chunks stay untouched in old tables.
     chunk = id_of(min(rng.below(80), rng.below(80)))
     match rng.below(20) {
+      0 if has_limits and rng.below(8) > 0 => both.merge_stalest(1 + rng.below(4))
       0 => both.merge()
       1..=7 => both.remove(chunk)
       else => both.put(chunk, place(time))
@@ -70,6 +83,10 @@ fn expect_same_over_long_run(capacity: Int, run: u64) {
 
 test "a long run, with many tables" (capacity: SmallCapacity, run: u64) {
   expect_same_over_long_run(capacity, run)
+}
+
+test "a long run in which most merges have a limit" (capacity: SmallCapacity, run: u64) {
+  expect_same_over_long_run(capacity, run, has_limits: true)
 }
 
 test "a run in which five chunks have only one bucket, and so seal a table early" {
