@@ -135,3 +135,20 @@ test "with steady turnover, the logs and the index stay bounded" {
     expect index.stats().chunks == 100 and index.stats().tables <= 25
   }
 }
+
+test "limited merges stop reading a dense table's deletions once there's nothing to take" {
+  var index = index_of(30)
+  for n in [10, 11, 12, 13, 20, 21, 22, 23] { index.remove(id(n)) }
+  move_on(edit index, 200)
+  for n in 0..6 { index.put(id(n), place(100 + n)) }
+
+  // The oldest table uses up the limit, so no newer one has to be judged.
+  reads = index.stats().log_reads
+  index.merge_stalest_tables(1)
+  expect index.stats().log_reads - reads == 4
+
+  index.merge_stalest_tables(1)
+  before = index.stats()
+  index.merge_stalest_tables(1)
+  expect index.stats() == before
+}
