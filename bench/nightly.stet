@@ -1,0 +1,61 @@
+// Times merges with a limit of 4, after 3 chunks in 5 have left 16 tables, and checks the results.
+//
+//     nightly TABLE_CAPACITY
+
+import cores
+import locator { Locator }
+import ./main { id, place }
+
+fn check(is_right: Bool, what: Str) {
+  if not is_right { panic("wrong {what}") }
+}
+
+fn has_moved(n: Int) -> Bool { n % 5 < 3 }
+
+// Returns how many records the save hands over.
+fn save(edit index: Locator) -> Int {
+  reads = index.stats().log_reads
+  _ = index.save()
+  index.stats().log_reads - reads
+}
+
+// The capacity has to be a multiple of 5.
+pub fn run(capacity: Int) {
+  (count, fifth) = (16 * capacity, capacity / 5)
+  var index = Locator.new(capacity, seed: 1)
+  for n in 0..count { index.put(id(n), place(n)) }
+  for n in 0..count {
+    if has_moved(n) { index.put(id(n), place(count + n)) }
+  }
+
+  check(save(edit index) == 128 * fifth and index.stats().tables == 26, "start")
+  for night in 1..=4 {
+    start = Clock.monotonic()
+    index.merge_stalest_tables(4)
+    Console.print("night {night}: {(Clock.monotonic() - start).ms()} ms")
+
+    stats = index.stats()
+    check(stats.tables == 26 - 2 * night, "number of tables")
+    check(stats.log_records == (128 - 12 * night) * fifth, "number of records")
+    check(save(edit index) == 8 * fifth, "size of a save")
+  }
+
+  index.merge_stalest_tables(4)
+  check(index.save().is_empty(), "fifth save")
+  for n in 0..count {
+    check(index.get(id(n)) == place(if has_moved(n) { count + n } else { n }), "answer")
+  }
+}
+
+fn main() -> u8 {
+  cores.use_huge_pages()
+  if Env.args().map(arg => arg.to_int()) is [some(capacity)]
+      and 1000 <= capacity <= 1 << 27
+      and capacity % 5 == 0 {
+    run(capacity)
+    return 0
+  }
+
+  Log.line("usage: nightly TABLE_CAPACITY, with a multiple of 5 from 1,000 to 2^27")
+  2
+}
