@@ -47,6 +47,8 @@ pub fn choose_stalest(
   hasher: IdHasher,
   edit meter: ReadMeter,
 ) -> List<Int> {
+  proved require is_in_order(main) and main.hasher == hasher
+
   var ranked = List.filled_by(main.last_table(), table => table)
   ranked.sort_by(table => (-main.tables[table].stale_count(), table))
 
@@ -73,6 +75,8 @@ fn would_be_sparse(
   hasher: IdHasher,
   edit meter: ReadMeter,
 ) -> Bool {
+  proved require is_in_order(main) and main.hasher == hasher
+
   at = stays.size
   table = main.tables[at]
   if is_sparse(table.needed_count(), main.capacity) { return true }
@@ -320,6 +324,8 @@ fn needed_if_taken(
   hasher: IdHasher,
   edit meter: ReadMeter,
 ) -> BitSet? {
+  proved require is_in_order(main) and main.hasher == hasher
+
   :only(chosen) = choice else return needed_if_sparse(edit main, stays, hasher, edit meter)
 
   // It goes even if it isn't sparse after all, as when the limit keeps what its deletions hide.
@@ -385,6 +391,15 @@ fn still_needed(
   hasher: IdHasher,
   edit meter: ReadMeter,
 ) -> BitSet {
+  proved require is_in_order(main) and main.hasher == hasher
+  claim stays.size < main.tables.size and main.tables[stays.size].is_thinned_to(result)
+  claim every id: ChunkId {
+    if shows(main, stays, id) {
+      picked_copies(main.tables[stays.size].log, result, deletion_of(id))
+        == main.tables[stays.size].copies(deletion_of(id))
+    }
+  }
+
   at = stays.size
   var needed = main.needed_positions(at)
   if is_in_doubt {
