@@ -671,6 +671,10 @@ pub spec fn Bank.has(self, record: Record) -> Bool {
   any table in @tables { table.log.has(record) }
 }
 
+pub spec fn Bank.has_log(self, log: ChunkLog) -> Bool {
+  any table in @tables { identical(table.log, log) }
+}
+
 pub spec fn Bank.has_records_of(self, earlier: Bank) -> Bool {
   @capacity == earlier.capacity
     and @tables.size == earlier.tables.size

@@ -108,6 +108,8 @@ pub fn merge_sparse(
     and keeps_open_table(main, old main)
     and are_lone_tables(shrunk.banks, hasher)
 
+  claim if choice is :only(chosen) { keeps_logs_except(chosen, main, old main) }
+
   // Each needed record that has a location is still needed, and no other record becomes so.
   claim every record: Record {
     keeps_chunk(record, copies(old main, old shrunk, record), copies(main, shrunk, record))
@@ -139,6 +141,11 @@ pub fn merge_sparse(
     main.adopt(merged)
     if main.tables.size < survey.stays.size { main.free_spare_memory() }
     proof history.adopting_merges(main, kept)
+    prove every at, table in kept.tables { main.has_log(table.log) } by {
+      spec now = if at == kept.tables.size - 1 { main.tables.size - 1 } else { at }
+      prove identical(main.tables[now].log, table.log)
+    }
+
     prove every id: ChunkId {
       every table in 0..main.tables.size {
         if locates(main, table, id) and not main.tables[table].is_fresh() { shows(kept, [], id) }
@@ -172,6 +179,7 @@ fn survey_tables(
 
   claim keeps_open_table(main, old main) and result.is_of(main)
   claim result.stays.size == main.tables.size and result.stays.last() == true
+  claim result.follows(choice)
   claim every record: Record {
     keeps_chunk(record, (old main).copies(record), main.copies(record))
   }
@@ -187,7 +195,7 @@ fn survey_tables(
       }
     }
 
-    invariant survey.is_of(main) and survey.stays.size == table
+    invariant survey.is_of(main) and survey.stays.size == table and survey.follows(choice)
     invariant table < main.tables.size or survey.stays.last() == true
     invariant every record: Record {
       keeps_chunk(record, (old main).copies(record), main.copies(record))
@@ -236,6 +244,7 @@ fn take_sparse_logs(
   }
 
   claim keeps_open_table(main, old main) and is_in_order(main)
+  claim every at, table in old main.tables { not survey.stays[at] or main.has_log(table.log) }
   claim every id: ChunkId {
     if shows(main, [], id) {
       shows(old main, survey.stays, id)
@@ -256,6 +265,7 @@ fn take_sparse_logs(
   removed = main.remove_tables(survey.stays)
   proof history.removing_keeps_order(main, old main, survey.stays)
   proof history.kept_tables_show(main, old main, survey.stays)
+  proof history.removing_keeps_logs(main, old main, survey.stays)
   spec tables = removed
   for at, table in take removed {
     invariant every id: ChunkId {
@@ -595,6 +605,15 @@ pub spec fn keeps_open_table(main: Bank, earlier: Bank) -> Bool {
   main.tables.last() is some(open)
     and earlier.tables.last() is some(was)
     and open.has_records_of(was)
+}
+
+pub spec fn keeps_logs_except(taken: [Int], main: Bank, earlier: Bank) -> Bool {
+  every at, table in earlier.tables { taken.has(at) or main.has_log(table.log) }
+}
+
+spec fn Survey.follows(self, choice: Choice) -> Bool {
+  :only(chosen) = choice else return true
+  every table, stays in @stays { stays or chosen.has(table) }
 }
 
 // It has each leaving table's needed positions, but for some deletions.

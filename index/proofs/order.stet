@@ -275,6 +275,18 @@ pub proof fn removing_keeps_order(main: Bank, earlier: Bank, stays: [Bool]) {
   }
 }
 
+pub proof fn removing_keeps_logs(main: Bank, earlier: Bank, stays: [Bool]) {
+  require stays.size == earlier.tables.size, main.tables.size == staying(stays).size
+  require every now, was in staying(stays) { identical(main.tables[now], earlier.tables[was]) }
+  claim every at, table in earlier.tables { not stays[at] or main.has_log(table.log) }
+
+  staying_misses_none(stays)
+}
+
+proof fn staying_misses_none(stays: [Bool]) {
+  claim every table in 0..stays.size { not stays[table] or staying(stays).has(table) }
+}
+
 pub proof fn pair_is_in_order(main: Bank, record: Record, table: Int, newer: Int) {
   require is_in_order(main)
   claim if table <= newer and main.needed_in(table, record) > 0 {
