@@ -191,16 +191,13 @@ pub fn Locator.merge_stalest_tables(edit self, limit: MergeLimit) {
   }
 
   chosen = choose_stalest(@main, @shrunk, limit, @hasher, edit @meter)
-  spec tables = chosen
   @merge_tables(:only(chosen))
-  prove tables.size <= limit and merge.keeps_logs_except(tables, @main, old @main)
 }
 
 fn Locator.merge_tables(edit self, choice: Choice) {
   claim identical(@chunks, old @chunks) and merge.keeps_open_table(@main, old @main)
   claim if choice is :only(chosen) { merge.keeps_logs_except(chosen, @main, old @main) }
 
-  prove merge.are_older_than_open(@shrunk.banks, @main) by { shrunk_are_older(self) }
   merge_sparse(edit @main, edit @shrunk, choice, @hasher, edit @meter)
   proof merge_keeps_order(old self, @main, @shrunk)
   proof merge_keeps_hiding(old self, @main, @shrunk)

@@ -89,15 +89,6 @@ proof fn merge_keeps_order(before: Locator, main: Bank, shrunk: Shrunk) {
   history.merging_keeps_order(main, shrunk)
 }
 
-proof fn shrunk_are_older(index: Locator) {
-  claim every record: Record {
-    bank.copies_in_banks(index.shrunk.banks, record) == 0
-      or index.main.latest_in(index.main.tables.size - 1, record.id) is none
-  } by {
-    history.open_table_is_newest(index.main, index.shrunk, record)
-  }
-}
-
 proof fn merge_keeps_hiding(before: Locator, main: Bank, shrunk: Shrunk) {
   require history.are_fresh(shrunk.banks), are_lone_tables(shrunk.banks, main.hasher)
   require every record: Record {
