@@ -152,3 +152,18 @@ test "limited merges stop reading a dense table's deletions once there's nothing
   index.merge_stalest_tables(1)
   expect index.stats() == before
 }
+
+test "a limited merge takes a table whose deletions go with the shrunk table just before it" {
+  // The fifth chunk seals the first table, which is then shrunk with no record dropped.
+  var index = Locator.new(20, seed)
+  for n in 0..5 { index.put(twin(n), place(n)) }
+  index.merge_stalest_tables(1)
+
+  // The second is left with nine chunks, and so is sparse only without its three deletions.
+  for n in 0..3 { index.remove(twin(n)) }
+  for n in 0..17 { index.put(id(min(n, 8)), place(n)) }
+  expect index.stats().tables == 3 and index.stats().log_records == 25
+
+  index.merge_stalest_tables(1)
+  expect index.stats().tables == 2 and index.stats().log_records == 11
+}
