@@ -31,6 +31,7 @@ fn main() {
 | `remove(id)` | Records a deletion, and returns where the chunk was. |
 | `prefetch(id)` | Starts loading the tags and positions for a chunk that you'll ask about soon. |
 | `merge_sparse_tables()` | Rereads the sealed tables that are at most half needed, and packs their records into new ones. |
+| `merge_stalest_tables(limit)` | Does the same for at most `limit` of the full-sized ones, beginning with the most useful. The limit is from 1 up. |
 | `save()` | Returns the steps that bring your files up to date. The package itself touches no file. |
 | `Locator.reopen(table_capacity, seed, files)` | Rebuilds the index from those files, or fails with a `ReopenError`. |
 | `stats()` | Counts the chunks, tables, bytes of index, log records and log reads. |
@@ -40,6 +41,27 @@ fn main() {
 - **Merging.** Replaced and deleted records take space until you merge, so merge after you expire a backup. Leave room for that, since a merge copies a table's records before it frees them.
 
 demo/main.stet is a small backup service, which `stet run demo/main.stet` runs.
+
+## Merging a few tables at a time
+To spread a large merge over several nights, do this each night. `save_index` is in the next section.
+
+```stet
+index.merge_stalest_tables(limit: 4)
+save_index(edit index, folder)
+```
+
+It chooses among the full-sized tables that `merge_sparse_tables` would take. Those with the most *stale locations* go first, and the older on a tie. A stale location is a record that gives a location for a chunk that has since been put again or removed. Every table that isn't taken keeps its log and its file, and a limit that covers them all leaves the same tables and records as no limit.
+
+**The limit bounds** how many full-sized tables are taken. So the merge copies, and adds to the next save, at most `limit` and a half tables' worth of records.
+
+**It doesn't bound**
+- **The shrunk tables,** which are that half. A merge shrinks a new table to fit if few records are left for it, and every later merge takes those too.
+- **The reads.** To find which tables are sparse, it may check the deletions in any sealed table, at about two reads each. It can check one twice, and so read more than a merge with no limit.
+- **All of the time.** The tables share their rows, so dropping or adding any moves the entries of the rest.
+- **The rest of the next save,** which also has what you wrote since the last one.
+- **The total over several nights.** A record may be copied more than once, and a deletion is copied while the limit keeps an older table that has its chunk. Each call packs only what it takes, so you may end up with more tables than after one merge.
+
+If you keep calling it with no writes between, you come to a point where a merge with no limit would take no full-sized table. There's one exception. If collisions seal a merge's own new table at most half full, that table is sparse at once, and every merge may make another like it, with a limit or without. That takes a leaked seed, or bad luck at a tiny capacity, and the cure is to reopen with a new seed. So make a set number of calls, and don't loop until a save has no steps.
 
 ## Keeping it in files
 This program keeps an index in a folder between runs. It's demo/keep.stet.
@@ -143,13 +165,15 @@ To measure those, run `stet build bench/main.stet -o tmp/bench && tmp/bench 2000
 
 Reopening those 20 million chunks takes about as long as putting them does with `prefetch`, and saving them takes less. bench/saving.stet measures both, and leaves out the disk's time.
 
+bench/nightly.stet moves 3 chunks in 5 out of 16 tables of a million records, and merges with a limit of 4. Each of the four merges takes about 140 ms.
+
 bench/month.stet is a backup service's month: that first backup, and then 30 nights of 4 million lookups, 900,000 writes and a merge. It takes 44 s, or 37 s with `prefetch`. Its memory peaks at 2.2 GB, of which the index is 263 MB and nearly all the rest is the simulated logs.
 
 ## What's proved
 These hold for any identifiers, locations, capacity and seed, and any order of calls.
 
 - **It answers as a map would.** `get` returns the location from the chunk's latest `put`, or none if there's been none or the chunk was removed since. `put` and `remove` return what `get` would have, and change no other chunk's answer. So every stored chunk is found, the newest record wins, including a deletion, and no collision of tags gives you another chunk's location.
-- **A merge changes no answer.** No chunk is lost, no deleted one comes back, and the open table's log stays as it is.
+- **A merge changes no answer, and keeps to its limit if it has one.** No chunk is lost, no deleted one comes back, and the open table's log stays as it is. All but at most `limit` of the full-sized tables' logs are still there, unchanged. That it takes any at all is only tested.
 - **The logs only grow, between merges.** `put` and `remove` add just their own record, after the open log's earlier ones or alone in a new log, and leave every other log exactly as it was. Removing a chunk that isn't there writes nothing. A log gives its records back as they were written, and in that order.
 - **The logs alone give the right answers.** After any writes, merges and reopenings, replaying the logs from the oldest record on gives just the chunks that `get` finds. No chunk is lost or back at an old location, and no deleted one returns.
 - **Reopening replays the saved records.** If it returns an index, that has just the chunks that those records leave, whatever the seed, and everything here holds for it. Finding the right save's records among the files is only tested.
@@ -176,7 +200,8 @@ The proofs are about calls that return. They don't show that a call can't panic 
 - That undamaged files are accepted, that damaged ones are refused, and that forged ones cause no panic. tests/damage.tests changes each byte of a few saves, and cuts and removes each file.
 - That with the same seed a reopened index goes on as one that never stopped, and that the files don't depend on the seed.
 - The limits on what a save appends and leaves, and that a second save has no steps. test/saving.stet checks the limits for a million chunks.
-- Which tables a merge picks, that the others keep their logs, and that it keeps as many tables and records as the plain version.
+- Which tables a merge picks, with a limit or without, that the others keep their logs and files, and that it keeps as many tables and records as the plain version.
+- That limited merges come to an end, but for the exception above, and that a limit which covers every sparse table leaves the same files as no limit. tests/merging_nightly.tests checks both, and test/nightly.stet merges 800,000 chunks over four nights.
 - That a table fills up before it's sealed, unless its chunks can't all fit in their buckets, and the order in which a search tries the tables.
 - The numbers in `stats`, and the memory and the reads for each chunk. test/scale.stet also checks every answer for two million chunks, and test/month.stet for a small month.
 - That the memory which counts against a limit stays within about three times the size of the slots and the records, between calls, and that a merge gives back the memory of the tables that it drops.
