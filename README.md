@@ -173,15 +173,17 @@ bench/month.stet is a backup service's month: that first backup, and then 30 nig
 These hold for any identifiers, locations, capacity and seed, and any order of calls.
 
 - **It answers as a map would.** `get` returns the location from the chunk's latest `put`, or none if there's been none or the chunk was removed since. `put` and `remove` return what `get` would have, and change no other chunk's answer. So every stored chunk is found, the newest record wins, including a deletion, and no collision of tags gives you another chunk's location.
-- **A merge changes no answer, and keeps to its limit if it has one.** No chunk is lost, no deleted one comes back, and the open table's log stays as it is. All but at most `limit` of the full-sized tables' logs are still there, unchanged. That it takes any at all is only tested.
-- **The logs only grow, between merges.** `put` and `remove` add just their own record, after the open log's earlier ones or alone in a new log, and leave every other log exactly as it was. Removing a chunk that isn't there writes nothing. A log gives its records back as they were written, and in that order.
-- **The logs alone give the right answers.** After any writes, merges and reopenings, replaying the logs from the oldest record on gives just the chunks that `get` finds. No chunk is lost or back at an old location, and no deleted one returns.
-- **Reopening replays the saved records.** If it returns an index, that has just the chunks that those records leave, whatever the seed, and everything here holds for it. Finding the right save's records among the files is only tested.
-- **Records survive as bytes.** What a save appends for a log reads back as the records after those that it counts as saved, in their order. Saving changes no answer. That the manifest lists every log, in the right order and with the right count, is only tested.
+- **A merge changes no answer, and keeps to its limit if it has one.** No chunk is lost, no deleted one comes back, and the open table's log stays as it is. All but at most `limit` of the full-sized tables' logs are still there, unchanged. It isn't proved that a merge takes any table, or frees any space.
+- **A write only adds to the logs.** `put` and `remove` add just their own record, at the end of the open log or alone in a new one, and leave every other log exactly as it was. Removing a chunk that isn't there writes nothing. A log gives its records back as they were written, and in that order.
+- **The logs alone give the right answers.** After any calls, replaying the logs in memory from the oldest record on gives just the chunks that `get` finds. No chunk is lost or back at an old location, and no deleted one returns.
+- **Saving changes no answer, and records survive as bytes.** When a log's unsaved records are turned into bytes, those read back as the same records, in the same order.
+- **Reopening replays the records that it finds in the files.** If it returns an index, that has just the chunks that those records leave, whatever the seed, and everything here holds for it.
 - **An insertion loses nothing.** One that succeeds keeps every entry that it displaces, and one that fails leaves its table exactly as it was. A table also keeps its entries when others join or leave its rows.
 - **Adding a record to a table never reads a record from the log,** however many entries it displaces. (`put` and `remove` look the chunk up, which may. The simulation also repacks a log's memory when a number needs more bytes, and doesn't count that as reading.)
 
-The claims on `Locator` and its methods state the first three, with `chunks` as the map, and `logs_give_the_chunks` states the fourth. They rest on the claims below, whose lemmas are in proofs/ and index/proofs/.
+**That you get your chunks back after a restart or a crash is only tested.** No proof covers which steps `save` returns, what its manifest lists, or how `reopen` picks a save's records from the files.
+
+The claims on `Locator` and its methods state the first three rules, with `chunks` as the map, and `logs_give_the_chunks` states the fourth. They rest on the claims below, whose lemmas are in proofs/ and index/proofs/.
 
 | Module | What its claims say |
 |-|-|
