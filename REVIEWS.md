@@ -41,3 +41,29 @@ README.md or NOTES.md names each of these, so I don't count them as bugs. I saw 
 - Capacities on both sides of 2^15 and 2^23, where an entry grows, one full table of 30 million, a nearly empty one of 2^28, and 20,000 tables of 1. I didn't try capacities above 2^28.
 - Counters as identifiers, and one chunk written 4 million times. No table was sealed early, and reopening took at most 1.4 times as long as writing.
 - demo/keep.stet with 20 runs at once, odd arguments and a linked folder, which all worked. It refused a shortened log, a lost manifest, a log that links outside the folder, and another index's files mixed in.
+
+## 2027-01-09, second review, of 1f134d0
+I found one more bug, which is in using the package from another program. The code hasn't changed since the first review, so its bug is still open.
+
+### Bug: a program that imports the package can't be released
+**Input.** Use the package as README.md says, with Stet 55.
+1. Run `stet new app tool`, and in it remove the starter's src/main.tests, src/rules.stet and test/run.sh.
+2. Run `stet add PATH_TO_THIS_FOLDER backup/locator`.
+3. Put the README's first example in src/main.stet.
+4. Run `stet release`.
+
+**The right answer.** It builds the release. SPEC.md asks for "a package that other programs import", and `stet release` is how a program is built for shipping. The example has no claims of its own, and README.md calls the package's claims proved.
+
+**What it did.** After about a minute it exited with 1, and built nothing:
+
+```
+release: FAILED: 2 claims aren't proved (deps/backup.locator/index/bank.stet:170, deps/backup.locator/index/proofs/cuckoo.stet:187).
+```
+
+For the first, it "couldn't prove that `deletion_turns.has(turn - 1)` fits its new type (chunk_log.stet:254)". For the second, "the search reached its limit". Another 58 claims were held up by them.
+
+- It failed in each of three new projects. It also failed with `--thorough`, `--fresh` or both, after `stet prove deps`, and after I copied in the package's proofs/found.
+- The program's own `stet prove --thorough` fails too, so it couldn't pass a gate like this project's.
+- A program that calls only `Locator.new` and `stats` fails as well, at bank.stet:48, on the same line of chunk_log.stet.
+- The starter releases with the package added but not imported. The example gives the right answers with `stet run` and `stet build`.
+- In this folder, `stet release` and `stet release demo/main.stet` both pass, and so does `stet prove deps` in the new project. So this project's gate doesn't see it, and the toolchain may share the blame.
