@@ -43,10 +43,10 @@ README.md or NOTES.md names each of these, so I don't count them as bugs. I saw 
 - demo/keep.stet with 20 runs at once, odd arguments and a linked folder, which all worked. It refused a shortened log, a lost manifest, a log that links outside the folder, and another index's files mixed in.
 
 ## 2027-01-09, second review, of 1f134d0
-I found one more bug, which is in using the package from another program. The code hasn't changed since the first review, so its bug is still open.
+I found one more bug, which is in using the package from another program. I saw no wrong answer. The code hasn't changed since the first review, so its bug is still open.
 
 ### Bug: a program that imports the package can't be released
-**Input.** Use the package as README.md says, with Stet 55.
+**Input.** Use the package as README.md says, with stet 20270105-b000e3838.
 1. Run `stet new app tool`, and in it remove the starter's src/main.tests, src/rules.stet and test/run.sh.
 2. Run `stet add PATH_TO_THIS_FOLDER backup/locator`.
 3. Put the README's first example in src/main.stet.
@@ -62,8 +62,22 @@ release: FAILED: 2 claims aren't proved (deps/backup.locator/index/bank.stet:170
 
 For the first, it "couldn't prove that `deletion_turns.has(turn - 1)` fits its new type (chunk_log.stet:254)". For the second, "the search reached its limit". Another 58 claims were held up by them.
 
-- It failed in each of three new projects. It also failed with `--thorough`, `--fresh` or both, after `stet prove deps`, and after I copied in the package's proofs/found.
+- It failed in every new project that I tried, and with the README's example that keeps files too. It also failed with `--thorough`, `--fresh` or both, after `stet prove deps`, and after I copied in the package's proofs/found.
+- Adding the archive from `stet publish` fails in the same way. Publishing passes, but says that programs "will have to prove the claims that they rely on", and reports `malformed-claim` errors, from index/cuckoo.stet:66 on.
 - The program's own `stet prove --thorough` fails too, so it couldn't pass a gate like this project's.
 - A program that calls only `Locator.new` and `stats` fails as well, at bank.stet:48, on the same line of chunk_log.stet.
 - The starter releases with the package added but not imported. The example gives the right answers with `stet run` and `stet build`.
 - In this folder, `stet release` and `stet release demo/main.stet` both pass, and so does `stet prove deps` in the new project. So this project's gate doesn't see it, and the toolchain may share the blame.
+
+### For the owner to decide
+README.md names both of these, so I don't count them as bugs.
+- **A small forged folder can use up the memory and the time.** I wrote 400 logs of one record each, with a manifest and the right checksums, which is 36 KB in all. The README's example that keeps files took 29 s and 2 GB to reopen them, at its capacity of a million. For 200 logs it took 7 s and 1 GB. Rule 10 in NOTES.md says that no bytes cause a panic, but at that rate a few hundred KB would run a server out of memory. I didn't go that far. It matters only if someone else can write the files.
+- **A table takes its memory when it's opened, even if it stays empty.** `Locator.new` with the largest capacity, 2^32, stopped with "The program ran out of memory" on a machine with 24 GB.
+
+### What else I tried
+- Capacities of 2^29, 2^30, 2^31 and 2^31 + 1, with puts, removes and gets of 1,000 to 100,000 chunks. I didn't fill, seal or merge a table that large.
+- A log file of over 2 GiB, with 38 million records, through the README's code for files. I saved it, reopened it, added to it and reopened it again, and every chunk was right.
+- 1,500 runs of the README's example that keeps files, each sent a real SIGKILL at a random moment, which stopped 568 of them. The next run always had the count of one save or the other, and cleared away the 28 hidden files that were left.
+- Eight shapes of identifier, such as padded SHA-1, decimal text, a repeated word and high bits alone, with 30 seeds at a capacity of a million and 1,000 seeds at 20,000. No table was sealed early.
+- Expiring the oldest 30,000 of a million chunks each night for 400 nights, at a capacity of 100,000. The index settled at 11 tables with no limit or a limit of 4, and at 20 with a limit of 1. A hundred nights at that limit with a restart and a new seed after each came to 20 as well.
+- bench/main.stet built with `--no-avx512`, with 4 to 3,500 tables. It gave the same answers and reads, and took at most about twice as long.
