@@ -1,7 +1,8 @@
 // Chunks that keep coming and going. Merges have to keep the logs in proportion to what's left.
 
-import locator { Locator }
-import ../index/samples { id, place }
+import locator { ChunkId, Locator }
+import random { Rng }
+import ../index/samples { id, place, seed, twin }
 import ./disk { Disk }
 
 fn Locator.put_all(edit self, first: Int, count: Int) {
@@ -54,4 +55,122 @@ test "saved logs that have grown that way shrink again, with a limit or without"
   disk.save(edit index)
   index = disk.reopen(1000, seed: 1)
   expect_what_the_rounds_leave(edit index)
+}
+
+// The most records that a merge may leave.
+fn bound(index: Locator, capacity: Int) -> Int { 4 * index.stats().chunks + 2 * capacity }
+
+// What a service does again and again. `keep` puts a chunk that it never removes.
+type Habit = put | put_twice | keep | move_any | remove_oldest | remove_newest | remove_any
+
+type Service { index: Locator, short_lived: List<Int> = [], next: Int = 0, rng: Rng }
+
+// With `collides`, a third of the chunks share a tag and both buckets.
+fn Service.act(edit self, habit: Habit, collides: Bool) {
+  count = @short_lived.size
+  if habit is :put | :put_twice | :keep {
+    for _ in 0..1 + Int(habit is :put_twice) { @index.put(id_of(@next, collides), place(@next)) }
+    if habit is not :keep { @short_lived.push(@next) }
+    @next += 1
+  } else if count > 0 {
+    at = match habit {
+      :remove_oldest => 0
+      :remove_newest => count - 1
+      else => @rng.below(count)
+    }
+
+    if habit is :move_any {
+      @index.put(id_of(@short_lived[at], collides), place(@next))
+    } else {
+      @index.remove(id_of(@short_lived.remove(at), collides))
+    }
+  }
+}
+
+fn id_of(n: Int, collides: Bool) -> ChunkId {
+  if collides and n % 3 == 0 { twin(n) } else { id(n) }
+}
+
+type Capacity = Int where 1 <= it <= 60
+type Limit = Int where 1 <= it <= 4
+
+// It begins with some tables in which chunks that stay are mixed with others. Each round then
+// replaces some, and does a few more things, in an order that's picked once. So every table comes
+// out much like the last, as it seldom would with steps that are all random.
+fn expect_bounded(capacity: Capacity, collides: Bool, run: u64, merge: fn(edit Locator)) {
+  var service = Service { index: Locator.new(capacity, seed), rng: random.new(run) }
+  var rng = random.new(~run)
+  spacing = 1 + rng.below(4)
+  for n in 0..rng.below(8 * capacity) {
+    service.act(if n % spacing == 0 { :put } else { :keep }, collides)
+  }
+
+  removal = if rng.below(4) > 0 { Habit.remove_oldest } else { :remove_any }
+  var habits = List.filled_by(2 + 2 * rng.below(capacity), at => [Habit.put, removal][at % 2])
+  for _ in 0..rng.below(4) { habits.push(:keep) }
+  for _ in 0..rng.below(3) { habits.push(Habit.all[rng.below(Habit.all.size)]) }
+  if rng.below(2) == 0 { rng.shuffle(edit habits) }
+
+  between_merges = 1 + rng.below(40)
+  for round in 1..=80 {
+    for habit in habits { service.act(habit, collides) }
+    if round % between_merges != 0 { continue }
+    merge(edit service.index)
+    expect service.index.stats().log_records <= bound(service.index, capacity)
+  }
+}
+
+test "whatever comes and goes, a merge leaves at most 4 records a chunk and two tables" (
+  capacity: Capacity,
+  collides: Bool,
+  run: u64,
+) {
+  expect_bounded(capacity, collides, run, (edit index) => index.merge_sparse_tables())
+}
+
+test "enough merges with a limit leave as few" (
+  capacity: Capacity,
+  limit: Limit,
+  collides: Bool,
+  run: u64,
+) {
+  expect_bounded(capacity, collides, run, (edit index) => {
+    // Each table has its turn before they give up.
+    var tries_left = index.stats().tables
+    while tries_left > 0 and index.stats().log_records > bound(index, capacity) {
+      before = index.stats()
+      index.merge_stalest_tables(limit)
+      has_freed = index.stats().log_records < before.log_records
+      tries_left = if has_freed { before.tables } else { tries_left - 1 }
+    }
+  })
+}
+
+// Expires 2% of up to 10,000 chunks on each of 100 nights, and returns how many records the merges
+// copy.
+fn copied_by_expiry(capacity: Int, expiry: Habit, refills: Bool) -> Int {
+  var service = Service { index: Locator.new(capacity, seed), rng: random.new(1) }
+  var disk = Disk {}, copied = 0
+  for _ in 0..10_000 { service.act(:put, collides: false) }
+  for _ in 0..100 {
+    count = service.short_lived.size / 50
+    for _ in 0..count { service.act(expiry, collides: false) }
+    for _ in 0..if refills { count } else { 0 } { service.act(:put, collides: false) }
+    disk.save(edit service.index)
+    service.index.merge_sparse_tables()
+    copied += disk.save(edit service.index)
+  }
+
+  copied
+}
+
+test "nightly expiry copies at most a tenth more than if only half-empty tables were merged" {
+  (capacity, expiry, refills, by_halves) = each(
+    (2500, Habit.remove_oldest, false, 23_371),
+    (2500, Habit.remove_oldest, true, 41_500),
+    (2500, Habit.remove_any, false, 13_448),
+    (2500, Habit.remove_any, true, 57_070),
+    (500, Habit.remove_any, true, 34_677),
+  )
+  expect copied_by_expiry(capacity, expiry, refills) <= by_halves * 11 / 10
 }
