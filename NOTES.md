@@ -1,10 +1,7 @@
 # Notes
 
 ## Open questions
-- **Should merges with a limit come to an end even when chunks collide so badly that a merge's own new table is sealed at most half full?** That table is full-sized and sparse, so the next merge takes it again, with a limit or without. It happens every time with 41 chunks of one hash at a capacity of 20, and it takes a leaked seed, or bad luck at a tiny capacity. The ticket's must-hold 2 then can't be met while a limit that covers every table leaves the same tables as no limit, and that merge keeps its results. Those two are kept, so rule 13 has an exception. Shrinking such tables would meet the words, but every call would then copy all of them, whatever its limit, and reopening refuses that many shrunk records.
-- **How long is an identifier, and what does a chunk map to?** SPEC.md doesn't say. An identifier is 32 bytes, as from SHA-256 or BLAKE3, and it maps to a container, an offset and a length.
-- **What is "a failed insertion"?** It's taken as a table finding no slot for an entry. The caller never sees one, since the table is sealed and the record goes in the next.
-- **When is a table sparse, and who merges it?** It's sparse when the records that are still needed would fill at most half a table. Merging happens only when the caller asks.
+None.
 
 ## Rules that must always hold
 1. I never get another chunk's location: a matching tag isn't trusted until the full identifier has been checked.
@@ -19,13 +16,17 @@
 10. Damage to what a finished save stored is refused, unless it can't be told from an interrupted save. No bytes cause a panic or a wrong location.
 11. The seed is never saved, and the package touches no file.
 12. A merge takes no more full-sized tables than my limit, and never the open one.
-13. If I keep merging, with any limit and no writes between, I come to a point where a merge with no limit would take no full-sized table. The one exception is a table that those merges made and collisions sealed early, in which every record is needed (see the first question).
+13. If I keep merging, with any limit and no writes between, I come to a point where a merge with no limit would take no full-sized table. The one exception is a table that those merges made and collisions sealed early, in which every record is needed.
+14. Whatever I've put and removed, a merge with no limit leaves at most 4 records for each chunk, plus two tables' worth. So do enough merges with a limit and no writes between.
 
 ## Other rules
+- An identifier is 32 bytes, as from SHA-256 or BLAKE3, and it maps to a container, an offset and a length.
+- SPEC.md's "failed insertion" is a table finding no slot for an entry. The caller never sees one, since the table is sealed and the record goes in the next.
 - A table's capacity counts records, so each overwrite and each deletion uses one. It's from 1 to 2^32, since a position has at most 32 bits.
 - A table is sealed by the first record that it can't take, and so a full one stays open until the next write.
 - Removing a chunk that isn't there writes nothing. Putting a chunk where it already is writes a record.
-- A merge never touches the open table. The sparse tables needn't be neighbors, and a lone one is shrunk to fit.
+- Merging happens only when the caller asks, and never touches the open table. The sparse tables needn't be neighbors, and a lone one is shrunk to fit.
+- Expiring 2% of the chunks each night, oldest first or at random, copies at most a tenth more records than if only tables that are at most half needed were sparse.
 - A merge with a limit, from 1 up, chooses among the full-sized tables that one with no limit would take at that moment. It takes as many as it may, from the most stale locations down, and the older first on a tie.
 - A stale location is a record that gives a location for a chunk that has since been put again or removed. A deletion is never one.
 - Every merge also takes the shrunk tables, which don't count against a limit. Each table that it doesn't take keeps its log and its file.

@@ -30,7 +30,7 @@ fn main() {
 | `put(id, location)` | Records a location, and returns the one that it replaces. |
 | `remove(id)` | Records a deletion, and returns where the chunk was. |
 | `prefetch(id)` | Starts loading the tags and positions for a chunk that you'll ask about soon. |
-| `merge_sparse_tables()` | Rereads the sealed tables that are at most half needed, and packs their records into new ones. |
+| `merge_sparse_tables()` | Rereads the sparse tables, and packs the records that they need into new ones. |
 | `merge_stalest_tables(limit)` | Does the same for at most `limit` of the full-sized ones, beginning with the most useful. The limit is from 1 up. |
 | `save()` | Returns the steps that bring your files up to date. The package itself touches no file. |
 | `Locator.reopen(table_capacity, seed, files)` | Rebuilds the index from those files, or fails with a `ReopenError`. |
@@ -38,7 +38,8 @@ fn main() {
 
 - **Capacity.** A lookup compares tags in every table, and is quickest with up to 16 of them. Each takes its memory when it's opened, and the write that opens it moves the other tables' entries, at about 40 ms for each 250 MB. About a quarter of the chunks that you expect is a good capacity.
 - **Seed.** Keep it random and private if other people supply the chunks. Someone who knows it can seal a table with every eight chunks, and so run the program out of memory. That changes no answer. If it leaks, reopen with a new seed and merge, which wins the memory back. The seed is never saved.
-- **Merging.** Replaced and deleted records take space until you merge, so merge after you expire a backup. Leave room for that, since a merge copies a table's records before it frees them.
+- **Merging.** Replaced and deleted records take space until you merge, so merge after you expire a backup. Leave room for that, since a merge copies a table's records before it frees them. A merge with no limit leaves at most 4 records for each chunk, plus two tables' worth.
+- **Sparse tables.** A sealed table is sparse if the records that it needs would fill at most half a table. It needs each chunk's newest record, except a deletion with nothing left to hide. If a merge begins with more records than that bound, a table is also sparse if its needless records outnumber its chunks plus a third of the deletions that it needs.
 
 demo/main.stet is a small backup service, which `stet run demo/main.stet` runs.
 
@@ -61,7 +62,7 @@ It chooses among the full-sized tables that `merge_sparse_tables` would take. Th
 - **The rest of the next save,** which also has what you wrote since the last one.
 - **The total over several nights.** A record may be copied more than once, and a deletion is copied while the limit keeps an older table that has its chunk. Each call packs only what it takes, so you may end up with more tables than after one merge.
 
-If you keep calling it with no writes between, you come to a point where a merge with no limit would take no full-sized table. There's one exception. If collisions seal a merge's own new table at most half full, that table is sparse at once, and every merge may make another like it, with a limit or without. That takes a leaked seed, or bad luck at a tiny capacity, and the cure is to reopen with a new seed. So make a set number of calls, and don't loop until a save has no steps.
+If you keep calling it with no writes between, you come to a point where a merge with no limit would take no full-sized table, and the logs are within the same bound. There's one exception to their ending. If collisions seal a merge's own new table at most half full, that table is sparse at once, and every merge may make another like it, with a limit or without. That takes a leaked seed, or bad luck at a tiny capacity, and the cure is to reopen with a new seed. So make a set number of calls, and don't loop until a save has no steps.
 
 ## Keeping it in files
 This program keeps an index in a folder between runs. It's demo/keep.stet.
@@ -203,6 +204,7 @@ The proofs are about calls that return. They don't show that a call can't panic 
 - That with the same seed a reopened index goes on as one that never stopped, and that the files don't depend on the seed.
 - The limits on what a save appends and leaves, and that a second save has no steps. test/saving.stet checks the limits for a million chunks.
 - Which tables a merge picks, with a limit or without, that the others keep their logs and files, and that it keeps as many tables and records as the plain version.
+- That merges leave at most 4 records for each chunk, plus two tables' worth, and how much nightly expiry copies. tests/turnover.tests draws a service's habits at random, and test/turnover.stet replaces a third of 100,000 chunks for 30 nights.
 - That limited merges come to an end, but for the exception above, and that a limit which covers every sparse table leaves the same files as no limit. tests/merging_nightly.tests checks both, and test/nightly.stet merges 800,000 chunks over four nights.
 - That a table fills up before it's sealed, unless its chunks can't all fit in their buckets, and the order in which a search tries the tables.
 - The numbers in `stats`, and the memory and the reads for each chunk. test/scale.stet also checks every answer for two million chunks, and test/month.stet for a small month.

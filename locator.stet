@@ -170,8 +170,9 @@ pub simd fn Locator.remove(edit self, id: ChunkId) -> ignorable Location? {
   location
 }
 
-// Merges the sealed tables that need at most half of a table's capacity, and frees their memory and
-// their logs. It changes no answer of `get`.
+// Merges the sparse tables, and frees their memory and their logs. Those are the sealed ones that
+// need at most half of a table's capacity, and more if that's what it takes to leave at most 4
+// records for each chunk, plus two tables' worth. It changes no answer of `get`.
 pub fn Locator.merge_sparse_tables(edit self) {
   claim identical(@chunks, old @chunks) and merge.keeps_open_table(@main, old @main)
 

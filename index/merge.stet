@@ -6,7 +6,7 @@
 
 import bitset { BitSet }
 import ./bank {
-  Bank, copies_in_banks, copies_in_tables, keeps_chunk, leaving, picked_copies,
+  Bank, Table, copies_in_banks, copies_in_tables, keeps_chunk, leaving, picked_copies,
   thinning_keeps_chunks,
 }
 import ./chunk_log { Capacity, ChunkId, ChunkLog, ReadMeter, Record }
@@ -52,13 +52,14 @@ pub fn choose_stalest(
   var ranked = List.filled_by(main.last_table(), table => table)
   ranked.sort_by(table => (-main.tables[table].stale_count(), table))
 
+  is_crowded = are_crowded(main, shrunk)
   var chosen = List<Int>(), would_stay = List<Bool>()
   for table in ranked {
     if chosen.size >= limit { break }
 
     // Whether a table is sparse depends on which of the older ones stay.
     while would_stay.size <= table {
-      would_stay.push(not would_be_sparse(main, shrunk, would_stay, hasher, edit meter))
+      would_stay.push(not would_be_sparse(main, shrunk, would_stay, is_crowded, hasher, edit meter))
     }
 
     if not would_stay[table] { chosen.push(table) }
@@ -72,6 +73,7 @@ fn would_be_sparse(
   main: Bank,
   shrunk: Shrunk,
   stays: [Bool],
+  is_crowded: Bool,
   hasher: IdHasher,
   edit meter: ReadMeter,
 ) -> Bool {
@@ -79,14 +81,14 @@ fn would_be_sparse(
 
   at = stays.size
   table = main.tables[at]
-  if is_sparse(table.needed_count(), main.capacity) { return true }
-  if not is_sparse(table.chunk_count, main.capacity) { return false }
+  if is_sparse(table, table.needed_count(), is_crowded) { return true }
+  if not is_sparse(table, table.chunk_count, is_crowded) { return false }
 
   is_in_doubt = table.may_have_needless_deletions
     or stays.has(false)
     or (at >= shrunk.older_count and shrunk.has_needless_records())
   is_in_doubt
-    and is_sparse(still_needed(main, stays, is_in_doubt, hasher, edit meter).count(), main.capacity)
+    and is_sparse(table, still_needed(main, stays, true, hasher, edit meter).count(), is_crowded)
 }
 
 // Merges the shrunk tables along with the chosen ones. The new tables come after those that stay,
@@ -184,6 +186,7 @@ fn survey_tables(
     keeps_chunk(record, (old main).copies(record), main.copies(record))
   }
 
+  is_crowded = are_crowded(main, shrunk)
   var survey = Survey {}
   for table in 0..main.tables.size {
     invariant keeps_open_table(main, old main) and main.tables.size == (old main).tables.size
@@ -212,7 +215,8 @@ fn survey_tables(
     }
 
     if table < main.last_table()
-        and needed_if_taken(edit main, survey.stays, choice, hasher, edit meter) is some(needed) {
+        and needed_if_taken(edit main, survey.stays, choice, is_crowded, hasher, edit meter)
+          is some(needed) {
       if needed.count() < main.tables[table].log.size() { survey.drops_records = true }
       survey.needed.push(needed)
       survey.stays.push(false)
@@ -324,19 +328,43 @@ fn take_sparse_logs(
   sources
 }
 
-fn is_sparse(record_count: Int, capacity: Capacity) -> Bool { record_count <= capacity / 2 }
+fn fits_in_half(record_count: Int, capacity: Capacity) -> Bool { record_count <= capacity / 2 }
+
+// Whether the logs hold more records than a merge with no limit may leave.
+fn are_crowded(main: Bank, shrunk: Shrunk) -> Bool {
+  excess_records(main) + shrunk.banks.sum(excess_records) > 2 * main.capacity
+}
+
+fn excess_records(bank: Bank) -> Int {
+  bank.tables.sum(table => table.log.size() - 4 * table.chunk_count)
+}
+
+// Judges a sealed table that needs its chunks, and enough deletions to make `needed_count`.
+//
+// A deletion is only needed to hide a needless record, so tables that are over half needed can keep
+// each other for ever, with hardly a chunk among them. In crowded logs, then, a table stays only if
+// its needless records are at most its chunks and a third of its deletions. All told, there are no
+// more deletions than needless records, so that leaves at most 1.5 of each for a chunk. It copies
+// up to 70% more under random expiry, which is why it waits until the logs are crowded.
+fn is_sparse(table: Table, needed_count: Int, is_crowded: Bool) -> Bool {
+  (needless, deletions) = (table.log.size() - needed_count, needed_count - table.chunk_count)
+  fits_in_half(needed_count, table.log.capacity)
+    or (is_crowded and needless > table.chunk_count + deletions / 3)
+}
 
 // Returns the needed positions of the table that comes after those in `stays`, if it goes.
 fn needed_if_taken(
   edit main: Bank,
   stays: [Bool],
   choice: Choice,
+  is_crowded: Bool,
   hasher: IdHasher,
   edit meter: ReadMeter,
 ) -> BitSet? {
   proved require is_in_order(main) and main.hasher == hasher
 
-  :only(chosen) = choice else return needed_if_sparse(edit main, stays, hasher, edit meter)
+  :only(chosen) =
+    choice else return needed_if_sparse(edit main, stays, is_crowded, hasher, edit meter)
 
   // It goes even if it isn't sparse after all, as when the limit keeps what its deletions hide.
   if chosen.has(stays.size) {
@@ -345,7 +373,10 @@ fn needed_if_taken(
   }
 
   // Once every table is dense, their deletions are settled, so that later merges needn't read them.
-  if chosen.is_empty() { _ = needed_if_sparse(edit main, stays, hasher, edit meter) }
+  if chosen.is_empty() {
+    _ = needed_if_sparse(edit main, stays, is_crowded, hasher, edit meter)
+  }
+
   none
 }
 
@@ -354,6 +385,7 @@ fn needed_if_taken(
 fn needed_if_sparse(
   edit main: Bank,
   stays: [Bool],
+  is_crowded: Bool,
   hasher: IdHasher,
   edit meter: ReadMeter,
 ) -> BitSet? {
@@ -380,15 +412,11 @@ fn needed_if_sparse(
 
   // Its deletions are only worth a read if dropping enough of them would make it sparse.
   is_in_doubt = table.may_have_needless_deletions
-  if not is_sparse(
-    if is_in_doubt { table.chunk_count } else { table.needed_count() },
-    main.capacity,
-  ) {
-    return none
-  }
+  least_needed = if is_in_doubt { table.chunk_count } else { table.needed_count() }
+  if not is_sparse(table, least_needed, is_crowded) { return none }
 
   needed = still_needed(main, stays, is_in_doubt, hasher, edit meter)
-  if is_sparse(needed.count(), main.capacity) { return needed }
+  if is_sparse(table, needed.count(), is_crowded) { return needed }
   main.settle_deletions(at, needed)
   none
 }
@@ -583,7 +611,8 @@ pub inline fn add_to_last(
       copies_in_banks(banks, each) == copies_in_banks(old banks, each)
     }
 
-    banks.push(Bank.new(if is_sparse(remaining, capacity) { remaining } else { capacity }, hasher))
+    room = if fits_in_half(remaining, capacity) { remaining } else { capacity }
+    banks.push(Bank.new(room, hasher))
     spec padded = banks
   }
 

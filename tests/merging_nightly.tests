@@ -87,6 +87,27 @@ test "limited merges come to an end" (capacity: Capacity, limit: Limit, collides
   }
 }
 
+// Each table has a little over half of its records needed, nearly all of them deletions that hide
+// records in the table before.
+fn crowded_index(half: Int) -> Locator {
+  var index = Locator.new(2 * half, seed + 1)
+  for n in 0..2 * half { index.put(id(n), place(n)) }
+  for first in 2 * half..40 * half by 2 * half {
+    for n in 0..half - 1 { index.remove(id(first - 2 * half + n)) }
+    for n in 0..=half { index.put(id(first + n), place(n)) }
+  }
+
+  index
+}
+
+test "limited merges of crowded logs come to an end, within the bound" {
+  half = each(10, 11, 25)
+  var nights = Nights.new(crowded_index(half))
+  expect nights.index.stats().log_records > 4 * nights.index.stats().chunks + 4 * half
+  expect nights.merge_to_the_end(each(1, 2, 3, 1000)).is_empty()
+  expect nights.index.stats().log_records <= 4 * nights.index.stats().chunks + 4 * half
+}
+
 // At this capacity the chunks have only one bucket, so ten sealed tables have four each.
 fn colliding_nights() -> Nights {
   var index = Locator.new(20, seed)

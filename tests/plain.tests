@@ -81,9 +81,17 @@ fn PlainLocator.stale_locations(self, at: Int) -> Int {
 
 // The logs that a merge with no limit would take, from the oldest on.
 fn PlainLocator.sparse_logs(self) -> List<Int> {
+  is_crowded = @record_count() > 4 * @chunk_count() + 2 * @capacity
   var kept = List<Log>(), sparse = List<Int>()
   for at, log in @logs[..@logs.size - 1] {
-    if @needed(at, kept).size <= @capacity / 2 { sparse.push(at) } else { kept.push(log) }
+    needed = @needed(at, kept)
+    thirds = needed.sum(entry => if entry.location is none { 1 } else { 3 })
+    is_wasteful = 3 * (log.entries.size - needed.size) > thirds
+    if needed.size <= @capacity / 2 or (is_crowded and is_wasteful) {
+      sparse.push(at)
+    } else {
+      kept.push(log)
+    }
   }
 
   sparse
@@ -161,6 +169,15 @@ pub fn PlainLocator.with_seed(self, seed: u64) -> PlainLocator {
 }
 
 fn has(log: [Entry], id: ChunkId) -> Bool { log.any(entry => entry.id == id) }
+
+fn PlainLocator.chunk_count(self) -> Int {
+  var newest = Map<ChunkId, Location?>()
+  for log in @logs {
+    for entry in log.entries { newest[entry.id] = entry.location }
+  }
+
+  newest.count((_, location) => location is not none)
+}
 
 pub fn PlainLocator.table_count(self) -> Int { @logs.size }
 

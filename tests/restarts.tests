@@ -172,3 +172,32 @@ test "a shrunk table whose records no longer fit is split, and its pieces can be
   it.reopen(each(seed, seed + 1))
   it.expect_same_stats()
 }
+
+// The chunks are replaced from the oldest on, with one that stays in about every table.
+test "turnover that crowds the logs goes on as if it had never stopped" (run: u64) {
+  var rng = random.new(run), short_lived = Deque<Int>()
+  capacity = 5 + rng.below(12)
+  var it = Run.new(capacity, seed + 1)
+  for chunk in 0..3 * capacity {
+    it.put(chunk, place(chunk))
+    if chunk % 3 == 0 { short_lived.push_back(chunk) }
+  }
+
+  for chunk in 3 * capacity..15 * capacity {
+    it.put(chunk, place(chunk))
+    if chunk % (capacity / 2 + 1) == 0 { continue }
+    short_lived.push_back(chunk)
+    it.remove(short_lived.pop_front() else panic("one was just added"))
+    match rng.below(40) {
+      0 => it.merge()
+      1..=2 => it.merge_stalest(1 + rng.below(2))
+      3 => {
+        it.save()
+        it.reopen(seed + 1)
+      }
+      else => {}
+    }
+
+    it.expect_same_stats()
+  }
+}
