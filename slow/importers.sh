@@ -27,16 +27,19 @@ release() {
 
 try_both() {
   release "first-$1" "$2" Locator.new
-  expect "$("out/first-$1")" "container 7, offset 4096
+  expect "$(out/main)" "container 7, offset 4096
 0 chunks"
 
   release "keep-$1" "$2" chunk-index
-  expect "$("out/keep-$1" a b c)" "3 chunks"
-  expect "$("out/keep-$1" c d)" "4 chunks"
+  expect "$(out/main a b c)" "3 chunks"
+  expect "$(out/main c d)" "4 chunks"
 }
 
 try_both folder "$package"
 
 cd "$package"
-stet publish "$work/published" 1.0.0
+stet publish "$work/published" 1.0.0 2>&1 | tee "$work/report"
+
+# That has tried every claim for any importer, and not just those that the two examples need.
+grep -q "Programs that trust locator will assume its claims" "$work/report"
 try_both archive "$work"/published/*.tar
