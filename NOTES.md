@@ -39,4 +39,5 @@ None.
 - Reopened with the same seed, an index has the statistics of its save, with no reads, and goes on to the same answers, tables and records. Its reads may differ, since its first merge checks the deletions again.
 - Reopened with a new seed, an index keeps its tables, and splits any whose records no longer fit. All of a split table's records count as copied.
 - Reopening takes at most about twice as long as writing the records did.
+- A program that imports the package, from its folder or its published archive, passes its own thorough proof and can be released.
 - Two files with one number are refused as damage.

@@ -40,6 +40,7 @@ fn main() {
 - **Seed.** Keep it random and private if other people supply the chunks. Someone who knows it can seal a table with every eight chunks, and so run the program out of memory. That changes no answer. If it leaks, reopen with a new seed and merge, which wins the memory back. The seed is never saved.
 - **Merging.** Replaced and deleted records take space until you merge, so merge after you expire a backup. Leave room for that, since a merge copies a table's records before it frees them. A merge with no limit leaves at most 4 records for each chunk, plus two tables' worth.
 - **Sparse tables.** A sealed table is sparse if the records that it needs would fill at most half a table. It needs each chunk's newest record, except a deletion with nothing left to hide. If a merge begins with more records than that bound, a table is also sparse if its needless records outnumber its chunks plus a third of the deletions that it needs.
+- **Releasing.** Your `stet prove` and `stet release` prove again the package's claims that your calls rest on. That takes about half a minute the first time, and you can commit the proofs/found that it writes.
 
 demo/main.stet is a small backup service, which `stet run demo/main.stet` runs.
 
@@ -209,5 +210,6 @@ The proofs are about calls that return. They don't show that a call can't panic 
 - That a table fills up before it's sealed, unless its chunks can't all fit in their buckets, and the order in which a search tries the tables.
 - The numbers in `stats`, and the memory and the reads for each chunk. test/scale.stet also checks every answer for two million chunks, and test/month.stet for a small month.
 - That the memory which counts against a limit stays within about three times the size of the slots and the records, between calls, and that a merge gives back the memory of the tables that it drops.
+- That a program which imports the package can be proved and released. test/importer.sh proves one that makes every call. slow/importers.sh, which takes a few minutes and isn't in the gate, releases both of this page's programs, from the folder and from the published archive.
 
 Nothing checks the times, which are measured with bench/.

@@ -251,7 +251,8 @@ spec fn deletions_before(deletion_turns: BitSet, turn: Int) -> Int {
   claim 0 <= result <= max(turn, 0)
 
   if turn <= 0 { return 0 }
-  deletions_before(deletion_turns, turn - 1) + Int(deletion_turns.has(turn - 1))
+  is_deletion = turn <= Int.max_value() and deletion_turns.has(turn - 1)
+  deletions_before(deletion_turns, turn - 1) + Int(is_deletion)
 }
 
 // Neither kind of record is ever fewer than it was.

@@ -422,3 +422,61 @@ spec fn other_row(row: Int, tag: u16, row_count: RowCount) -> Int {
 
   if 0 <= row < row_count { alternate_bucket(row, tag, row_count) } else { 0 }
 }
+
+// The slot can be overwritten, since the table's other slots hold all that it had at the start.
+spec fn is_vacant(rows: Rows, table: Int, slot: Slot, start: Rows) -> Bool {
+  rows.owns(slot)
+    and slot.table() == table
+    and rows.keeps_other_tables(table, start)
+    and every item: Item {
+      copies(rows, table, item) - Int(item_in(rows, slot) == item) == copies(start, table, item)
+    }
+}
+
+spec fn tag_of(rows: Rows, table: Int, row: Int, lane: Int) -> u16 {
+  if 0 <= row < rows.count and 0 <= lane < lane_count {
+    rows.cells(table)[lane_count * row + lane].tag
+  } else {
+    0
+  }
+}
+
+spec fn is_full(rows: Rows, table: Int, row: Int) -> Bool {
+  tag_of(rows, table, row, lane_count - 1) != 0
+}
+
+// The row that the entry in this lane would move to.
+spec fn way_out(rows: Rows, table: Int, row: Int, lane: Int) -> Int {
+  other_row(row, tag_of(rows, table, row, lane), rows.count)
+}
+
+spec fn Move.is_in(self, rows: Rows, table: Int) -> Bool {
+  @to < rows.count
+    and every lane in 0..lane_count { @bucket.tag(lane) == tag_of(rows, table, @to, lane) }
+}
+
+spec fn parent_of(node: Int) -> Int { (node - 2) / lane_count }
+
+spec fn child_row(rows: Rows, table: Int, tree: [u32], node: Int) -> Int {
+  if node < 2 or parent_of(node) >= tree.size { return -1 }
+  way_out(rows, table, tree[parent_of(node)], (node - 2) % lane_count)
+}
+
+// The first `size` nodes are full buckets, and each but the roots is a way out of its parent.
+spec fn is_tree(rows: Rows, table: Int, tree: [u32], size: Int) -> Bool {
+  size <= tree.size and every node in 0..size {
+    is_full(rows, table, tree[node])
+      and (node < 2 or tree[node] == child_row(rows, table, tree, node))
+  }
+}
+
+// No earlier node has this one's bucket.
+spec fn is_first(tree: [u32], node: Int) -> Bool {
+  0 <= node < tree.size and every earlier in 0..node { tree[earlier] != tree[node] }
+}
+
+spec fn are_matches(lanes: u64, rows: Rows, tag: u16, row: Int, first: Int) -> Bool {
+  every lane in 0..window {
+    if has_bit(lanes, lane) { rows.has_tag(tag, row, first + lane) }
+  }
+}

@@ -83,9 +83,8 @@ inline fn decode(item: [u8]) -> Record {
 }
 
 pub spec fn records_in(bytes: [u8]) -> [Record] {
-  require bytes.size <= 1 << 48
-
-  range_list(0, bytes.size / record_size).map(turn => record_in(bytes, turn))
+  range_list(0, bytes.size / record_size)
+    .map(turn => decode(bytes[turn * record_size..(turn + 1) * record_size]))
 }
 
 // A file that's been appended to has its earlier records, and then the new ones.

@@ -679,3 +679,17 @@ spec fn is_row_start(row_at: Size, row_size: Size) -> Bool {
 
   row_at == row_from(row_at, row_size) * row_size
 }
+
+// The runs follow each other, and together are the tables that are kept.
+spec fn are_runs_of(runs: [Run], kept: [Int]) -> Bool {
+  (if runs.size == 0 { kept.size == 0 } else { runs[0].to == 0 }) and every at, run in runs {
+    run.to + run.count == (if at + 1 < runs.size { runs[at + 1].to } else { kept.size })
+      and run.is_in(kept)
+  }
+}
+
+spec fn Run.is_in(self, kept: [Int]) -> Bool {
+  @to <= @from
+    and @to + @count <= kept.size
+    and every table in @to..@to + @count { kept[table] == table - @to + @from }
+}

@@ -37,7 +37,9 @@ try_both() {
 
 try_both folder "$package"
 
-cd "$package"
+# Publishing writes package.proved in the package's folder, so it's done in a copy.
+cp -R "$package" "$work/locator"
+cd "$work/locator"
 stet publish "$work/published" 1.0.0 2>&1 | tee "$work/report"
 
 # That has tried every claim for any importer, and not just those that the two examples need.

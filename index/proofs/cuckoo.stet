@@ -32,35 +32,15 @@ proof fn one_cell_changes(a: [Cell], b: [Cell], at: Int, row_count: RowCount, it
   claim copies_in(a, row_count, item) - Int(item_of(a[at], at / lane_count, row_count) == item)
     == copies_in(b, row_count, item) - Int(item_of(b[at], at / lane_count, row_count) == item)
 
+  // Without this lemma the search is long, and a program has to make it for itself.
+  count_differs_at(
+    range_list(0, a.size),
+    at,
+    index => item_of(a[index], index / lane_count, row_count) == item,
+    index => item_of(b[index], index / lane_count, row_count) == item,
+  )
   unfold copies_in(a, row_count, item)
   unfold copies_in(b, row_count, item)
-}
-
-// The slot can be overwritten, since the table's other slots hold all that it had at the start.
-spec fn is_vacant(rows: Rows, table: Int, slot: Slot, start: Rows) -> Bool {
-  rows.owns(slot)
-    and slot.table() == table
-    and rows.keeps_other_tables(table, start)
-    and every item: Item {
-      copies(rows, table, item) - Int(item_in(rows, slot) == item) == copies(start, table, item)
-    }
-}
-
-spec fn tag_of(rows: Rows, table: Int, row: Int, lane: Int) -> u16 {
-  if 0 <= row < rows.count and 0 <= lane < lane_count {
-    rows.cells(table)[lane_count * row + lane].tag
-  } else {
-    0
-  }
-}
-
-spec fn is_full(rows: Rows, table: Int, row: Int) -> Bool {
-  tag_of(rows, table, row, lane_count - 1) != 0
-}
-
-// The row that the entry in this lane would move to.
-spec fn way_out(rows: Rows, table: Int, row: Int, lane: Int) -> Int {
-  other_row(row, tag_of(rows, table, row, lane), rows.count)
 }
 
 proof fn ways_out_are_alternates(rows: Rows, table: Size, row: Row) {
@@ -83,35 +63,10 @@ proof fn lane_rides_along(bucket: Bucket, lane: Lane, best: u64) {
   claim (min(best, marked) >> 48 != 0) == (best >> 48 != 0 and bucket.is_full())
 }
 
-spec fn Move.is_in(self, rows: Rows, table: Int) -> Bool {
-  @to < rows.count
-    and every lane in 0..lane_count { @bucket.tag(lane) == tag_of(rows, table, @to, lane) }
-}
-
 spec fn has_same_bucket(rows: Rows, earlier: Rows, table: Int, row: Int) -> Bool {
   every lane in 0..lane_count {
     tag_of(rows, table, row, lane) == tag_of(earlier, table, row, lane)
   }
-}
-
-spec fn parent_of(node: Int) -> Int { (node - 2) / lane_count }
-
-spec fn child_row(rows: Rows, table: Int, tree: [u32], node: Int) -> Int {
-  if node < 2 or parent_of(node) >= tree.size { return -1 }
-  way_out(rows, table, tree[parent_of(node)], (node - 2) % lane_count)
-}
-
-// The first `size` nodes are full buckets, and each but the roots is a way out of its parent.
-spec fn is_tree(rows: Rows, table: Int, tree: [u32], size: Int) -> Bool {
-  size <= tree.size and every node in 0..size {
-    is_full(rows, table, tree[node])
-      and (node < 2 or tree[node] == child_row(rows, table, tree, node))
-  }
-}
-
-// No earlier node has this one's bucket.
-spec fn is_first(tree: [u32], node: Int) -> Bool {
-  0 <= node < tree.size and every earlier in 0..node { tree[earlier] != tree[node] }
 }
 
 // If an earlier node had the parent's bucket, its child in the same lane would have this node's.
@@ -123,12 +78,6 @@ proof fn parent_is_first(rows: Rows, table: Int, tree: [u32], node: Int) {
   prove every earlier in 0..parent_of(node) { tree[earlier] != tree[parent_of(node)] } by {
     spec child = 2 + lane_count * earlier + (node - 2) % lane_count
     prove tree[child] == child_row(rows, table, tree, child)
-  }
-}
-
-spec fn are_matches(lanes: u64, rows: Rows, tag: u16, row: Int, first: Int) -> Bool {
-  every lane in 0..window {
-    if has_bit(lanes, lane) { rows.has_tag(tag, row, first + lane) }
   }
 }
 
@@ -186,5 +135,15 @@ pub proof fn cell_is_counted(cells: [Cell], row_count: RowCount, index: Int) {
   require 0 <= index < cells.size
   claim if item_of(cells[index], index / lane_count, row_count) is some(item) {
     copies_in(cells, row_count, item) > 0
+  }
+
+  // A program that imports the package doesn't find the proof without these.
+  if item_of(cells[index], index / lane_count, row_count) is some(item) {
+    prove range_list(0, cells.size)[index] == index
+    count_range(
+      range_list(0, cells.size),
+      each => item_of(cells[each], each / lane_count, row_count) == item,
+    )
+    unfold copies_in(cells, row_count, item)
   }
 }
