@@ -45,11 +45,13 @@ pub fn Disk.reopen(self, capacity: Int, seed: u64) -> Locator {
 
 pub fn Disk.byte_count(self) -> Int { @files.values().sum(bytes => bytes.size) }
 
+pub fn Disk.steps_to_save(self, edit index: Locator) -> List<SaveStep> { index.save() }
+
 // Does a whole save, checks the rules that every save keeps, and returns how many records it
 // handed over.
 pub fn Disk.save(edit self, edit index: Locator) -> ignorable Int {
   before = index.stats()
-  steps = index.save()
+  steps = @steps_to_save(edit index)
   for step in steps { @apply(step) }
 
   after = index.stats()
@@ -57,7 +59,7 @@ pub fn Disk.save(edit self, edit index: Locator) -> ignorable Int {
   expect locator.Stats { ..after, log_reads: before.log_reads } == before
   expect appended_by(steps) <= 128 * handed_over + 256 * after.tables
   expect @byte_count() <= 128 * after.log_records + 256 * after.tables
-  expect index.save().is_empty() and index.stats() == after
+  expect @steps_to_save(edit index).is_empty() and index.stats() == after
   handed_over
 }
 

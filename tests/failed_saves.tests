@@ -1,0 +1,83 @@
+// Saving again without reopening, after a save that stopped partway.
+
+import locator { Locator }
+import ../index/samples { id, place, seed }
+import ./disk { Disk }
+
+fn Locator.put_all(edit self, chunks: [Int]) {
+  for n in chunks { @put(id(n), place(n)) }
+}
+
+// The chunks that reopening gives.
+fn saved_chunks(disk: Disk, capacity: Int) -> List<Int> {
+  var index = disk.reopen(capacity, seed)
+  found = List.filled_by(20, n => n).filter(n => index.get(id(n)) == place(n))
+  expect index.stats().chunks == found.size
+  found
+}
+
+// Calls `visit` with the files and the index, for each point at which its next save can stop. The
+// last is after all of the steps, as when only a sync fails.
+fn each_failure(disk: Disk, take index: Locator, visit: fn(edit Disk, edit Locator)) {
+  var saving = index, finished = copy disk
+  steps = disk.steps_to_save(edit saving)
+  disk.each_crash(steps, stopped => {
+    var left = copy stopped, going_on = copy saving
+    visit(edit left, edit going_on)
+  })
+
+  for step in steps { finished.apply(step) }
+  visit(edit finished, edit saving)
+}
+
+test "wherever a save stops, the next has every chunk, and can be interrupted too" {
+  var index = Locator.new(1000, seed), disk = Disk {}
+  index.put_all([0, 1, 2])
+  disk.save(edit index)
+  index.put_all([3, 4])
+  later = each<List<Int>>([], [5])
+  each_failure(disk, index, (edit left, edit going_on) => {
+    going_on.put_all(later)
+    each_failure(left, going_on, (edit again, edit _) => {
+      expect [[0, 1, 2], [0, 1, 2, 3, 4], [0, 1, 2, 3, 4] + later].has(saved_chunks(again, 1000))
+    })
+
+    left.save(edit going_on)
+    expect saved_chunks(left, 1000) == [0, 1, 2, 3, 4] + later
+  })
+}
+
+test "wherever a first save stops, the next has every chunk" {
+  var index = Locator.new(2, seed)
+  index.put_all([0, 1, 2])
+  each_failure(Disk {}, index, (edit left, edit going_on) => {
+    going_on.put_all([3])
+    left.save(edit going_on)
+    expect saved_chunks(left, 2) == [0, 1, 2, 3] and left.files.size == 3
+  })
+}
+
+// Calls `visit` with the files that are left once a merge's save has failed, and another merge has
+// been saved.
+fn each_second_merge(visit: fn(Disk, Locator)) {
+  var index = Locator.new(4, seed), disk = Disk {}
+  index.put_all([0, 1, 2, 3, 4, 5, 6, 7, 8])
+  disk.save(edit index)
+  for n in [0, 1, 2] { index.remove(id(n)) }
+  index.merge_sparse_tables()
+  each_failure(disk, index, (edit left, edit going_on) => {
+    for n in [4, 5, 6] { going_on.remove(id(n)) }
+    going_on.merge_sparse_tables()
+    left.save(edit going_on)
+    visit(left, going_on)
+  })
+}
+
+test "wherever a merge's save stops, the next leaves just the files that it needs" {
+  each_second_merge((disk, index) => {
+    expect saved_chunks(disk, 4) == [3, 7, 8]
+    stats = index.stats()
+    expect disk.files.size == stats.tables + 1
+    expect disk.byte_count() == 57 * stats.log_records + 32 * stats.tables + 32
+  })
+}
