@@ -81,3 +81,28 @@ test "wherever a merge's save stops, the next leaves just the files that it need
     expect disk.byte_count() == 57 * stats.log_records + 32 * stats.tables + 32
   })
 }
+
+fn expect_new_index_to_be_refused(earlier: Disk, capacity: Int) {
+  var index = Locator.new(capacity, seed), disk = copy earlier
+  index.put_all([10, 11, 12, 13, 14, 15, 16, 17, 18, 19])
+  for _ in 0..2 {
+    expect disk.save(edit index) fails
+    expect disk == earlier
+  }
+
+  var empty = Disk {}
+  empty.save(edit index)
+  expect saved_chunks(empty, capacity) == [10, 11, 12, 13, 14, 15, 16, 17, 18, 19]
+}
+
+test "a new index's save is refused among earlier files" {
+  var index = Locator.new(1000, seed), disk = Disk {}
+  for n in 0..3 {
+    index.put_all([n])
+    disk.save(edit index)
+  }
+
+  expect_new_index_to_be_refused(disk, 1000)
+  expect saved_chunks(disk, 1000) == [0, 1, 2]
+  each_second_merge((merged, _) => expect_new_index_to_be_refused(merged, 4))
+}
