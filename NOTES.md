@@ -18,6 +18,7 @@ None.
 12. A merge takes no more full-sized tables than my limit, and never the open one.
 13. If I keep merging, with any limit and no writes between, I come to a point where a merge with no limit would take no full-sized table. The one exception is a table that those merges made and collisions sealed early, in which every record is needed.
 14. Whatever I've put and removed, a merge with no limit leaves at most 4 records for each chunk, plus two tables' worth. So do enough merges with a limit and no writes between.
+15. A save that finished without an error is what I get back, and a save that failed or was refused never costs me an earlier one. Wherever a save stopped, I can save again without reopening.
 
 ## Other rules
 - An identifier is 32 bytes, as from SHA-256 or BLAKE3, and it maps to a container, an offset and a length.
@@ -34,8 +35,9 @@ None.
 - A merge keeps a deletion for as long as an older table that stays has a record of that chunk, even if that table stays only because of the limit.
 - A table that a merge makes is shrunk only if it's sparse. Any other has a full table's slots.
 - `index_bytes` counts each table's slots, used or not. A slot is a 2-byte tag and an entry of 2 to 5 bytes, which is the fewest that hold a position and one more bit.
-- A save appends at most 128 bytes for each record written or copied since the last one, and leaves at most 128 for each record in the logs. Both limits allow 256 more for each table.
+- A save appends at most 128 bytes for each record written or copied since the last one that took effect, and leaves at most 128 for each record in the logs. Both limits allow 256 more for each table.
 - Saving changes no answer or statistic, except that each record that it hands over counts as a read. A save with nothing to do has no steps, but the first save of an empty index stores its capacity.
+- An index that has been reopened from a save can't be saved to an empty folder, which may be the wrong one. Nor can a new one, once it has found a save of its own in its files.
 - Reopened with the same seed, an index has the statistics of its save, with no reads, and goes on to the same answers, tables and records. Its reads may differ, since its first merge checks the deletions again.
 - Reopened with a new seed, an index keeps its tables, and splits any whose records no longer fit. All of a split table's records count as copied.
 - Reopening takes at most about twice as long as writing the records did.

@@ -32,7 +32,7 @@ fn main() {
 | `prefetch(id)` | Starts loading the tags and positions for a chunk that you'll ask about soon. |
 | `merge_sparse_tables()` | Rereads the sparse tables, and packs the records that they need into new ones. |
 | `merge_stalest_tables(limit)` | Does the same for at most `limit` of the full-sized ones, beginning with the most useful. The limit is from 1 up. |
-| `save()` | Returns the steps that bring your files up to date. The package itself touches no file. |
+| `save(sizes, read)` | Returns the steps that bring your files up to date, or fails with a `SaveError`. You give it each file's size by its number, and a function that reads one. The package itself touches no file. |
 | `Locator.reopen(table_capacity, seed, files)` | Rebuilds the index from those files, or fails with a `ReopenError`. |
 | `stats()` | Counts the chunks, tables, bytes of index, log records and log reads. |
 
@@ -73,21 +73,27 @@ import io
 import backup/locator { Location, Locator, SavedFile }
 import sha256
 
-fn open_index(folder: Path) -> Locator {
-  io.sync(folder)  // The last run may have been killed before it did this.
-  var files = List<SavedFile>()
+fn file_sizes(folder: Path) -> Map<Int, Int> {
+  io.sync(folder)  // The last save may have stopped before it did this.
+  var sizes = Map<Int, Int>()
   for name in io.list_names(folder) {
     number = name.to_int() else continue
-    files.push(SavedFile { number, bytes: io.read("{folder}/{name}") })
+    sizes[number] = io.open("{folder}/{name}").size()
   }
 
+  sizes
+}
+
+fn open_index(folder: Path) -> Locator {
+  numbers = file_sizes(folder).keys()
+  files = numbers.map(number => SavedFile { number, bytes: io.read("{folder}/{number}") })
   Locator.reopen(table_capacity: 1_000_000, seed: Random.bytes(8).load_le64(0), files)
 }
 
-// Each step is on the disk before the next begins. A new file only appears once it's synced, so the
-// next run can't rely on bytes that a failing disk has lost.
+// If this fails, you can call it again. Each step is on the disk before the next begins, and a new
+// file only appears once it's synced, so the next save can't rely on bytes that the disk has lost.
 fn save_index(edit index: Locator, folder: Path) {
-  for step in index.save() {
+  for step in index.save(file_sizes(folder), number => io.read("{folder}/{number}")) {
     match step {
       :append(number, bytes) if not io.exists("{folder}/{number}") =>
         io.save("{folder}/{number}", bytes)
@@ -123,11 +129,12 @@ fn main() {
 }
 ```
 
-- **Start with `reopen`,** which gives an empty index if there are no files. An index from `new` knows nothing of earlier files, and saving it among them would spoil them.
-- **Do the steps in order,** and finish each before the next. If you can't finish them, reopen before you save again.
+- **Start with `reopen`,** which gives an empty index if there are no files.
+- **After a failed save,** just save again, with or without more writes and merges. `save` looks at what the files hold, clears away what the failed one left, and hands over again any records that weren't stored.
+- **A save is refused,** before it changes any file, unless the files hold the save that this index last made or was reopened from. That's `:other_save`, which a new index gets among earlier files, and so does one that another has saved over. `:damaged` and `:missing` give a log that's too short or gone. A save doesn't read the logs, so only `reopen` notices a changed byte.
 - **After a crash** you get the chunks of your last finished save, or of an interrupted one after it, and never a mixture. The next save clears away what was left.
 - **The seed may change.** With the same one, the index goes on to the same answers, tables and records as if it had never stopped. With another, a table whose records no longer fit is split, and the next save copies its pieces to new files.
-- **Errors.** `:wrong_capacity` gives the saved capacity. `:damaged` and `:missing` give the file's number, except that a missing manifest's isn't known.
+- **Errors in reopening.** `:wrong_capacity` gives the saved capacity. `:damaged` and `:missing` give the file's number, except that a missing manifest's isn't known.
 - **Memory.** A save's steps hold 57 bytes for each new record, and `reopen` takes all of the files at once.
 
 ### The files
@@ -178,7 +185,7 @@ These hold for any identifiers, locations, capacity and seed, and any order of c
 - **A merge changes no answer, and keeps to its limit if it has one.** No chunk is lost, no deleted one comes back, and the open table's log stays as it is. All but at most `limit` of the full-sized tables' logs are still there, unchanged. It isn't proved that a merge takes any table, or frees any space.
 - **A write only adds to the logs.** `put` and `remove` add just their own record, at the end of the open log or alone in a new one, and leave every other log exactly as it was. Removing a chunk that isn't there writes nothing. A log gives its records back as they were written, and in that order.
 - **The logs alone give the right answers.** After any calls, replaying the logs in memory from the oldest record on gives just the chunks that `get` finds. No chunk is lost or back at an old location, and no deleted one returns.
-- **Saving changes no answer, and records survive as bytes.** When a log's unsaved records are turned into bytes, those read back as the same records, in the same order.
+- **Saving changes no answer, and records survive as bytes.** A save that's refused leaves the index exactly as it was. When a log's unsaved records are turned into bytes, those read back as the same records, in the same order.
 - **Reopening replays the records that it finds in the files.** If it returns an index, that has just the chunks that those records leave, whatever the seed, and everything here holds for it.
 - **An insertion loses nothing.** One that succeeds keeps every entry that it displaces, and one that fails leaves its table exactly as it was. A table also keeps its entries when others join or leave its rows.
 - **Adding a record to a table never reads a record from the log,** however many entries it displaces. (`put` and `remove` look the chunk up, which may. The simulation also repacks a log's memory when a number needs more bytes, and doesn't count that as reading.)
@@ -201,6 +208,7 @@ The proofs are about calls that return. They don't show that a call can't panic 
 ## What's only tested
 - That calls do return. The index is compared with a Map, and with the plain version in tests/plain.tests, on chunks that are made to collide. The Map tests include so many collisions that a merge leaves several shrunk tables.
 - That a crash leaves one save's chunks. tests/crashes.tests stops a first save and a merge's save at every byte, and then stops the next save at every byte too. tests/restarts.tests mixes crashes, merges and new seeds at random. demo/keep.stet is run under simulated kills, power losses and disk failures.
+- That a finished save is what you get back, and that a failed or refused one costs no earlier one. tests/failed_saves.tests stops saves at every byte and saves again, and tests/sharing_files.tests has two indexes take turns at one set of files. The example's `save_index` is also retried on a simulated failing disk.
 - That undamaged files are accepted, that damaged ones are refused, and that forged ones cause no panic. tests/damage.tests changes each byte of a few saves, and cuts and removes each file.
 - That with the same seed a reopened index goes on as one that never stopped, and that the files don't depend on the seed.
 - The limits on what a save appends and leaves, and that a second save has no steps. test/saving.stet checks the limits for a million chunks.

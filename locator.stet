@@ -12,7 +12,7 @@ import cpu/simd512
 import ./index/bank { Bank, Hit, keeps_chunk }
 import ./index/chunk_log { ChunkLog, ReadMeter, Record }
 import ./index/cuckoo { Probe }
-import ./index/folder { CheckedLog, Folder }
+import ./index/folder { CheckedLog, Folder, Save }
 import ./index/history { deletion_of, is_gone, needs_only_newest, replay_onto, replayed }
 import ./index/id_hash { IdHasher }
 import ./index/log_file { record_count, record_in, records_in }
@@ -48,6 +48,12 @@ pub type SavedFile = folder.File
 // - `:damaged(number)` gives a file that isn't as it was saved.
 // - `:missing(number)` gives a file that's gone. If that's the manifest, its number isn't known.
 pub type ReopenError = folder.OpenError
+
+// Why a save is refused:
+// - `:other_save` if the files don't hold the save that this index last made or was reopened from.
+//   An index that has done neither needs there to be no files.
+// - `:damaged(number)` and `:missing(number)` give a log of that save that's too short, or gone.
+pub type SaveError = folder.SaveError
 
 // The full-sized tables are in `main`. The last of them is open, and every other table is sealed.
 pub type Locator {
@@ -204,12 +210,24 @@ fn Locator.merge_tables(edit self, choice: Choice) {
   proof merge_keeps_hiding(old self, @main, @shrunk)
 }
 
-// Returns the steps that bring the files up to date. Do them in order, and have each on the disk
-// before you start the next. If you can't finish them, reopen before you save again.
-pub fn Locator.save(edit self) -> List<SaveStep> {
+// Returns the steps that bring the files up to date, wherever the last save's steps stopped. Do
+// them in order, and have each on the disk before you start the next. `sizes` has the size of each
+// file by its number, and `read` returns one file's bytes. It's only asked for the manifests.
+pub fn Locator.save<E>(
+  edit self,
+  sizes: Map<Int, Int>,
+  read: fn(Int) -> List<u8> fails E,
+) -> List<SaveStep> fails SaveError | E {
+  claim identical(@chunks, old @chunks)
+  claim if fails { identical(self, old self) }
+
+  @finish_save(@folder.begin_save(@main.capacity, sizes, read))
+}
+
+fn Locator.finish_save(edit self, take begun: Save) -> List<SaveStep> {
   claim identical(@chunks, old @chunks)
 
-  var save = @folder.begin_save(@main.capacity)
+  var save = begun
   @main.save_logs(edit save, edit @meter)
   for at in 0..@shrunk.banks.size {
     invariant @shrunk.banks.size == (old @shrunk.banks).size

@@ -5,6 +5,7 @@
 import cores
 import locator { Locator }
 import ./main { id, place }
+import ./saving
 
 fn check(is_right: Bool, what: Str) {
   if not is_right { panic("wrong {what}") }
@@ -13,22 +14,22 @@ fn check(is_right: Bool, what: Str) {
 fn has_moved(n: Int) -> Bool { n % 5 < 3 }
 
 // Returns how many records the save hands over.
-fn save(edit index: Locator) -> Int {
+fn save(edit index: Locator, edit files: Map<Int, List<u8>>) -> Int {
   reads = index.stats().log_reads
-  _ = index.save()
+  _ = saving.save(edit index, edit files)
   index.stats().log_reads - reads
 }
 
 // The capacity has to be a multiple of 5.
 pub fn run(capacity: Int) {
   (count, fifth) = (16 * capacity, capacity / 5)
-  var index = Locator.new(capacity, seed: 1)
+  var index = Locator.new(capacity, seed: 1), files = Map<Int, List<u8>>()
   for n in 0..count { index.put(id(n), place(n)) }
   for n in 0..count {
     if has_moved(n) { index.put(id(n), place(count + n)) }
   }
 
-  check(save(edit index) == 128 * fifth and index.stats().tables == 26, "start")
+  check(save(edit index, edit files) == 128 * fifth and index.stats().tables == 26, "start")
   for night in 1..=4 {
     start = Clock.monotonic()
     index.merge_stalest_tables(4)
@@ -37,11 +38,11 @@ pub fn run(capacity: Int) {
     stats = index.stats()
     check(stats.tables == 26 - 2 * night, "number of tables")
     check(stats.log_records == (128 - 12 * night) * fifth, "number of records")
-    check(save(edit index) == 8 * fifth, "size of a save")
+    check(save(edit index, edit files) == 8 * fifth, "size of a save")
   }
 
   index.merge_stalest_tables(4)
-  check(index.save().is_empty(), "fifth save")
+  check(saving.save(edit index, edit files) == 0, "fifth save")
   for n in 0..count {
     check(index.get(id(n)) == place(if has_moved(n) { count + n } else { n }), "answer")
   }

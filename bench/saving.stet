@@ -7,9 +7,10 @@ import locator { Locator, SavedFile }
 import ./main { id, place }
 
 // Does a save's steps on files in memory, and returns how many bytes they append.
-fn save(edit index: Locator, edit files: Map<Int, List<u8>>) -> Int {
+pub fn save(edit index: Locator, edit files: Map<Int, List<u8>>) -> Int {
   var appended = 0
-  for step in take index.save() {
+  sizes = Map.of_pairs(files.map((number, bytes) => (number, bytes.size)))
+  for step in take index.save(sizes, number => files[number]) {
     match take step {
       :append(number, bytes) => {
         appended += bytes.size

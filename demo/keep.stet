@@ -6,21 +6,27 @@ import io
 import locator { Location, Locator, SavedFile }
 import sha256
 
-fn open_index(folder: Path) -> Locator {
-  io.sync(folder)  // The last run may have been killed before it did this.
-  var files = List<SavedFile>()
+fn file_sizes(folder: Path) -> Map<Int, Int> {
+  io.sync(folder)  // The last save may have stopped before it did this.
+  var sizes = Map<Int, Int>()
   for name in io.list_names(folder) {
     number = name.to_int() else continue
-    files.push(SavedFile { number, bytes: io.read("{folder}/{name}") })
+    sizes[number] = io.open("{folder}/{name}").size()
   }
 
+  sizes
+}
+
+fn open_index(folder: Path) -> Locator {
+  numbers = file_sizes(folder).keys()
+  files = numbers.map(number => SavedFile { number, bytes: io.read("{folder}/{number}") })
   Locator.reopen(table_capacity: 1_000_000, seed: Random.bytes(8).load_le64(0), files)
 }
 
-// Each step is on the disk before the next begins. A new file only appears once it's synced, so the
-// next run can't rely on bytes that a failing disk has lost.
+// If this fails, you can call it again. Each step is on the disk before the next begins, and a new
+// file only appears once it's synced, so the next save can't rely on bytes that the disk has lost.
 fn save_index(edit index: Locator, folder: Path) {
-  for step in index.save() {
+  for step in index.save(file_sizes(folder), number => io.read("{folder}/{number}")) {
     match step {
       :append(number, bytes) if not io.exists("{folder}/{number}") =>
         io.save("{folder}/{number}", bytes)

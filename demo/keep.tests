@@ -1,3 +1,5 @@
+import sim
+import system { FakeDisk }
 import server/scenarios { check_all_or_nothing, run_command }
 
 test "each run has the chunks of the runs before it" with scenarios {
@@ -13,4 +15,29 @@ test "a kill, a power loss or a failing disk leaves all of a run's chunks or non
     if each(false, true) { expect run_command("a").stdout == "1 chunks\n" }
     check_all_or_nothing("b c", reads: [""])
   })
+}
+
+fn put_and_save(edit index: Locator, chunk: Str) -> Bool {
+  index.put(sha256.sha256(chunk), Location { container: 0, offset: 0, length: 1 })
+  save_index(edit index, "index") catch _ { return false }
+  true
+}
+
+test "whatever a failing disk did to earlier saves, one that finishes survives a power loss"
+    with Fs, Disk, FileInfo, FileControl = FakeDisk.new() {
+  io.make_folders("index")
+  var index = Locator.new(1_000_000, seed: 1), saved_count = 0
+  simulate(
+    () => for chunk in ["a", "b", "c"] {
+      if put_and_save(edit index, chunk) { saved_count = index.stats().chunks }
+    }
+  )
+
+  if each(false, true) {
+    expect put_and_save(edit index, "d")
+    saved_count = 4
+  }
+
+  Disk.restart(Sim.below(9))
+  expect saved_count <= open_index("index").stats().chunks <= index.stats().chunks
 }

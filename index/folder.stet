@@ -25,11 +25,28 @@ pub OpenError is Shown {
   }
 }
 
-// The files as they are once the caller has done every step so far. `cleanup` clears away what an
-// interrupted save left. It goes first in the next save, which can then use the same numbers.
-pub type Folder { manifest: Manifest? = none, cleanup: List<Step> = [] }
+pub type SaveError = other_save | damaged(Int) | missing(Int)
 
-pub fn Folder.new() -> Folder { Folder {} }
+pub SaveError is Shown {
+  fn text(self) -> Text {
+    match self {
+      :other_save => "the files don't hold the save that this index last made or was reopened from"
+      :damaged(number) => OpenError.damaged(number).text()
+      :missing(number) => OpenError.missing(number).text()
+    }
+  }
+}
+
+// The saves that an index may find in its files: the one that it last saw there, and each that its
+// steps since would make. None stands for no save at all.
+pub type Folder { own_saves: List<Manifest?> }
+
+pub fn Folder.new() -> Folder { Folder { own_saves: [none] } }
+
+// Whether there's nothing but what a crash can leave of the first manifest.
+fn is_before_first_save(sizes: Map<Int, Int>) -> Bool {
+  sizes.all((number, size) => number == 0 and size < manifest.least_size)
+}
 
 // The bytes of a log's saved records, which match their checksum.
 pub data CheckedLog { file: LogFile, is_shrunk: Bool, bytes: [u8] }
@@ -37,36 +54,30 @@ pub data CheckedLog { file: LogFile, is_shrunk: Bool, bytes: [u8] }
 // Finds the last save that took effect, and returns its logs from the oldest to the newest.
 pub fn Folder.open(capacity: Capacity, files: [File]) -> (Folder, List<CheckedLog>)
     fails OpenError {
-  if files.is_empty() { return (Folder {}, []) }
-  if files is [only] and only.number == 0 and only.bytes.size < manifest.least_size {
-    return (Folder { cleanup: [:delete(0)] }, [])
-  }
-
   var places = Map<Int, Int>()
   for at, file in files {
     if places.put(file.number, at) is not none { fail :damaged(file.number) }
   }
 
+  if is_before_first_save(Map.of(files, file => (file.number, file.bytes.size))) {
+    return (Folder.new(), [])
+  }
+
   last = newest_manifest(files)
   if last.capacity != capacity { fail :wrong_capacity(last.capacity) }
 
-  var logs = List<CheckedLog>(), cleanup = List<Step>()
+  var logs = List<CheckedLog>()
   for at, log in last.logs {
     number = log.file.number
-    stored = files[places.swap_remove(number) else fail :missing(number)].bytes
+    stored = files[places.get(number) else fail :missing(number)].bytes
     bytes = log.file.saved_part(stored) else fail :damaged(number)
-    if stored.size > bytes.size {
-      // No save adds to a log once it has been saved as a sealed one.
-      if at < last.logs.size - 1 { fail :damaged(number) }
-      cleanup.push(:cut(number, bytes.size))
-    }
 
+    // No save adds to a log once it has been saved as a sealed one.
+    if stored.size > bytes.size and at < last.logs.size - 1 { fail :damaged(number) }
     logs.push(CheckedLog { file: log.file, is_shrunk: log.is_shrunk, bytes })
   }
 
-  places.swap_remove(last.number)
-  for number in places.keys().sorted() { cleanup.push(:delete(number)) }
-  (Folder { manifest: last, cleanup }, logs)
+  (Folder { own_saves: [last] }, logs)
 }
 
 // A finished save leaves only its own manifest, so a damaged one has no older one to fall back on.
@@ -80,22 +91,54 @@ fn newest_manifest(files: [File]) -> Manifest fails OpenError {
 }
 
 // A save whose steps are being worked out. Its files are numbered above the last manifest.
-pub type Save { previous: Manifest, next_log_number: Int, steps: List<Step> }
+pub type Save {
+  found: Manifest?,
+  previous: Manifest,
+  saved_logs: Map<Int, LogFile>,
+  next_log_number: Int,
+  steps: List<Step>,
+}
 
-pub fn Folder.begin_save(edit self, capacity: Capacity) -> Save {
-  var steps = @cleanup.take()
-  previous = @manifest.take() else {
-    // With this, a log is never there without a manifest, so losing one isn't taken for a crash.
-    empty = Manifest { number: 0, capacity }
-    steps.push(:append(empty.number, empty.encode()))
-    empty
+// Goes by what the files hold, so it doesn't matter how far the last save got. The first steps
+// clear away what that left, and the rest can then use the same numbers.
+pub fn Folder.begin_save<E>(
+  self,
+  capacity: Capacity,
+  sizes: Map<Int, Int>,
+  read: fn(Int) -> List<u8> fails E,
+) -> Save fails SaveError | E {
+  var found: Manifest? = none
+  for number in reverse sizes.keys().filter(is_manifest).sorted() {
+    found = Manifest.decode(number, read(number))
+    if found is not none { break }
   }
 
-  Save { next_log_number: previous.number + 1, previous, steps }
+  if not @own_saves.has(found) or (found is none and not is_before_first_save(sizes)) {
+    fail SaveError.other_save
+  }
+
+  previous = found else Manifest { number: 0, capacity }
+  saved_logs = Map.of(previous.logs, log => (log.file.number, log.file))
+  var steps = List<Step>()
+  for number, file in saved_logs {
+    size = sizes.get(number) else fail SaveError.missing(number)
+    if size < file.byte_count() { fail SaveError.damaged(number) }
+    if size > file.byte_count() { steps.push(:cut(number, file.byte_count())) }
+  }
+
+  for number in sizes.keys().sorted() {
+    if number != found?.number and not saved_logs.has(number) { steps.push(:delete(number)) }
+  }
+
+  // With this, a log is never there without a manifest, so losing one isn't taken for a crash.
+  if found is none { steps.push(:append(previous.number, previous.encode())) }
+  Save { next_log_number: previous.number + 1, found, previous, saved_logs, steps }
 }
 
 // Appends the records that a log's file lacks. A log has no file until it has a record.
 pub fn Save.add_log(edit self, log: ChunkLog, edit file: LogFile?, edit meter: ReadMeter) {
+  // Only the manifest knows how much of what the last save handed over was stored.
+  if file is some(handed_over) { file = @saved_logs.get(handed_over.number) }
   if log.size() == (file?.record_count else 0) { return }
   var grown = file else {
     @next_log_number += 2
@@ -108,12 +151,11 @@ pub fn Save.add_log(edit self, log: ChunkLog, edit file: LogFile?, edit meter: R
 
 // `logs` has the file of every log in the index, from the oldest to the newest.
 pub fn Folder.end_save(edit self, take save: Save, take logs: List<SavedLog>) -> List<Step> {
-  Save { previous, next_log_number, steps: earlier_steps } = take save
+  Save { found, previous, next_log_number, steps: earlier_steps, .. } = take save
   var steps = earlier_steps
-  if logs == previous.logs {
-    @manifest = previous
-    return steps
-  }
+  @own_saves = [found]
+  if found is none { @own_saves.push(previous) }
+  if logs == previous.logs { return steps }
 
   next = Manifest { number: next_log_number + 1, capacity: previous.capacity, logs }
   steps.push(:append(next.number, next.encode()))
@@ -124,6 +166,6 @@ pub fn Folder.end_save(edit self, take save: Save, take logs: List<SavedLog>) ->
     if not kept.has(log.file.number) { steps.push(:delete(log.file.number)) }
   }
 
-  @manifest = next
+  @own_saves.push(next)
   steps
 }

@@ -19,7 +19,8 @@ fn main() {
   if index.get([0; 32]) is not none { index.remove([0; 32]) }
   index.merge_stalest_tables(1)
   index.merge_sparse_tables()
-  Console.print("{index.save().size} steps for {index.stats().chunks} chunks")
+  steps = index.save(Map(), _ => [])
+  Console.print("{steps.size} steps for {index.stats().chunks} chunks")
 }
 END
 stet prove --thorough

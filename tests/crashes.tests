@@ -8,7 +8,10 @@ import ./letters { chunks_in, index_after, run, summary }
 // Calls `visit` with the files and the reopened index, for each crash in the index's next save.
 fn each_recovery(disk: Disk, take index: Locator, visit: fn(Disk, Locator)) {
   var saving = index
-  disk.each_crash(saving.save(), crashed => visit(crashed, crashed.reopen(4, seed)))
+  disk.each_crash(
+    disk.steps_to_save(edit saving),
+    crashed => visit(crashed, crashed.reopen(4, seed)),
+  )
 }
 
 // Puts H at 10, and crashes again while that's saved.

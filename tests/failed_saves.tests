@@ -1,6 +1,6 @@
-// Saving again without reopening, after a save that stopped partway.
+// Saving again without reopening, after a save that stopped partway or was refused.
 
-import locator { Locator }
+import locator { Locator, SaveError }
 import ../index/samples { id, place, seed }
 import ./disk { Disk }
 
@@ -86,7 +86,7 @@ fn expect_new_index_to_be_refused(earlier: Disk, capacity: Int) {
   var index = Locator.new(capacity, seed), disk = copy earlier
   index.put_all([10, 11, 12, 13, 14, 15, 16, 17, 18, 19])
   for _ in 0..2 {
-    expect disk.save(edit index) fails
+    expect disk.save(edit index) fails :other_save
     expect disk == earlier
   }
 
@@ -105,4 +105,25 @@ test "a new index's save is refused among earlier files" {
   expect_new_index_to_be_refused(disk, 1000)
   expect saved_chunks(disk, 1000) == [0, 1, 2]
   each_second_merge((merged, _) => expect_new_index_to_be_refused(merged, 4))
+}
+
+test "a save is refused if reopening wouldn't find all that the last one stored" {
+  var index = Locator.new(2, seed), disk = Disk {}
+  index.put_all([0, 1, 2])
+  disk.save(edit index)
+  index = disk.reopen(2, seed)
+  index.put_all([3])
+
+  expect Disk {}.steps_to_save(edit index) fails :other_save
+  for number in [1, 3, 6] {
+    var short = copy disk, lost = copy disk
+    _ = short.files[number].pop()
+    lost.files.swap_remove(number)
+    expect short.steps_to_save(edit index) fails e
+      and e == if number == 6 { SaveError.other_save } else { :damaged(number) }
+    expect lost.steps_to_save(edit index) fails e
+      and e == if number == 6 { SaveError.other_save } else { :missing(number) }
+  }
+
+  expect disk.save(edit index) == 1 and saved_chunks(disk, 2) == [0, 1, 2, 3]
 }

@@ -40,7 +40,7 @@ test "on a tie the older table goes, and the other keeps its file" {
   // The logs were files 1, 3 and 5, and the manifest was 8. C and D were the first's second half.
   first = disk.files.get(1) else panic("the first table was saved")
   reads = index.stats().log_reads
-  steps = index.save()
+  steps = disk.steps_to_save(edit index)
   expect steps is [:append(9, copied), :append(12, _), :delete(8), :delete(1)]
     and copied == first[first.size / 2..]
   expect index.stats().log_reads - reads == 2
@@ -55,7 +55,7 @@ test "a crash while a limited merge is saved leaves all of it or none" {
   var index = index_after(usual_start), disk = Disk {}, seen = Set<Text>()
   disk.save(edit index)
   run(edit index, "merge1")
-  steps = index.save()
+  steps = disk.steps_to_save(edit index)
   disk.each_crash(steps, crashed => {
     var recovered = crashed.reopen(4, seed)
     seen.add(summary(recovered))

@@ -12,7 +12,7 @@ test "a reopened index has the saved chunks and statistics, and goes on filling 
   var reopened = disk.reopen(4, seed)
   expect reopened.stats() == Stats { ..index.stats(), log_reads: 0 }
   expect summary(reopened) == "A6 C3 D4 E5: 2 tables, 7 records"
-  expect reopened.save().is_empty()
+  expect disk.steps_to_save(edit reopened).is_empty()
 
   run(edit reopened, "F7")
   expect reopened.stats().tables == 2

@@ -65,7 +65,7 @@ fn Run.save(edit self) {
 
 // A save takes effect with its last append, which is its manifest.
 fn Run.crash_while_saving(edit self, edit rng: Rng) {
-  steps = @index.save()
+  steps = @disk.steps_to_save(edit @index)
   done = rng.below(steps.size + 1)
   for step in steps[..done] { @disk.apply(step) }
   if steps.get(done) is some(:append(number, bytes)) and rng.below(4) > 0 {

@@ -50,5 +50,5 @@ test "a merge that only drops tables is saved too" {
 
 test "what's saved doesn't depend on the seed" {
   var one = index_of(25), other = index_of(25, seed + 1)
-  expect one.save() == other.save()
+  expect Disk {}.steps_to_save(edit one) == Disk {}.steps_to_save(edit other)
 }
