@@ -1,6 +1,6 @@
 import sim
 import system { FakeDisk }
-import server/scenarios { check_all_or_nothing, run_command }
+import server/scenarios { check_all_or_nothing, main_host, read_file, run_command, write_file }
 
 test "each run has the chunks of the runs before it" with scenarios {
   scenarios.run(main, autostart: false, () => {
@@ -14,6 +14,20 @@ test "a kill, a power loss or a failing disk leaves all of a run's chunks or non
   scenarios.run(main, autostart: false, () => {
     if each(false, true) { expect run_command("a").stdout == "1 chunks\n" }
     check_all_or_nothing("b c", reads: [""])
+  })
+}
+
+test "a note whose name is a number stops the run, and is left alone" with scenarios {
+  scenarios.run(main, autostart: false, () => {
+    expect run_command("a b c").stdout == "3 chunks\n"
+    write_file("chunk-index/20270109", "my notes")
+    stopped = run_command("")
+    expect read_file("chunk-index/20270109") == "my notes"
+    expect stopped.exit_code == 1 and stopped.stderr.contains("20270109")
+
+    main_host()
+      .edit_disk((edit disk) => disk.files.retain((path, _) => not path.ends_with("20270109")))
+    expect run_command("d").stdout == "4 chunks\n"
   })
 }
 
