@@ -31,6 +31,22 @@ test "a note whose name is a number stops the run, and is left alone" with scena
   })
 }
 
+test "however a note's name is spelled, the run spares it or names it" with scenarios {
+  name = each("2", "3", "7", "-3", "007", "04", "+1", "+5", "20270109", "20270110", "notes")
+  has_index = each(false, true)
+  scenarios.run(main, autostart: false, () => {
+    if has_index { expect run_command("a").stdout == "1 chunks\n" }
+    write_file("chunk-index/{name}", "my notes")
+    ended = run_command("a b")
+    expect read_file("chunk-index/{name}") == "my notes"
+    if name is "007" | "04" | "+1" | "+5" | "notes" {
+      expect ended.stdout == "2 chunks\n"
+    } else {
+      expect ended.exit_code == 1 and ended.stderr.contains("file {name} ")
+    }
+  })
+}
+
 fn put_and_save(edit index: Locator, chunk: Str) -> Bool {
   index.put(sha256.sha256(chunk), Location { container: 0, offset: 0, length: 1 })
   save_index(edit index, "index") catch _ { return false }
