@@ -19,6 +19,7 @@ None.
 13. If I keep merging, with any limit and no writes between, I come to a point where a merge with no limit would take no full-sized table. The one exception is a table that those merges made and collisions sealed early, in which every record is needed.
 14. Whatever I've put and removed, a merge with no limit leaves at most 4 records for each chunk, plus two tables' worth. So do enough merges with a limit and no writes between.
 15. A save that finished without an error is what I get back, and a save that failed or was refused never costs me an earlier one. Wherever a save stopped, I can save again without reopening.
+16. A save deletes no file that a save couldn't have written, and still clears away all that a crash leaves.
 
 ## Other rules
 - An identifier is 32 bytes, as from SHA-256 or BLAKE3, and it maps to a container, an offset and a length.

@@ -78,7 +78,7 @@ fn file_sizes(folder: Path) -> Map<Int, Int> {
   var sizes = Map<Int, Int>()
   for name in io.list_names(folder) {
     number = name.to_int() else continue
-    sizes[number] = io.open("{folder}/{name}").size()
+    if name == "{number}" { sizes[number] = io.open("{folder}/{name}").size() }
   }
 
   sizes
@@ -131,11 +131,18 @@ fn main() {
 
 - **Start with `reopen`,** which gives an empty index if there are no files.
 - **After a failed save,** just save again, with or without more writes and merges. `save` looks at what the files hold, clears away what the failed one left, and hands over again any records that weren't stored.
-- **A save is refused,** before it changes any file, unless the files hold the save that this index last made or was reopened from. That's `:other_save`, which a new index gets among earlier files, and so does one that another has saved over. `:damaged` and `:missing` give a log that's too short or gone. A save doesn't read the logs, so only `reopen` notices a changed byte.
+- **A save is refused,** before it changes any file, unless the files hold the save that this index last made or was reopened from. That's `:other_save`, which a new index gets among earlier files, and so does one that another has saved over. `:damaged` and `:missing` give a log that's too short or gone. A save doesn't read the logs that are in use, so only `reopen` notices a changed byte.
 - **After a crash** you get the chunks of your last finished save, or of an interrupted one after it, and never a mixture. The next save clears away what was left.
 - **The seed may change.** With the same one, the index goes on to the same answers, tables and records as if it had never stopped. With another, a table whose records no longer fit is split, and the next save copies its pieces to new files.
 - **Errors in reopening.** `:wrong_capacity` gives the saved capacity. `:damaged` and `:missing` give the file's number, except that a missing manifest's isn't known.
 - **Memory.** A save's steps hold 57 bytes for each new record, and `reopen` takes all of the files at once.
+
+### Other files in the folder
+The example passes on each file whose name is a plain number, such as `7` or `20270109`, and leaves the rest alone, including `007`. **A save only deletes what a save could have written.** If a file isn't in the manifest, and isn't laid out as a log or a manifest, the save is refused with `:foreign` and its number. Move the file away, and save again. If the folder has no index yet, reopening reports such a file as damaged.
+
+The limit is that these can't be told from what a crash leaves, and so are deleted:
+- A file with an odd number that's laid out as records, such as a copy of a log, or one with an even number that begins with `chunkix1` and that number. No text is laid out as records.
+- Any file that has one of the next two numbers, since a crash may leave any bytes in the file that was being written. After manifest 4 those are 5 and 6, or 7 and 8 if a crash left log 5. In an empty folder, it's a file 0 of less than 32 bytes.
 
 ### The files
 Each log has a file with an odd number, and a *manifest*, with an even number, lists the logs of one save. Numbers in a file are 8 bytes, little-endian, and checksums are CRC-64/XZ.
@@ -152,8 +159,8 @@ A save appends the new records to their logs, writes a new manifest with a highe
 ### Damage that isn't noticed
 A changed byte, a shortened file or a missing one is refused. These look just like an interrupted save, and are treated as one:
 - Every file is gone, or all that's left is less than 32 bytes of file 0. The index is then empty.
-- There are bytes after the saved end of the newest log, or there's a file that the manifest doesn't list. **The next save removes them,** so pass only the index's own files.
-- A crash left two manifests, and the newer is damaged or lost. You get the older save if its logs are all there. Damage to files that only the older one needs is ignored.
+- There are bytes after the saved end of the newest log, or there's a log or a manifest that the newest manifest doesn't list. The next save removes them.
+- A crash left two manifests, and the newer is damaged or lost. You get the older save if its logs are all there. Reopening ignores damage to files that only the older one needs, though a save may then take them for someone else's.
 
 Nor can it tell if all the files are replaced by an earlier copy, or if someone changes them and works out the checksums again.
 
@@ -209,6 +216,7 @@ The proofs are about calls that return. They don't show that a call can't panic 
 - That calls do return. The index is compared with a Map, and with the plain version in tests/plain.tests, on chunks that are made to collide. The Map tests include so many collisions that a merge leaves several shrunk tables.
 - That a crash leaves one save's chunks. tests/crashes.tests stops a first save and a merge's save at every byte, and then stops the next save at every byte too. tests/restarts.tests mixes crashes, merges and new seeds at random. demo/keep.stet is run under simulated kills, power losses and disk failures.
 - That a finished save is what you get back, and that a failed or refused one costs no earlier one. tests/failed_saves.tests stops saves at every byte and saves again, and tests/sharing_files.tests has two indexes take turns at one set of files. The example's `save_index` is also retried on a simulated failing disk.
+- That a save spares other people's files, within the limit above. tests/foreign_files.tests draws their numbers and text, and demo/keep.tests tries names in the example's folder.
 - That undamaged files are accepted, that damaged ones are refused, and that forged ones cause no panic. tests/damage.tests changes each byte of a few saves, and cuts and removes each file.
 - That with the same seed a reopened index goes on as one that never stopped, and that the files don't depend on the seed.
 - The limits on what a save appends and leaves, and that a second save has no steps. test/saving.stet checks the limits for a million chunks.

@@ -52,6 +52,7 @@ pub type ReopenError = folder.OpenError
 // Why a save is refused:
 // - `:other_save` if the files don't hold the save that this index last made or was reopened from.
 //   An index that has done neither needs there to be no files.
+// - `:foreign(number)` gives a file that no save could have left, and so mustn't be deleted.
 // - `:damaged(number)` and `:missing(number)` give a log of that save that's too short, or gone.
 pub type SaveError = folder.SaveError
 
@@ -212,7 +213,8 @@ fn Locator.merge_tables(edit self, choice: Choice) {
 
 // Returns the steps that bring the files up to date, wherever the last save's steps stopped. Do
 // them in order, and have each on the disk before you start the next. `sizes` has the size of each
-// file by its number, and `read` returns one file's bytes. It's only asked for the manifests.
+// file by its number, and `read` returns one file's bytes. It's never asked for a log that's
+// in use.
 pub fn Locator.save<E>(
   edit self,
   sizes: Map<Int, Int>,

@@ -11,7 +11,7 @@ fn file_sizes(folder: Path) -> Map<Int, Int> {
   var sizes = Map<Int, Int>()
   for name in io.list_names(folder) {
     number = name.to_int() else continue
-    sizes[number] = io.open("{folder}/{name}").size()
+    if name == "{number}" { sizes[number] = io.open("{folder}/{name}").size() }
   }
 
   sizes

@@ -4,8 +4,8 @@
 // one needed. So wherever it stops, the newest whole manifest has all of its records.
 
 import ./chunk_log { Capacity, ChunkLog, ReadMeter }
-import ./log_file { LogFile }
-import ./manifest { Manifest, SavedLog, is_manifest }
+import ./log_file { LogFile, looks_like_log }
+import ./manifest { Manifest, SavedLog, is_manifest, looks_like_manifest }
 
 // Each case begins with a file's number.
 pub type Step = append(Int, List<u8>) | delete(Int) | cut(Int, Size)
@@ -25,12 +25,13 @@ pub OpenError is Shown {
   }
 }
 
-pub type SaveError = other_save | damaged(Int) | missing(Int)
+pub type SaveError = other_save | foreign(Int) | damaged(Int) | missing(Int)
 
 pub SaveError is Shown {
   fn text(self) -> Text {
     match self {
       :other_save => "the files don't hold the save that this index last made or was reopened from"
+      :foreign(number) => "file {number} isn't one of the index's, so move it away and save again"
       :damaged(number) => OpenError.damaged(number).text()
       :missing(number) => OpenError.missing(number).text()
     }
@@ -85,7 +86,11 @@ fn newest_manifest(files: [File]) -> Manifest fails OpenError {
   var whole = files.filter_map(file => Manifest.decode(file.number, file.bytes))
   whole.sort_by(each => each.number)
   whole.pop() else {
-    numbers = files.map(file => file.number).filter(is_manifest)
+    // It only says that the manifest is lost if all that's left is logs.
+    numbers = files.filter_map(file => {
+      if is_manifest(file.number) or not looks_like_log(file.bytes) { file.number } else { none }
+    })
+
     fail if numbers.min() is some(oldest) { :damaged(oldest) } else { :missing(none) }
   }
 }
@@ -126,13 +131,44 @@ pub fn Folder.begin_save<E>(
     if size > file.byte_count() { steps.push(:cut(number, file.byte_count())) }
   }
 
-  for number in sizes.keys().sorted() {
-    if number != found?.number and not saved_logs.has(number) { steps.push(:delete(number)) }
+  if found is none {
+    // With this, a log is never there without a manifest, so losing one isn't taken for a crash.
+    if sizes.has(previous.number) { steps.push(:delete(previous.number)) }
+    steps.push(:append(previous.number, previous.encode()))
+  } else {
+    unlisted =
+      sizes.keys().filter(number => number != previous.number and not saved_logs.has(number))
+    steps.append(clear_leftovers(unlisted.sorted(), previous.number + 1, read))
   }
 
-  // With this, a log is never there without a manifest, so losing one isn't taken for a crash.
-  if found is none { steps.push(:append(previous.number, previous.encode())) }
   Save { next_log_number: previous.number + 1, found, previous, saved_logs, steps }
+}
+
+// Returns the steps that delete these files, if saves could have left them all. Each has to look
+// like a log or a manifest, except the one that was being written, which may hold anything. That's
+// the next log in turn or the manifest after it, and it goes first, while it's still the next.
+fn clear_leftovers<E>(
+  sorted_numbers: [Int],
+  first_log_number: Int,
+  read: fn(Int) -> List<u8> fails E,
+) -> List<Step> fails SaveError | E {
+  var next_log = first_log_number
+  for number in sorted_numbers {
+    bytes = read(number)
+    is_own = if is_manifest(number) {
+      looks_like_manifest(number, bytes)
+    } else {
+      looks_like_log(bytes)
+    }
+
+    if is_own {
+      if number == next_log { next_log += 2 }
+    } else if number != next_log and number != next_log + 1 {
+      fail SaveError.foreign(number)
+    }
+  }
+
+  sorted_numbers.reversed().map(number => Step.delete(number))
 }
 
 // Appends the records that a log's file lacks. A log has no file until it has a record.

@@ -41,6 +41,13 @@ pub fn LogFile.saved_part(self, file: [u8]) -> [u8]? {
 
 pub inline fn record_count(bytes: [u8]) -> Size { bytes.size / record_size }
 
+// Whether a save could have written these bytes. Text never passes, since it has no byte 0 or 1.
+pub fn looks_like_log(bytes: [u8]) -> Bool {
+  whole = bytes[..record_count(bytes) * record_size]
+  not whole.is_empty()
+    and whole.chunks(record_size).all(item => item[32] == 1 or item[32..].all(byte => byte == 0))
+}
+
 // Returns the record that comes after `turn` others.
 pub inline fn record_in(bytes: [u8], turn: Size) -> Record {
   decode(bytes.chunk(turn, record_size))

@@ -36,16 +36,19 @@ pub fn Manifest.encode(self) -> List<u8> {
   bytes
 }
 
+// Whether the bytes begin as a manifest with this number does, even if they're cut short.
+pub fn looks_like_manifest(number: Int, bytes: [u8]) -> Bool {
+  bytes.starts_with(magic) and bytes.le64(8) is some(saved) and Size.of(saved) == number
+}
+
 // Returns none unless the bytes are a whole manifest that was saved under this number.
 pub fn Manifest.decode(number: Int, bytes: [u8]) -> Manifest? {
   if not is_manifest(number) { return none }
   end = bytes.size - checksum_size
   if bytes.size < least_size or (end - header_size) % entry_size != 0 { return none }
-  if not bytes.starts_with(magic) or bytes.load_le64(end) != crc.crc64(0, bytes[..end]) {
-    return none
-  }
+  if not looks_like_manifest(number, bytes) { return none }
+  if bytes.load_le64(end) != crc.crc64(0, bytes[..end]) { return none }
 
-  if try Size.of(bytes.load_le64(8)) != number { return none }
   var manifest = Manifest { number, capacity: try Capacity.of(bytes.load_le64(16)) }
   for entry in bytes[header_size..end].chunks(entry_size) {
     file = LogFile {

@@ -53,6 +53,16 @@ test "a crash in the first save leaves an empty index, or all of it" {
   expect seen.keys() == [": 1 tables, 0 records", "B2 C3 D4: 2 tables, 5 records"]
 }
 
+test "what a crash left is cleared away, even if clearing it was interrupted" {
+  each_recovery(Disk {}, index_after("A1 B2 C3 D4 E5 F6 G7 H8 A9"), (crashed, recovered) => {
+    each_recovery(crashed, recovered, (again, twice_recovered) => {
+      var disk = copy again, index = copy twice_recovered
+      disk.save(edit index)
+      expect disk.files.size == if index.stats().chunks == 0 { 1 } else { 4 }
+    })
+  })
+}
+
 test "a save straight after a crash clears away all that was left" {
   var index = index_after("A1 B2 C3 D4 -A E5 E6 E7 F8"), before = Disk {}
   before.save(edit index)

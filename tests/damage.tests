@@ -107,9 +107,21 @@ test "files of any other bytes are refused, or taken for leftovers" (strays: Lis
 
   var disk = saved_files()
   chunks = chunks_in(disk.reopen(4, seed))
+  own = disk.files
   for stray in strays { _ = disk.files.get_or_insert(stray.number, stray.bytes) }
   var index = disk.reopen(4, seed)
-  expect chunks_in(index) == chunks and disk.save(edit index) == 0
+  expect chunks_in(index) == chunks
+
+  // A save names each that it won't delete.
+  loop {
+    handed_over = disk.save(edit index) catch :foreign(number) {
+      expect not own.has(number) and disk.files.swap_remove(number) is not none
+      continue
+    }
+
+    expect handed_over == 0 and disk.files == own
+    break
+  }
 }
 
 // Works out every checksum again, as someone who forged the files would.
