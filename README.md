@@ -130,6 +130,7 @@ fn main() {
 ```
 
 - **Start with `reopen`,** which gives an empty index if there are no files.
+- **Do the steps in order,** and have each on the disk before the next, as `save_index` does.
 - **After a failed save,** just save again, with or without more writes and merges. `save` looks at what the files hold, clears away what the failed one left, and hands over again any records that weren't stored.
 - **A save is refused,** before it changes any file, unless the files hold the save that this index last made or was reopened from. That's `:other_save`, which a new index gets among earlier files, and so does one that another has saved over. `:damaged` and `:missing` give a log that's too short or gone. A save doesn't read the logs that are in use, so only `reopen` notices a changed byte.
 - **After a crash** you get the chunks of your last finished save, or of an interrupted one after it, and never a mixture. The next save clears away what was left.
