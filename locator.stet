@@ -234,8 +234,6 @@ fn Locator.finish_save(edit self, take begun: Save) -> List<SaveStep> {
   for at in 0..@shrunk.banks.size {
     invariant @shrunk.banks.size == (old @shrunk.banks).size
       and are_lone_tables(@shrunk.banks, @hasher)
-    invariant @shrunk.older_count == old @shrunk.older_count
-    invariant every index, was in old @shrunk.banks { @shrunk.banks[index].has_records_of(was) }
     invariant every record: Record {
       copies(@main, @shrunk, record) == copies(old @main, old @shrunk, record)
     }

@@ -87,14 +87,12 @@ simd fn Locator.replay_shrunk(edit self, log: CheckedLog, left: Int) {
 
   simd512.enable()
   @shrunk.older_count = @main.last_table()
-  proof history.no_shrunk_no_place(@main, @shrunk.older_count)
   proof history.placing_keeps_gone(@main, @shrunk, old @shrunk)
   spec placed = @shrunk
   @shrunk.banks.push(Bank.new(left, @hasher))
   proof history.thinning_keeps_order(@main, @shrunk, @main, placed)
   for turn in 0..record_count(log.bytes) {
     invariant identical(@chunks, replay_onto(old @chunks, records_in(log.bytes)[..turn]))
-    invariant @is_between_logs() and @shrunk.older_count == @main.last_table()
 
     @prefetch_ahead(log.bytes, turn)
     @write_shrunk(record_in(log.bytes, turn), left - turn)

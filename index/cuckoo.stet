@@ -313,7 +313,6 @@ fn move_chain(edit rows: Rows, table: Size, tree: [u32], leaf: Int, free: Slot) 
     }
 
     proof if node != leaf { parent_is_first(old rows, table, tree, node) }
-    prove rows.row_of(to) == child_row(old rows, table, tree, node)
 
     // No move that's still to be made starts from the bucket that this one changes.
     prove every earlier in 0..=parent_of(node) { tree[earlier] != rows.row_of(to) }

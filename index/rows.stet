@@ -476,8 +476,6 @@ pub fn Rows.copy_table(edit self, other: Rows, at: Int) {
 
   size = lane_count * @entry_size
   for row in 0..@count {
-    invariant @has_layout_of(old self)
-
     @prefetch_ahead(row, at)
     (from, to) = (other.slot(row, 0), @slot(row, lane_count * at))
     spec before = self

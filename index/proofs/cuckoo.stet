@@ -39,8 +39,6 @@ proof fn one_cell_changes(a: [Cell], b: [Cell], at: Int, row_count: RowCount, it
     index => item_of(a[index], index / lane_count, row_count) == item,
     index => item_of(b[index], index / lane_count, row_count) == item,
   )
-  unfold copies_in(a, row_count, item)
-  unfold copies_in(b, row_count, item)
 }
 
 proof fn ways_out_are_alternates(rows: Rows, table: Size, row: Row) {

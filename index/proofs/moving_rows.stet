@@ -214,15 +214,7 @@ proof fn row_is_packed(
   claim every done in 0..row + 1 { is_packed(first, after, done, kept) }
 
   row_is_inside(first, after, row)
-  prove every table, was in kept { same_bucket(first, was, after, table, row) } by {
-    prove same_bytes(
-      before.bytes,
-      from + tag_bytes * was,
-      between,
-      to + tag_bytes * table,
-      tag_bytes,
-    )
-  }
+  prove every table, was in kept { same_bucket(first, was, after, table, row) }
 
   prove every done in 0..row {
     every table, was in kept { same_bucket(first, was, after, table, done) }

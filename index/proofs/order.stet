@@ -51,8 +51,6 @@ pub proof fn thinning_keeps_order(main: Bank, shrunk: Shrunk, old_main: Bank, ol
   thinning_keeps_bank_in_order(main, old_main)
   unfold thins(shrunk.banks, old_shrunk.banks)
   prove are_in_order(shrunk.banks)
-
-  unfold are_interleaved(main, shrunk.banks, shrunk.older_count)
 }
 
 // No table needs a record more often than the whole index does.
@@ -245,11 +243,6 @@ pub proof fn merging_keeps_order(main: Bank, shrunk: Shrunk) {
       needed_in(shrunk.banks, lone, record) == 0 or main.latest_in(open, record.id) is none
     }
   }
-}
-
-// With no shrunk tables, it doesn't matter where they'd go.
-pub proof fn no_shrunk_no_place(main: Bank, older_count: Int) {
-  claim are_interleaved(main, [], older_count)
 }
 
 pub proof fn removing_keeps_order(main: Bank, earlier: Bank, stays: [Bool]) {

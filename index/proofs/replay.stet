@@ -81,7 +81,6 @@ proof fn last_is_newest(main: Bank, shrunk: Shrunk, id: ChunkId) {
   // The three runs of tables are joined one at a time.
   spec first = records_of(main.tables[..split])
   spec second = records_of(tables_of(shrunk.banks))
-  chunk_log.last_of_joined(first, second, id)
   chunk_log.last_of_joined(first + second, records_of(main.tables[split..]), id)
 }
 

@@ -36,7 +36,6 @@ proof fn slot_has_cell(rows: Rows, slot: Slot) {
     is_retired: bits > (rows.entry_mask >> 1),
   }
 
-  prove slot.row_at == rows.row_of(slot) * rows.row_size
   cells_has_cell(rows, rows.row_of(slot), slot.lane)
   word_has_entry(rows.bytes, at, rows.entry_size, rows.entry_mask)
 }
