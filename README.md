@@ -63,7 +63,7 @@ It chooses among the full-sized tables that `merge_sparse_tables` would take. Th
 - **The rest of the next save,** which also has what you wrote since the last one.
 - **The total over several nights.** A record may be copied more than once, and a deletion is copied while the limit keeps an older table that has its chunk. Each call packs only what it takes, so you may end up with more tables than after one merge.
 
-If you keep calling it with no writes between, you come to a point where a merge with no limit would take no full-sized table, and the logs are within the same bound. There's one exception to their ending. If collisions seal a merge's own new table at most half full, that table is sparse at once, and every merge may make another like it, with a limit or without. That takes a leaked seed, or bad luck at a tiny capacity, and the cure is to reopen with a new seed. So make a set number of calls, and don't loop until a save has no steps.
+If you keep calling it with no writes between, you come to a point where a merge with no limit would take no full-sized table, and the logs hold at most 4 records for each chunk, plus two tables' worth. There's one exception to their ending. If collisions seal a merge's own new table at most half full, that table is sparse at once, and every merge may make another like it, with a limit or without. That takes a leaked seed, or bad luck at a tiny capacity, and the cure is to reopen with a new seed. So make a set number of calls, and don't loop until a save has no steps.
 
 ## Keeping it in files
 This program keeps an index in a folder between runs. It's demo/keep.stet.
