@@ -4,7 +4,7 @@ import crc
 import locator { Locator, SavedFile }
 import ../index/samples { seed }
 import ./disk { Disk }
-import ./letters { chunk, chunks_in, index_after, run }
+import ./letters { chunk, chunks_in, index_after, run, usual_save }
 
 // The second has a shrunk table, and the third has only a manifest.
 fn saved_files() -> Disk {
@@ -73,6 +73,45 @@ test "it's refused without the file that has C's record" {
   expect disk.reopen(4, seed) fails :missing(1)
 }
 
+test "a refusal says what's wrong with the files" {
+  var disk = usual_save().1
+  expect disk.sizes() == Map.of_pairs([(1, 228), (3, 57), (6, 96)])
+  expect disk.reopen(5, seed) fails e and "{e}" == "the index was saved with a table capacity of 4"
+
+  (number, words) = each(
+    (1, "the index's file 1 is damaged"),
+    (3, "the index's file 3 is missing"),
+    (6, "the index's manifest is missing"),
+  )
+  if number == 1 { _ = disk.files[1].pop() } else { disk.files.swap_remove(number) }
+  expect disk.reopen(4, seed) fails refusal and "{refusal}" == words
+}
+
+test "a save doesn't notice a changed byte in a log, and reopening still does" {
+  var (index, disk) = usual_save()
+  disk.files[1][0] ^= 1
+  run(edit index, "F6")
+  steps = disk.steps_to_save(edit index)
+  expect steps is [:append(3, record), :append(8, manifest), :delete(6)]
+    and (record.size, manifest.size) == (57, 96)
+
+  for step in steps { disk.apply(step) }
+  expect disk.reopen(4, seed) fails :damaged(1)
+}
+
+test "an older manifest in place of the newest is taken for an interrupted save" {
+  var (index, disk) = usual_save()
+  older = disk.files[6]
+  run(edit index, "F6")
+  disk.save(edit index)
+  disk.apply(:delete(8))
+  disk.files[6] = older
+
+  index = disk.reopen(4, seed)
+  expect chunks_in(index) == "A1 B2 C3 D4 E5"
+  expect disk.steps_to_save(edit index) == [:cut(3, 57)]
+}
+
 test "files that are swapped, or given twice, are refused" {
   disk = saved_files()
   for number, bytes in disk.files {
@@ -87,8 +126,7 @@ test "files that are swapped, or given twice, are refused" {
 }
 
 test "bytes that are added to a file are refused, except in the open table's log" {
-  var index = index_after("A1 B2 C3 D4 E5"), disk = Disk {}
-  disk.save(edit index)
+  var disk = usual_save().1
   expect disk.files.keys() == [6, 1, 3]
 
   number = each(6, 1, 3)

@@ -45,11 +45,12 @@ pub fn Disk.reopen(self, capacity: Int, seed: u64) -> Locator {
 
 pub fn Disk.byte_count(self) -> Int { @files.values().sum(bytes => bytes.size) }
 
+pub fn Disk.sizes(self) -> Map<Int, Int> {
+  Map.of_pairs(@files.map((number, bytes) => (number, bytes.size)))
+}
+
 pub fn Disk.steps_to_save(self, edit index: Locator) -> List<SaveStep> {
-  index.save(
-    Map.of_pairs(@files.map((number, bytes) => (number, bytes.size))),
-    number => @files[number],
-  )
+  index.save(@sizes(), number => @files[number])
 }
 
 // Does a whole save, checks the rules that every save keeps, and returns how many records it

@@ -3,6 +3,7 @@
 import locator { Locator, SaveError }
 import ../index/samples { id, place, seed }
 import ./disk { Disk }
+import ./letters { run, usual_save }
 
 fn Locator.put_all(edit self, chunks: [Int]) {
   for n in chunks { @put(id(n), place(n)) }
@@ -126,4 +127,42 @@ test "a save is refused if reopening wouldn't find all that the last one stored"
   }
 
   expect disk.save(edit index) == 1 and saved_chunks(disk, 2) == [0, 1, 2, 3]
+}
+
+test "a refused save says what's wrong with the files" {
+  var (index, disk) = usual_save()
+  (number, words) = each(
+    (1, "the index's file 1 is damaged"),
+    (3, "the index's file 3 is missing"),
+    (6, "the files don't hold the save that this index last made or was reopened from"),
+    (9, "file 9 isn't one of the index's, so move it away and save again"),
+  )
+  match number {
+    1 => _ = disk.files[1].pop()
+    9 => disk.files[9] = copy "my notes".bytes
+    else => disk.files.swap_remove(number)
+  }
+
+  expect disk.steps_to_save(edit index) fails refusal and "{refusal}" == words
+}
+
+type Unreadable { number: Int }
+
+fn read_nothing(number: Int) -> List<u8> { fail Unreadable { number } }
+
+test "a save fails as its `read` does, and can be tried again" {
+  var (index, disk) = usual_save()
+  run(edit index, "F6")
+  before = index.stats()
+  expect index.save(disk.sizes(), read_nothing) fails Unreadable { number: 6 }
+  expect index.stats() == before
+
+  var asked_for = List<Int>()
+  steps = index.save(disk.sizes(), number => {
+    asked_for.push(number)
+    disk.files[number]
+  })
+
+  expect asked_for == [6] and steps.size == 3
+  expect index.stats().log_reads == before.log_reads + 1
 }

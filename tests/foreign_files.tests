@@ -1,14 +1,14 @@
 // Other people's files, among the index's own.
 
+import locator { SaveStep }
 import ../index/samples { seed }
 import ./disk { Disk }
-import ./letters { chunks_in, index_after, run }
+import ./letters { chunks_in, run, usual_save }
 
 type Printable = u8 where 32 <= it <= 126
 
 fn expect_note_to_be_spared(number: Int, note: List<u8>) {
-  var index = index_after("A1 B2 C3 D4 E5"), disk = Disk {}
-  disk.save(edit index)
+  var (index, disk) = usual_save()
   run(edit index, "-A -B F6 G7 merge")
   disk.save(edit index)
   expect disk.files.keys().sorted() == [7, 9, 12]
@@ -36,4 +36,19 @@ test "a save is refused, and names the file, whatever a note's number and text" 
 
 test "a note is spared at each number near the index's own, even if it's as long as a record" {
   expect_note_to_be_spared(each(-2..20), List.filled(each(0, 8, 32, 57, 114), u8('x')))
+}
+
+test "a file that a crash could have left is deleted, from the highest number down" {
+  var (index, disk) = usual_save()
+  (note, log) = (copy "my notes".bytes, disk.files[1])
+  strays =
+    each<List<(Int, List<u8>)>>([(7, note)], [(8, note)], [(101, log)], [(7, log), (9, note)])
+  for (number, bytes) in strays { disk.files[number] = bytes }
+  expect disk.steps_to_save(edit index) == strays.reversed().map(stray => SaveStep.delete(stray.0))
+}
+
+test "a copy of the manifest under another number is spared" {
+  var (index, disk) = usual_save()
+  disk.files[100] = disk.files[6]
+  expect disk.steps_to_save(edit index) fails :foreign(100)
 }

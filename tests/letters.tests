@@ -2,6 +2,7 @@
 
 import locator { ChunkId, Location, Locator }
 import ../index/samples { id, seed }
+import ./disk { Disk }
 
 pub fn chunk(letter: u8) -> ChunkId { id(letter) }
 
@@ -22,8 +23,8 @@ pub fn run(edit index: Locator, script: Str) {
   }
 }
 
-pub fn index_after(script: Str) -> Locator {
-  var index = Locator.new(4, seed)
+pub fn index_after(script: Str, capacity: Int = 4) -> Locator {
+  var index = Locator.new(capacity, seed)
   run(edit index, script)
   index
 }
@@ -43,4 +44,11 @@ pub fn chunks_in(take index: Locator) -> Text {
 
 pub fn summary(index: Locator) -> Text {
   "{chunks_in(index)}: {index.stats().tables} tables, {index.stats().log_records} records"
+}
+
+// An index of five chunks, and the files of its first save: logs 1 and 3, and manifest 6.
+pub fn usual_save() -> (Locator, Disk) {
+  var index = index_after("A1 B2 C3 D4 E5"), disk = Disk {}
+  disk.save(edit index)
+  (index, disk)
 }

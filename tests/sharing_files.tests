@@ -5,6 +5,24 @@ import locator { Location, Locator }
 import random { Rng }
 import ../index/samples { id, place, seed }
 import ./disk { Disk }
+import ./letters { chunks_in, usual_save }
+
+test "an index that another has saved over is refused until it's reopened" {
+  var disk = usual_save().1
+  var first = disk.reopen(4, seed), second = disk.reopen(4, seed)
+  letters.run(edit first, "F6")
+  disk.save(edit first)
+
+  letters.run(edit second, "G7")
+  expect disk.save(edit second) fails :other_save
+  expect chunks_in(second) == "A1 B2 C3 D4 E5 G7"
+
+  second = disk.reopen(4, seed)
+  expect chunks_in(second) == "A1 B2 C3 D4 E5 F6"
+  letters.run(edit second, "G7")
+  disk.save(edit second)
+  expect chunks_in(disk.reopen(4, seed)) == "A1 B2 C3 D4 E5 F6 G7"
+}
 
 const chunk_count = 12
 

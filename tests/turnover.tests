@@ -4,6 +4,7 @@ import locator { ChunkId, Locator }
 import random { Rng }
 import ../index/samples { id, place, seed, twin }
 import ./disk { Disk }
+import ./letters { index_after, summary }
 
 fn Locator.put_all(edit self, first: Int, count: Int) {
   for n in first..first + count { @put(id(n), place(n)) }
@@ -55,6 +56,22 @@ test "saved logs that have grown that way shrink again, with a limit or without"
   disk.save(edit index)
   index = disk.reopen(1000, seed: 1)
   expect_what_the_rounds_leave(edit index)
+}
+
+test "tables are judged more strictly over the bound, and not at it" {
+  (puts_of_g, before, after) = each(
+    (20, "6 tables, 30 records", "3 tables, 15 records"),
+    (21, "7 tables, 31 records", "3 tables, 9 records"),
+  )
+  var index = index_after("A1 B2 C3 D4 E5 -A -B F6 F7 F8" + " G9".repeat(puts_of_g), capacity: 5)
+  expect summary(index) == "C3 D4 E5 F8 G9: {before}"
+
+  index.merge_sparse_tables()
+  expect summary(index) == "C3 D4 E5 F8 G9: {after}"
+
+  var disk = Disk {}
+  disk.save(edit index)
+  expect summary(disk.reopen(5, seed)) == summary(index)
 }
 
 // The most records that a merge may leave.
