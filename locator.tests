@@ -1,5 +1,5 @@
 import random
-import ./index/samples { id, place, seed, twin }
+import ./index/samples { Twins, draw_chunk, id, place, seed, twin }
 
 test "a chunk is found until it's removed" {
   var index = Locator.new(100, seed)
@@ -94,9 +94,7 @@ type Chunk = Int where 0 <= it < 24
 type Step = put(Chunk) | remove(Chunk) | merge
 type SmallCapacity = Int where 1 <= it <= 30
 
-fn id_of(chunk: Int) -> ChunkId {
-  if chunk % 2 == 0 { id(chunk) } else { twin(chunk) }
-}
+const twins: Twins = :odd
 
 // An index, and the Map that it should behave like.
 type Modeled { index: Locator, model: Map<Int, Location> = Map(), time: Int = 0 }
@@ -106,12 +104,12 @@ fn Modeled.new(capacity: TableCapacity) -> Modeled {
 }
 
 fn Modeled.put(edit self, chunk: Int) {
-  expect @index.put(id_of(chunk), place(@time)) == @model.put(chunk, place(@time))
+  expect @index.put(twins.id_of(chunk), place(@time)) == @model.put(chunk, place(@time))
   @time += 1
 }
 
 fn Modeled.remove(edit self, chunk: Int) {
-  expect @index.remove(id_of(chunk)) == @model.swap_remove(chunk)
+  expect @index.remove(twins.id_of(chunk)) == @model.swap_remove(chunk)
 }
 
 fn Modeled.merge(edit self) {
@@ -122,7 +120,7 @@ fn Modeled.merge(edit self) {
 }
 
 fn Modeled.expect_same(edit self, chunk_count: Int) {
-  for chunk in 0..chunk_count { expect @index.get(id_of(chunk)) == @model.get(chunk) }
+  for chunk in 0..chunk_count { expect @index.get(twins.id_of(chunk)) == @model.get(chunk) }
   expect @index.stats().chunks == @model.size
   expect_logs_agree(@index, @model)
 }
@@ -169,7 +167,7 @@ fn expect_logs_agree(index: Locator, model: Map<Int, Location>) {
     expect table.needed_count() == needed.size - needed_before
   }
 
-  expect replayed == Map.of_pairs(model.map((chunk, location) => (id_of(chunk), location)))
+  expect replayed == Map.of_pairs(model.map((chunk, location) => (twins.id_of(chunk), location)))
   expect needed.count(record => record.location is not none) == replayed.size
   expect needed.all(record => replayed.get(record.id) == record.location)
 }
@@ -182,8 +180,7 @@ test "it behaves like a Map" (capacity: SmallCapacity, steps: List<Step>) {
 test "it behaves like a Map over a long run" (capacity: SmallCapacity, run: u64) {
   var rng = random.new(run)
   expect_same_as_map(capacity, List.filled_by(300, _ => {
-    // Low numbers come up more, so some chunks stay untouched in old tables.
-    chunk = min(rng.below(24), rng.below(24))
+    chunk = draw_chunk(edit rng, 24)
     match rng.below(10) {
       0 => Step.merge
       1..=4 => Step.remove(chunk)

@@ -3,7 +3,7 @@
 import locator { Locator }
 import random
 import ../index/manifest { Manifest, SavedLog }
-import ../index/samples { id, place, seed, twin }
+import ../index/samples { Twins, draw_chunk, id, place, seed, seed_without_collisions, twin }
 import ./disk { Disk }
 
 // `logs` are those of the last save, and `first_logs` those from before any of the merges.
@@ -58,13 +58,10 @@ fn Nights.merge_to_the_end(edit self, limit: Int) -> List<SavedLog> {
   }
 }
 
-// The first `twin_count` of its 60 chunks share a tag and both buckets.
-fn worn_index(capacity: Int, twin_count: Int, run: u64) -> Locator {
+fn worn_index(capacity: Int, twins: Twins, run: u64) -> Locator {
   var index = Locator.new(capacity, seed), rng = random.new(run)
   for time in 0..min(20 * capacity, 200) {
-    // Low numbers come up more, so some chunks stay untouched in old tables.
-    n = min(rng.below(60), rng.below(60))
-    chunk = if n < twin_count { twin(n) } else { id(n) }
+    chunk = twins.id_of(draw_chunk(edit rng, 60))
     match rng.below(50) {
       0 => index.merge_stalest_tables(1)
       1..=20 => index.remove(chunk)
@@ -79,7 +76,7 @@ type Capacity = Int where 1 <= it <= 24
 type Limit = Int where 1 <= it <= 4
 
 test "limited merges come to an end" (capacity: Capacity, limit: Limit, collides: Bool, run: u64) {
-  var nights = Nights.new(worn_index(capacity, if collides { 30 } else { 0 }, run))
+  var nights = Nights.new(worn_index(capacity, if collides { :below(30) } else { :nowhere }, run))
 
   // Only a table that they made and sealed early may be left. Four records always fit.
   for log in nights.merge_to_the_end(limit) {
@@ -90,7 +87,7 @@ test "limited merges come to an end" (capacity: Capacity, limit: Limit, collides
 // Each table has a little over half of its records needed, nearly all of them deletions that hide
 // records in the table before.
 fn crowded_index(half: Int) -> Locator {
-  var index = Locator.new(2 * half, seed + 1)
+  var index = Locator.new(2 * half, seed_without_collisions)
   for n in 0..2 * half { index.put(id(n), place(n)) }
   for first in 2 * half..40 * half by 2 * half {
     for n in 0..half - 1 { index.remove(id(first - 2 * half + n)) }
@@ -125,6 +122,6 @@ test "tables that collisions seal early again are taken by every merge, but with
 
 test "with a new seed, limited merges finish with the tables that collisions sealed early" {
   var nights = colliding_nights()
-  nights.index = nights.disk.reopen(20, seed + 1)
+  nights.index = nights.disk.reopen(20, seed_without_collisions)
   expect nights.merge_to_the_end(each(1, 2, 1000)).is_empty()
 }

@@ -1,7 +1,7 @@
 // Reopening after saves that finished.
 
 import locator { Locator, Stats }
-import ../index/samples { id, place, seed, twin }
+import ../index/samples { id, place, seed, seed_without_collisions, twin }
 import ./disk { Disk }
 import ./letters { at, chunk, index_after, run, summary }
 
@@ -46,8 +46,7 @@ test "another capacity is refused, even for an empty index" {
 }
 
 test "a new seed changes no answer, though the records no longer fit in one table" {
-  other_seed = seed + 1
-  var index = Locator.new(100, other_seed), disk = Disk {}
+  var index = Locator.new(100, seed_without_collisions), disk = Disk {}
   for n in 0..20 { index.put(twin(n), place(n)) }
   disk.save(edit index)
 
@@ -58,7 +57,7 @@ test "a new seed changes no answer, though the records no longer fit in one tabl
   index.remove(twin(0))
   run(edit index, "A1 merge")
   disk.save(edit index)
-  index = disk.reopen(100, other_seed)
+  index = disk.reopen(100, seed_without_collisions)
   expect index.stats().chunks == 20 and index.get(chunk('A')) == at(1)
   expect index.get(twin(0)) is none
   for n in 1..20 { expect index.get(twin(n)) == place(n) }
@@ -70,7 +69,7 @@ test "after a seed leaks, reopening with a new one and merging wins the memory b
   disk.save(edit index)
   expect index.stats().tables == 50
 
-  index = disk.reopen(1000, seed + 1)
+  index = disk.reopen(1000, seed_without_collisions)
   index.merge_sparse_tables()
   expect index.stats().tables == 2 and disk.save(edit index) == 392
   for n in 0..400 { expect index.get(twin(n)) == place(n) }

@@ -1,18 +1,14 @@
 // Long runs of writes, merges, saves, crashes and new seeds, against a Map, the plain version, and
 // an index that never stopped.
 
-import locator { ChunkId, Location, Locator, SaveStep, Stats }
+import locator { Location, Locator, SaveStep, Stats }
 import random { Rng }
-import ../index/samples { id, place, seed, twin }
+import ../index/samples { Twins, draw_chunk, place, seed, seed_without_collisions }
 import ./disk { Disk }
 import ./plain { PlainLocator }
 
 const chunk_count = 60
-
-// Under `seed`, the odd chunks share a tag and both buckets.
-fn id_of(chunk: Int) -> ChunkId {
-  if chunk % 2 == 0 { id(chunk) } else { twin(chunk) }
-}
+const twins: Twins = :odd
 
 // What the index should be like. There's no `unstopped` index once the seed has changed.
 data Expected { chunks: Map<Int, Location>, plain: PlainLocator, unstopped: Locator? }
@@ -35,15 +31,16 @@ fn Run.new(capacity: Int, first_seed: u64) -> Run {
 
 fn Run.put(edit self, chunk: Int, location: Location) {
   previous = @now.chunks.put(chunk, location)
-  expect @index.put(id_of(chunk), location) == previous
-  expect @now.plain.put(id_of(chunk), location) == previous
-  if edit @now.unstopped is some(unstopped) { unstopped.put(id_of(chunk), location) }
+  expect @index.put(twins.id_of(chunk), location) == previous
+  expect @now.plain.put(twins.id_of(chunk), location) == previous
+  if edit @now.unstopped is some(unstopped) { unstopped.put(twins.id_of(chunk), location) }
 }
 
 fn Run.remove(edit self, chunk: Int) {
   previous = @now.chunks.swap_remove(chunk)
-  expect @index.remove(id_of(chunk)) == previous and @now.plain.remove(id_of(chunk)) == previous
-  if edit @now.unstopped is some(unstopped) { unstopped.remove(id_of(chunk)) }
+  expect @index.remove(twins.id_of(chunk)) == previous
+    and @now.plain.remove(twins.id_of(chunk)) == previous
+  if edit @now.unstopped is some(unstopped) { unstopped.remove(twins.id_of(chunk)) }
 }
 
 fn Run.merge(edit self) {
@@ -90,7 +87,9 @@ fn Run.reopen(edit self, new_seed: u64) {
 }
 
 fn Run.expect_same_answers(edit self) {
-  for chunk in 0..chunk_count { expect @index.get(id_of(chunk)) == @now.chunks.get(chunk) }
+  for chunk in 0..chunk_count {
+    expect @index.get(twins.id_of(chunk)) == @now.chunks.get(chunk)
+  }
 }
 
 fn Run.expect_same_stats(self) {
@@ -106,8 +105,7 @@ fn Run.expect_same_stats(self) {
 fn expect_to_survive(capacity: Int, seeds: [u64], run: u64, has_limits: Bool = false) {
   var rng = random.new(run), it = Run.new(capacity, seeds[0])
   for time in 0..300 {
-    // Low numbers come up more, so some chunks stay untouched in old tables.
-    chunk = min(rng.below(chunk_count), rng.below(chunk_count))
+    chunk = draw_chunk(edit rng, chunk_count)
     match rng.below(40) {
       0..=2 if has_limits and rng.below(8) > 0 => it.merge_stalest(1 + rng.below(2))
       0..=2 => it.merge()
@@ -130,32 +128,36 @@ fn expect_to_survive(capacity: Int, seeds: [u64], run: u64, has_limits: Bool = f
   it.expect_same_answers()
 }
 
+fn either_seed(run: u64) -> u64 {
+  if run % 2 == 0 { seed } else { seed_without_collisions }
+}
+
 type Capacity = Int where 1 <= it <= 48
 
 test "with one seed, it goes on as if it had never stopped" (capacity: Capacity, run: u64) {
-  expect_to_survive(capacity, [seed + run % 2], run)
+  expect_to_survive(capacity, [either_seed(run)], run)
 }
 
 test "with seeds that change, it keeps the chunks of one save" (capacity: Capacity, run: u64) {
-  expect_to_survive(capacity, [seed + 1, seed], run)
+  expect_to_survive(capacity, [seed_without_collisions, seed], run)
 }
 
 test "with one seed, limited merges go on as if it had never stopped" (
   capacity: Capacity,
   run: u64,
 ) {
-  expect_to_survive(capacity, [seed + run % 2], run, has_limits: true)
+  expect_to_survive(capacity, [either_seed(run)], run, has_limits: true)
 }
 
 test "with seeds that change, limited merges keep one save's chunks" (
   capacity: Capacity,
   run: u64,
 ) {
-  expect_to_survive(capacity, [seed + 1, seed], run, has_limits: true)
+  expect_to_survive(capacity, [seed_without_collisions, seed], run, has_limits: true)
 }
 
 test "a shrunk table whose records no longer fit is split, and its pieces can be saved" {
-  var it = Run.new(100, seed + 1)
+  var it = Run.new(100, seed_without_collisions)
   for chunk in 0..40 { it.put(chunk, place(chunk)) }
   for time in 0..61 { it.put(40, place(time)) }
   it.merge()
@@ -169,7 +171,7 @@ test "a shrunk table whose records no longer fit is split, and its pieces can be
   it.save()
   it.expect_same_stats()
 
-  it.reopen(each(seed, seed + 1))
+  it.reopen(each(seed, seed_without_collisions))
   it.expect_same_stats()
 }
 
@@ -177,7 +179,7 @@ test "a shrunk table whose records no longer fit is split, and its pieces can be
 test "turnover that crowds the logs goes on as if it had never stopped" (run: u64) {
   var rng = random.new(run), short_lived = Deque<Int>()
   capacity = 5 + rng.below(12)
-  var it = Run.new(capacity, seed + 1)
+  var it = Run.new(capacity, seed_without_collisions)
   for chunk in 0..3 * capacity {
     it.put(chunk, place(chunk))
     if chunk % 3 == 0 { short_lived.push_back(chunk) }
@@ -193,7 +195,7 @@ test "turnover that crowds the logs goes on as if it had never stopped" (run: u6
       1..=2 => it.merge_stalest(1 + rng.below(2))
       3 => {
         it.save()
-        it.reopen(seed + 1)
+        it.reopen(seed_without_collisions)
       }
       else => {}
     }

@@ -3,7 +3,7 @@
 import locator { ChunkId, Location, Locator }
 import random
 import sha256
-import ../index/samples { id, place, seed, twin }
+import ../index/samples { Twins, draw_chunk, place, seed }
 import ./plain { PlainLocator }
 
 type Both { index: Locator, plain: PlainLocator }
@@ -41,10 +41,7 @@ fn Both.expect_same_stats(self) {
   expect stats.tables == @plain.table_count() and stats.log_records == @plain.record_count()
 }
 
-// Three chunks share a tag and both buckets.
-fn id_of(chunk: Int) -> ChunkId {
-  if chunk < 3 { twin(chunk) } else { id(chunk) }
-}
+const twins: Twins = :below(3)
 
 type Chunk = Int where 0 <= it < 12
 type SmallLimit = Int where 1 <= it <= 3
@@ -55,21 +52,20 @@ test "generated steps, with any locations" (capacity: SmallCapacity, steps: List
   var both = Both.new(capacity)
   for step in steps {
     match step {
-      :put(chunk, location) => both.put(id_of(chunk), location)
-      :remove(chunk) => both.remove(id_of(chunk))
+      :put(chunk, location) => both.put(twins.id_of(chunk), location)
+      :remove(chunk) => both.remove(twins.id_of(chunk))
       :merge => both.merge()
       :merge_stalest(limit) => both.merge_stalest(limit)
     }
 
-    for chunk in 0..12 { both.get(id_of(chunk)) }
+    for chunk in 0..12 { both.get(twins.id_of(chunk)) }
   }
 }
 
 fn expect_same_over_long_run(capacity: Int, run: u64, has_limits: Bool = false) {
   var both = Both.new(capacity), rng = random.new(run)
   for time in 0..400 {
-    // Low numbers come up more, so some chunks stay untouched in old tables.
-    chunk = id_of(min(rng.below(80), rng.below(80)))
+    chunk = twins.id_of(draw_chunk(edit rng, 80))
     match rng.below(20) {
       0 if has_limits and rng.below(8) > 0 => both.merge_stalest(1 + rng.below(4))
       0 => both.merge()
@@ -77,7 +73,7 @@ fn expect_same_over_long_run(capacity: Int, run: u64, has_limits: Bool = false) 
       else => both.put(chunk, place(time))
     }
 
-    both.get(id_of(rng.below(80)))
+    both.get(twins.id_of(rng.below(80)))
   }
 }
 

@@ -1,8 +1,8 @@
 // Chunks that keep coming and going. Merges have to keep the logs in proportion to what's left.
 
-import locator { ChunkId, Locator }
+import locator { Locator }
 import random { Rng }
-import ../index/samples { id, place, seed, twin }
+import ../index/samples { Twins, id, place, seed }
 import ./disk { Disk }
 import ./letters { index_after, summary }
 
@@ -80,13 +80,18 @@ fn bound(index: Locator, capacity: Int) -> Int { 4 * index.stats().chunks + 2 * 
 // What a service does again and again. `keep` puts a chunk that it never removes.
 type Habit = put | put_twice | keep | move_any | remove_oldest | remove_newest | remove_any
 
-type Service { index: Locator, short_lived: List<Int> = [], next: Int = 0, rng: Rng }
+type Service {
+  index: Locator,
+  twins: Twins = :nowhere,
+  short_lived: List<Int> = [],
+  next: Int = 0,
+  rng: Rng,
+}
 
-// With `collides`, a third of the chunks share a tag and both buckets.
-fn Service.act(edit self, habit: Habit, collides: Bool) {
+fn Service.act(edit self, habit: Habit) {
   count = @short_lived.size
   if habit is :put | :put_twice | :keep {
-    for _ in 0..1 + Int(habit is :put_twice) { @index.put(id_of(@next, collides), place(@next)) }
+    for _ in 0..1 + Int(habit is :put_twice) { @index.put(@twins.id_of(@next), place(@next)) }
     if habit is not :keep { @short_lived.push(@next) }
     @next += 1
   } else if count > 0 {
@@ -97,15 +102,11 @@ fn Service.act(edit self, habit: Habit, collides: Bool) {
     }
 
     if habit is :move_any {
-      @index.put(id_of(@short_lived[at], collides), place(@next))
+      @index.put(@twins.id_of(@short_lived[at]), place(@next))
     } else {
-      @index.remove(id_of(@short_lived.remove(at), collides))
+      @index.remove(@twins.id_of(@short_lived.remove(at)))
     }
   }
-}
-
-fn id_of(n: Int, collides: Bool) -> ChunkId {
-  if collides and n % 3 == 0 { twin(n) } else { id(n) }
 }
 
 type Capacity = Int where 1 <= it <= 60
@@ -115,11 +116,12 @@ type Limit = Int where 1 <= it <= 4
 // replaces some, and does a few more things, in an order that's picked once. So every table comes
 // out much like the last, as it seldom would with steps that are all random.
 fn expect_bounded(capacity: Capacity, collides: Bool, run: u64, merge: fn(edit Locator)) {
-  var service = Service { index: Locator.new(capacity, seed), rng: random.new(run) }
+  twins = if collides { Twins.every_third } else { :nowhere }
+  var service = Service { index: Locator.new(capacity, seed), twins, rng: random.new(run) }
   var rng = random.new(~run)
   spacing = 1 + rng.below(4)
   for n in 0..rng.below(8 * capacity) {
-    service.act(if n % spacing == 0 { :put } else { :keep }, collides)
+    service.act(if n % spacing == 0 { :put } else { :keep })
   }
 
   removal = if rng.below(4) > 0 { Habit.remove_oldest } else { :remove_any }
@@ -130,7 +132,7 @@ fn expect_bounded(capacity: Capacity, collides: Bool, run: u64, merge: fn(edit L
 
   between_merges = 1 + rng.below(40)
   for round in 1..=80 {
-    for habit in habits { service.act(habit, collides) }
+    for habit in habits { service.act(habit) }
     if round % between_merges != 0 { continue }
     merge(edit service.index)
     expect service.index.stats().log_records <= bound(service.index, capacity)
@@ -168,11 +170,11 @@ test "enough merges with a limit leave as few" (
 fn copied_by_expiry(capacity: Int, expiry: Habit, refills: Bool) -> Int {
   var service = Service { index: Locator.new(capacity, seed), rng: random.new(1) }
   var disk = Disk {}, copied = 0
-  for _ in 0..10_000 { service.act(:put, collides: false) }
+  for _ in 0..10_000 { service.act(:put) }
   for _ in 0..100 {
     count = service.short_lived.size / 50
-    for _ in 0..count { service.act(expiry, collides: false) }
-    for _ in 0..if refills { count } else { 0 } { service.act(:put, collides: false) }
+    for _ in 0..count { service.act(expiry) }
+    for _ in 0..if refills { count } else { 0 } { service.act(:put) }
     disk.save(edit service.index)
     service.index.merge_sparse_tables()
     copied += disk.save(edit service.index)
