@@ -2,8 +2,8 @@
 
 import locator { Locator }
 import ../index/samples { seed }
-import ./disk { Disk }
-import ./letters { chunks_in, index_after, run, summary }
+import ./helpers/disk { Disk }
+import ./helpers/letters { chunks_in, index_after, run, summary }
 
 // Calls `visit` with the files and the reopened index, for each crash in the index's next save.
 fn each_recovery(disk: Disk, take index: Locator, visit: fn(Disk, Locator)) {

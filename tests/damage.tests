@@ -3,8 +3,8 @@
 import crc
 import locator { Locator, SavedFile }
 import ../index/samples { seed }
-import ./disk { Disk }
-import ./letters { chunk, chunks_in, index_after, run, usual_save }
+import ./helpers/disk { Disk }
+import ./helpers/letters { chunk, chunks_in, index_after, run, usual_save }
 
 // The second has a shrunk table, and the third has only a manifest.
 fn saved_files() -> Disk {

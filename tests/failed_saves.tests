@@ -2,12 +2,9 @@
 
 import locator { Locator, SaveError }
 import ../index/samples { id, place, seed }
-import ./disk { Disk }
-import ./letters { run, usual_save }
-
-fn Locator.put_all(edit self, chunks: [Int]) {
-  for n in chunks { @put(id(n), place(n)) }
-}
+import ./helpers/disk { Disk }
+import ./helpers/letters { run, usual_save }
+import ./helpers/numbers { index_of, put_all }
 
 // The chunks that reopening gives.
 fn saved_chunks(disk: Disk, capacity: Int) -> List<Int> {
@@ -32,13 +29,12 @@ fn each_failure(disk: Disk, take index: Locator, visit: fn(edit Disk, edit Locat
 }
 
 test "wherever a save stops, the next has every chunk, and can be interrupted too" {
-  var index = Locator.new(1000, seed), disk = Disk {}
-  index.put_all([0, 1, 2])
+  var index = index_of(3, capacity: 1000), disk = Disk {}
   disk.save(edit index)
-  index.put_all([3, 4])
+  put_all(edit index, first: 3, count: 2)
   later = each<List<Int>>([], [5])
   each_failure(disk, index, (edit left, edit going_on) => {
-    going_on.put_all(later)
+    put_all(edit going_on, first: 5, count: later.size)
     each_failure(left, going_on, (edit again, edit _) => {
       expect [[0, 1, 2], [0, 1, 2, 3, 4], [0, 1, 2, 3, 4] + later].has(saved_chunks(again, 1000))
     })
@@ -49,10 +45,9 @@ test "wherever a save stops, the next has every chunk, and can be interrupted to
 }
 
 test "wherever a first save stops, the next has every chunk" {
-  var index = Locator.new(2, seed)
-  index.put_all([0, 1, 2])
+  var index = index_of(3, capacity: 2)
   each_failure(Disk {}, index, (edit left, edit going_on) => {
-    going_on.put_all([3])
+    put_all(edit going_on, first: 3, count: 1)
     left.save(edit going_on)
     expect saved_chunks(left, 2) == [0, 1, 2, 3] and left.files.size == 3
   })
@@ -61,8 +56,7 @@ test "wherever a first save stops, the next has every chunk" {
 // Calls `visit` with the files that are left once a merge's save has failed, and another merge has
 // been saved.
 fn each_second_merge(visit: fn(Disk, Locator)) {
-  var index = Locator.new(4, seed), disk = Disk {}
-  index.put_all([0, 1, 2, 3, 4, 5, 6, 7, 8])
+  var index = index_of(9, capacity: 4), disk = Disk {}
   disk.save(edit index)
   for n in [0, 1, 2] { index.remove(id(n)) }
   index.merge_sparse_tables()
@@ -85,7 +79,7 @@ test "wherever a merge's save stops, the next leaves just the files that it need
 
 fn expect_new_index_to_be_refused(earlier: Disk, capacity: Int) {
   var index = Locator.new(capacity, seed), disk = copy earlier
-  index.put_all([10, 11, 12, 13, 14, 15, 16, 17, 18, 19])
+  put_all(edit index, first: 10, count: 10)
   for _ in 0..2 {
     expect disk.save(edit index) fails :other_save
     expect disk == earlier
@@ -99,7 +93,7 @@ fn expect_new_index_to_be_refused(earlier: Disk, capacity: Int) {
 test "a new index's save is refused among earlier files" {
   var index = Locator.new(1000, seed), disk = Disk {}
   for n in 0..3 {
-    index.put_all([n])
+    put_all(edit index, first: n, count: 1)
     disk.save(edit index)
   }
 
@@ -109,11 +103,10 @@ test "a new index's save is refused among earlier files" {
 }
 
 test "a save is refused if reopening wouldn't find all that the last one stored" {
-  var index = Locator.new(2, seed), disk = Disk {}
-  index.put_all([0, 1, 2])
+  var index = index_of(3, capacity: 2), disk = Disk {}
   disk.save(edit index)
   index = disk.reopen(2, seed)
-  index.put_all([3])
+  put_all(edit index, first: 3, count: 1)
 
   expect Disk {}.steps_to_save(edit index) fails :other_save
   for number in [1, 3, 6] {

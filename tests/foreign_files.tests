@@ -2,8 +2,8 @@
 
 import locator { SaveStep }
 import ../index/samples { seed }
-import ./disk { Disk }
-import ./letters { chunks_in, run, usual_save }
+import ./helpers/disk { Disk }
+import ./helpers/letters { chunks_in, run, usual_save }
 
 type Printable = u8 where 32 <= it <= 126
 

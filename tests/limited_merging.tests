@@ -2,8 +2,8 @@
 
 import locator { Locator }
 import ../index/samples { id, place, seed }
-import ./disk { Disk }
-import ./letters { index_after, run, summary }
+import ./helpers/disk { Disk }
+import ./helpers/letters { index_after, run, summary }
 
 // The first table has two stale locations, and the second has three.
 const usual_start = "A1 B2 C3 D4 E5 F6 G7 H8 A9 B10 E11 F12 G13"

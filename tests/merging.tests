@@ -2,23 +2,7 @@
 
 import locator { Locator }
 import ../index/samples { id, place, seed, twin }
-
-// Returns an index of ten records to a table, with chunks 0 up to `count`.
-fn index_of(count: Int) -> Locator {
-  var index = Locator.new(10, seed)
-  for n in 0..count { index.put(id(n), place(n)) }
-  index
-}
-
-// Writes enough new chunks to seal the open table.
-fn move_on(edit index: Locator, first: Int) {
-  tables = index.stats().tables
-  var n = first
-  while index.stats().tables == tables {
-    index.put(id(n), place(n))
-    n += 1
-  }
-}
+import ./helpers/numbers { index_of, move_on }
 
 test "sparse tables on both sides of a dense one become one table" {
   var index = index_of(30)

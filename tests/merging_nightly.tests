@@ -4,7 +4,7 @@ import locator { Locator }
 import random
 import ../index/manifest { Manifest, SavedLog }
 import ../index/samples { Twins, draw_chunk, id, place, seed, seed_without_collisions, twin }
-import ./disk { Disk }
+import ./helpers/disk { Disk }
 
 // `logs` are those of the last save, and `first_logs` those from before any of the merges.
 type Nights { index: Locator, disk: Disk, logs: List<SavedLog>, first_logs: List<SavedLog> }

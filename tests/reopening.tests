@@ -2,8 +2,8 @@
 
 import locator { Locator, Stats }
 import ../index/samples { id, place, seed, seed_without_collisions, twin }
-import ./disk { Disk }
-import ./letters { at, chunk, index_after, run, summary }
+import ./helpers/disk { Disk }
+import ./helpers/letters { at, chunk, index_after, run, summary }
 
 test "a reopened index has the saved chunks and statistics, and goes on filling its open table" {
   var index = index_after("A1 B2 C3 D4 E5 A6 -B"), disk = Disk {}

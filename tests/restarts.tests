@@ -4,8 +4,8 @@
 import locator { Location, Locator, SaveStep, Stats }
 import random { Rng }
 import ../index/samples { Twins, draw_chunk, place, seed, seed_without_collisions }
-import ./disk { Disk }
-import ./plain { PlainLocator }
+import ./helpers/disk { Disk }
+import ./helpers/plain { PlainLocator }
 
 const chunk_count = 60
 const twins: Twins = :odd
@@ -63,12 +63,7 @@ fn Run.save(edit self) {
 // A save takes effect with its last append, which is its manifest.
 fn Run.crash_while_saving(edit self, edit rng: Rng) {
   steps = @disk.steps_to_save(edit @index)
-  done = rng.below(steps.size + 1)
-  for step in steps[..done] { @disk.apply(step) }
-  if steps.get(done) is some(:append(number, bytes)) and rng.below(4) > 0 {
-    @disk.apply(:append(number, copy bytes[..rng.below(bytes.size)]))
-  }
-
+  done = @disk.stop_at_random(steps, edit rng)
   if not steps[done..].any(step => step is :append(_, _)) {
     _ = @now.plain.save()
     (@saved, @saved_seed) = (@now, @current_seed)

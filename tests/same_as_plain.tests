@@ -4,7 +4,7 @@ import locator { ChunkId, Location, Locator }
 import random
 import sha256
 import ../index/samples { Twins, draw_chunk, place, seed }
-import ./plain { PlainLocator }
+import ./helpers/plain { PlainLocator }
 
 type Both { index: Locator, plain: PlainLocator }
 

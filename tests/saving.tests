@@ -1,14 +1,9 @@
 // What a save hands over, and what it leaves in the files.
 
 import locator { Locator }
-import ../index/samples { id, place, seed }
-import ./disk { Disk }
-
-fn index_of(count: Int, its_seed: u64 = seed) -> Locator {
-  var index = Locator.new(10, its_seed)
-  for n in 0..count { index.put(id(n), place(n)) }
-  index
-}
+import ../index/samples { id, place, seed, seed_without_collisions }
+import ./helpers/disk { Disk }
+import ./helpers/numbers { index_of }
 
 test "a save hands over each record once" {
   var index = index_of(25), disk = Disk {}
@@ -49,6 +44,6 @@ test "a merge that only drops tables is saved too" {
 }
 
 test "what's saved doesn't depend on the seed" {
-  var one = index_of(25), other = index_of(25, seed + 1)
+  var one = index_of(25), other = index_of(25, its_seed: seed_without_collisions)
   expect Disk {}.steps_to_save(edit one) == Disk {}.steps_to_save(edit other)
 }

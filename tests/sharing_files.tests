@@ -4,8 +4,8 @@
 import locator { Location, Locator }
 import random { Rng }
 import ../index/samples { id, place, seed }
-import ./disk { Disk }
-import ./letters { chunks_in, usual_save }
+import ./helpers/disk { Disk }
+import ./helpers/letters { chunks_in, usual_save }
 
 test "an index that another has saved over is refused until it's reopened" {
   var disk = usual_save().1
@@ -72,10 +72,11 @@ fn World.save(edit self, who: Int, finishes: Bool) {
   writer.known = [before, writer.chunks]
   for at, edit each in @writers { each.had_last_turn = at == who }
 
-  done = if finishes { steps.size } else { @rng.below(steps.size + 1) }
-  for step in steps[..done] { @disk.apply(step) }
-  if steps.get(done) is some(:append(number, bytes)) and @rng.below(2) == 0 {
-    @disk.apply(:append(number, copy bytes[..@rng.below(bytes.size + 1)]))
+  done = if finishes {
+    for step in steps { @disk.apply(step) }
+    steps.size
+  } else {
+    @disk.stop_at_random(steps, edit @rng)
   }
 
   after = @saved()

@@ -3,20 +3,16 @@
 import locator { Locator }
 import random { Rng }
 import ../index/samples { Twins, id, place, seed }
-import ./disk { Disk }
-import ./letters { index_after, summary }
-
-fn Locator.put_all(edit self, first: Int, count: Int) {
-  for n in first..first + count { @put(id(n), place(n)) }
-}
+import ./helpers/disk { Disk }
+import ./helpers/letters { index_after, summary }
+import ./helpers/numbers { index_of, put_all }
 
 // Each round fills a table, of which all but two chunks go in the next.
 fn hundred_rounds(after_round: fn(edit Locator, Int)) -> Locator {
-  var index = Locator.new(1000, seed: 1)
-  index.put_all(0, 1000)
+  var index = index_of(1000, capacity: 1000, its_seed: 1)
   for round in 1..=100 {
     for n in 0..499 { index.remove(id(1000 * (round - 1) + n)) }
-    index.put_all(1000 * round, 501)
+    put_all(edit index, first: 1000 * round, count: 501)
     after_round(edit index, round)
   }
 

@@ -2,8 +2,8 @@
 // and no bookkeeping. It seals a table early only if its chunks can't all fit in their buckets.
 
 import locator { ChunkId, Location }
-import ../index/cuckoo { can_all_fit }
-import ../index/id_hash { IdHasher }
+import ../../index/cuckoo { can_all_fit }
+import ../../index/id_hash { IdHasher }
 
 data Entry { id: ChunkId, location: Location? }
 

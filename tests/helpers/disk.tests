@@ -1,6 +1,7 @@
 // A caller's numbered files, kept in memory.
 
 import locator { Locator, SaveStep, SavedFile }
+import random { Rng }
 
 pub data Disk { files: Map<Int, List<u8>> = Map() }
 
@@ -32,6 +33,20 @@ pub fn Disk.each_crash(self, steps: [SaveStep], visit: fn(Disk)) {
 
     disk.apply(step)
   }
+}
+
+// Does these steps up to a point that it draws, which may be inside an append, or after the last
+// step. It returns how many were done in full.
+pub fn Disk.stop_at_random(edit self, steps: [SaveStep], edit rng: Rng) -> Int {
+  done = rng.below(steps.size + 1)
+  for step in steps[..done] { @apply(step) }
+  if steps.get(done) is some(:append(number, bytes)) and rng.below(4) > 0 {
+    size = rng.below(bytes.size + 1)
+    @apply(:append(number, copy bytes[..size]))
+    if size == bytes.size { return done + 1 }
+  }
+
+  done
 }
 
 // The files, from the last that was made to the first.

@@ -1,7 +1,7 @@
 // Indexes of a few chunks, which are named by letters. "At 3" is container, offset and length 3.
 
 import locator { ChunkId, Location, Locator }
-import ../index/samples { id, seed }
+import ../../index/samples { id, seed }
 import ./disk { Disk }
 
 pub fn chunk(letter: u8) -> ChunkId { id(letter) }
