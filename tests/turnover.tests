@@ -179,6 +179,8 @@ fn copied_by_expiry(capacity: Int, expiry: Habit, refills: Bool) -> Int {
   copied
 }
 
+// Each `by_halves` is what `copied_by_expiry` returned when a table was only sparse if it was at
+// most half needed. To measure them again, have `are_crowded` always return false.
 test "nightly expiry copies at most a tenth more than if only half-empty tables were merged" {
   (capacity, expiry, refills, by_halves) = each(
     (2500, Habit.remove_oldest, false, 23_371),

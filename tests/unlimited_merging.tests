@@ -1,4 +1,4 @@
-// Merging, as a user of the package sees it.
+// Merging with no limit: which tables it takes, what it keeps and what it reads.
 
 import locator { Locator }
 import ../index/samples { id, place, seed, twin }
@@ -118,36 +118,4 @@ test "with steady turnover, the logs and the index stay bounded" {
     if n % 10 == 0 { index.merge_sparse_tables() }
     expect index.stats().chunks == 100 and index.stats().tables <= 25
   }
-}
-
-test "limited merges stop reading a dense table's deletions once there's nothing to take" {
-  var index = index_of(30)
-  for n in [10, 11, 12, 13, 20, 21, 22, 23] { index.remove(id(n)) }
-  move_on(edit index, 200)
-  for n in 0..6 { index.put(id(n), place(100 + n)) }
-
-  // The oldest table uses up the limit, so no newer one has to be judged.
-  reads = index.stats().log_reads
-  index.merge_stalest_tables(1)
-  expect index.stats().log_reads - reads == 4
-
-  index.merge_stalest_tables(1)
-  before = index.stats()
-  index.merge_stalest_tables(1)
-  expect index.stats() == before
-}
-
-test "a limited merge takes a table whose deletions go with the shrunk table just before it" {
-  // The fifth chunk seals the first table, which is then shrunk with no record dropped.
-  var index = Locator.new(20, seed)
-  for n in 0..5 { index.put(twin(n), place(n)) }
-  index.merge_stalest_tables(1)
-
-  // The second is left with nine chunks, and so is sparse only without its three deletions.
-  for n in 0..3 { index.remove(twin(n)) }
-  for n in 0..17 { index.put(id(min(n, 8)), place(n)) }
-  expect index.stats().tables == 3 and index.stats().log_records == 25
-
-  index.merge_stalest_tables(1)
-  expect index.stats().tables == 2 and index.stats().log_records == 11
 }
