@@ -10,6 +10,7 @@ part reopening, proofs/locator
 
 import cpu/simd512
 import ./index/bank { Bank, Hit, keeps_chunk }
+import ./index/building { add_to_last }
 import ./index/chunk_log { ChunkLog, ReadMeter, Record }
 import ./index/cuckoo { Probe }
 import ./index/folder { CheckedLog, Folder, Save }
@@ -17,10 +18,10 @@ import ./index/history { deletion_of, is_gone, needs_only_newest, replay_onto, r
 import ./index/id_hash { IdHasher }
 import ./index/log_file { record_count, record_in, records_in }
 import ./index/manifest { SavedLog }
-import ./index/merge {
-  Choice, Shrunk, add_to_last, are_lone_tables, choose_stalest, copies, merge_sparse,
-}
+import ./index/merge { merge_sparse }
 import ./index/rows { Slot }
+import ./index/shrunk { Shrunk, are_lone_tables, copies }
+import ./index/survey { Choice, choose_stalest }
 
 // A chunk's 32-byte identifier, such as its SHA-256 or BLAKE3 digest.
 pub type ChunkId = chunk_log.ChunkId

@@ -8,8 +8,8 @@ part proofs/order, proofs/hiding, proofs/replay
 import bitset { BitSet }
 import ./bank { Bank, Table, picked_copies }
 import ./chunk_log { ChunkId, ChunkLog, Location, Record, last_of }
-import ./merge { Shrunk, copies }
 import ./rows { staying }
+import ./shrunk { Shrunk, are_lone_tables, copies }
 
 // The chunks that are left after going through these records in order.
 pub spec fn replay(records: [Record]) -> SpecMap<ChunkId, Location> {

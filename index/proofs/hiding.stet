@@ -105,7 +105,7 @@ pub proof fn kept_tables_show(main: Bank, earlier: Bank, stays: [Bool]) {
 
 // After a merge, a chunk is gone if no table needs it, and no table that was kept shows it.
 pub proof fn merging_leaves_gone(main: Bank, shrunk: Shrunk, id: ChunkId) {
-  require merge.are_lone_tables(shrunk.banks, main.hasher), are_fresh(shrunk.banks)
+  require are_lone_tables(shrunk.banks, main.hasher), are_fresh(shrunk.banks)
   require needs_no_record_of(main, shrunk, id)
   require every table in 0..main.tables.size {
     main.tables[table].is_fresh() or not locates(main, table, id)

@@ -115,7 +115,7 @@ pub proof fn writing_shrunk_keeps_order(
 
 // Some table needs each record that the index does.
 pub proof fn counted_is_needed(main: Bank, shrunk: Shrunk, record: Record) {
-  require merge.are_lone_tables(shrunk.banks, main.hasher)
+  require are_lone_tables(shrunk.banks, main.hasher)
   claim if main.copies(record) > 0 {
     any table in 0..main.tables.size { main.needed_in(table, record) > 0 }
   }
@@ -127,7 +127,7 @@ pub proof fn counted_is_needed(main: Bank, shrunk: Shrunk, record: Record) {
 
 // If the open table has a chunk that's needed, the needed record is there.
 pub proof fn open_table_is_newest(main: Bank, shrunk: Shrunk, record: Record) {
-  require merge.are_lone_tables(shrunk.banks, main.hasher)
+  require are_lone_tables(shrunk.banks, main.hasher)
   require needs_only_newest(main, shrunk), shrunk.older_count < main.tables.size
 
   spec open = main.tables.size - 1
@@ -177,7 +177,7 @@ pub proof fn merging_keeps_order(main: Bank, shrunk: Shrunk) {
   spec open = main.tables.size - 1
 
   require is_merged(main), needs_one_each(main, shrunk), shrunk.older_count == open
-  require merge.are_lone_tables(shrunk.banks, main.hasher), are_fresh(shrunk.banks)
+  require are_lone_tables(shrunk.banks, main.hasher), are_fresh(shrunk.banks)
   require every record: Record {
     if copies(main, shrunk, record) > 0 and main.latest_in(open, record.id) is not none {
       main.latest_in(open, record.id) == record and main.needed_in(open, record) > 0

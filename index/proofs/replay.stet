@@ -45,8 +45,7 @@ proof fn newest_table_has_last(tables: [Table], id: ChunkId) {
 
 // The last record in all the logs is the latest of a table that no newer table follows.
 proof fn last_is_newest(main: Bank, shrunk: Shrunk, id: ChunkId) {
-  require merge.are_lone_tables(shrunk.banks, main.hasher),
-    0 <= shrunk.older_count <= main.tables.size
+  require are_lone_tables(shrunk.banks, main.hasher), 0 <= shrunk.older_count <= main.tables.size
 
   spec split = shrunk.older_count
   spec older = newest_with(main.tables[..split], id)
@@ -85,8 +84,7 @@ proof fn last_is_newest(main: Bank, shrunk: Shrunk, id: ChunkId) {
 }
 
 pub proof fn needed_is_last(main: Bank, shrunk: Shrunk, record: Record) {
-  require merge.are_lone_tables(shrunk.banks, main.hasher),
-    0 <= shrunk.older_count <= main.tables.size
+  require are_lone_tables(shrunk.banks, main.hasher), 0 <= shrunk.older_count <= main.tables.size
   require needs_only_newest(main, shrunk), copies(main, shrunk, record) > 0
   claim last_of(all_records(main, shrunk), record.id) == record
 
@@ -96,8 +94,7 @@ pub proof fn needed_is_last(main: Bank, shrunk: Shrunk, record: Record) {
 }
 
 pub proof fn gone_is_not_last(main: Bank, shrunk: Shrunk, id: ChunkId) {
-  require merge.are_lone_tables(shrunk.banks, main.hasher),
-    0 <= shrunk.older_count <= main.tables.size
+  require are_lone_tables(shrunk.banks, main.hasher), 0 <= shrunk.older_count <= main.tables.size
   require is_gone(main, shrunk, id)
   claim last_of(all_records(main, shrunk), id)?.location is none
 
