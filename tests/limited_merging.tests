@@ -138,6 +138,21 @@ test "limited merges stop reading a dense table's deletions once there's nothing
   expect index.stats() == before
 }
 
+test "only a limited merge checks the deletions after a sparse table that needs every record" {
+  // The second table is sealed early, and the third is dense only with its eight deletions.
+  var index = index_of(20, capacity: 20)
+  for n in 0..5 { index.put(twin(n), place(n)) }
+  for n in 0..8 { index.remove(id(n)) }
+  for n in 0..11 { index.put(id(100 + min(n, 3)), place(n)) }
+  move_on(edit index, 200)
+
+  before = index.stats()
+  (script, reads) = each(("merge", 4), ("merge2", 4 + 8 + 8))
+  run(edit index, script)
+  expect index.stats().log_reads - before.log_reads == reads
+  expect index.stats().log_records == before.log_records
+}
+
 test "a limited merge takes a table whose deletions go with the shrunk table just before it" {
   // The fifth chunk seals the first table, which is then shrunk with no record dropped.
   var index = Locator.new(20, seed)
