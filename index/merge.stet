@@ -151,6 +151,7 @@ fn take_sparse_logs(
 
   // No table that's newer than a needed deletion has its chunk, so all may count as older.
   sealed = List.filled(main.last_table(), true)
+  is_in_doubt = survey.drops_records or shrunk.has_needless_records()
   var at = survey.stays[..shrunk.older_count].count(stays => not stays)
   for done, bank in take shrunk.banks.take() {
     invariant every record: Record {
@@ -173,7 +174,7 @@ fn take_sparse_logs(
     prove every record: Record { bank.copies(record) == only.copies(record) }
     var needed = bank.needed_positions(0)
     log = bank.into_only_table().into_log()
-    if survey.drops_records {
+    if is_in_doubt {
       drop_needless_deletions(edit needed, log, main, sealed, hasher, edit meter)
     }
 

@@ -7,13 +7,18 @@ import ./history { deletion_of, is_in_order, shows }
 import ./id_hash { IdHasher }
 import ./merge { keeps_open_table }
 import ./shrunk { Shrunk }
-import ./sparseness { are_crowded, is_sparse, still_needed }
+import ./sparseness { Verdict, are_crowded, are_deletions_in_doubt, is_enough, judge, still_needed }
 
 // Which of the full-sized tables stay, and the needed positions of each that doesn't.
+// `drops_records` says whether one of those has a record that it doesn't need.
 pub data Survey { stays: List<Bool> = [], needed: List<BitSet> = [], drops_records: Bool = false }
 
 // Which of the sealed full-sized tables a merge takes.
 pub type Choice = all_sparse | only(List<Int>)
+
+// What a merge does with one table, along with the positions that the table still needs. A settled
+// one stays, but its needless deletions are retired, so that later merges needn't read them again.
+type Fate = taken(BitSet) | settled(BitSet) | untouched
 
 // Returns up to `limit` of the tables that `:all_sparse` would take, from the most stale locations
 // down. It mustn't retire any deletion, since the table whose record that hides may not be chosen.
@@ -30,42 +35,24 @@ pub fn choose_stalest(
   ranked.sort_by(table => (-main.tables[table].stale_count(), table))
 
   is_crowded = are_crowded(main, shrunk)
-  var chosen = List<Int>(), would_stay = List<Bool>()
+  var chosen = List<Int>(), would_stay = List<Bool>(), is_any_sparse = false
   for table in ranked {
     if chosen.size >= limit { break }
 
     // Whether a table is sparse depends on which of the older ones stay.
     while would_stay.size <= table {
-      would_stay.push(not would_be_sparse(main, shrunk, would_stay, is_crowded, hasher, edit meter))
+      // This doesn't work out what each sparse table needs, so it supposes that they all drop
+      // records. If none does, that costs some reads, and changes no verdict.
+      is_in_doubt = are_deletions_in_doubt(main, shrunk, would_stay.size, is_any_sparse)
+      verdict = judge(main, would_stay, is_in_doubt, is_crowded, hasher, edit meter)
+      would_stay.push(not verdict.is_sparse)
+      if verdict.is_sparse { is_any_sparse = true }
     }
 
     if not would_stay[table] { chosen.push(table) }
   }
 
   chosen
-}
-
-// Judges the table that comes after those in `stays`, and reads its deletions only if they decide.
-fn would_be_sparse(
-  main: Bank,
-  shrunk: Shrunk,
-  stays: [Bool],
-  is_crowded: Bool,
-  hasher: IdHasher,
-  edit meter: ReadMeter,
-) -> Bool {
-  proved require is_in_order(main) and main.hasher == hasher
-
-  at = stays.size
-  table = main.tables[at]
-  if is_sparse(table, table.needed_count(), is_crowded) { return true }
-  if not is_sparse(table, table.chunk_count, is_crowded) { return false }
-
-  is_in_doubt = table.may_have_needless_deletions
-    or stays.has(false)
-    or (at >= shrunk.older_count and shrunk.has_needless_records())
-  is_in_doubt
-    and is_sparse(table, still_needed(main, stays, true, hasher, edit meter).count(), is_crowded)
 }
 
 // Goes from the oldest table on, since dropping one's records can free a newer one's deletions.
@@ -110,97 +97,77 @@ pub fn survey_tables(
       keeps_chunk(record, (old main).copies(record), main.copies(record))
     }
 
-    if table == shrunk.older_count and shrunk.has_needless_records() { survey.drops_records = true }
-
     spec before = main
-    if survey.drops_records { main.doubt_deletions(table) }
+    if are_deletions_in_doubt(main, shrunk, table, survey.drops_records) {
+      main.doubt_deletions(table)
+    }
+
     proof history.same_records_thin(main, before)
     proof history.thinning_keeps_bank_in_order(main, before)
     prove every id: ChunkId {
       shows(main, survey.stays, id) == shows(old main, survey.stays, id)
     }
 
-    if table < main.last_table()
-        and needed_if_taken(edit main, survey.stays, choice, is_crowded, hasher, edit meter)
-          is some(needed) {
+    fate = fate_of_next(main, survey.stays, choice, is_crowded, hasher, edit meter)
+    if fate is :settled(needed) { settle_next(edit main, survey.stays, needed) }
+    survey.stays.push(fate is not :taken(_))
+    if take fate is :taken(needed) {
       if needed.count() < main.tables[table].log.size() { survey.drops_records = true }
       survey.needed.push(needed)
-      survey.stays.push(false)
-    } else {
-      survey.stays.push(true)
     }
   }
 
   survey
 }
 
-// Returns the needed positions of the table that comes after those in `stays`, if it goes.
-fn needed_if_taken(
-  edit main: Bank,
+// Decides about the table that comes after those in `stays`.
+fn fate_of_next(
+  main: Bank,
   stays: [Bool],
   choice: Choice,
   is_crowded: Bool,
   hasher: IdHasher,
   edit meter: ReadMeter,
-) -> BitSet? {
+) -> Fate {
   proved require is_in_order(main) and main.hasher == hasher
+  claim if result is :taken(needed) | :settled(needed) { is_enough(needed, main, stays) }
 
-  :only(chosen) =
-    choice else return needed_if_sparse(edit main, stays, is_crowded, hasher, edit meter)
+  table = stays.size
+  if table == main.last_table() { return :untouched }
+  is_in_doubt = main.tables[table].may_have_needless_deletions
 
-  // It goes even if it isn't sparse after all, as when the limit keeps what its deletions hide.
-  if chosen.has(stays.size) {
-    is_in_doubt = main.tables[stays.size].may_have_needless_deletions
-    return still_needed(main, stays, is_in_doubt, hasher, edit meter)
+  // A chosen table goes even if it isn't sparse after all, as when the limit keeps what its
+  // deletions hide.
+  if choice is :only(chosen) and not chosen.is_empty() {
+    if not chosen.has(table) { return :untouched }
+    return :taken(still_needed(main, stays, is_in_doubt, hasher, edit meter))
   }
 
-  // Once every table is dense, their deletions are settled, so that later merges needn't read them.
-  if chosen.is_empty() {
-    _ = needed_if_sparse(edit main, stays, is_crowded, hasher, edit meter)
+  // A limited merge that found every table dense comes here too, just to settle their deletions.
+  Verdict { is_sparse, checked } = judge(main, stays, is_in_doubt, is_crowded, hasher, edit meter)
+  if is_sparse and choice is :all_sparse {
+    return :taken(checked else still_needed(main, stays, is_in_doubt, hasher, edit meter))
   }
 
-  none
+  :settled(checked else return :untouched)
 }
 
-// Judges the table that comes after those in `stays`, and returns its needed positions if it's
-// sparse.
-fn needed_if_sparse(
-  edit main: Bank,
-  stays: [Bool],
-  is_crowded: Bool,
-  hasher: IdHasher,
-  edit meter: ReadMeter,
-) -> BitSet? {
-  proved require is_in_order(main) and main.hasher == hasher
+// Retires the needless deletions of the table that comes after those in `stays`.
+fn settle_next(edit main: Bank, stays: [Bool], needed: BitSet) {
+  proved require is_in_order(main) and is_enough(needed, main, stays)
   claim main.has_same_logs(old main) and is_in_order(main)
   claim every id: ChunkId {
     if shows(old main, stays, id) {
       main.copies(deletion_of(id)) == (old main).copies(deletion_of(id))
-        and if result is some(needed) {
-          picked_copies(main.tables[stays.size].log, needed, deletion_of(id))
-            == main.tables[stays.size].copies(deletion_of(id))
-        }
     }
   }
 
   claim every at, table in old main.tables { at == stays.size or identical(main.tables[at], table) }
-  claim if result is some(needed) { main.tables[stays.size].is_thinned_to(needed) }
   claim every record: Record {
     keeps_chunk(record, (old main).copies(record), main.copies(record))
   }
 
-  at = stays.size
-  table = main.tables[at]
-
-  // Its deletions are only worth a read if dropping enough of them would make it sparse.
-  is_in_doubt = table.may_have_needless_deletions
-  least_needed = if is_in_doubt { table.chunk_count } else { table.needed_count() }
-  if not is_sparse(table, least_needed, is_crowded) { return none }
-
-  needed = still_needed(main, stays, is_in_doubt, hasher, edit meter)
-  if is_sparse(table, needed.count(), is_crowded) { return needed }
-  main.settle_deletions(at, needed)
-  none
+  main.settle_deletions(stays.size, needed)
 }
 
 pub spec fn Survey.follows(self, choice: Choice) -> Bool {

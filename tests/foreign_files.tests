@@ -2,7 +2,6 @@
 
 import locator { SaveStep }
 import ../index/samples { seed }
-import ./helpers/disk { Disk }
 import ./helpers/letters { chunks_in, run, usual_save }
 
 type Printable = u8 where 32 <= it <= 126

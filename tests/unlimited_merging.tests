@@ -2,6 +2,7 @@
 
 import locator { Locator }
 import ../index/samples { id, place, seed, twin }
+import ./helpers/letters { index_after, summary }
 import ./helpers/numbers { index_of, move_on }
 
 test "sparse tables on both sides of a dense one become one table" {
@@ -99,6 +100,17 @@ test "a dense table's deletions are checked once when an older record goes, not 
 
   index.merge_sparse_tables()
   expect index.stats() == before
+}
+
+test "a shrunk table's deletions are checked when the only record that goes is its own" {
+  var index = index_after("A1 B2 C3 D4 -A E5 E6 E7 F8 merge E9")
+
+  // It reads the deletion of A and the record that it hides, and then the deletion again to copy
+  // it.
+  reads = index.stats().log_reads
+  index.merge_sparse_tables()
+  expect index.stats().log_reads - reads == 3
+  expect summary(index) == "B2 C3 D4 E9 F8: 3 tables, 7 records"
 }
 
 test "a merge loses nothing when its own insertions fail" {
