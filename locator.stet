@@ -13,13 +13,14 @@ import ./index/bank { Bank, Hit, keeps_chunk }
 import ./index/building { add_to_last }
 import ./index/chunk_log { ChunkLog, ReadMeter, Record }
 import ./index/cuckoo { Probe }
-import ./index/folder { CheckedLog, Folder, Save }
+import ./index/folder { CheckedLog, last_save }
 import ./index/history { deletion_of, is_gone, needs_only_newest, replay_onto, replayed }
 import ./index/id_hash { IdHasher }
 import ./index/log_file { record_count, record_in, records_in }
 import ./index/manifest { SavedLog }
 import ./index/merge { merge_sparse }
 import ./index/rows { Slot }
+import ./index/save_plan { OwnSaves, SavePlan }
 import ./index/shrunk { Shrunk, are_lone_tables, copies }
 import ./index/survey { Choice, choose_stalest }
 
@@ -39,7 +40,7 @@ pub type MergeLimit = Int where it >= 1
 // - `:append(number, bytes)` adds to its end, and creates it if it's new.
 // - `:delete(number)` deletes it.
 // - `:cut(number, size)` keeps its first `size` bytes, and drops what an interrupted save added.
-pub type SaveStep = folder.Step
+pub type SaveStep = save_plan.Step
 
 // One of the files that the steps have made: `SavedFile { number, bytes }`.
 pub type SavedFile = folder.File
@@ -48,14 +49,14 @@ pub type SavedFile = folder.File
 // - `:wrong_capacity(saved)` gives the capacity that they were saved with.
 // - `:damaged(number)` gives a file that isn't as it was saved.
 // - `:missing(number)` gives a file that's gone. If that's the manifest, its number isn't known.
-pub type ReopenError = folder.OpenError
+pub type ReopenError = folder.ReopenError
 
 // Why a save is refused:
 // - `:other_save` if the files don't hold the save that this index last made or was reopened from.
 //   An index that has done neither needs there to be no files.
 // - `:foreign(number)` gives a file that no save could have left, and so mustn't be deleted.
 // - `:damaged(number)` and `:missing(number)` give a log of that save that's too short, or gone.
-pub type SaveError = folder.SaveError
+pub type SaveError = save_plan.SaveError
 
 // The full-sized tables are in `main`. The last of them is open, and every other table is sealed.
 pub type Locator {
@@ -63,7 +64,7 @@ pub type Locator {
   main: Bank,
   shrunk: Shrunk,
   meter: ReadMeter,
-  folder: Folder,
+  own_saves: OwnSaves,
 
   // The map that it stands for, which is only for the claims and takes no memory.
   pub readonly chunks: ProofOnly<SpecMap<ChunkId, Location>>,
@@ -98,7 +99,7 @@ pub fn Locator.new(table_capacity: TableCapacity, seed: u64) -> Locator {
     main,
     shrunk: Shrunk {},
     meter: ReadMeter.new(),
-    folder: Folder.new(),
+    own_saves: OwnSaves.new(last_seen: none),
     chunks: proof_only(SpecMap<ChunkId, Location>()),
   }
 }
@@ -224,14 +225,14 @@ pub fn Locator.save<E>(
   claim identical(@chunks, old @chunks)
   claim if fails { identical(self, old self) }
 
-  @finish_save(@folder.begin_save(@main.capacity, sizes, read))
+  @finish_save(SavePlan.begin(@own_saves, @main.capacity, sizes, read))
 }
 
-fn Locator.finish_save(edit self, take begun: Save) -> List<SaveStep> {
+fn Locator.finish_save(edit self, take begun: SavePlan) -> List<SaveStep> {
   claim identical(@chunks, old @chunks)
 
-  var save = begun
-  @main.save_logs(edit save, edit @meter)
+  var plan = begun
+  @main.save_logs(edit plan, edit @meter)
   for at in 0..@shrunk.banks.size {
     invariant @shrunk.banks.size == (old @shrunk.banks).size
       and are_lone_tables(@shrunk.banks, @hasher)
@@ -239,7 +240,7 @@ fn Locator.finish_save(edit self, take begun: Save) -> List<SaveStep> {
       copies(@main, @shrunk, record) == copies(old @main, old @shrunk, record)
     }
 
-    @shrunk.banks[at].save_logs(edit save, edit @meter)
+    @shrunk.banks[at].save_logs(edit plan, edit @meter)
   }
 
   proof history.thinning_keeps_order(@main, @shrunk, old @main, old @shrunk)
@@ -247,11 +248,13 @@ fn Locator.finish_save(edit self, take begun: Save) -> List<SaveStep> {
   full_sized = files_of(@main, is_shrunk: false)
   shrunk = @shrunk.banks.flat_map(bank => files_of(bank, is_shrunk: true))
   older_count = @shrunk.older_count
-  @folder.end_save(save, full_sized[..older_count] + shrunk + full_sized[older_count..])
+  (steps, own_saves) = plan.finish(full_sized[..older_count] + shrunk + full_sized[older_count..])
+  @own_saves = own_saves
+  steps
 }
 
 fn files_of(bank: Bank, is_shrunk: Bool) -> List<SavedLog> {
-  bank.tables.filter_map(table => SavedLog { file: try table.file, is_shrunk })
+  bank.tables.filter_map(table => SavedLog { file: try table.handed_over, is_shrunk })
 }
 
 pub fn Locator.stats(self) -> Stats {

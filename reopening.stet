@@ -12,13 +12,13 @@ const records_ahead = 8
 pub fn Locator.reopen(table_capacity: TableCapacity, seed: u64, files: [SavedFile]) -> Locator
     fails ReopenError {
   claim if succeeds {
-    result.chunks == history.replay(saved_records(Folder.open(table_capacity, files).1))
+    result.chunks == history.replay(saved_records(last_save(table_capacity, files).logs))
   }
 
-  (saved, logs) = Folder.open(table_capacity, files)
+  saved = last_save(table_capacity, files)
   var index = Locator.new(table_capacity, seed)
-  index.folder = saved
-  index.replay(logs)
+  index.own_saves = OwnSaves.new(last_seen: saved.manifest)
+  index.replay(saved.logs)
   index
 }
 

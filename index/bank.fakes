@@ -9,6 +9,6 @@ fn fields(table: Table) -> (ChunkLog, Int, Int, Bool, LogFile?) {
     table.chunk_count,
     table.deletion_count,
     table.may_have_needless_deletions,
-    table.file,
+    table.handed_over,
   )
 }

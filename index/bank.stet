@@ -6,10 +6,10 @@ part proofs/bank, proofs/counting, proofs/latest
 import bitset { BitSet }
 import ./chunk_log { Capacity, ChunkId, ChunkLog, Location, ReadMeter, Record }
 import ./cuckoo { Item, Probe, copies_in, item_in, probe_for }
-import ./folder { Save }
 import ./id_hash { IdHasher }
 import ./log_file { LogFile }
 import ./rows { Cell, Entry, RowCount, Rows, Slot, staying }
+import ./save_plan { SavePlan }
 
 pub type Table {
   pub readonly log: ChunkLog,
@@ -22,8 +22,9 @@ pub type Table {
   // each one that isn't retired still hides a record.
   pub readonly may_have_needless_deletions: Bool = false,
 
-  // Where its log was last saved.
-  pub readonly file: LogFile? = none,
+  // Its log's file, as the last save's steps would leave it or as reopening found it. The caller
+  // may not have done those steps, so the next save asks the manifest how much was stored.
+  pub readonly handed_over: LogFile? = none,
 
   // For the proofs: the position of each record that has an entry, and whether that's retired.
   pub readonly marks: ProofOnly<SpecMap<u32, Bool>> = proof_only(SpecMap<u32, Bool>()),
@@ -439,14 +440,14 @@ pub fn Bank.free_spare_memory(edit self) {
   @rows.free_spare_memory()
 }
 
-// Adds the records that aren't saved yet to `save`.
-pub fn Bank.save_logs(edit self, edit save: Save, edit meter: ReadMeter) {
+// Adds the records that aren't saved yet to `plan`.
+pub fn Bank.save_logs(edit self, edit plan: SavePlan, edit meter: ReadMeter) {
   claim @has_records_of(old self)
   claim every record: Record { @copies(record) == (old self).copies(record) }
 
   for at in 0..@tables.size {
     edit table = @tables[at]
-    save.add_log(table.log, edit table.file, edit meter)
+    table.handed_over = plan.add_log(table.log, table.handed_over, edit meter)
   }
 }
 
@@ -457,7 +458,7 @@ pub fn Bank.note_file(edit self, file: LogFile) {
   claim every record: Record { @copies(record) == (old self).copies(record) }
 
   edit table = @tables[@last_table()]
-  if table.log.size() == file.record_count { table.file = file }
+  if table.log.size() == file.record_count { table.handed_over = file }
 }
 
 // The memory that it takes apart from its logs.

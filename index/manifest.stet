@@ -4,6 +4,7 @@
 import crc
 import ./chunk_log { Capacity }
 import ./log_file { LogFile }
+import ./numbering { is_manifest }
 
 const magic = "chunkix1"
 const header_size = 24
@@ -17,9 +18,6 @@ pub data SavedLog { file: LogFile, is_shrunk: Bool }
 
 // The logs go from oldest to newest.
 pub data Manifest { number: Int, capacity: Capacity, logs: List<SavedLog> = [] }
-
-// Manifests have even numbers and logs have odd ones, so even a damaged file's kind is known.
-pub fn is_manifest(number: Int) -> Bool { number % 2 == 0 }
 
 pub fn Manifest.encode(self) -> List<u8> {
   var bytes = copy magic.bytes
