@@ -6,7 +6,7 @@
 
 pub module
 
-part reopening, proofs/locator
+part saving, reopening, proofs/locator
 
 import cpu/simd512
 import ./index/bank { Bank, Hit, keeps_chunk }
@@ -211,50 +211,6 @@ fn Locator.merge_tables(edit self, choice: Choice) {
   merge_sparse(edit @main, edit @shrunk, choice, @hasher, edit @meter)
   proof merge_keeps_order(old self, @main, @shrunk)
   proof merge_keeps_hiding(old self, @main, @shrunk)
-}
-
-// Returns the steps that bring the files up to date, wherever the last save's steps stopped. Do
-// them in order, and have each on the disk before you start the next. `sizes` has the size of each
-// file by its number, and `read` returns one file's bytes. It's never asked for a log that's
-// in use.
-pub fn Locator.save<E>(
-  edit self,
-  sizes: Map<Int, Int>,
-  read: fn(Int) -> List<u8> fails E,
-) -> List<SaveStep> fails SaveError | E {
-  claim identical(@chunks, old @chunks)
-  claim if fails { identical(self, old self) }
-
-  @finish_save(SavePlan.begin(@own_saves, @main.capacity, sizes, read))
-}
-
-fn Locator.finish_save(edit self, take begun: SavePlan) -> List<SaveStep> {
-  claim identical(@chunks, old @chunks)
-
-  var plan = begun
-  @main.save_logs(edit plan, edit @meter)
-  for at in 0..@shrunk.banks.size {
-    invariant @shrunk.banks.size == (old @shrunk.banks).size
-      and are_lone_tables(@shrunk.banks, @hasher)
-    invariant every record: Record {
-      copies(@main, @shrunk, record) == copies(old @main, old @shrunk, record)
-    }
-
-    @shrunk.banks[at].save_logs(edit plan, edit @meter)
-  }
-
-  proof history.thinning_keeps_order(@main, @shrunk, old @main, old @shrunk)
-
-  full_sized = files_of(@main, is_shrunk: false)
-  shrunk = @shrunk.banks.flat_map(bank => files_of(bank, is_shrunk: true))
-  older_count = @shrunk.older_count
-  (steps, own_saves) = plan.finish(full_sized[..older_count] + shrunk + full_sized[older_count..])
-  @own_saves = own_saves
-  steps
-}
-
-fn files_of(bank: Bank, is_shrunk: Bool) -> List<SavedLog> {
-  bank.tables.filter_map(table => SavedLog { file: try table.handed_over, is_shrunk })
 }
 
 pub fn Locator.stats(self) -> Stats {

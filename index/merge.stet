@@ -123,7 +123,7 @@ fn take_sparse_logs(
     )
   }
 
-  var sources = List<Source>()
+  var full_sized = List<Source>()
   removed = main.remove_tables(survey.stays)
   proof history.removing_keeps_order(main, old main, survey.stays)
   proof history.kept_tables_show(main, old main, survey.stays)
@@ -132,7 +132,7 @@ fn take_sparse_logs(
   for at, table in take removed {
     invariant every id: ChunkId {
       if shows(main, [], id) {
-        copies_in_sources(sources, deletion_of(id))
+        copies_in_sources(full_sized, deletion_of(id))
           == copies_in_tables(tables[..at], deletion_of(id))
       }
     }
@@ -141,32 +141,31 @@ fn take_sparse_logs(
       keeps_chunk(
         record,
         copies_in_tables(tables[..at], record),
-        copies_in_sources(sources, record),
+        copies_in_sources(full_sized, record),
       )
     }
 
     proof thinning_keeps_chunks(table, survey.needed[at])
-    sources.push(Source { log: table.into_log(), needed: survey.needed[at] })
+    full_sized.push(Source { log: table.into_log(), needed: survey.needed[at] })
   }
 
   // No table that's newer than a needed deletion has its chunk, so all may count as older.
   sealed = List.filled(main.last_table(), true)
   is_in_doubt = survey.drops_records or shrunk.has_needless_records()
-  var at = survey.stays[..shrunk.older_count].count(stays => not stays)
+  var smaller = List<Source>()
   for done, bank in take shrunk.banks.take() {
     invariant every record: Record {
       keeps_chunk(
         record,
-        copies_in_tables(tables, record) + copies_in_banks((old shrunk.banks)[..done], record),
-        copies_in_sources(sources, record),
+        copies_in_banks((old shrunk.banks)[..done], record),
+        copies_in_sources(smaller, record),
       )
     }
 
     invariant every id: ChunkId {
       if shows(main, [], id) {
-        copies_in_sources(sources, deletion_of(id))
-          == copies_in_tables(tables, deletion_of(id))
-            + copies_in_banks((old shrunk.banks)[..done], deletion_of(id))
+        copies_in_sources(smaller, deletion_of(id))
+          == copies_in_banks((old shrunk.banks)[..done], deletion_of(id))
       }
     }
 
@@ -180,11 +179,10 @@ fn take_sparse_logs(
 
     proof thinning_keeps_chunks(only, needed)
     proof history.shown_shrunk_deletions_stay(main, sealed, only, needed)
-    sources.insert(at, Source { log, needed })
-    at += 1
+    smaller.push(Source { log, needed })
   }
 
-  sources
+  shrunk.join_by_age(full_sized, smaller, is_left_out: survey.stays)
 }
 
 pub spec fn keeps_open_table(main: Bank, earlier: Bank) -> Bool {

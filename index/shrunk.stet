@@ -17,6 +17,22 @@ pub fn Shrunk.has_needless_records(self) -> Bool {
   @banks.any(bank => bank.tables[0].has_needless_records())
 }
 
+// Joins an item for each full-sized table to one for each shrunk table, from the oldest table to
+// the newest. `is_left_out` says which of the sealed full-sized tables have no item, if any.
+pub fn Shrunk.join_by_age<T: Owned>(
+  self,
+  take full_sized: List<T>,
+  take shrunk: List<T>,
+  is_left_out: [Bool] = [],
+) -> List<T> {
+  var items = full_sized
+  left_out_count = is_left_out.first_items(@older_count).count(each => each)
+  newer = items.split_off(@older_count - left_out_count)
+  items.append(shrunk)
+  items.append(newer)
+  items
+}
+
 // How many times the whole index needs this record.
 pub spec fn copies(main: Bank, shrunk: Shrunk, record: Record) -> Int {
   main.copies(record) + copies_in_banks(shrunk.banks, record)
