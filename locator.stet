@@ -112,21 +112,7 @@ pub simd fn Locator.get(edit self, id: ChunkId) -> Location? {
   claim @is_same_index(old self)
 
   simd512.enable()
-  proof newest_has_the_answer(self, id)
-  glance = @main.glance(id, @main.probe(@hasher.hash(id)), edit @meter)
-
-  // Without these two steps, the proof takes a long search.
-  prove if glance is :found(slot, position, location) {
-    (old self).is_newest(Newest { hit: Hit { slot, position, location }, shrunk_index: none }, id)
-  }
-
-  prove if glance is :absent { is_absent_from(@main, id) }
-  match glance {
-    :found(_, _, location) => location
-    :absent if @shrunk.banks.is_empty() => none
-    :absent => @search_shrunk(id)?.hit.location
-    :unsure(rejected) => @search(id, rejected)?.hit.location
-  }
+  @find_newest(id, @main.probe(@hasher.hash(id)))?.hit.location
 }
 
 // Starts loading the rows that a call about this chunk will search. When you go through a list,
