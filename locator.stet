@@ -222,20 +222,15 @@ inline fn Locator.write(edit self, record: Record, probe: Probe, previous: Newes
       and @main.entry_in(newest.hit.slot)?.is_retired == false
   }
 
-  proof if previous is none { absent_has_no_copies(self, record.id) }
-  var existing: Slot? = none
-  if previous is some(newest) {
-    proof newest_is_counted(self, newest, record.id)
-    if @is_in_open_table(newest) { existing = newest.hit.slot }
-    retire(edit @main, edit @shrunk, newest)
+  existing = if previous is some(newest) and @is_in_open_table(newest) {
+    some(newest.hit.slot)
+  } else {
+    none
   }
 
-  // Now none of the chunk's records is needed, and only `existing` can be in the open table.
-  prove every each: Record {
-    copies(@main, @shrunk, each)
-      == if each.id == record.id { 0 } else { copies(old @main, old @shrunk, each) }
-  }
+  retire_chunk(edit @main, edit @shrunk, record.id, previous, proof_only(self))
 
+  // Of the chunk's entries, only `existing` can be in the open table.
   spec reused = if existing is some(slot) { @main.entry_in(slot)?.position } else { none }
   prove every position: u32 {
     position == reused
@@ -243,7 +238,6 @@ inline fn Locator.write(edit self, record: Record, probe: Probe, previous: Newes
         and @main.retired_in_last(position) == (old @main).retired_in_last(position))
   }
 
-  proof history.thinning_keeps_order(@main, @shrunk, old @main, old @shrunk)
   spec retired = @main
   if not @main.append(record, probe, existing) { @main.start_table(record, probe) }
   proof history.writing_keeps_order(@main, @shrunk, retired, record)
@@ -251,12 +245,34 @@ inline fn Locator.write(edit self, record: Record, probe: Probe, previous: Newes
   @chunks = proof_only(replayed(@chunks, record))
 }
 
-inline fn retire(edit main: Bank, edit shrunk: Shrunk, newest: Newest) {
-  if newest.shrunk_index is some(index) {
-    shrunk.banks[index].retire(newest.hit.slot, newest.hit.location is none)
-  } else {
-    main.retire(newest.hit.slot, newest.hit.location is none)
+// Retires a chunk's newest record, if it has one, since another is about to be written. Until then
+// the index doesn't keep its claims, so this takes its tables, and `before` is how it was.
+inline fn retire_chunk(
+  edit main: Bank,
+  edit shrunk: Shrunk,
+  id: ChunkId,
+  found: Newest?,
+  before: ProofOnly<Locator>,
+) {
+  proved require identical(main, before.main) and identical(shrunk, before.shrunk)
+  proved require before.is_newest(found, id)
+
+  // None of the chunk's records is needed now.
+  claim every each: Record {
+    copies(main, shrunk, each) == if each.id == id { 0 } else { copies(old main, old shrunk, each) }
   }
+
+  proof if found is none { absent_has_no_copies(before, id) }
+  if found is some(newest) {
+    proof newest_is_counted(before, newest, id)
+    if newest.shrunk_index is some(index) {
+      shrunk.banks[index].retire(newest.hit.slot, newest.hit.location is none)
+    } else {
+      main.retire(newest.hit.slot, newest.hit.location is none)
+    }
+  }
+
+  proof history.thinning_keeps_order(main, shrunk, old main, old shrunk)
 }
 
 inline fn Locator.find_newest(edit self, id: ChunkId, probe: Probe) -> Newest? {

@@ -103,6 +103,7 @@ simd fn Locator.replay_shrunk(edit self, log: CheckedLog, left: Int) {
   proof history.thinning_keeps_order(@main, @shrunk, @main, filled)
 }
 
+// Does what `write` does, but to the newest shrunk table.
 inline fn Locator.write_shrunk(edit self, record: Record, left: Int) {
   proved require @is_between_logs() and @shrunk.older_count == @main.last_table()
   claim @is_between_logs() and @shrunk.older_count == @main.last_table()
@@ -110,15 +111,7 @@ inline fn Locator.write_shrunk(edit self, record: Record, left: Int) {
 
   hash = @hasher.hash(record.id)
   previous = @find_newest(record.id, @main.probe(hash))
-  proof if previous is none { absent_has_no_copies(self, record.id) }
-  if previous is some(newest) { retire(edit @main, edit @shrunk, newest) }
-
-  prove every each: Record {
-    copies(@main, @shrunk, each)
-      == if each.id == record.id { 0 } else { copies(old @main, old @shrunk, each) }
-  }
-
-  proof history.thinning_keeps_order(@main, @shrunk, old @main, old @shrunk)
+  retire_chunk(edit @main, edit @shrunk, record.id, previous, proof_only(self))
   spec retired = @shrunk
   add_to_last(edit @shrunk.banks, record, hash, left, @main.capacity, @hasher)
   proof history.writing_shrunk_keeps_order(@main, @shrunk, retired, record)
