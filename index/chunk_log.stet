@@ -251,6 +251,10 @@ spec fn deletions_before(deletion_turns: BitSet, turn: Int) -> Int {
   claim 0 <= result <= max(turn, 0)
 
   if turn <= 0 { return 0 }
+
+  // In a spec function an Int has no limit, but `has` is ordinary code, whose Int does. Without the
+  // first test, a program that imports the package can't prove that the turn fits, and so can't be
+  // released.
   is_deletion = turn <= Int.max_value() and deletion_turns.has(turn - 1)
   deletions_before(deletion_turns, turn - 1) + Int(is_deletion)
 }

@@ -5,7 +5,7 @@
 part proofs/cuckoo
 
 import ./bucket { Bucket, Lane, Tag, lane_count }
-import ./rows { Cell, Entry, Row, RowCount, Rows, Slot, highest_lane, window }
+import ./rows { Cell, Entry, Row, RowCount, Rows, Slot, highest_lane, window_lanes }
 
 // How many full buckets an insertion searches from before it gives up.
 const search_limit = 512
@@ -62,7 +62,7 @@ pub type Candidates {
   home_lanes: u64 = 0,
   other_lanes: u64 = 0,
 }
-  claim @first % window == 0
+  claim @first % window_lanes == 0
   claim are_matches(@home_lanes, @rows, @probe.tag, @probe.home, @first)
   claim are_matches(@other_lanes, @rows, @probe.tag, @probe.other, @first)
 
@@ -81,7 +81,7 @@ pub inline fn candidates(rows: Rows, probe: Probe) -> Candidates {
   proof if probe.is_for(rows.count) { items_are_in_their_rows(rows, probe) }
 
   // Comparing the last window here, outside the loop, makes a search a little quicker.
-  first = (lane_count * rows.table_count - 1) / window * window
+  first = (lane_count * rows.table_count - 1) / window_lanes * window_lanes
   Candidates {
     rows,
     probe,
@@ -114,7 +114,7 @@ pub Candidates is Iterator {
       }
 
       if @first == 0 { return none }
-      @first -= window
+      @first -= window_lanes
       @home_lanes = @rows.lanes_with(@probe.tag, @probe.home, @first)
       @other_lanes = @rows.lanes_with(@probe.tag, @probe.other, @first)
     }
@@ -422,6 +422,10 @@ spec fn other_row(row: Int, tag: u16, row_count: RowCount) -> Int {
   if 0 <= row < row_count { alternate_bucket(row, tag, row_count) } else { 0 }
 }
 
+// The spec functions from here on can't move to proofs/, since a type's claim or a `proved require`
+// uses each of them. Importers have to keep those too, and `stet publish` won't pass the claims on
+// to them if they rest on a proofs folder. Only slow/importers.sh would notice.
+
 // The slot can be overwritten, since the table's other slots hold all that it had at the start.
 spec fn is_vacant(rows: Rows, table: Int, slot: Slot, start: Rows) -> Bool {
   rows.owns(slot)
@@ -475,7 +479,7 @@ spec fn is_first(tree: [u32], node: Int) -> Bool {
 }
 
 spec fn are_matches(lanes: u64, rows: Rows, tag: u16, row: Int, first: Int) -> Bool {
-  every lane in 0..window {
+  every lane in 0..window_lanes {
     if has_bit(lanes, lane) { rows.has_tag(tag, row, first + lane) }
   }
 }

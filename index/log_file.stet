@@ -89,6 +89,8 @@ inline fn decode(item: [u8]) -> Record {
   }
 }
 
+// This slices each record itself, since `record_in` is ordinary code. That limits the size of the
+// bytes, and `stet publish` can't show for every importer that calling it here wouldn't panic.
 pub spec fn records_in(bytes: [u8]) -> [Record] {
   range_list(0, bytes.size / record_size)
     .map(turn => decode(bytes[turn * record_size..(turn + 1) * record_size]))

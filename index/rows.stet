@@ -18,13 +18,18 @@ const load_percent = 95
 // A small table varies more, and would often fail below that load without these.
 const spare_buckets = 4
 
-// How many lanes are compared at once.
-pub const window = 64
+// How many lanes are compared at once, with a bit of a u64 for each.
+pub const window_lanes = 64
+
+// One vector holds half of a window's tags.
+const half_window_lanes = window_lanes / 2
+const half_window_bytes = bytes_per_tag * half_window_lanes
 
 // A whole window's tags and entries can be loaded from anywhere in the last row.
-const padding = 6 * window
+const padding = 6 * window_lanes
 
-const tag_bytes = 2 * lane_count
+const bytes_per_tag = 2
+const tag_bytes = bytes_per_tag * lane_count  // For a whole bucket.
 const cache_line = 64
 const rows_ahead = 24
 
@@ -178,17 +183,20 @@ pub inline fn Rows.needed_position(self, slot: Slot) -> u64 {
 
 // Returns a bit for each lane of the window from `first` on, which is set if the lane has this tag.
 pub inline fn Rows.lanes_with(self, tag: u16, row: Row, first: Size) -> u64 {
-  claim every lane in 0..window { has_bit(result, lane) == @has_tag(tag, row, first + lane) }
+  claim every lane in 0..window_lanes { has_bit(result, lane) == @has_tag(tag, row, first + lane) }
 
   at = @tag_at(@slot(row, first))
   width = lane_count * @table_count - first
   var lanes = @half_window_with(tag, at)
-  if width > 32 { lanes |= @half_window_with(tag, at + window) << 32 }
+  if width > half_window_lanes {
+    lanes |= @half_window_with(tag, at + half_window_bytes) << half_window_lanes
+  }
+
   proof row_has_tags(self, row)
   lanes & low_bits(width)
 }
 
-pub inline fn Rows.fits_one_window(self) -> Bool { @table_count <= window / lane_count }
+pub inline fn Rows.fits_one_window(self) -> Bool { @table_count <= window_lanes / lane_count }
 
 // Returns the slot in the highest lane of two rows that has this tag. On a tie, it's the one that
 // `cuckoo.candidates` offers first.
@@ -199,7 +207,7 @@ pub inline fn Rows.last_slot_with(self, tag: u16, home: Row, other: Row) -> Slot
   }
 
   // No lane that matches is higher, so there's none at all if it returns none.
-  claim every lane in 0..window {
+  claim every lane in 0..window_lanes {
     if @has_tag(tag, home, lane) or @has_tag(tag, other, lane) {
       result is some(slot) and lane <= slot.lane
     }
@@ -207,17 +215,17 @@ pub inline fn Rows.last_slot_with(self, tag: u16, home: Row, other: Row) -> Slot
 
   (home_at, other_at) = (@slot(home, 0).row_at, @slot(other, 0).row_at)
   var home_lanes = @half_window_with(tag, home_at), other_lanes = @half_window_with(tag, other_at)
-  if @table_count > 32 / lane_count {
-    home_lanes |= @half_window_with(tag, home_at + window) << 32
-    other_lanes |= @half_window_with(tag, other_at + window) << 32
+  if @table_count > half_window_lanes / lane_count {
+    home_lanes |= @half_window_with(tag, home_at + half_window_bytes) << half_window_lanes
+    other_lanes |= @half_window_with(tag, other_at + half_window_bytes) << half_window_lanes
   }
 
   home_lanes &= @used_lanes
   other_lanes &= @used_lanes
   proof row_has_tags(self, home)
   proof row_has_tags(self, other)
-  prove every lane in 0..window { has_bit(home_lanes, lane) == @has_tag(tag, home, lane) }
-  prove every lane in 0..window { has_bit(other_lanes, lane) == @has_tag(tag, other, lane) }
+  prove every lane in 0..window_lanes { has_bit(home_lanes, lane) == @has_tag(tag, home, lane) }
+  prove every lane in 0..window_lanes { has_bit(other_lanes, lane) == @has_tag(tag, other, lane) }
   proof highest_lane(home_lanes, other_lanes)
 
   lanes = home_lanes | other_lanes
@@ -231,14 +239,14 @@ pub inline fn Rows.last_slot_with(self, tag: u16, home: Row, other: Row) -> Slot
 }
 
 inline fn Rows.half_window_with(self, tag: u16, at: Size) -> u64 {
-  claim every lane in 0..32 {
-    (((result >> lane) & 1) == 1) == (@bytes.load_le16(at + 2 * lane) == tag)
+  claim every lane in 0..half_window_lanes {
+    (((result >> lane) & 1) == 1) == (@bytes.load_le16(at + bytes_per_tag * lane) == tag)
   }
 
-  claim result < 1 << 32
+  claim result < 1 << half_window_lanes
 
-  tags = @bytes[at..at + window]
-  u64(masks.bitmask_x32(lane => tags.load_le16(2 * lane) == tag))
+  tags = @bytes[at..at + half_window_bytes]
+  u64(masks.bitmask_x32(lane => tags.load_le16(bytes_per_tag * lane) == tag))
 }
 
 // Starts loading the end of a row, where its entries are. Waiting for the tags to say which entry
@@ -513,7 +521,7 @@ fn Rows.set_table_count(edit self, table_count: Size) {
   @used_lanes = low_bits(table_count * lane_count)
 }
 
-inline fn Rows.tag_at(self, slot: Slot) -> Int { slot.row_at + 2 * slot.lane }
+inline fn Rows.tag_at(self, slot: Slot) -> Int { slot.row_at + bytes_per_tag * slot.lane }
 
 inline fn Rows.entry_at(self, slot: Slot) -> Int {
   slot.row_at + @entries_at + @entry_size * slot.lane
@@ -677,6 +685,10 @@ spec fn is_row_start(row_at: Size, row_size: Size) -> Bool {
 
   row_at == row_from(row_at, row_size) * row_size
 }
+
+// These two can't move to proofs/, since `pack`'s `proved require` uses them, and `stet publish`
+// would then leave importers to prove the claims for themselves. Only slow/importers.sh would
+// notice.
 
 // The runs follow each other, and together are the tables that are kept.
 spec fn are_runs_of(runs: [Run], kept: [Int]) -> Bool {

@@ -91,8 +91,8 @@ spec fn has_entry(rows: Rows, tag: u16, entry: Entry, row: Int, lane: Int) -> Bo
 }
 
 proof fn one_bit_flips(lanes: u64, lane: Int) {
-  require 0 <= lane < window
-  claim every each in 0..window {
+  require 0 <= lane < window_lanes
+  claim every each in 0..window_lanes {
     each == lane or has_bit(lanes ^ (u64(1) << lane), each) == has_bit(lanes, each)
   }
 }
