@@ -3,18 +3,10 @@
 //     bench CHUNKS TABLE_CAPACITY
 
 import cores
-import locator { ChunkId, Location, Locator, TableCapacity }
-import splitmix
-
-pub fn id(n: Int) -> ChunkId {
-  var bytes = [u8(0); 32], state = u64(n) * 4 *% splitmix.increment
-  for at in 0..32 by 8 { bytes.store_le64(at, splitmix.next(edit state)) }
-  bytes
-}
-
-pub fn place(n: Int) -> Location {
-  Location { container: u64(n >> 10), offset: u64(n), length: 4096 }
-}
+import locator { Locator, TableCapacity }
+import ./helpers/checking { check }
+import ./helpers/chunks { id, place }
+import ./helpers/timing { timed }
 
 // Visits 0 up to `count` out of order, since reading a log in order would be unfairly quick.
 fn scattered(step: Int, count: Int) -> Int { step * 2_147_483_659 % count }
@@ -24,9 +16,9 @@ fn is_kept(n: Int) -> Bool { n % 4 == 0 }
 // Runs `work`, which does `count` operations, and prints what each one cost.
 fn measure(name: Str, count: Int, edit index: Locator, work: fn(edit Locator)) {
   reads_before = index.stats().log_reads
-  start = Clock.monotonic()
-  work(edit index)
-  nanoseconds = (Clock.monotonic() - start).float_seconds() * 1e9 / F64(count)
+  var time = 0s
+  timed(edit time, () => work(edit index))
+  nanoseconds = time.float_seconds() * 1e9 / F64(count)
   stats = index.stats()
   reads = F64(stats.log_reads - reads_before) / F64(count)
   bytes = F64(stats.index_bytes) / F64(stats.chunks)
@@ -39,39 +31,35 @@ fn measure(name: Str, count: Int, edit index: Locator, work: fn(edit Locator)) {
   )
 }
 
-fn check(is_right: Bool, n: Int) {
-  if not is_right { panic("wrong answer for chunk {n}") }
-}
-
 pub fn run(count: Int, capacity: TableCapacity) {
   var index = Locator.new(capacity, seed: 1)
   Console.print("operation        ns/op   reads/op  tables  bytes/chunk")
   measure("put new", count, edit index, (edit it) => {
-    for n in 0..count { check(it.put(id(n), place(n)) is none, n) }
+    for n in 0..count { check(it.put(id(n), place(n)) is none, "answer", n) }
   })
 
   measure("get stored", count, edit index, (edit it) => {
     for step in 0..count {
       n = scattered(step, count)
-      check(it.get(id(n)) == place(n), n)
+      check(it.get(id(n)) == place(n), "answer", n)
     }
   })
 
   measure("get absent", count, edit index, (edit it) => {
-    for n in count..2 * count { check(it.get(id(n)) is none, n) }
+    for n in count..2 * count { check(it.get(id(n)) is none, "answer", n) }
   })
 
   measure("  with prefetch", count, edit index, (edit it) => {
     for n in 2 * count..3 * count {
       it.prefetch(id(n + 8))
-      check(it.get(id(n)) is none, n)
+      check(it.get(id(n)) is none, "answer", n)
     }
   })
 
   measure("remove 3 in 4", (count * 3).ceil_div(4), edit index, (edit it) => {
     for step in 0..count {
       n = scattered(step, count)
-      if not is_kept(n) { check(it.remove(id(n)) == place(n), n) }
+      if not is_kept(n) { check(it.remove(id(n)) == place(n), "answer", n) }
     }
   })
 
@@ -84,7 +72,7 @@ pub fn run(count: Int, capacity: TableCapacity) {
   measure("get after merge", count, edit index, (edit it) => {
     for step in 0..count {
       n = scattered(step, count)
-      check(it.get(id(n)) == if is_kept(n) { some(place(n)) } else { none }, n)
+      check(it.get(id(n)) == if is_kept(n) { some(place(n)) } else { none }, "answer", n)
     }
   })
 }

@@ -9,7 +9,9 @@
 import io
 import locator { ChunkId, Location, Locator, TableCapacity }
 import random
-import splitmix
+import ./helpers/checking { check }
+import ./helpers/chunks as numbered
+import ./helpers/timing { timed }
 
 const nights = 30
 
@@ -28,20 +30,14 @@ type Service {
   rng: random.Rng = random.new(1),
 }
 
-inline fn id(chunk: u32) -> ChunkId {
-  var bytes = [u8(0); 32], state = u64(chunk >> move_bits) * 4 *% splitmix.increment
-  for at in 0..32 by 8 { bytes.store_le64(at, splitmix.next(edit state)) }
-  bytes
-}
+inline fn number_of(chunk: u32) -> Int { chunk >> move_bits }
+
+inline fn id(chunk: u32) -> ChunkId { numbered.id(number_of(chunk)) }
 
 // A container holds 1,024 chunks of up to 64 KB.
 inline fn place(chunk: u32) -> Location {
   n = u64(chunk)
   Location { container: n >> 15, offset: (n & 0x7fff) * 2048, length: 4096 + ((n >> 5) & 0x7fff) }
-}
-
-inline fn check(is_right: Bool, chunk: u32) {
-  if not is_right { panic("wrong answer for chunk {chunk >> move_bits}") }
 }
 
 inline fn Service.new_chunk(edit self) -> u32 {
@@ -53,11 +49,11 @@ inline fn Service.new_chunk(edit self) -> u32 {
 fn Service.back_up(edit self, chunks: [u32], first_new: Int, prefetches: Bool) {
   for at, chunk in chunks {
     if prefetches and chunks.get(at + lookahead) is some(later) { @index.prefetch(id(later)) }
-    chunk_id = id(chunk)
+    (chunk_id, n) = (id(chunk), number_of(chunk))
     if @index.get(chunk_id) is some(location) {
-      check(location == place(chunk) and (chunk >> move_bits) < first_new, chunk)
+      check(location == place(chunk) and n < first_new, "answer", n)
     } else {
-      check(@index.put(chunk_id, place(chunk)) is none and (chunk >> move_bits) >= first_new, chunk)
+      check(@index.put(chunk_id, place(chunk)) is none and n >= first_new, "answer", n)
       @stored.push(chunk)
     }
   }
@@ -75,7 +71,7 @@ fn Service.pick_to_move(edit self, count: Int) -> List<u32> {
 
 fn Service.move_chunks(edit self, chunks: [u32]) {
   for chunk in chunks {
-    check(@index.put(id(chunk), place(moved(chunk))) == place(chunk), chunk)
+    check(@index.put(id(chunk), place(moved(chunk))) == place(chunk), "answer", number_of(chunk))
   }
 }
 
@@ -84,13 +80,9 @@ fn Service.pick_to_remove(edit self, count: Int) -> List<u32> {
 }
 
 fn Service.remove_chunks(edit self, chunks: [u32]) {
-  for chunk in chunks { check(@index.remove(id(chunk)) == place(chunk), chunk) }
-}
-
-fn timed(edit total: Duration, work: fn()) {
-  start = Clock.monotonic()
-  work()
-  total += Clock.monotonic() - start
+  for chunk in chunks {
+    check(@index.remove(id(chunk)) == place(chunk), "answer", number_of(chunk))
+  }
 }
 
 // Times go to standard error, so that two builds' outputs can be compared.
@@ -124,7 +116,7 @@ pub fn run(count: Int, capacity: TableCapacity, prefetches: Bool) {
     timed(edit merges, () => service.index.merge_sparse_tables())
 
     stats = service.index.stats()
-    if stats.chunks != service.stored.size { panic("the chunks are miscounted") }
+    check(stats.chunks == service.stored.size, "number of chunks")
     Console.print("{stats.chunks} chunks, {stats.tables} tables, {stats.log_records} records")
   }
 

@@ -4,19 +4,17 @@
 
 import cores
 import locator { Locator }
-import ./main { id, place }
-import ./saving
-
-fn check(is_right: Bool, what: Str) {
-  if not is_right { panic("wrong {what}") }
-}
+import ./helpers/checking { check }
+import ./helpers/chunks { id, place }
+import ./helpers/memory_files
+import ./helpers/timing { print_time_of }
 
 fn has_moved(n: Int) -> Bool { n % 5 < 3 }
 
 // Returns how many records the save hands over.
 fn save(edit index: Locator, edit files: Map<Int, List<u8>>) -> Int {
   reads = index.stats().log_reads
-  _ = saving.save(edit index, edit files)
+  _ = memory_files.save(edit index, edit files)
   index.stats().log_reads - reads
 }
 
@@ -31,9 +29,7 @@ pub fn run(capacity: Int) {
 
   check(save(edit index, edit files) == 128 * fifth and index.stats().tables == 26, "start")
   for night in 1..=4 {
-    start = Clock.monotonic()
-    index.merge_stalest_tables(4)
-    Console.print("night {night}: {(Clock.monotonic() - start).ms()} ms")
+    print_time_of("night {night}", () => index.merge_stalest_tables(4))
 
     stats = index.stats()
     check(stats.tables == 26 - 2 * night, "number of tables")
@@ -42,7 +38,7 @@ pub fn run(capacity: Int) {
   }
 
   index.merge_stalest_tables(4)
-  check(saving.save(edit index, edit files) == 0, "fifth save")
+  check(memory_files.save(edit index, edit files) == 0, "fifth save")
   for n in 0..count {
     check(index.get(id(n)) == place(if has_moved(n) { count + n } else { n }), "answer")
   }

@@ -4,46 +4,16 @@
 
 import cores
 import locator { Locator, SavedFile }
-import ./main { id, place }
-
-// Does a save's steps on files in memory, and returns how many bytes they append.
-pub fn save(edit index: Locator, edit files: Map<Int, List<u8>>) -> Int {
-  var appended = 0
-  sizes = Map.of_pairs(files.map((number, bytes) => (number, bytes.size)))
-  for step in take index.save(sizes, number => files[number]) {
-    match take step {
-      :append(number, bytes) => {
-        appended += bytes.size
-        if edit files.get(number) is some(file) {
-          file.append(bytes)
-        } else {
-          files[number] = bytes
-        }
-      }
-      :delete(number) => files.swap_remove(number)
-      :cut(_, _) => panic("no save was interrupted")
-    }
-  }
-
-  appended
-}
-
-fn timed<T: Owned, E>(name: Str, work: fn() -> T fails E) -> T fails E {
-  start = Clock.monotonic()
-  outcome = work()
-  Console.print("{name}: {(Clock.monotonic() - start).ms()} ms")
-  outcome
-}
-
-fn check(is_right: Bool, what: Str) {
-  if not is_right { panic("wrong {what}") }
-}
+import ./helpers/checking { check }
+import ./helpers/chunks { id, place }
+import ./helpers/memory_files { save }
+import ./helpers/timing { print_time_of }
 
 // Fills four tables, adds a thousandth more, and then removes the chunks of the first three.
 pub fn run(capacity: Int) {
   (count, more) = (4 * capacity, capacity / 250)
   var index = Locator.new(capacity, seed: 1), files = Map<Int, List<u8>>()
-  timed(
+  print_time_of(
     "put with prefetch",
     () => for n in 0..count {
       index.prefetch(id(n + 8))
@@ -51,7 +21,7 @@ pub fn run(capacity: Int) {
     },
   )
 
-  _ = timed("save", () => save(edit index, edit files))
+  _ = print_time_of("save", () => save(edit index, edit files))
   index = reopen(capacity, files)
 
   for n in count..count + more { index.put(id(n), place(n)) }
@@ -73,7 +43,7 @@ pub fn run(capacity: Int) {
 
 fn reopen(capacity: Int, files: Map<Int, List<u8>>) -> Locator {
   listed = files.map((number, bytes) => SavedFile { number, bytes })
-  timed("reopen", () => Locator.reopen(capacity, seed: 1, listed))
+  print_time_of("reopen", () => Locator.reopen(capacity, seed: 1, listed))
 }
 
 fn main() -> u8 {

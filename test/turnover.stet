@@ -1,7 +1,7 @@
 // Replaces a third of 100,000 chunks on each of 30 nights, adds a few that stay, and merges.
 
 import locator { Locator, MergeLimit }
-import ../bench/main { id, place }
+import ../bench/helpers/chunks { id, place }
 
 fn run(limit: MergeLimit?) {
   var index = Locator.new(25_000, seed: 1), next = 100_000
