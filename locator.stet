@@ -112,7 +112,24 @@ pub simd fn Locator.get(edit self, id: ChunkId) -> Location? {
   claim @is_same_index(old self)
 
   simd512.enable()
-  @find_newest(id, @main.probe(@hasher.hash(id)))?.hit.location
+  proof newest_has_the_answer(self, id)
+  glance = @main.glance(id, @main.probe(@hasher.hash(id)), edit @meter)
+
+  // Without these two steps, the proof takes a long search.
+  prove if glance is :found(slot, position, location) {
+    (old self).is_newest(Newest { hit: Hit { slot, position, location }, shrunk_index: none }, id)
+  }
+
+  prove if glance is :absent { is_absent_from(@main, id) }
+
+  // This repeats the match in `find_newest`, but builds no `Newest`. Calling that instead made a
+  // lookup of an absent chunk at least 7% slower, in a build without AVX-512.
+  match glance {
+    :found(_, _, location) => location
+    :absent if @shrunk.banks.is_empty() => none
+    :absent => @search_shrunk(id)?.hit.location
+    :unsure(rejected) => @search(id, rejected)?.hit.location
+  }
 }
 
 // Starts loading the rows that a call about this chunk will search. When you go through a list,
@@ -222,13 +239,9 @@ inline fn Locator.write(edit self, record: Record, probe: Probe, previous: Newes
       and @main.entry_in(newest.hit.slot)?.is_retired == false
   }
 
-  existing = if previous is some(newest) and @is_in_open_table(newest) {
-    some(newest.hit.slot)
-  } else {
-    none
-  }
-
   retire_chunk(edit @main, edit @shrunk, record.id, previous, proof_only(self))
+  var existing: Slot? = none
+  if previous is some(newest) and @is_in_open_table(newest) { existing = newest.hit.slot }
 
   // Of the chunk's entries, only `existing` can be in the open table.
   spec reused = if existing is some(slot) { @main.entry_in(slot)?.position } else { none }
