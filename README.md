@@ -1,10 +1,22 @@
 # Keyless Chunk Locator
-A Stet package that finds backup chunks by their 32-byte identifiers, without keeping the identifiers in memory. An entry is a 16-bit tag and a log position in a partial-key cuckoo table. That comes to 5.26 bytes a chunk in a full table of up to 8 million records, and 6.32 up to 2 billion. The full records are in append-only logs, and a lookup reads one only where a tag matches.
+This Stet package is for people who write a backup service, or any other store that keeps each chunk of data only once. Such a service asks of every chunk whether it's stored already, and where, and it has too many chunks to keep their identifiers in memory.
 
-The logs are simulated: they're held in memory and count their reads. You can also keep them in files, and reopen the index from those after a restart or a crash. In memory, a record takes 32 bytes for its identifier, and for each number of its location as many bytes as the largest in that log needs.
+The package gives you an index that answers that question with 5 or 6 bytes of memory for each chunk. It maps a chunk's 32-byte identifier, such as its SHA-256 or BLAKE3 digest, to a container, an offset and a length. The full records are kept apart from the index, in append-only logs that stand for a disk.
+
+**The logs are simulated.** They're held in memory, and count their reads. There a record takes 32 bytes for its identifier, and for each number of its location as many bytes as the largest in that log needs. You can also keep the logs in files, and reopen the index from those after a restart or a crash.
+
+It's proved that the index answers as a map would, and that merging changes no answer. It's only tested that you get your chunks back from the files. [What's proved](#whats-proved) and [What's only tested](#whats-only-tested) have the rest.
 
 ## Using it
-Add it to a program with `stet add PATH_TO_THIS_FOLDER backup/locator`.
+Make a program, and add the package to it.
+
+```sh
+stet new app tool empty
+cd app
+stet add PATH_TO_THIS_FOLDER backup/locator
+```
+
+Put this in src/main.stet. It stores a chunk's location, finds it, and removes it again.
 
 ```stet
 import sha256
@@ -23,6 +35,21 @@ fn main() {
 }
 ```
 
+`stet run src/main.stet` then prints this.
+
+```text
+container 7, offset 4096
+0 chunks
+```
+
+For a longer example, run `stet run demo/main.stet` in this package's folder. It's three nights of a small backup service.
+
+### How it works
+Each write adds a *record* to a log. Each log has a *table*, which is a partial-key cuckoo table that holds just a 16-bit *tag* and a log position for each chunk. A lookup reads a record only where a tag matches, and then checks the full identifier. A full table takes 5.26 bytes a chunk at a capacity of up to 8 million records, and 6.32 up to 2 billion.
+
+Only the newest table is *open* for writes. When it fills, it's *sealed*, and another begins. A *merge* packs the sealed tables that have become sparse into new ones, and happens only when you ask for it.
+
+### The calls
 | Call | What it does |
 |-|-|
 | `Locator.new(table_capacity, seed)` | Makes an empty index. A table is sealed when it has `table_capacity` records, or has no slot for one. |
@@ -36,13 +63,11 @@ fn main() {
 | `Locator.reopen(table_capacity, seed, files)` | Rebuilds the index from those files, or fails with a `ReopenError`. |
 | `stats()` | Counts the chunks, tables, bytes of index, log records and log reads. |
 
-- **Capacity.** A lookup compares tags in every table, and is quickest with up to 16 of them. Each takes its memory when it's opened, and the write that opens it moves the other tables' entries, at about 40 ms for each 250 MB. About a quarter of the chunks that you expect is a good capacity.
+- **Capacity.** It's from 1 to 2^32, and counts records, so each overwrite and each deletion uses one. A lookup compares tags in every table, and is quickest with up to 16 of them. Each takes its memory when it's opened, and the write that opens it moves the other tables' entries, at about 40 ms for each 250 MB. About a quarter of the chunks that you expect is a good capacity.
 - **Seed.** Keep it random and private if other people supply the chunks. Someone who knows it can seal a table with every eight chunks, and so run the program out of memory. That changes no answer. If it leaks, reopen with a new seed and merge, which wins the memory back. The seed is never saved.
 - **Merging.** Replaced and deleted records take space until you merge, so merge after you expire a backup. Leave room for that, since a merge copies a table's records before it frees them. A merge with no limit leaves at most 4 records for each chunk, plus two tables' worth.
 - **Sparse tables.** A sealed table is sparse if the records that it needs would fill at most half a table. It needs each chunk's newest record, except a deletion with nothing left to hide. If a merge begins with more records than that bound, a table is also sparse if its needless records outnumber its chunks plus a third of the deletions that it needs.
-- **Releasing.** Your `stet prove` and `stet release` prove again the package's claims that your calls rest on. That takes about half a minute the first time, and you can commit the proofs/found that it writes.
-
-demo/main.stet is a small backup service, which `stet run demo/main.stet` runs.
+- **Releasing.** A program that imports the package, from its folder or its published archive, passes its own thorough proof and can be released. Your `stet prove` and `stet release` prove again the package's claims that your calls rest on. That takes about half a minute the first time, and you can commit the proofs/found that it writes.
 
 ## Merging a few tables at a time
 To spread a large merge over several nights, do this each night. `save_index` is in the next section.
@@ -56,7 +81,7 @@ It chooses among the full-sized tables that `merge_sparse_tables` would take. Th
 
 **The limit bounds** how many full-sized tables are taken. So the merge copies, and adds to the next save, at most `limit` and a half tables' worth of records.
 
-**It doesn't bound**
+**It doesn't bound** any of these:
 - **The shrunk tables,** which are that half. A merge shrinks a new table to fit if few records are left for it, and every later merge takes those too.
 - **The reads.** To find which tables are sparse, it may check the deletions in any sealed table, at about two reads each. It can check one twice, and so read more than a merge with no limit.
 - **All of the time.** The tables share their rows, so dropping or adding any moves the entries of the rest.
@@ -66,7 +91,7 @@ It chooses among the full-sized tables that `merge_sparse_tables` would take. Th
 If you keep calling it with no writes between, you come to a point where a merge with no limit would take no full-sized table, and the logs hold at most 4 records for each chunk, plus two tables' worth. There's one exception to their ending. If collisions seal a merge's own new table at most half full, that table is sparse at once, and every merge may make another like it, with a limit or without. That takes a leaked seed, or bad luck at a tiny capacity, and the cure is to reopen with a new seed. So make a set number of calls, and don't loop until a save has no steps.
 
 ## Keeping it in files
-This program keeps an index in a folder between runs. It's demo/keep.stet.
+This program keeps an index in the folder chunk-index between runs, and adds a chunk for each of its arguments. It's also in demo/keep.stet.
 
 ```stet
 import io
@@ -129,6 +154,14 @@ fn main() {
 }
 ```
 
+A new program may not edit any file, so Stet refuses this one until you let it edit its folder. Put the program in src/main.stet, and run `stet needs --fix`, which adds the line `may edit chunk-index` to its limits in package.stet.
+
+```sh
+stet needs --fix
+stet run src/main.stet -- a b c  # This prints "3 chunks".
+stet run src/main.stet -- c d    # This prints "4 chunks".
+```
+
 - **Start with `reopen`,** which gives an empty index if there are no files.
 - **Do the steps in order,** and have each on the disk before the next, as `save_index` does.
 - **After a failed save,** just save again, with or without more writes and merges. `save` looks at what the files hold, clears away what the failed one left, and hands over again any records that weren't stored.
@@ -163,7 +196,7 @@ A changed byte, a shortened file or a missing one is refused. These look just li
 - There are bytes after the saved end of the newest log, or there's a log or a manifest that the newest manifest doesn't list. The next save removes them.
 - A crash left two manifests, and the newer is damaged or lost. You get the older save if its logs are all there. Reopening ignores damage to files that only the older one needs, though a save may then take them for someone else's.
 
-Nor can it tell if all the files are replaced by an earlier copy, or if someone changes them and works out the checksums again.
+Nor can it tell if all the files are replaced by an earlier copy, or if someone changes them and works out the checksums again. So let nobody else write them. Each log that a manifest lists gets a table, and a small forged folder can use up your memory.
 
 ## Speed
 The tables keep their buckets side by side in shared rows, with the tags and positions together. So a lookup waits for memory twice, once for two rows and once for the log, and that's nearly all of its time. A real disk would add its own for each read.
@@ -207,26 +240,45 @@ The claims on `Locator` and its methods state the first three rules, with `chunk
 | index/rows.stet | A store changes one slot, a comparison marks just the lanes that match, and moving the rows keeps each table's slots. |
 | index/cuckoo.stet | An entry is always in one of its two buckets, and a search offers every entry that was stored with its tag and buckets. |
 | index/bank.stet | Each entry points at a record whose identifier leads to it, and a lookup checks the full identifier. |
-| index/merge.stet | The only needed records that a merge drops are deletions that hide no location, and it makes no other record needed. |
+| index/merge.stet, with sparseness.stet, survey.stet and building.stet | The only needed records that a merge drops are deletions that hide no location, and it makes no other record needed. |
 | index/history.stet | A needed record is its chunk's newest in any log, and a removed chunk's old locations stay hidden. |
 | index/log_file.stet | A record's bytes read back as that record, and appending to a file keeps its earlier records. |
 
 The proofs are about calls that return. They don't show that a call can't panic or run forever, and they take the claims of std and bitset as given. Indexes, sums and `require` lines that aren't proved safe are checked at run time, as is that a new table takes its first record.
 
 ## What's only tested
-- That calls do return. The index is compared with a Map, and with the plain version in tests/plain.tests, on chunks that are made to collide. The Map tests include so many collisions that a merge leaves several shrunk tables.
-- That a crash leaves one save's chunks. tests/crashes.tests stops a first save and a merge's save at every byte, and then stops the next save at every byte too. tests/restarts.tests mixes crashes, merges and new seeds at random. demo/keep.stet is run under simulated kills, power losses and disk failures.
-- That a finished save is what you get back, and that a failed or refused one costs no earlier one. tests/failed_saves.tests stops saves at every byte and saves again, and tests/sharing_files.tests has two indexes take turns at one set of files. The example's `save_index` is also retried on a simulated failing disk.
-- That a save spares other people's files, within the limit above. tests/foreign_files.tests draws their numbers and text, and demo/keep.tests tries names in the example's folder.
-- That undamaged files are accepted, that damaged ones are refused, and that forged ones cause no panic. tests/damage.tests changes each byte of a few saves, and cuts and removes each file.
-- That with the same seed a reopened index goes on as one that never stopped, and that the files don't depend on the seed.
-- The limits on what a save appends and leaves, and that a second save has no steps. test/saving.stet checks the limits for a million chunks.
-- Which tables a merge picks, with a limit or without, that the others keep their logs and files, and that it keeps as many tables and records as the plain version.
-- That merges leave at most 4 records for each chunk, plus two tables' worth, and how much nightly expiry copies. tests/turnover.tests draws a service's habits at random, and test/turnover.stet replaces a third of 100,000 chunks for 30 nights.
-- That limited merges come to an end, but for the exception above, and that a limit which covers every sparse table leaves the same files as no limit. tests/merging_nightly.tests checks both, and test/nightly.stet merges 800,000 chunks over four nights.
-- That a table fills up before it's sealed, unless its chunks can't all fit in their buckets, and the order in which a search tries the tables.
-- The numbers in `stats`, and the memory and the reads for each chunk. test/scale.stet also checks every answer for two million chunks, and test/month.stet for a small month.
-- That the memory which counts against a limit stays within about three times the size of the slots and the records, between calls, and that a merge gives back the memory of the tables that it drops.
-- That a program which imports the package can be proved and released. test/importer.sh proves one that makes every call. slow/importers.sh, which takes a few minutes and isn't in the gate, releases both of this page's programs, from the folder and from the published archive.
+No proof covers the following, so each is checked only on the inputs that its tests try.
+
+- **Calls return.** locator.tests compares the index with a Map, and tests/same_as_plain.tests with a slow, plain version, on chunks that are made to collide. The Map tests include so many collisions that a merge leaves several shrunk tables.
+- **A crash leaves one save's chunks.** tests/crashes.tests stops a first save and a merge's save at every byte, and then stops the next save at every byte too. tests/restarts.tests mixes crashes, merges and new seeds at random. demo/keep.stet is run under simulated kills, power losses and disk failures.
+- **A finished save is what you get back, and a failed or refused one costs no earlier one.** tests/failed_saves.tests stops saves at every byte and saves again, and tests/sharing_files.tests has two indexes take turns at one set of files. The example's `save_index` is also retried on a simulated failing disk.
+- **A save spares other people's files,** within the limit above. tests/foreign_files.tests draws their numbers and text, and demo/keep.tests tries names in the example's folder.
+- **Undamaged files are accepted, damaged ones are refused, and forged ones cause no panic.** tests/damage.tests changes each byte of a few saves, and cuts and removes each file.
+- **With the same seed, a reopened index goes on as one that never stopped.** tests/restarts.tests runs the two side by side, and tests/saving.tests checks that the files don't depend on the seed.
+- **A save keeps to the limits in NOTES.md on what it appends and leaves, and a second save has no steps.** The tests' disk checks both whenever it does a whole save, and test/saving.stet checks the limits for a million chunks.
+- **A merge picks the right tables, with a limit or without, and the others keep their logs and files.** tests/unlimited_merging.tests and tests/limited_merging.tests check that. A merge also has to keep as many tables and records as the plain version.
+- **Merges leave at most 4 records for each chunk, plus two tables' worth.** tests/turnover.tests draws a service's habits at random, and checks how much nightly expiry copies. test/turnover.stet replaces a third of 100,000 chunks for 30 nights.
+- **Limited merges come to an end,** but for the exception above, and a limit that covers every sparse table leaves the same files as no limit. tests/limited_merging.tests checks both, and test/nightly.stet merges 800,000 chunks over four nights.
+- **A table fills up before it's sealed,** unless its chunks can't all fit in their buckets. The plain version checks that, and the tests in index/ check the order in which a search tries the tables.
+- **The numbers in `stats` are right,** and so are the memory and the reads that this page gives for each chunk. test/scale.stet also checks every answer for two million chunks, and test/month.stet for a small month.
+- **Memory stays in proportion.** Between calls, the memory that counts against a limit is within about three times the size of the slots and the records, and a merge gives back the memory of the tables that it drops. tests/memory.tests checks both.
+- **A program that imports the package can be proved and released.** test/importer.sh proves one that makes every call. slow/importers.sh releases both of this page's programs, from the folder and from the published archive.
 
 Nothing checks the times, which are measured with bench/.
+
+## Working on the package
+NOTES.md has the rules that must always hold. Before a change lands, run `stet prove --thorough` and then `stet test --thorough --scripts`.
+
+**Also run `sh slow/importers.sh`** after you change, move or prune a claim, a spec function or a proof, or edit one of this page's programs. An importer proves the claims for itself, so a proof that passes here can still stop its release. The script takes a few minutes, and those two commands don't run it.
+
+| Where | What's there |
+|-|-|
+| locator.stet | It has the public types and calls, apart from those in its parts saving.stet and reopening.stet. |
+| index/, for tables | `chunk_log` is the simulated disk, `rows` holds the slots, and `cuckoo` places entries in them. `bank` joins those into tables of one size, and `shrunk` holds the tables that a merge made smaller. |
+| index/, for merging | `sparseness` judges a table, `survey` chooses tables, `merge` takes them out, and `building` makes the new ones. |
+| index/, for files | `log_file` and `manifest` are the formats, and `numbering` numbers the files. `folder` finds the last save, and `save_plan` works out the next. |
+| proofs/ and index/proofs/ | They have the lemmas, some of which use the terms in index/history.stet. Stet writes proofs/found. |
+| tests/ | It has the tests of the whole index, with a file for each subject. Their helpers and the plain version are in tests/helpers, and their sample chunks in index/samples.tests. A module's own tests are beside it. |
+| test/ | It has scripts, which are whole programs that try a large index or a real importer. Stet finds them by this folder's name, and runs them only with `--scripts`. |
+| bench/ | It has the benchmarks, and bench/helpers has what they share. Each checks its answers, so test/ runs each at a smaller size. |
+| demo/ | It has the two example programs. |
