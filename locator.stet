@@ -239,9 +239,9 @@ inline fn Locator.write(edit self, record: Record, probe: Probe, previous: Newes
       and @main.entry_in(newest.hit.slot)?.is_retired == false
   }
 
-  retire_chunk(edit @main, edit @shrunk, record.id, previous, proof_only(self))
   var existing: Slot? = none
   if previous is some(newest) and @is_in_open_table(newest) { existing = newest.hit.slot }
+  retire_chunk(edit @main, edit @shrunk, record.id, previous, proof_only(self))
 
   // Of the chunk's entries, only `existing` can be in the open table.
   spec reused = if existing is some(slot) { @main.entry_in(slot)?.position } else { none }
